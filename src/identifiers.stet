@@ -1,0 +1,130 @@
+// The identifiers that name a publication, and the rule that keeps different ones apart.
+
+pub type Scheme = doi | pmid | pmcid | isbn
+
+// Each list is sorted and has no repeats, and an empty one means that the record doesn't say. Most
+// have one value at most, but a book may have an ISBN for each binding.
+pub data Identifiers {
+  doi: List<Text> = [],
+  pmid: List<Text> = [],
+  pmcid: List<Text> = [],
+  isbn: List<Text> = [],
+}
+
+// The spec's rule, for claims: both records say what they are in some scheme, and they disagree.
+pub spec fn are_different(a: Identifiers, b: Identifiers) -> Bool {
+  (a.doi.size > 0 and b.doi.size > 0 and a.doi != b.doi)
+    or (a.pmid.size > 0 and b.pmid.size > 0 and a.pmid != b.pmid)
+    or (a.pmcid.size > 0 and b.pmcid.size > 0 and a.pmcid != b.pmcid)
+    or (a.isbn.size > 0 and b.isbn.size > 0 and a.isbn != b.isbn)
+}
+
+// Whether `whole` says everything that `some_of` says.
+pub spec fn covers(whole: Identifiers, some_of: Identifiers) -> Bool {
+  (some_of.doi.size == 0 or some_of.doi == whole.doi)
+    and (some_of.pmid.size == 0 or some_of.pmid == whole.pmid)
+    and (some_of.pmcid.size == 0 or some_of.pmcid == whole.pmcid)
+    and (some_of.isbn.size == 0 or some_of.isbn == whole.isbn)
+}
+
+pub fn Identifiers.values(self, scheme: Scheme) -> [Text] {
+  match scheme {
+    :doi => @doi
+    :pmid => @pmid
+    :pmcid => @pmcid
+    :isbn => @isbn
+  }
+}
+
+pub fn Identifiers.add(edit self, scheme: Scheme, take value: Text) {
+  match scheme {
+    :doi => add_in_order(edit @doi, value)
+    :pmid => add_in_order(edit @pmid, value)
+    :pmcid => add_in_order(edit @pmcid, value)
+    :isbn => add_in_order(edit @isbn, value)
+  }
+}
+
+fn add_in_order(edit values: List<Text>, take value: Text) {
+  values.push_unique(value)
+  values.sort()
+}
+
+pub fn Identifiers.conflicts_with(self, other: Identifiers) -> Bool {
+  claim result == are_different(self, other)
+
+  disagree(@doi, other.doi)
+    or disagree(@pmid, other.pmid)
+    or disagree(@pmcid, other.pmcid)
+    or disagree(@isbn, other.isbn)
+}
+
+fn disagree(a: [Text], b: [Text]) -> Bool { not a.is_empty() and not b.is_empty() and a != b }
+
+// Takes from `other` the schemes that are unknown here.
+pub fn Identifiers.filled_from(self, other: Identifiers) -> Identifiers {
+  claim covers(result, self)
+  claim if not are_different(self, other) { covers(result, other) }
+
+  Identifiers {
+    doi: if @doi.is_empty() { other.doi } else { @doi },
+    pmid: if @pmid.is_empty() { other.pmid } else { @pmid },
+    pmcid: if @pmcid.is_empty() { other.pmcid } else { @pmcid },
+    isbn: if @isbn.is_empty() { other.isbn } else { @isbn },
+  }
+}
+
+// Returns the one spelling that identifiers are compared by, or none if the text isn't one.
+pub fn parse(scheme: Scheme, text: Str) -> Text? {
+  match scheme {
+    :doi => parse_doi(text)
+    :pmid => parse_number(text, "pmid")
+    :pmcid => "PMC{try parse_number(text.lower_ascii().trim_prefix("pmcid:"), "pmc")}"
+    :isbn => parse_isbn(text)
+  }
+}
+
+// A DOI may follow "doi:" or a resolver's address. Its case doesn't matter.
+fn parse_doi(text: Str) -> Text? {
+  is_link = text.contains("://") or text.contains("doi.org/")
+  decoded = if is_link { text.percent_decode() else copy text } else { copy text }
+  lower = decoded.lower_ascii()
+  for word in lower.words() {
+    for at, byte in word.bytes {
+      if byte != '1' or (at > 0 and word[at - 1].is_digit()) { continue }
+      if doi_at_start(word[at..]) is some(doi) { return doi }
+    }
+  }
+
+  none
+}
+
+fn doi_at_start(text: Str) -> Str? {
+  doi = text.trim_end_chars(ascii_set(".,;"))
+  (registrant, some(suffix)) = (try doi.strip_prefix("10.")).cut('/') else return none
+  is_registrant = not registrant.is_empty() and registrant.bytes.all(b => b.is_digit() or b == '.')
+  if is_registrant and not suffix.is_empty() { doi } else { none }
+}
+
+fn parse_number(text: Str, label: Str) -> Text? {
+  lower = text.trim().lower_ascii()
+  number = lower.trim_prefix(label).trim_chars(ascii_set(": .")).trim_start_chars("0")
+  if not number.is_empty() and number.bytes.all(b => b.is_digit()) { number } else { none }
+}
+
+// Gives the 13-digit form, so that it equals the same book's 10-digit one.
+fn parse_isbn(text: Str) -> Text? {
+  digits = text.upper_ascii().replace("-", "").replace(" ", "")
+  if digits.size == 13 and digits.bytes.all(b => b.is_digit()) { return digits }
+
+  if digits.size != 10 or not digits.bytes[..9].all(b => b.is_digit()) { return none }
+  if not digits[9].is_digit() and digits[9] != 'X' { return none }
+
+  stem = "978{digits[..9]}"
+  var sum = 0
+  for at, digit in stem.bytes {
+    sum += Int(digit - '0') * if at % 2 == 0 { 1 } else { 3 }
+  }
+
+  "{stem}{(10 - sum % 10) % 10}"
+}
