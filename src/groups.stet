@@ -1,0 +1,96 @@
+// Sorts records, by position, into groups that are each one publication.
+//
+// The matching rules only propose joins. This module has the last word, and it compares the
+// identifiers of whole groups, so that no chain of resemblances can unite two different ones.
+import ./identifiers { Identifiers, are_different, covers }
+
+// A group is named by the position of one of its records.
+pub type Groups {
+  pub readonly ids: List<Identifiers>,  // by record
+  pub readonly group_of: List<Size>,    // by record
+  members: List<List<Size>>,            // by group
+  known: List<Identifiers>,             // by group: all that its members say
+}
+  claim @group_of.size == @ids.size and @members.size == @ids.size and @known.size == @ids.size
+  claim every record, group in @group_of {
+    group < @ids.size and covers(@known[group], @ids[record]) and @members[group].has(record)
+  }
+  claim every group, records in @members {
+    every record in records { record < @ids.size and @group_of[record] == group }
+  }
+
+// Starts with each record on its own.
+pub fn Groups.new(ids: [Identifiers]) -> Groups {
+  claim result.ids == ids
+
+  Groups {
+    ids,
+    group_of: List.filled_by(ids.size, record => Size(record)),
+    members: List.filled_by(ids.size, record => [Size(record)]),
+    known: ids,
+  }
+}
+
+pub fn Groups.are_together(self, a: Size, b: Size) -> Bool { @group_of[a] == @group_of[b] }
+
+// Returns the records in the same group as this one, in no particular order.
+pub fn Groups.records_with(self, record: Size) -> [Size] { @members[@group_of[record]] }
+
+// Unites the groups of two records, unless their identifiers conflict.
+pub fn Groups.join(edit self, a: Size, b: Size) {
+  require a < @ids.size and b < @ids.size
+  claim @ids == old @ids
+
+  var stays = @group_of[a], moves = @group_of[b]
+  if stays == moves or @known[stays].conflicts_with(@known[moves]) { return }
+
+  // Moving the smaller group keeps the whole job to n log n steps.
+  if @members[stays].size < @members[moves].size { swap(edit stays, edit moves) }
+  @known[stays] = @known[stays].filled_from(@known[moves])
+  moved = replace(edit @members[moves], [])
+  for record in moved { @group_of[record] = stays }
+  @members[stays].extend(moved)
+}
+
+// Whether each of the records `0..count` is in exactly one group, and no group is empty.
+pub spec fn is_partition(groups: [List<Size>], count: Int) -> Bool {
+  (every group in groups {
+    group.size > 0 and every record in group { record < count }
+  })
+    and (every record in 0..count { groups.sum(group => group.count(r => r == record)) == 1 })
+    and groups.sum(group => group.size) == count
+}
+
+// Lists the groups in the order of their first records, each with its records in order.
+pub fn Groups.list(self) -> List<List<Size>> {
+  claim is_partition(result, @ids.size)
+  claim every group in result {
+    every a in group {
+      every b in group { not are_different(@ids[a], @ids[b]) }
+    }
+  }
+
+  var listed = List<List<Size>>(), place_of = Map<Size, Size>()
+  for record, group in @group_of {
+    invariant every label, place in place_of {
+      place < listed.size
+        and listed[place].size > 0
+        and listed[place][0] < record
+        and @group_of[listed[place][0]] == label
+    }
+
+    invariant every records in listed {
+      records.size > 0
+        and every r in records { r < record and @group_of[r] == @group_of[records[0]] }
+    }
+
+    if place_of.get(group) is some(place) {
+      listed[place].push(record)
+    } else {
+      place_of[group] = listed.size
+      listed.push([record])
+    }
+  }
+
+  listed
+}
