@@ -1,0 +1,41 @@
+fn range(text: Str) -> Text {
+  pages = parse(text)
+  "{pages.first}|{pages.last}|{pages.rest}"
+}
+
+expect range("1123-9") == "1123|1129|"
+expect range("pp. 436 – 44") == "436|444|"
+expect range("98--102") == "98|102|"
+expect range("S12-5") == "S12|S15|"
+expect range("S12-S5") == "S12|S15|"
+expect range("S98-102") == "S98|S102|"
+expect range("S-12-S-13") == "S-12|S-13|"
+expect range("e1004") == "e1004||"
+expect range("iii-iv") == "iii|iv|"
+expect range("123-9; discussion 130-1") == "123|129|; discussion 130-1"
+expect range("123-129.e4") == "123|129|.e4"
+expect range("436-+") == "436||"
+expect range("N.PAG-N.PAG") == "||"
+expect range("bmjopen-2019-030123") == "bmjopen-2019-030123||"
+
+// A range that would run backward is left as it was written.
+expect range("128-3") == "128|3|"
+
+test "a shortened range is the range that it was shortened from" (first: u16, length: u16) {
+  (from, to) = ("{first}", "{Int(first) + length + 1}")
+  shared = if from.size == to.size { from.common_prefix(to).size } else { 0 }
+  for left_out in 0..=shared {
+    expect parse("{from}-{to[left_out..]}") == Pages { first: from, last: to }
+  }
+}
+
+test "any text can be read as pages" (text: Text) {
+  span = parse(text).span()
+  expect not span.conflicts_with(span)
+}
+
+fn conflict(a: Str, b: Str) -> Bool { parse(a).span().conflicts_with(parse(b).span()) }
+
+expect not conflict("123-9", each("123-129", "123", "123-123", "", "123-129.e2"))
+expect not conflict("e12", "E12")
+expect conflict("123-9", each("123-139", "124-9", "S123-9"))
