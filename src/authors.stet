@@ -1,0 +1,116 @@
+// Authors' names, which one database abbreviates to Smith JA and another gives as Smith, John A.
+import unicode
+import ./words
+
+// A name as it's compared.
+pub data Name {
+  whole: Text,  // for an organization, which has no surname
+  surname: Text,
+  surname_spelled_out: Text,  // with ue for ü, as some databases have it
+  given: List<Text>,          // names or initials
+}
+
+const suffixes: List<Text> = ["Jr", "Jr.", "Sr", "Sr.", "II", "III", "2nd", "3rd", "4th"]
+
+const particles: List<Text> = [
+  "van", "von", "der", "den", "de", "del", "della", "di", "da", "dos", "du", "la", "le", "ten",
+  "ter",
+]
+
+const placeholders: List<Text> = ["", "anon", "anonymous", "etal", "noauthornameavailable"]
+
+// Whether this stands where a name would, but names nobody.
+pub fn is_placeholder(written: Str) -> Bool { placeholders.has(words.key(written)) }
+
+pub fn parse(written: Str) -> Name {
+  (surname, given) = split_name(written)
+  spelled_out = unicode.lower(surname)
+    .replace("ä", "ae")
+    .replace("ö", "oe")
+    .replace("ü", "ue")
+    .replace("ø", "oe")
+    .replace("å", "aa")
+
+  Name {
+    whole: words.key(written),
+    surname: words.key(surname),
+    surname_spelled_out: words.key(spelled_out),
+    given: given.flat_map(word => given_names(word)),
+  }
+}
+
+// Returns the surname, and the words of the given names.
+fn split_name(written: Str) -> (Text, List<Str>) {
+  (before, after) = written.cut(',')
+  if after is some(rest) {
+    // In "Berg, Jan van der", the particles belong to the surname.
+    given = name_words(rest.cut(',').0)
+    end = given.find_where(word => particles.has(word)) else given.size
+    return ((given[end..] + name_words(before)).join(" "), given[..end])
+  }
+
+  all = name_words(before)
+  if all.size < 2 { return (all.join(" "), []) }
+
+  // "van der Berg JA" or "Berg J. A."
+  if all.find_last_where(word => not is_initials(word)) is some(last) and last < all.size - 1 {
+    return (all[..last + 1].join(" "), all[last + 1..])
+  }
+
+  // "LEE J", where the surname could pass for initials too
+  if all[all.size - 1].size <= 2 and is_initials(all[all.size - 1]) and not all[0].has('.') {
+    return (all[0], all[1..])
+  }
+
+  // "Jan van der Berg"
+  start = all.find_where(word => particles.has(word)) else all.size - 1
+  (all[start..].join(" "), all[..start])
+}
+
+fn name_words(text: Str) -> List<Str> { text.words().filter(word => not suffixes.has(word)) }
+
+fn is_initials(word: Str) -> Bool {
+  word.chars.any(char => unicode.is_upper(char))
+    and not words.has_lower_case(word)
+    and word.split_in(ascii_set(".-")).all(piece => piece.char_count() <= 3)
+}
+
+fn given_names(word: Str) -> List<Text> {
+  if not is_initials(word) { return words.of(word) }
+  words.key(word).char_list().map(initial => "{initial}")
+}
+
+// Whether both could be one person's. A given name may be cut short or left out.
+pub fn Name.matches(self, other: Name) -> Bool {
+  if @whole == other.whole { return true }
+  if @surname != other.surname and @surname_spelled_out != other.surname_spelled_out {
+    return false
+  }
+
+  for at, name in @given {
+    other_name = other.given.get(at) else break
+    if not name.starts_with(other_name) and not other_name.starts_with(name) {
+      return @given.join("") == other.given.join("")  // "IAN" was taken for three initials.
+    }
+  }
+
+  true
+}
+
+// Whether both could be one paper's authors: the first is the same, and so are at least half of the
+// shorter list. Databases cut long lists short, and misspell the odd name.
+pub fn lists_match(a: [Name], b: [Name]) -> Bool {
+  (some(first_a), some(first_b)) = (a.first(), b.first()) else return false
+  first_a.matches(first_b) and 2 * min(count_found(a, b), count_found(b, a)) >= min(a.size, b.size)
+}
+
+fn count_found(names: [Name], among: [Name]) -> Int {
+  var found = 0
+  for at, name in names {
+    // Trying the same place first keeps a list of thousands quick.
+    is_in_place = among.get(at) is some(other) and name.matches(other)
+    if is_in_place or among.any(other => name.matches(other)) { found += 1 }
+  }
+
+  found
+}

@@ -1,0 +1,50 @@
+// Reduces text to the words that are compared, without case, accents, punctuation or markup.
+import html
+import text_search
+import unicode
+
+const style_tags: List<Text> = ["i", "b", "u", "em", "strong", "sub", "sup", "inf", "scp", "italic"]
+
+pub fn of(text: Str) -> List<Text> {
+  folded = text_search.fold(without_style_tags(html.unescape(text)))
+  var words = List<Text>(), word = ""
+  for char in folded.chars {
+    if char is '\'' | '’' { continue }  // Crohn's is one word.
+
+    if is_word_char(char) {
+      word.push_char(char)
+    } else if not word.is_empty() {
+      words.push(replace(edit word, ""))
+    }
+  }
+
+  if not word.is_empty() { words.push(word) }
+  words
+}
+
+// The words run together, so that "follow-up", "follow up" and "followup" are the same.
+pub fn key(text: Str) -> Text { of(text).join("") }
+
+// This keeps the vowel signs of scripts such as Devanagari, which aren't letters.
+fn is_word_char(char: Char) -> Bool {
+  if Int(char) < 128 { return char is 'a'..='z' | '0'..='9' }
+  not unicode.is_punctuation_or_symbol(char) and unicode.is_printable(char)
+}
+
+// Only known tags are removed, since "<5 or >65 years" is no tag.
+fn without_style_tags(take text: Text) -> Text {
+  if not text.has('<') { return text }
+
+  var plain = text.lower_ascii()
+  for tag in style_tags { plain = plain.replace("<{tag}>", "").replace("</{tag}>", "") }
+  plain
+}
+
+pub fn has_lower_case(text: Str) -> Bool { text.chars.any(char => unicode.is_lower(char)) }
+
+expect of("Crohn’s <i>Disease</i>: CO<SUB>2</SUB> &amp; naïve\u{a0}T‐cells")
+  == ["crohns", "disease", "co2", "naive", "t", "cells"]
+
+expect of("Aged <5 or >65") == ["aged", "5", "or", "65"]
+expect of("糖尿病，治疗") == ["糖尿病", "治疗"]
+expect key("दिल") != key("दाल")
