@@ -1,0 +1,126 @@
+// Splits an export into records and their tagged fields, and knows nothing of what the tags mean.
+
+pub table Format | title: Str | ends_with_er: Bool {
+  ris            | "RIS"      | true
+  narrow_ris     | "RIS"      | true  // with one space before the dash
+}
+
+// `lines` has the rest of the tag's own line, and then each line that continues it.
+pub data Field { tag: Str, lines: List<Str> }
+
+// `line` is where the record starts, counting from 1.
+pub data Record { format: Format, line: Size, fields: List<Field> }
+
+pub table Problem | message: Str {
+  unfinished      | "the record that starts here has no ER line, so the export may be cut short"
+  outside_record  | "this tag is outside any record, so the record's first line may be missing"
+  unknown_format  | "this isn't a RIS export"
+}
+
+pub data Damage { line: Size, problem: Problem }
+
+// Calls `handle` with each record in turn. Other text between records, such as a database's banner,
+// is skipped. A blank export is a search that found nothing.
+pub fn each_record(text: Str, handle: fn(Record)) {
+  var open: Record? = none, has_records = false
+  for index, raw_line in text.lines() {
+    line = raw_line.trim_prefix("\u{feff}").trim_end()  // Joined files have a mark for each.
+    if line.is_empty() { continue }
+
+    if edit open is some(record) {
+      if format_opened_by(line) == record.format {
+        fail Damage { line: record.line, problem: :unfinished }
+      }
+
+      if is_end(line) {
+        handle(record)
+        open = none
+      } else {
+        record.add_line(line)
+      }
+    } else if format_opened_by(line.trim_start()) is some(format) {
+      var record = Record { format, line: index + 1, fields: [] }
+      record.add_line(line.trim_start())
+      open = record
+      has_records = true
+    } else if is_end(line) or split_tag(:ris, line) is not none {
+      fail Damage { line: index + 1, problem: :outside_record }
+    }
+  }
+
+  if open is some(record) { fail Damage { line: record.line, problem: :unfinished } }
+  if not has_records and not text.is_blank() { fail Damage { line: 1, problem: :unknown_format } }
+}
+
+fn format_opened_by(line: Str) -> Format? {
+  if line.starts_with("TY  -") { return :ris }
+  if line.starts_with("TY - ") { return :narrow_ris }
+  none
+}
+
+fn is_end(line: Str) -> Bool { line == "ER  -" or line == "ER -" or line == "ER" }
+
+fn Record.add_line(edit self, line: Str) {
+  from line
+
+  if split_tag(@format, line) is some((tag, value)) {
+    @fields.push(Field { tag, lines: [value] })
+  } else {
+    edit field = @fields.last() else panic("a record's first line has a tag")
+    field.lines.push(line)
+  }
+}
+
+// A record's tags are spaced like its first, so a wrapped "HR - 0.8" in an abstract isn't a tag.
+fn split_tag(format: Format, line: Str) -> (Str, Str)? {
+  tag = line.cut(' ').0
+  rest = line[tag.size..]
+  value = match format {
+    :ris => try rest.strip_prefix("  -")
+    :narrow_ris => try rest.strip_prefix(" -")
+  }
+
+  if 2 <= tag.size <= 5 and is_tag(tag) { (tag, value.trim_start()) } else { none }
+}
+
+fn is_tag(text: Str) -> Bool {
+  text.get(0) is some('A'..='Z') and text.bytes.all(byte => byte is 'A'..='Z' | '0'..='9')
+}
+
+// The value as running text.
+pub fn Field.prose(self) -> Text { @values(" ", (_, _) => false).join("") }
+
+// The values of a list such as keywords, where a line that isn't indented is another item.
+pub fn Field.items(self) -> List<Text> { @values(" ", (_, line) => not is_indented(line)) }
+
+// Names may be wrapped, or listed one to a line.
+pub fn Field.names(self) -> List<Text> {
+  @values(" ", (name, line) => not is_indented(line) and line.has(',') and not name.ends_with(","))
+}
+
+// Links and DOIs have no spaces, so a wrapped one is joined without.
+pub fn Field.links(self) -> List<Text> {
+  @values("", (link, line) => {
+    start = line.trim_start()
+    start.contains("://") or (start.starts_with("10.") and start.has('/') and link.has('/'))
+  })
+}
+
+fn is_indented(line: Str) -> Bool { line.starts_with(" ") or line.starts_with("\t") }
+
+// `starts_another` is given the value so far and the next line.
+fn Field.values(self, separator: Str, starts_another: fn(Str, Str) -> Bool) -> List<Text> {
+  var values = List<Text>()
+  for line in @lines {
+    if line.is_blank() { continue }
+
+    if edit values.last() is some(value) and not starts_another(value, line) {
+      value.add(separator)
+      value.add(line.trim())
+    } else {
+      values.push(line.trim())
+    }
+  }
+
+  values
+}
