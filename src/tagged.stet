@@ -87,8 +87,8 @@ fn is_tag(text: Str) -> Bool {
   text.get(0) is some('A'..='Z') and text.bytes.all(byte => byte is 'A'..='Z' | '0'..='9')
 }
 
-// The value as running text.
-pub fn Field.prose(self) -> Text { @values(" ", (_, _) => false).join("") }
+// The one value of running text, or none if the field is blank.
+pub fn Field.prose(self) -> List<Text> { @values(" ", (_, _) => false) }
 
 // The values of a list such as keywords, where a line that isn't indented is another item.
 pub fn Field.items(self) -> List<Text> { @values(" ", (_, line) => not is_indented(line)) }

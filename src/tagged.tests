@@ -2,7 +2,7 @@
 fn outline(text: Str) -> List<Text> {
   var records = List<Text>()
   each_record(text, record => {
-    fields = record.fields.map(field => "{field.tag}={field.prose()}")
+    fields = record.fields.map(field => "{field.tag}={field.prose().join("+")}")
     records.push("{record.line}: {fields.join("|")}")
   })
 

@@ -1,0 +1,28 @@
+// A bibliographic record, whichever format it came from.
+import ./identifiers { Identifiers }
+import ./pages { Pages }
+
+pub type Year = Int where 1000 <= it <= 2999
+
+// A field that's carried along under its RIS tag, such as an abstract or a keyword.
+pub data Detail { tag: Text, value: Text }
+
+// An empty text is unknown.
+pub data Reference {
+  kind: Text = "",  // a RIS type, such as JOUR
+  ids: Identifiers = Identifiers {},
+  authors: List<Text> = [],
+  title: Text = "",
+  journal: Text = "",  // or the book or proceedings that it's in
+  year: Year? = none,
+  volume: Text = "",
+  issue: Text = "",
+  pages: Pages = Pages {},
+  details: List<Detail> = [],
+}
+
+pub fn is_whole_book(kind: Str) -> Bool { kind is "BOOK" | "EBOOK" | "EDBOOK" }
+
+pub fn values_of(details: [Detail], tag: Str) -> List<Text> {
+  details.filter(detail => detail.tag == tag).map(detail => detail.value)
+}
