@@ -1,6 +1,7 @@
 // What RIS's tags mean.
 import ./pages
 import ./reference { Detail, Reference, Year, is_whole_book, values_of }
+import ./ris_identifiers
 import ./tagged
 
 // Joins the lines of each field into its values.
@@ -20,6 +21,7 @@ fn values(field: tagged.Field) -> List<Text> {
 // Each step takes the fields that it understands, and what's left is carried along.
 pub fn to_reference(take fields: List<Detail>) -> Reference {
   kind = take_first(edit fields, ["TY"]).upper_ascii()
+  ids = ris_identifiers.take_from(edit fields, kind)
   authors = take_authors(edit fields)
   var title = take_first(edit fields, ["TI", "T1", "CT"])
   if title.is_empty() and is_whole_book(kind) { title = take_first(edit fields, ["BT"]) }
@@ -29,7 +31,18 @@ pub fn to_reference(take fields: List<Detail>) -> Reference {
   issue = take_first(edit fields, ["IS"])
   page_range = take_pages(edit fields)
   rest = rename_leftovers(fields, title, journal)
-  Reference { kind, authors, title, journal, year, volume, issue, pages: page_range, details: rest }
+  Reference {
+    kind,
+    ids,
+    authors,
+    title,
+    journal,
+    year,
+    volume,
+    issue,
+    pages: page_range,
+    details: rest,
+  }
 }
 
 // Removes and returns the first value of the first of these tags that has one.
@@ -122,7 +135,10 @@ pub fn write(reference: Reference) -> Text {
   add_field(edit out, "SP", if last.is_empty() { first + rest } else { first })
   if not last.is_empty() { add_field(edit out, "EP", last + rest) }
 
-  for detail in reference.details { add_field(edit out, detail.tag, detail.value) }
+  for detail in ris_identifiers.to_fields(reference.ids) + reference.details {
+    add_field(edit out, detail.tag, detail.value)
+  }
+
   out + "ER  - \n\n"
 }
 

@@ -30,3 +30,48 @@ expect rewritten("TY  - JOUR|SP  - 123|EP  - 9; quiz 130")
   == "TY  - JOUR|SP  - 123|EP  - 129; quiz 130"
 
 expect rewritten("TY  - JOUR|SP  - 123-9|EP  - 129") == "TY  - JOUR|SP  - 123|EP  - 129"
+
+test "a DOI is found in its own field or in a link" {
+  field =
+    each("DO  - 10.1/AB", "DO  - 10.1/a|  b", "UR  - https://doi.org/10.1/ab", "M3  - 10.1/ab")
+  expect read_one("TY  - JOUR|{field}").ids.doi == ["10.1/ab"]
+}
+
+expect read_one("TY  - JOUR|DO  - 10.1/b; 10.1/a").ids.doi == ["10.1/a", "10.1/b"]
+expect read_one("TY  - JOUR|DO  - 10.1/a|UR  - https://doi.org/10.1/b").ids.doi == ["10.1/a"]
+expect read_one("TY  - JOUR|N1  - Erratum in doi:10.1/b").ids.doi.is_empty()
+expect rewritten("TY  - JOUR|DO  - n/a") == "TY  - JOUR|N1  - DOI: n/a"
+
+test "a PMID is found where each database puts it" {
+  fields = each(
+    "AN  - 123|DB  - PubMed",
+    "AN  - 123|DP  - NLM",
+    "AN  - PMID:123",
+    "C2  - 123|DB  - Scopus",
+    "C5  - 123|DB  - Embase|DB  - Medline|AN  - 999",
+    "PM  - 123",
+    "N1  - PMID: 123|Publisher: X",
+    "UR  - https://pubmed.ncbi.nlm.nih.gov/123/",
+    "UR  - http://www.ncbi.nlm.nih.gov/pubmed/123?dopt=Abstract",
+  )
+
+  expect read_one("TY  - JOUR|{fields}").ids.pmid == ["123"]
+}
+
+expect read_one("TY  - JOUR|AN  - 123|C2  - 4|C5  - 5|DB  - CINAHL").ids.pmid.is_empty()
+
+test "an ISBN identifies a book, but not its chapters" {
+  numbers = each(
+    "0-306-40615-2 (pbk.)",
+    "9780306406157 (ISBN); 00284793 (ISSN)",
+    "0306406152 9780306406157",
+  )
+  expect read_one("TY  - BOOK|SN  - {numbers}").ids.isbn == ["9780306406157"]
+  expect read_one("TY  - CHAP|SN  - {numbers}").ids.isbn.is_empty()
+}
+
+test "identifiers are written so that they read back" {
+  lines = "TY  - BOOK|DO  - 10.1/a|AN  - PMID:123|C2  - PMC9|SN  - 0306406152"
+  expect rewritten(lines) == lines
+  expect read_one(lines).ids.pmcid == ["PMC9"]
+}

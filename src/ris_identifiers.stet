@@ -1,0 +1,91 @@
+// Where databases put identifiers in RIS, which has a tag for the DOI alone.
+import ./identifiers { Identifiers, Scheme }
+import ./reference { Detail, is_whole_book, values_of }
+
+// Removes the fields that hold just an identifier. Links, notes and ISBNs stay where they are.
+pub fn take_from(edit fields: List<Detail>, kind: Str) -> Identifiers {
+  databases = (values_of(fields, "DB") + values_of(fields, "DP")).join(" ").lower_ascii()
+  var ids = Identifiers {}
+  for field in replace(edit fields, []) {
+    scheme = scheme_of(field, databases)
+    if scheme is some(known) and add_each(edit ids, known, field.value) { continue }
+
+    // Something like "n/a" mustn't be written back as a DOI.
+    fields.push(if scheme == :doi { Detail { ..field, tag: "DOI" } } else { field })
+  }
+
+  for scheme in [Scheme.doi, Scheme.pmid] {
+    if not ids.values(scheme).is_empty() { continue }
+    if fields.filter_map(field => mentioned(scheme, field)).first() is some(value) {
+      ids.add(scheme, value)
+    }
+  }
+
+  if is_whole_book(kind) {
+    for numbers in values_of(fields, "SN") { _ = add_each(edit ids, :isbn, numbers) }
+  }
+
+  ids
+}
+
+// A bare number is a PMID only in the field that its database uses for one.
+fn scheme_of(field: Detail, databases: Str) -> Scheme? {
+  is_from_pubmed = ["pubmed", "medline", "nlm"].any(name => databases.contains(name))
+    and not databases.contains("embase")
+
+  match field.tag {
+    "DO" | "DOI" | "DI" => :doi
+    "PM" | "PMID" => :pmid
+    "PMC" | "PMCID" => :pmcid
+    "AN" | "C2" if field.value.starts_with("PMC") => :pmcid
+    "AN" if is_from_pubmed or field.value.starts_with("PMID") => :pmid
+    "C2" if databases.contains("scopus") => :pmid
+    "C5" if databases.contains("embase") => :pmid
+    else => none
+  }
+}
+
+// Adds every identifier in a list of them, and returns whether there was one.
+fn add_each(edit ids: Identifiers, scheme: Scheme, text: Str) -> Bool {
+  var found = List<Text>()
+  if scheme == :doi {
+    found = text.words().filter_map(word => identifiers.parse(scheme, word))
+  } else {
+    for piece in text.split_in(ascii_set(";,()")) {
+      if identifiers.parse(scheme, piece) is some(value) {
+        found.push(value)
+      } else if scheme == :isbn {
+        found.append(piece.words().filter_map(word => identifiers.parse(scheme, word)))
+      }
+    }
+  }
+
+  for value in found { ids.add(scheme, value) }
+  not found.is_empty()
+}
+
+// Finds the record's own identifier in a link or a note. One in the middle of a note is ignored,
+// since it's usually that of a comment or an erratum.
+fn mentioned(scheme: Scheme, field: Detail) -> Text? {
+  text = field.value
+  match (scheme, field.tag) {
+    (:doi, "UR" | "L2" | "L3" | "M3") if is_doi_or_its_link(text) => identifiers.parse(:doi, text)
+    (:pmid, "UR" | "L2") => {
+      path = text.cut_text("pubmed.ncbi.nlm.nih.gov/").1 else text.cut_text("nih.gov/pubmed/").1
+      identifiers.parse(:pmid, (try path).cut_in(ascii_set("/?")).0)
+    }
+    (:pmid, "N1") => identifiers.parse(:pmid, try (try text.strip_prefix("PMID:")).words().first())
+    else => none
+  }
+}
+
+fn is_doi_or_its_link(text: Str) -> Bool {
+  text.starts_with("10.") or text.starts_with("doi:") or text.contains("doi.org/")
+}
+
+// The fields that `take_from` reads these identifiers back from. An ISBN is still in its SN field.
+pub fn to_fields(ids: Identifiers) -> List<Detail> {
+  ids.doi.map(doi => Detail { tag: "DO", value: doi })
+    + ids.pmid.map(pmid => Detail { tag: "AN", value: "PMID:{pmid}" })
+    + ids.pmcid.map(pmcid => Detail { tag: "C2", value: pmcid })
+}
