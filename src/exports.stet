@@ -1,10 +1,15 @@
 // Reads the records of one export file.
-import ./reference { Reference }
 import ./ris
+import ./search { Hit }
 import ./tagged
 
-pub fn read(text: Str) -> List<Reference> {
-  var references = List<Reference>()
-  tagged.each_record(text, record => references.push(ris.to_reference(ris.details(record.fields))))
-  references
+pub fn read(file: Str, bytes: [u8]) -> List<Hit> {
+  text = bytes.utf8() else fail tagged.Damage { line: 1, problem: :unknown_format }
+  var hits = List<Hit>()
+  tagged.each_record(text, record => {
+    reference = ris.to_reference(ris.details(record.fields))
+    hits.push(Hit { reference, file, line: record.line })
+  })
+
+  hits
 }

@@ -1,7 +1,9 @@
 import ./exports
 
 // Reads one record, given its lines with | between them.
-fn read_one(lines: Str) -> Reference { exports.read("{lines}|ER  -".replace("|", "\n"))[0] }
+fn read_one(lines: Str) -> Reference {
+  exports.read("a.ris", "{lines}|ER  -".replace("|", "\n"))[0].reference
+}
 
 fn rewritten(lines: Str) -> Text {
   write(read_one(lines)).trim_suffix("\nER  - \n\n").replace("\n", "|")
