@@ -1,0 +1,157 @@
+// Whether two records are the same publication. A missed duplicate costs the researcher a second
+// look, but a wrong merge loses a paper, so these rules lean toward keeping records apart.
+import ./authors
+import ./identifiers { Identifiers, Scheme }
+import ./journals
+import ./pages
+import ./reference { Reference, Year, is_whole_book, values_of }
+import ./titles
+
+type Kind = article | book | chapter | conference_paper | thesis
+
+// All of a record that's compared.
+pub data Profile {
+  ids: Identifiers,
+  kind: Kind?,
+  title: titles.Title,
+  authors: List<authors.Name>,
+  journal_names: List<journals.Name>,
+  year: Year?,
+  volume: Text,
+  issue: Text,
+  pages: pages.Span,
+}
+
+pub fn profile(record: Reference) -> Profile {
+  journal_names =
+    (values_of(record.details, "J2") + [record.journal]).map(name => journals.parse(name))
+  Profile {
+    ids: record.ids,
+    kind: kind_of(record.kind),
+    title: titles.parse(record.title),
+    authors: record.authors
+      .filter(name => not authors.is_placeholder(name))
+      .map(name => authors.parse(name)),
+    journal_names: journal_names.filter(name => not name.words.is_empty()),
+    year: record.year,
+    volume: leading_number(record.volume),
+    issue: leading_number(record.issue),
+    pages: record.pages.span(),
+  }
+}
+
+fn kind_of(ris_type: Str) -> Kind? {
+  if is_whole_book(ris_type) { return :book }
+
+  match ris_type {
+    "JOUR" | "EJOUR" | "INPR" => :article
+    "CHAP" | "ECHAP" => :chapter
+    "CONF" | "CPAPER" => :conference_paper
+    "THES" => :thesis
+    else => none
+  }
+}
+
+// Databases agree on the 12 in "12 Suppl 1", but not on the rest.
+fn leading_number(text: Str) -> Text {
+  text[..text.bytes.skip(0, ascii_set("0123456789"))].trim_start_chars("0")
+}
+
+// Why two records are taken for one publication, from the strongest reason to the weakest.
+pub table Evidence  | text: Str {
+  pubmed_id         | "same PMID or PMCID"
+  doi               | "same DOI"
+  isbn              | "same ISBN and title"
+  title_and_pages   | "same title and pages"
+  similar_title     | "similar title with same authors and pages"
+  title_and_authors | "same title and authors"
+  title_and_journal | "same title, journal and year"
+  exact_copy        | "exact copy"
+}
+
+pub fn evidence(a: Profile, b: Profile) -> Evidence? {
+  if difference(a, b) is some(found) {
+    return if found == :identifiers { none } else { shared_identifier(a, b) }
+  }
+
+  shared_identifier(a, b) else same_description(a, b)
+}
+
+fn shared_identifier(a: Profile, b: Profile) -> Evidence? {
+  if share(a, b, :pmid) or share(a, b, :pmcid) { return :pubmed_id }
+  if share(a, b, :doi) and not are_unrelated(a, b) { return :doi }
+  if share(a, b, :isbn) and a.title.is_similar(b.title) { return :isbn }
+  none
+}
+
+fn share(a: Profile, b: Profile, scheme: Scheme) -> Bool {
+  a.ids.values(scheme).any(value => b.ids.values(scheme).has(value))
+}
+
+// A conference's abstracts often share one DOI. A title that differs by itself may be a
+// translation.
+fn are_unrelated(a: Profile, b: Profile) -> Bool {
+  not a.title.key.is_empty()
+    and not b.title.key.is_empty()
+    and not a.title.is_similar(b.title)
+    and (authors_differ(a, b) or disagree(a.pages.first, b.pages.first))
+}
+
+// This only looks for agreement, so it's for records with no `difference`.
+fn same_description(a: Profile, b: Profile) -> Evidence? {
+  same_authors = not a.authors.is_empty() and not b.authors.is_empty()
+  same_year = a.year is not none and a.year == b.year
+  same_pages = agree(a.pages.first, b.pages.first) and (same_year or agree(a.volume, b.volume))
+
+  if not a.title.is_same(b.title) {
+    is_similar = same_pages and same_authors and a.title.is_similar(b.title)
+    return if is_similar { :similar_title } else { none }
+  }
+
+  if same_pages and (same_authors or same_journal(a, b)) { return :title_and_pages }
+  if a.title.is_generic() or b.title.is_generic() { return none }
+  if same_authors { return :title_and_authors }
+  if same_year and same_journal(a, b) { :title_and_journal } else { none }
+}
+
+pub type Difference = identifiers | volume | issue | pages | year | authors | journal | kind
+
+// Returns something that both records state, and disagree on.
+pub fn difference(a: Profile, b: Profile) -> Difference? {
+  if a.ids.conflicts_with(b.ids) { return :identifiers }
+  if disagree(a.volume, b.volume) { return :volume }
+  if disagree(a.issue, b.issue) { return :issue }
+  if a.pages.conflicts_with(b.pages) { return :pages }
+
+  years_apart = if (a.year, b.year) is (some(x), some(y)) { (x - y).abs() } else { 0 }
+  if years_apart > 1 { return :year }
+  if authors_differ(a, b) { return :authors }
+
+  // The same place in print outweighs what databases are loose about.
+  if agree(a.pages.first, b.pages.first)
+      and (agree(a.volume, b.volume) or agree(a.pages.last, b.pages.last)) {
+    return none
+  }
+
+  // A journal may put a paper online the year before it's printed.
+  if years_apart == 1 and not same_journal(a, b) { return :year }
+  if not a.journal_names.is_empty() and not b.journal_names.is_empty() and not same_journal(a, b) {
+    return :journal
+  }
+
+  if a.kind is not none and b.kind is not none and a.kind != b.kind { :kind } else { none }
+}
+
+fn agree(a: Str, b: Str) -> Bool { not a.is_empty() and a == b }
+
+fn disagree(a: Str, b: Str) -> Bool { not a.is_empty() and not b.is_empty() and a != b }
+
+fn authors_differ(a: Profile, b: Profile) -> Bool {
+  not a.authors.is_empty()
+    and not b.authors.is_empty()
+    and not authors.lists_match(a.authors, b.authors)
+}
+
+fn same_journal(a: Profile, b: Profile) -> Bool {
+  a.journal_names.any(name => b.journal_names.any(other => name.matches(other)))
+}
