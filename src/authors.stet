@@ -100,8 +100,8 @@ pub fn Name.matches(self, other: Name) -> Bool {
 // Whether both could be one paper's authors: the first is the same, and so are at least half of the
 // shorter list. Databases cut long lists short, and misspell the odd name.
 pub fn lists_match(a: [Name], b: [Name]) -> Bool {
-  (some(first_a), some(first_b)) = (a.first(), b.first()) else return false
-  first_a.matches(first_b) and 2 * min(count_found(a, b), count_found(b, a)) >= min(a.size, b.size)
+  if a.is_empty() or b.is_empty() { return false }
+  a[0].matches(b[0]) and 2 * min(count_found(a, b), count_found(b, a)) >= min(a.size, b.size)
 }
 
 fn count_found(names: [Name], among: [Name]) -> Int {

@@ -155,3 +155,28 @@ fn authors_differ(a: Profile, b: Profile) -> Bool {
 fn same_journal(a: Profile, b: Profile) -> Bool {
   a.journal_names.any(name => b.journal_names.any(other => name.matches(other)))
 }
+
+// Whether these two records stop their groups from being joined on evidence about two others. A
+// sparse record can match two that are plainly different, and mustn't unite them.
+pub fn forbids_join(reason: Evidence, a: Profile, b: Profile) -> Bool {
+  match reason {
+    :pubmed_id => false
+    :doi | :isbn => are_unrelated(a, b)
+    :similar_title => difference(a, b) is not none or not a.title.is_similar(b.title)
+    :title_and_pages | :title_and_authors | :title_and_journal | :exact_copy => {
+      difference(a, b) is not none
+    }
+  }
+}
+
+// Two records with any `evidence` have one of these in common, so no others need to be compared.
+pub fn Profile.search_keys(self) -> List<Text> {
+  var keys = Scheme.all.flat_map(scheme => @ids.values(scheme).map(id => "{scheme.name} {id}"))
+  if not @title.is_generic() { keys.push("title {@title.key}") }
+  if not @title.key.is_empty() and not @pages.first.is_empty() {
+    keys.push("page {@pages.first} {@title.key}")
+    for outline in @title.outlines() { keys.push("outline {@pages.first} {outline}") }
+  }
+
+  keys
+}

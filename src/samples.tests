@@ -32,3 +32,39 @@ pub fn with_pmid(pmid: Str, record: Reference = paper()) -> Reference {
 pub fn on_pages(range: Str, record: Reference = paper()) -> Reference {
   Reference { ..record, pages: pages.parse(range) }
 }
+
+pub type Choice = u8 where it < 4
+
+// A record made of a few choices, so that generated ones often resemble each other.
+pub data Variant {
+  doi: Choice,
+  pmid: Choice,
+  title: Choice,
+  authors: Choice,
+  pages: Choice,
+  journal: Choice,
+  is_early: Bool,
+}
+
+pub fn Variant.record(self) -> Reference {
+  titles = [
+    paper().title,
+    "Sleep in shift workers",
+    "Sleep in shift workers: a randomized trial",
+    "Editorial",
+  ]
+  authors = ["Ames, Ann;Bell, Bo", "Ames A;Bell B;Cox C", "Bell B;Ames A", ""]
+  Reference {
+    ..if @is_early { Reference { ..early_paper(), year: 2019 } } else { paper() },
+    ids: Identifiers {
+      doi: if @doi < 2 { [] } else { ["10.1/{@doi}"] },
+      pmid: if @pmid < 2 { [] } else { ["{@pmid}"] },
+    },
+    title: titles[@title],
+    authors: authors[@authors].split(';')
+      .filter(name => not name.is_empty())
+      .map(name => copy name),
+    pages: pages.parse(["1123-9", "1123", "7-9", ""][@pages]),
+    journal: ["Journal of Sleep Research", "J Sleep Res", "Sleep", ""][@journal],
+  }
+}

@@ -1,0 +1,93 @@
+// Finds the records that are copies of one publication.
+import ./groups { Groups, is_partition }
+import ./identifiers { are_different }
+import ./matching { Evidence, Profile }
+import ./reference { Reference }
+
+// A reason to take two records, given by position, for one publication.
+pub data Link { earlier: Size, later: Size, evidence: Evidence }
+
+// `groups` has the records of each publication, in the order they were read.
+pub data Findings { groups: List<List<Size>> }
+
+pub fn find(records: [Reference]) -> Findings {
+  claim is_partition(result.groups, records.size)
+  claim every group in result.groups {
+    every a in group {
+      every b in group { not are_different(records[a].ids, records[b].ids) }
+    }
+  }
+
+  profiles = records.map(record => matching.profile(record))
+  (distinct, repeats) = set_aside_repeats(records, profiles)
+  var grouped = Groups(records.map(record => record.ids))
+  for link in find_links(profiles, distinct) {
+    if may_join(grouped, profiles, link) { grouped.join(link.earlier, link.later) }
+  }
+
+  for link in repeats { grouped.join(link.earlier, link.later) }
+  Findings { groups: grouped.list() }
+}
+
+// A record with the same profile as an earlier one goes wherever that goes, and isn't compared with
+// any other. If the profile says too little to match even itself, the whole record has to be equal.
+fn set_aside_repeats(records: [Reference], profiles: [Profile]) -> (List<Size>, List<Link>) {
+  var distinct = List<Size>(), repeats = List<Link>()
+  var first_with_profile = Map<Profile, Size>(), first_copy = Map<Reference, Size>()
+  for record, profile in profiles {
+    evidence = matching.evidence(profile, profile)
+    first: Size = if evidence is none {
+      first_copy.get_or_insert(records[record], record)
+    } else {
+      first_with_profile.get_or_insert(profile, record)
+    }
+
+    if first == record {
+      distinct.push(record)
+    } else {
+      repeats.push(Link { earlier: first, later: record, evidence: evidence else :exact_copy })
+    }
+  }
+
+  (distinct, repeats)
+}
+
+// Returns the strongest links first, so that a record that could go two ways follows the stronger.
+fn find_links(profiles: [Profile], distinct: [Size]) -> List<Link> {
+  var links = List<Link>()
+  each_candidate_pair(profiles, distinct, (earlier, later) => {
+    if matching.evidence(profiles[earlier], profiles[later]) is some(evidence) {
+      links.push(Link { earlier, later, evidence })
+    }
+  })
+
+  links.sort_by(link => (Int(link.evidence), link.earlier, link.later))
+  links
+}
+
+// Visits each pair that has a search key in common, once.
+fn each_candidate_pair(profiles: [Profile], distinct: [Size], visit: fn(Size, Size)) {
+  var holders = Map<Text, List<Size>>(), last_paired_with = List<Size?>.filled(profiles.size, none)
+  for later in distinct {
+    last_paired_with[later] = later
+    for key in profiles[later].search_keys() {
+      edit others = holders.get_or_insert(key, [])
+      for earlier in others {
+        if last_paired_with[earlier] == later { continue }
+        last_paired_with[earlier] = later
+        visit(earlier, later)
+      }
+
+      others.push(later)
+    }
+  }
+}
+
+fn may_join(grouped: Groups, profiles: [Profile], link: Link) -> Bool {
+  if grouped.are_together(link.earlier, link.later) { return false }
+
+  others = grouped.records_with(link.later)
+  not grouped.records_with(link.earlier).any(a => {
+    others.any(b => matching.forbids_join(link.evidence, profiles[a], profiles[b]))
+  })
+}

@@ -1,0 +1,49 @@
+import ./samples { Variant, early_paper, on_pages, paper, with_doi, with_pmid }
+
+fn grouping(records: [Reference]) -> List<List<Size>> { find(records).groups }
+
+expect grouping([]).is_empty()
+
+test "two DOIs stay apart wherever the record that resembles both comes" {
+  expect grouping([paper(), with_doi("a"), with_doi("b")]) == [[0, 1], [2]]
+  expect grouping([with_doi("a"), paper(), with_doi("b")]) == [[0, 1], [2]]
+  expect grouping([with_doi("a"), with_doi("b"), paper()]) == [[0, 2], [1]]
+}
+
+test "a record that resembles two joins the closer one" {
+  expect grouping([with_doi("a", early_paper()), paper(), with_doi("b")]) == [[0], [1, 2]]
+}
+
+test "identifiers of two schemes connect records that have nothing in common" {
+  blank = Reference {}
+  both = with_pmid("1", with_doi("a", blank))
+  expect grouping([with_doi("a", blank), with_pmid("1", blank), both]) == [[0, 1, 2]]
+}
+
+test "a sparse record doesn't unite two that differ" {
+  expect grouping([on_pages("1-5"), early_paper(), on_pages("7-9")]) == [[0, 1], [2]]
+
+  other_abstract = Reference { title: "Diet in old age", authors: ["Cox C"] }
+  expect grouping([with_doi("a"), with_doi("a", Reference {}), with_doi("a", other_abstract)])
+    == [[0, 1], [2]]
+
+  titles: List<Text> = ["Sleep: part 1", "Sleep", "Sleep: part 2"]
+  expect grouping(titles.map(title => Reference { ..paper(), title })) == [[0, 1], [2]]
+}
+
+test "records that say little are merged only if they're exact copies" {
+  note = Reference { title: "Editorial", year: 2020 }
+  expect grouping([note, Reference { ..note, title: "EDITORIAL" }, note]) == [[0, 2], [1]]
+}
+
+test "the search keys miss no pair that matches" (a: Variant, b: Variant) {
+  profiles = [a, b].map(variant => matching.profile(variant.record()))
+  expect find_links(profiles, [0, 1]).map(link => link.evidence).first()
+    == matching.evidence(profiles[0], profiles[1])
+}
+
+test "reading everything twice finds no more publications" (variants: List<Variant>) {
+  once = variants.map(variant => variant.record())
+  expect grouping(once + once).map(group => group.filter(record => record < once.size))
+    == grouping(once)
+}
