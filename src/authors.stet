@@ -114,3 +114,83 @@ fn count_found(names: [Name], among: [Name]) -> Int {
 
   found
 }
+
+// Builds the fullest list. It's the longest one as it stands, with names spelled out from the
+// others.
+pub fn fullest_list(lists: [List<Text>]) -> List<Text> {
+  require lists.size > 0
+  claim any longest in lists {
+    has_order_of(result, longest)
+      and every list in lists { count_named(list) <= count_named(longest) }
+  }
+
+  // No name is made up, or moved from the place where a record had it.
+  claim every at, name in result {
+    any list in lists { at < list.size and list[at] == name }
+  }
+
+  longest = lists[longest_list(lists)]
+  names = spell_out(longest, lists)
+  prove has_order_of(names, longest)
+  names
+}
+
+fn spell_out(longest: [Text], lists: [List<Text>]) -> List<Text> {
+  claim has_order_of(result, longest)
+  claim every at, name in result {
+    name == longest[at] or any list in lists { at < list.size and list[at] == name }
+  }
+
+  parsed = longest.map(name => parse(name))
+  var names = copy longest
+  for list in lists {
+    invariant has_order_of(names, longest)
+
+    for at, name in list {
+      invariant has_order_of(names, longest)
+
+      if at >= names.size { break }
+      if fullness(name) <= fullness(names[at]) or not could_be(name, longest[at]) { continue }
+
+      // With two Wang Ys, a list that skips an author could put Wang Yi in Wang Yu's place.
+      fuller = parse(name)
+      if parsed.count(other => fuller.matches(other)) == 1 { names[at] = name }
+    }
+  }
+
+  names
+}
+
+// Whether `names` has the same people as `original`, in the same places.
+pub spec fn has_order_of(names: [Text], original: [Text]) -> Bool {
+  names.size == original.size
+    and every at, name in names { name == original[at] or could_be(name, original[at]) }
+}
+
+pub fn could_be(a: Str, b: Str) -> Bool { parse(a).matches(parse(b)) }
+
+pub fn count_named(list: [Text]) -> Int { list.count(name => not is_placeholder(name)) }
+
+fn longest_list(lists: [List<Text>]) -> Size {
+  require lists.size > 0
+  claim result < lists.size
+  claim every list in lists { count_named(list) <= count_named(lists[result]) }
+
+  var best: Size = 0
+  for at, list in lists {
+    (count, best_count) = (count_named(list), count_named(lists[best]))
+    if count > best_count
+        or (count == best_count and list_fullness(list) > list_fullness(lists[best])) {
+      best = at
+    }
+  }
+
+  best
+}
+
+fn list_fullness(list: [Text]) -> (Int, Bool, Int) { fullness(list.join(" ")) }
+
+// More letters come first, then lower case, and then accents and punctuation.
+fn fullness(name: Str) -> (Int, Bool, Int) {
+  (words.key(name).size, words.has_lower_case(name), name.size)
+}

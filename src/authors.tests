@@ -54,3 +54,25 @@ expect not same_list(
 )
 
 expect not lists_match([], [])
+
+fn fullest(lists: [Str]) -> Text {
+  fullest_list(lists.map(list => list.split(';').map(name => copy name))).join(";")
+}
+
+test "the longest list gives the order, and the others spell out its names" {
+  expect fullest(["Zorn, Zoe;Müller, M.;et al.", "Zorn Z;Muller M;Ames A"])
+    == "Zorn, Zoe;Müller, M.;Ames A"
+  expect fullest(["ZORN, ZOE;Ames, Ann", "Zorn, Zoe;Ames A"]) == "Zorn, Zoe;Ames, Ann"
+}
+
+test "lists that disagree are never interleaved" {
+  expect fullest(["Bell, Bo;Ames, Ann", "Ames A;Bell B;Cox C"]) == "Ames A;Bell B;Cox C"
+}
+
+test "a name that could be either of two authors replaces neither" {
+  expect fullest(["Ames A;Wang Y;Wang Y", "Ames, Ann;Wang, Yi"]) == "Ames, Ann;Wang Y;Wang Y"
+}
+
+test "a real name beats a placeholder" {
+  expect fullest(["[No author name available]", "Li X"]) == "Li X"
+}
