@@ -46,7 +46,7 @@ pub fn Groups.join(edit self, a: Size, b: Size) {
 
   // Moving the smaller group keeps the whole job to n log n steps.
   if @members[stays].size < @members[moves].size { swap(edit stays, edit moves) }
-  @known[stays] = @known[stays].filled_from(@known[moves])
+  @known[stays].fill_from(copy @known[moves])
   moved = replace(edit @members[moves], [])
   for record in moved { @group_of[record] = stays }
   @members[stays].extend(moved)

@@ -62,16 +62,14 @@ pub fn Identifiers.conflicts_with(self, other: Identifiers) -> Bool {
 fn disagree(a: [Text], b: [Text]) -> Bool { not a.is_empty() and not b.is_empty() and a != b }
 
 // Takes from `other` the schemes that are unknown here.
-pub fn Identifiers.filled_from(self, other: Identifiers) -> Identifiers {
-  claim covers(result, self)
-  claim if not are_different(self, other) { covers(result, other) }
+pub fn Identifiers.fill_from(edit self, other: Identifiers) {
+  claim covers(self, old self)
+  claim if not are_different(old self, other) { covers(self, other) }
 
-  Identifiers {
-    doi: if @doi.is_empty() { other.doi } else { @doi },
-    pmid: if @pmid.is_empty() { other.pmid } else { @pmid },
-    pmcid: if @pmcid.is_empty() { other.pmcid } else { @pmcid },
-    isbn: if @isbn.is_empty() { other.isbn } else { @isbn },
-  }
+  if @doi.is_empty() { @doi = other.doi }
+  if @pmid.is_empty() { @pmid = other.pmid }
+  if @pmcid.is_empty() { @pmcid = other.pmcid }
+  if @isbn.is_empty() { @isbn = other.isbn }
 }
 
 // Returns the one spelling that identifiers are compared by, or none if the text isn't one.

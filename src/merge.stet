@@ -1,0 +1,130 @@
+// Builds the fullest record of a publication from its copies. On a tie, the earlier copy wins.
+import unicode
+import ./authors { has_order_of }
+import ./identifiers { Identifiers, are_different, covers }
+import ./pages { Pages }
+import ./reference { Detail, Reference, values_of }
+import ./titles
+import ./words
+
+pub fn fullest(copies: [Reference]) -> Reference {
+  require copies.size > 0
+  proved require every a in copies {
+    every b in copies { not are_different(a.ids, b.ids) }
+  }
+
+  claim every each in copies { covers(result.ids, each.ids) }
+  claim any each in copies { has_order_of(result.authors, each.authors) }
+
+  if copies.size == 1 { return copies[0] }
+
+  title = fullest_title(copies)
+  year = best(copies, each => (each.year is not none, citation_rank(each))).year
+  Reference {
+    kind: best(copies, each => (each.kind != "", each.kind != "GEN", citation_rank(each))).kind,
+    ids: all_identifiers(copies),
+    authors: authors.fullest_list(copies.map(each => each.authors)),
+    title,
+    journal: best(copies, each => text_rank(each.journal, words.key(each.journal))).journal,
+    year,
+    volume: best(copies, each => (each.volume != "", citation_rank(each))).volume,
+    issue: best(copies, each => (each.issue != "", citation_rank(each))).issue,
+    pages: fullest_pages(copies),
+    details: fullest_details(copies, title, year),
+  }
+}
+
+fn best<K: Ordered + Copy>(copies: [Reference], rank: fn(Reference) -> K) -> read Reference {
+  copies.max_by(rank) else panic("a publication has at least one copy")
+}
+
+fn all_identifiers(copies: [Reference]) -> Identifiers {
+  proved require every a in copies {
+    every b in copies { not are_different(a.ids, b.ids) }
+  }
+
+  claim every each in copies { covers(result, each.ids) }
+
+  var ids = Identifiers {}
+  for at, each in copies {
+    invariant every other in copies { not are_different(ids, other.ids) }
+    invariant every done in copies[..at] { covers(ids, done.ids) }
+
+    ids.fill_from(each.ids)
+  }
+
+  ids
+}
+
+// The copy that knows its place in print is the final version, so its year and pages are right.
+fn citation_rank(record: Reference) -> (Bool, Bool, Bool) {
+  (record.volume != "", record.pages.first != "", record.issue != "")
+}
+
+// More letters come first, and then text that isn't all capitals.
+fn text_rank(text: Str, key: Str) -> (Int, Bool, Bool) {
+  (key.size, words.has_lower_case(text), text != "")
+}
+
+fn fullest_title(copies: [Reference]) -> Text {
+  best(copies, each => text_rank(each.title, titles.parse(each.title).key)).title
+}
+
+fn fullest_pages(copies: [Reference]) -> Pages {
+  first = best(copies, each => (each.pages.first != "", citation_rank(each))).pages.span().first
+  best(copies, each => {
+    span = each.pages.span()
+    (each.pages.first != "", span.first == first, span.last != "", each.pages.rest.size)
+  }).pages
+}
+
+fn fullest_details(copies: [Reference], title: Str, year: reference.Year?) -> List<Detail> {
+  all = copies.flat_map(each => each.details) + other_titles(copies, title)
+  var details = List<Detail>()
+  for tag in Set.of(all.map(detail => detail.tag)) {
+    values = match tag {
+      "A2" | "A3" | "A4" | "ED" =>
+        authors.fullest_list(copies.map(each => values_of(each.details, tag)))
+      "KW" | "N1" | "SN" | "AN" | "DB" | "DP" | "M3" | "J2" | "TT" => {
+        without_repeats(values_of(all, tag), value => unicode.lower(value))
+      }
+      "UR" | "L1" | "L2" | "L3" | "L4" => without_repeats(values_of(all, tag), link => link)
+      else => longest_values(copies, tag, year)
+    }
+
+    for value in values { details.push(Detail { tag, value }) }
+  }
+
+  details
+}
+
+// Copies with one identifier may give the title in two languages.
+fn other_titles(copies: [Reference], title: Str) -> List<Detail> {
+  chosen = titles.parse(title)
+  copies
+    .filter(
+      each => each.title != ""
+        and each.title != title
+        and not chosen.is_similar(titles.parse(each.title))
+    )
+    .map(each => Detail { tag: "TT", value: each.title })
+}
+
+fn without_repeats(values: [Text], key: fn(Str) -> Text) -> List<Text> {
+  var seen = Set<Text>(), kept = List<Text>()
+  for value in values {
+    if seen.add(key(value)) { kept.push(value) }
+  }
+
+  kept
+}
+
+// Takes all of one copy's values, so that two wordings of an abstract don't both appear.
+fn longest_values(copies: [Reference], tag: Str, year: reference.Year?) -> List<Text> {
+  chosen = best(copies, each => {
+    size = values_of(each.details, tag).sum(value => value.size)
+    (size > 0, tag != "DA" or each.year == year, size)
+  })
+
+  values_of(chosen.details, tag)
+}

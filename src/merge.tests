@@ -1,0 +1,85 @@
+import ./samples { Variant, early_paper, on_pages, paper, with_doi, with_pmid }
+
+fn with_details(pairs: [(Str, Str)], record: Reference = paper()) -> Reference {
+  Reference { ..record, details: pairs.map(((tag, value)) => Detail { tag, value }) }
+}
+
+test "each field comes from the copy that has the most of it" {
+  short = Reference {
+    ..with_doi("a", on_pages("1123")),
+    authors: ["Ames A", "Bell B"],
+    journal: "J Sleep Res",
+  }
+
+  early = Reference {
+    ..with_pmid("1", early_paper()),
+    kind: "GEN",
+    year: 2019,
+    title: "SLEEP IN SHIFT WORKERS: A RANDOMISED TRIAL",
+  }
+
+  pages_only = Reference { title: "Sleep in shift workers", pages: paper().pages }
+
+  var copies = [early, short, pages_only]
+  copies.swap(0, each(0..3))
+  expect fullest(copies) == with_doi("a", with_pmid("1"))
+}
+
+test "the final version's pages and date replace the early one's" {
+  early =
+    with_details([("DA", "2019/12/24")], Reference { ..on_pages("1-9", early_paper()), year: 2019 })
+  final = with_details([("DA", "2020/03")], on_pages("e77"))
+  expect fullest([early, final]) == final
+}
+
+test "keywords and links are pooled, and the longest abstract is kept" {
+  first =
+    with_details([("AB", "Short."), ("KW", "Sleep"), ("UR", "http://a.example/x"), ("A2", "Cox C")])
+  second = with_details([
+    ("KW", "sleep"),
+    ("KW", "Work"),
+    ("AB", "Much longer."),
+    ("UR", "http://a.example/X"),
+    ("A2", "Cox, Cy"),
+    ("LA", "eng"),
+  ])
+  expect fullest([first, second]) == with_details([
+    ("AB", "Much longer."),
+    ("KW", "Sleep"),
+    ("KW", "Work"),
+    ("UR", "http://a.example/x"),
+    ("UR", "http://a.example/X"),
+    ("A2", "Cox, Cy"),
+    ("LA", "eng"),
+  ])
+}
+
+test "a title in another language is kept" {
+  expect fullest([Reference { ..paper(), title: "Schlaf" }, paper()])
+    == with_details([("TT", "Schlaf")])
+}
+
+test "nothing is blank that a copy had, and nothing is made up" (
+  variants: List<Variant>,
+  odd: Reference,
+) {
+  records = variants.map(variant => variant.record())
+    + [Reference { ..odd, details: odd.details.filter(detail => detail.value != "") }]
+  copies = records.map(record => Reference { ..record, ids: Identifiers {} })
+  merged = fullest(copies)
+
+  fields = texts(merged)
+  for at, value in fields {
+    expect copies.any(each => texts(each)[at] == value)
+    expect value != "" or copies.all(each => texts(each)[at] == "")
+  }
+
+  for each in copies {
+    for detail in each.details { expect merged.details.any(kept => kept.tag == detail.tag) }
+  }
+}
+
+fn texts(record: Reference) -> List<Text> {
+  year = if record.year is some(known) { "{known}" } else { "" }
+  [record.kind, record.title, record.journal, year, record.volume, record.issue, record.pages.first]
+}
