@@ -1,6 +1,6 @@
 // Reads the records of one export file.
 import ./ris
-import ./search { Hit }
+import ./search { Hit, Source }
 import ./tagged
 
 pub fn read(file: Str, bytes: [u8]) -> List<Hit> {
@@ -8,7 +8,7 @@ pub fn read(file: Str, bytes: [u8]) -> List<Hit> {
   var hits = List<Hit>()
   tagged.each_record(text, record => {
     reference = ris.to_reference(ris.details(record.fields))
-    hits.push(Hit { reference, file, line: record.line })
+    hits.push(Hit { reference, source: Source { file, line: record.line } })
   })
 
   hits

@@ -2,19 +2,22 @@
 import cli
 import io
 import system
+import ./bibliography
 import ./exports
 import ./ris
-import ./search { Hit, Search }
+import ./search { Hit, Searches }
 import ./tagged
+import ./tally
 
-// Merges the exports of literature searches into one RIS bibliography, without duplicates.
+// Merges the exports of literature searches into one RIS bibliography without duplicates, and
+// prints how the searches overlapped.
 // Each SEARCH is an export file, or a folder of them if the search was exported in batches.
 data Options {
-  searches: Searches,
+  searches: SearchFiles,
   out: cli.File?,  // where to write the bibliography, in place of standard output
 }
 
-type Searches = List<cli.File> where it.size > 0
+type SearchFiles = List<cli.File> where it.size > 0
 
 Options is cli.Cli { searches as "SEARCH", out as "-o --out FILE" }
 
@@ -48,10 +51,10 @@ fn read_hits(given: cli.File) -> List<Hit> {
   hits
 }
 
-fn read_searches(given: [cli.File]) -> List<Search> {
-  var searches = List<Search>()
+fn read_searches(given: [cli.File]) -> Searches {
+  var searches = Searches()
   for at, name in search.names(given.map(file => "{file}")) {
-    searches.push(Search { name, hits: read_hits(given[at]) })
+    searches.add(name, read_hits(given[at]))
   }
 
   searches
@@ -71,6 +74,9 @@ fn check_output(output: Path?, searches: [cli.File]) {
 }
 
 fn run(options: Options) {
+  // Nothing is written until every export has been read.
+  claim before write_results(_, _) { check_output returned _ and read_searches returned _ }
+
   searches = {
     check_output(options.out?.path(), options.searches)
     read_searches(options.searches)
@@ -78,13 +84,20 @@ fn run(options: Options) {
     fail Failure { fault: :bad_argument, message: e.unquoted() }
   }
 
-  io.save_or_print(options.out?.path(), add => {
-    for each_search in searches {
-      for hit in each_search.hits { add(ris.write(hit.reference)) }
-    }
-  }) catch e {
+  write_results(options, searches) catch e {
     fail Failure { fault: :write_failed, message: e.unquoted() }
   }
+}
+
+fn write_results(options: Options, searches: Searches) {
+  merged = bibliography.build(searches.records, searches.search_of, searches.names.size)
+  io.save_or_print(options.out?.path(), add => {
+    for entry in merged.entries { add(ris.write(entry)) }
+  })
+
+  // The tables mustn't end up inside the bibliography.
+  report = tally.report(searches.names, merged.tally, merged.overlap)
+  if options.out is none { io.print_error(report.trim_end()) } else { io.write_stdout(report) }
 }
 
 fn main() -> u8 {

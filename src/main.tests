@@ -33,6 +33,37 @@ test "the bibliography goes to standard output or a file" with scenarios {
   })
 }
 
+test "duplicates are merged, and the tables go wherever the bibliography doesn't" with scenarios {
+  tables = """
+    Search     Read  Repeats  Found earlier  Kept  Only here
+    1 a           1        0              0     1          0
+    2 batches     2        0              1     1          1
+    Total         3        0              1     2          1
+
+    Found by both  1  2
+    1 a            1  1
+    2 batches      1  2
+
+    3 records read = 2 kept + 1 duplicate removed
+
+    """
+
+  with_tool(() => {
+    expect run_command("a.ris batches") == CommandResult { stdout: sleep + diet, stderr: tables }
+    expect run_command("a.ris batches -o all.ris") == CommandResult { stdout: tables }
+    expect read_file("all.ris") == sleep + diet
+  })
+}
+
+test "a search may find nothing" with scenarios {
+  with_tool(() => {
+    write_file("none.ris", "")
+    expect run_command("none.ris -o all.ris").stdout
+      .ends_with("0 records read = 0 kept + 0 duplicates removed\n")
+    expect read_file("all.ris") == ""
+  })
+}
+
 test "a folder is one search" with scenarios {
   with_tool(() => { expect run_command("batches").stdout == diet + sleep })
 }

@@ -1,10 +1,30 @@
-// What one literature search brought back.
+// What the literature searches brought back.
 import ./reference { Reference }
 
 // A record, and where it was read.
-pub data Hit { reference: Reference, file: Text, line: Size }
+pub data Hit { reference: Reference, source: Source }
 
-pub data Search { name: Text, hits: List<Hit> }
+pub data Source { file: Text, line: Size }
+
+// The records of all the searches, in the order they were read.
+pub type Searches {
+  pub readonly names: List<Text> = [],
+  pub readonly records: List<Reference> = [],
+  pub readonly search_of: List<Size> = [],  // by record
+  pub readonly sources: List<Source> = [],  // by record
+}
+
+pub fn Searches.new() -> Searches { Searches {} }
+
+pub fn Searches.add(edit self, name: Str, take hits: List<Hit>) {
+  for hit in take hits {
+    @records.push(take hit.reference)
+    @search_of.push(@names.size)
+    @sources.push(hit.source)
+  }
+
+  @names.push(name)
+}
 
 // Names each search after its file or folder. Those that would share a name keep their whole paths.
 pub fn names(paths: [Text]) -> List<Text> {

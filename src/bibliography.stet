@@ -1,0 +1,73 @@
+// The whole job on plain values: from the records that were read to the records that are kept.
+import ./authors { has_order_of }
+import ./duplicates { Findings }
+import ./groups { is_partition }
+import ./identifiers { are_different, covers }
+import ./merge
+import ./reference { Reference }
+import ./tally { Overlap, Tally }
+
+// Each entry is made from the group of records in the same place in `findings.groups`.
+pub data Bibliography {
+  entries: List<Reference>,
+  findings: Findings,
+  tally: Tally,
+  overlap: Overlap,
+}
+
+// `search_of` says which search each record came from.
+pub fn build(records: [Reference], search_of: [Size], search_count: Size) -> Bibliography {
+  require search_of.size == records.size
+
+  // Every record goes into exactly one entry.
+  claim is_partition(result.findings.groups, records.size)
+  claim result.entries.size == result.findings.groups.size
+
+  // Records with different identifiers are never merged, whatever else is in their group.
+  claim every group in result.findings.groups {
+    every a in group {
+      every b in group { not are_different(records[a].ids, records[b].ids) }
+    }
+  }
+
+  claim every at, entry in result.entries { stands_for(entry, result.findings.groups[at], records) }
+
+  // The records kept plus the duplicates removed equal the records read.
+  claim result.tally.total.kept == result.entries.size
+  claim result.tally.total.read == records.size
+  claim result.entries.size + result.tally.total.removed() == records.size
+
+  findings = duplicates.find(records)
+  var entries = List<Reference>()
+  for done, group in findings.groups {
+    invariant entries.size == done
+    invariant every at, entry in entries { stands_for(entry, findings.groups[at], records) }
+
+    entries.push(merge_group(group, records))
+  }
+
+  Bibliography {
+    entries,
+    tally: tally.count(findings.groups, search_of, search_count),
+    overlap: tally.overlap(findings.groups, search_of, search_count),
+    findings,
+  }
+}
+
+// The entry has every identifier of the group's records, and the authors of one of them in order.
+pub spec fn stands_for(entry: Reference, group: [Size], records: [Reference]) -> Bool {
+  (every record in group {
+    record < records.size and covers(entry.ids, records[record].ids)
+  }) and any record in group { has_order_of(entry.authors, records[record].authors) }
+}
+
+fn merge_group(group: [Size], records: [Reference]) -> Reference {
+  proved require group.size > 0 and every record in group { record < records.size }
+  proved require every a in group {
+    every b in group { not are_different(records[a].ids, records[b].ids) }
+  }
+
+  claim stands_for(result, group, records)
+
+  merge.fullest(group.map(record => records[record]))
+}
