@@ -1,4 +1,6 @@
 // Reads the records of one export file.
+import ./medline
+import ./reference { Detail }
 import ./ris
 import ./search { Hit, Source }
 import ./tagged
@@ -7,9 +9,16 @@ pub fn read(file: Str, bytes: [u8]) -> List<Hit> {
   text = bytes.utf8() else fail tagged.Damage { line: 1, problem: :unknown_format }
   var hits = List<Hit>()
   tagged.each_record(text, record => {
-    reference = ris.to_reference(ris.details(record.fields))
+    reference = ris.to_reference(as_ris(record))
     hits.push(Hit { reference, source: Source { file, line: record.line } })
   })
 
   hits
+}
+
+fn as_ris(record: tagged.Record) -> List<Detail> {
+  match record.format {
+    :ris | :narrow_ris => ris.details(record.fields)
+    :medline => medline.as_ris(record)
+  }
 }

@@ -9,6 +9,11 @@ pub fn details(fields: [tagged.Field]) -> List<Detail> {
   fields.flat_map(field => values(field).map(value => Detail { tag: field.tag, value }))
 }
 
+// The values of another format's field, under the RIS tag that means the same.
+pub fn renamed(field: tagged.Field, tag: Str) -> List<Detail> {
+  details([tagged.Field { ..field, tag }])
+}
+
 fn values(field: tagged.Field) -> List<Text> {
   match field.tag {
     "AU" | "A1" | "A2" | "A3" | "A4" | "ED" => field.names()

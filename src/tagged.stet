@@ -1,8 +1,10 @@
 // Splits an export into records and their tagged fields, and knows nothing of what the tags mean.
 
-pub table Format | title: Str | ends_with_er: Bool {
-  ris            | "RIS"      | true
-  narrow_ris     | "RIS"      | true  // with one space before the dash
+// Without an ER line, a record ends where the next one starts.
+pub table Format | ends_with_er: Bool {
+  ris            | true
+  narrow_ris     | true  // with one space before the dash
+  medline        | false
 }
 
 // `lines` has the rest of the tag's own line, and then each line that continues it.
@@ -14,7 +16,8 @@ pub data Record { format: Format, line: Size, fields: List<Field> }
 pub table Problem | message: Str {
   unfinished      | "the record that starts here has no ER line, so the export may be cut short"
   outside_record  | "this tag is outside any record, so the record's first line may be missing"
-  unknown_format  | "this isn't a RIS export"
+  second_title    | "this is a second title, so its record's first line may be missing"
+  unknown_format  | "this isn't a RIS or MEDLINE export"
 }
 
 pub data Damage { line: Size, problem: Problem }
@@ -27,14 +30,18 @@ pub fn each_record(text: Str, handle: fn(Record)) {
     line = raw_line.trim_prefix("\u{feff}").trim_end()  // Joined files have a mark for each.
     if line.is_empty() { continue }
 
-    if edit open is some(record) {
-      if format_opened_by(line) == record.format {
-        fail Damage { line: record.line, problem: :unfinished }
-      }
+    if open is some(record) and record.is_followed_by(line) {
+      if record.format.ends_with_er { fail Damage { line: record.line, problem: :unfinished } }
+      handle(record)
+      open = none
+    }
 
-      if is_end(line) {
+    if edit open is some(record) {
+      if record.format.ends_with_er and is_end(line) {
         handle(record)
         open = none
+      } else if record.is_second_title(line) {
+        fail Damage { line: index + 1, problem: :second_title }
       } else {
         record.add_line(line)
       }
@@ -48,15 +55,36 @@ pub fn each_record(text: Str, handle: fn(Record)) {
     }
   }
 
-  if open is some(record) { fail Damage { line: record.line, problem: :unfinished } }
+  if open is some(record) {
+    if record.format.ends_with_er { fail Damage { line: record.line, problem: :unfinished } }
+    handle(record)
+  }
+
   if not has_records and not text.is_blank() { fail Damage { line: 1, problem: :unknown_format } }
 }
 
 fn format_opened_by(line: Str) -> Format? {
   if line.starts_with("TY  -") { return :ris }
   if line.starts_with("TY - ") { return :narrow_ris }
+  if line.starts_with("PMID-") or line.starts_with("OWN -") { return :medline }
   none
 }
+
+// Whether the line starts the next record.
+fn Record.is_followed_by(self, line: Str) -> Bool {
+  next = format_opened_by(line) else return false
+  if @format.ends_with_er { return next == @format }
+
+  // ERIC's records start with OWN, which in PubMed's is the second line.
+  @format != :medline or not line.starts_with("OWN -") or @has("OWN")
+}
+
+// With no ER lines, this is the only sign that two records have run together.
+fn Record.is_second_title(self, line: Str) -> Bool {
+  not @format.ends_with_er and split_tag(@format, line) is some(("TI", _)) and @has("TI")
+}
+
+pub fn Record.has(self, tag: Str) -> Bool { @fields.any(field => field.tag == tag) }
 
 fn is_end(line: Str) -> Bool { line == "ER  -" or line == "ER -" or line == "ER" }
 
@@ -73,11 +101,16 @@ fn Record.add_line(edit self, line: Str) {
 
 // A record's tags are spaced like its first, so a wrapped "HR - 0.8" in an abstract isn't a tag.
 fn split_tag(format: Format, line: Str) -> (Str, Str)? {
-  tag = line.cut(' ').0
+  tag = line.cut_in(ascii_set(" -")).0
   rest = line[tag.size..]
   value = match format {
     :ris => try rest.strip_prefix("  -")
     :narrow_ris => try rest.strip_prefix(" -")
+    :medline => if line.get(4) == '-' and line[..4].trim_end() == tag {
+      line[5..]
+    } else {
+      return none
+    }
   }
 
   if 2 <= tag.size <= 5 and is_tag(tag) { (tag, value.trim_start()) } else { none }
