@@ -4,6 +4,7 @@ import ./reference { Detail }
 import ./ris
 import ./search { Hit, Source }
 import ./tagged
+import ./web_of_science
 
 pub fn read(file: Str, bytes: [u8]) -> List<Hit> {
   text = bytes.utf8() else fail tagged.Damage { line: 1, problem: :unknown_format }
@@ -20,5 +21,6 @@ fn as_ris(record: tagged.Record) -> List<Detail> {
   match record.format {
     :ris | :narrow_ris => ris.details(record.fields)
     :medline => medline.as_ris(record)
+    :web_of_science => web_of_science.as_ris(record)
   }
 }

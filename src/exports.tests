@@ -74,3 +74,66 @@ test "a MEDLINE export" {
 
 expect read("x", "PMID- 1\nTI  - A\n\nTI  - B") fails Damage { line: 4, problem: :second_title }
 expect read("x", "PMID- 1\nTY  - JOUR\nER  -\nPMID- 2").map(hit => hit.source.line) == [1, 2, 4]
+
+test "a Web of Science export" {
+  plain_text = """
+    FN Clarivate Analytics Web of Science
+    VR 1.0
+    PT J
+    AU Zorn, Z
+       Ames, A
+    AF Zorn, Zoe
+       Ames, Ann
+    TI Sleep in shift
+       workers
+    SO JOURNAL OF SLEEP RESEARCH
+    DE sleep; shift
+       work
+    CR Cox C, 1999, SLEEP, V1, P1, DOI 10.1000/other
+    PY 2020
+    VL 29
+    AR e77
+    DI 10.1000/sleep.1
+    UT WOS:000123
+    PM 101
+    ER
+
+    PT B
+    AU Bell, B
+    TI Naps
+    DT Article; Book Chapter
+    BP 436
+    EP +
+    ER
+
+    EF
+    """
+
+  expect converted(plain_text) == """
+    TY  - JOUR
+    AU  - Zorn, Zoe
+    AU  - Ames, Ann
+    TI  - Sleep in shift workers
+    T2  - JOURNAL OF SLEEP RESEARCH
+    PY  - 2020
+    VL  - 29
+    SP  - e77
+    DO  - 10.1000/sleep.1
+    AN  - PMID:101
+    KW  - sleep
+    KW  - shift work
+    AN  - WOS:000123
+    ER
+
+    TY  - CHAP
+    AU  - Bell, B
+    TI  - Naps
+    SP  - 436
+    M3  - Article; Book Chapter
+    ER
+
+
+    """
+}
+
+expect read("x", "FN X\nPT J\nTI A\nPT J\nER") fails Damage { line: 2, problem: :unfinished }

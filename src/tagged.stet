@@ -5,6 +5,7 @@ pub table Format | ends_with_er: Bool {
   ris            | true
   narrow_ris     | true  // with one space before the dash
   medline        | false
+  web_of_science | true
 }
 
 // `lines` has the rest of the tag's own line, and then each line that continues it.
@@ -17,7 +18,7 @@ pub table Problem | message: Str {
   unfinished      | "the record that starts here has no ER line, so the export may be cut short"
   outside_record  | "this tag is outside any record, so the record's first line may be missing"
   second_title    | "this is a second title, so its record's first line may be missing"
-  unknown_format  | "this isn't a RIS or MEDLINE export"
+  unknown_format  | "this isn't a RIS, MEDLINE or Web of Science export"
 }
 
 pub data Damage { line: Size, problem: Problem }
@@ -67,6 +68,7 @@ fn format_opened_by(line: Str) -> Format? {
   if line.starts_with("TY  -") { return :ris }
   if line.starts_with("TY - ") { return :narrow_ris }
   if line.starts_with("PMID-") or line.starts_with("OWN -") { return :medline }
+  if line.size == 4 and line.starts_with("PT ") and is_tag(line[3..]) { return :web_of_science }
   none
 }
 
@@ -106,6 +108,7 @@ fn split_tag(format: Format, line: Str) -> (Str, Str)? {
   value = match format {
     :ris => try rest.strip_prefix("  -")
     :narrow_ris => try rest.strip_prefix(" -")
+    :web_of_science => if tag.size == 2 and not rest.starts_with("-") { rest } else { return none }
     :medline => if line.get(4) == '-' and line[..4].trim_end() == tag {
       line[5..]
     } else {
@@ -138,6 +141,9 @@ pub fn Field.links(self) -> List<Text> {
     start.contains("://") or (start.starts_with("10.") and start.has('/') and link.has('/'))
   })
 }
+
+// Web of Science puts each author or address on a line of its own.
+pub fn Field.each_line(self) -> List<Text> { @values("", (_, _) => true) }
 
 fn is_indented(line: Str) -> Bool { line.starts_with(" ") or line.starts_with("\t") }
 
