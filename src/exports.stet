@@ -1,4 +1,5 @@
 // Reads the records of one export file.
+import ./endnote
 import ./medline
 import ./reference { Detail }
 import ./ris
@@ -22,5 +23,6 @@ fn as_ris(record: tagged.Record) -> List<Detail> {
     :ris | :narrow_ris => ris.details(record.fields)
     :medline => medline.as_ris(record)
     :web_of_science => web_of_science.as_ris(record)
+    :endnote => endnote.as_ris(record)
   }
 }

@@ -137,3 +137,49 @@ test "a Web of Science export" {
 }
 
 expect read("x", "FN X\nPT J\nTI A\nPT J\nER") fails Damage { line: 2, problem: :unfinished }
+
+test "an EndNote export" {
+  endnote_text = """
+    %0 Journal Article
+    %A Zorn, Zoe
+    %A Ames, Ann
+    %T Sleep in 90
+    % of nurses
+    %J Sleep
+    %P 1123-9
+    %D 2020
+    %K sleep
+    nurses
+    %R doi:10.1000/sleep.1
+    %M 101
+    %W NLM
+
+    %0 Thesis
+    %T Naps
+    """
+
+  expect converted(endnote_text) == """
+    TY  - JOUR
+    AU  - Zorn, Zoe
+    AU  - Ames, Ann
+    TI  - Sleep in 90 % of nurses
+    T2  - Sleep
+    PY  - 2020
+    SP  - 1123
+    EP  - 1129
+    DO  - 10.1000/sleep.1
+    AN  - PMID:101
+    KW  - sleep
+    KW  - nurses
+    DP  - NLM
+    ER
+
+    TY  - THES
+    TI  - Naps
+    ER
+
+
+    """
+}
+
+expect read("x", "%0 Book\n%T A\n\n%A Cox\n%T B") fails Damage { line: 5, problem: :second_title }

@@ -6,6 +6,7 @@ pub table Format | ends_with_er: Bool {
   narrow_ris     | true  // with one space before the dash
   medline        | false
   web_of_science | true
+  endnote        | false
 }
 
 // `lines` has the rest of the tag's own line, and then each line that continues it.
@@ -18,7 +19,7 @@ pub table Problem | message: Str {
   unfinished      | "the record that starts here has no ER line, so the export may be cut short"
   outside_record  | "this tag is outside any record, so the record's first line may be missing"
   second_title    | "this is a second title, so its record's first line may be missing"
-  unknown_format  | "this isn't a RIS, MEDLINE or Web of Science export"
+  unknown_format  | "this isn't a RIS, MEDLINE, Web of Science or EndNote export"
 }
 
 pub data Damage { line: Size, problem: Problem }
@@ -68,6 +69,7 @@ fn format_opened_by(line: Str) -> Format? {
   if line.starts_with("TY  -") { return :ris }
   if line.starts_with("TY - ") { return :narrow_ris }
   if line.starts_with("PMID-") or line.starts_with("OWN -") { return :medline }
+  if line.starts_with("%0 ") { return :endnote }
   if line.size == 4 and line.starts_with("PT ") and is_tag(line[3..]) { return :web_of_science }
   none
 }
@@ -83,7 +85,8 @@ fn Record.is_followed_by(self, line: Str) -> Bool {
 
 // With no ER lines, this is the only sign that two records have run together.
 fn Record.is_second_title(self, line: Str) -> Bool {
-  not @format.ends_with_er and split_tag(@format, line) is some(("TI", _)) and @has("TI")
+  (tag, _) = split_tag(@format, line) else return false
+  not @format.ends_with_er and tag is "TI" | "%T" and @has(tag)
 }
 
 pub fn Record.has(self, tag: Str) -> Bool { @fields.any(field => field.tag == tag) }
@@ -109,6 +112,7 @@ fn split_tag(format: Format, line: Str) -> (Str, Str)? {
     :ris => try rest.strip_prefix("  -")
     :narrow_ris => try rest.strip_prefix(" -")
     :web_of_science => if tag.size == 2 and not rest.starts_with("-") { rest } else { return none }
+    :endnote => return split_percent_tag(line)
     :medline => if line.get(4) == '-' and line[..4].trim_end() == tag {
       line[5..]
     } else {
@@ -117,6 +121,11 @@ fn split_tag(format: Format, line: Str) -> (Str, Str)? {
   }
 
   if 2 <= tag.size <= 5 and is_tag(tag) { (tag, value.trim_start()) } else { none }
+}
+
+fn split_percent_tag(line: Str) -> (Str, Str)? {
+  (tag, value) = line.cut(' ')
+  if tag.size == 2 and tag.starts_with("%") { (tag, (value else "").trim_start()) } else { none }
 }
 
 fn is_tag(text: Str) -> Bool {
