@@ -7,8 +7,7 @@ import ./search { Hit, Source }
 import ./tagged
 import ./web_of_science
 
-pub fn read(file: Str, bytes: [u8]) -> List<Hit> {
-  text = bytes.utf8() else fail tagged.Damage { line: 1, problem: :unknown_format }
+pub fn read(file: Str, text: Str) -> List<Hit> {
   var hits = List<Hit>()
   tagged.each_record(text, record => {
     reference = ris.to_reference(as_ris(record))

@@ -1,3 +1,5 @@
+import ./bibliography
+import ./encoding
 import ./tagged { Damage }
 
 fn converted(text: Str) -> Text {
@@ -183,3 +185,28 @@ test "an EndNote export" {
 }
 
 expect read("x", "%0 Book\n%T A\n\n%A Cox\n%T B") fails Damage { line: 5, problem: :second_title }
+
+const every_format = "TY  - BOOK\nAU  - Zorn, Zoé\nTI  - Sleep\n  well\nSP  - S12\nEP  - 5\nDO  - 10.1/a\nSN  - 0306406152\nER  - \n"
+  + "PMID- 1\nAU  - Zorn Z\nTI  - Sleep well\nDP  - 2020\nPG  - S12-5\n"
+  + "%0 Book\n%T Sleep well\n%U https://doi.org/10.1/a\n"
+  + "PT J\nAU Zorn, Z\nTI Sleep well\nPM 1\nER\n"
+
+// Each change sets one byte, or cuts the export off there.
+test "a damaged export is refused, or gives a bibliography that reads back" (
+  changes: [(u16, u8?); 2],
+) {
+  var bytes = copy every_format.bytes
+  for (position, new_byte) in changes {
+    at = Int(position) % bytes.size
+    if new_byte is some(byte) { bytes[at] = byte } else { bytes.truncate(at + 1) }
+  }
+
+  hits = read("x", encoding.decode(bytes).text) catch _ { return }
+  records = hits.map(hit => hit.reference)
+  entries = bibliography.build(records, List.filled(records.size, Size(0)), 1).entries
+  written = entries.map(entry => ris.write(entry)).join("")
+  expect read("x", written).map(hit => hit.reference.ids) == entries.map(entry => entry.ids)
+}
+
+// A stray line after a PMID once hid it.
+expect read("x", "PMID- 1\nA")[0].reference.ids.pmid == ["1"]

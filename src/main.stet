@@ -3,6 +3,7 @@ import cli
 import io
 import system
 import ./bibliography
+import ./encoding
 import ./exports
 import ./ris
 import ./search { Hit, Searches }
@@ -30,12 +31,20 @@ table Fault      | exit_code: u8 {
 data Failure { fault: Fault, message: Text }
 
 fn read_export(path: Path, name: Str) -> List<Hit> {
-  exports.read(name, io.reader(path).read_all()) catch tagged.Damage(damage) {
+  decoded = encoding.decode(io.reader(path).read_all())
+  hits = exports.read(name, decoded.text) catch tagged.Damage(damage) {
     fail Failure {
       fault: :damaged_export,
       message: "{name}:{damage.line}: {damage.problem.message}",
     }
   }
+
+  if decoded.guessed_lines > 0 {
+    lines = decoded.guessed_lines.with_noun("line", "lines")
+    io.print_error("refdedup: {name} isn't UTF-8, so {lines} had to be read as Windows-1252")
+  }
+
+  hits
 }
 
 fn read_hits(given: cli.File) -> List<Hit> {

@@ -64,6 +64,15 @@ test "a search may find nothing" with scenarios {
   })
 }
 
+test "a guess at the encoding is reported" with scenarios {
+  with_tool(() => {
+    write_file("old.ris", concat(["TY  - JOUR\r\nTI  - Caf", [0xe9], "\r\nER  - \r\n"]))
+    expect run_command("old.ris -o all.ris").stderr
+      == "refdedup: old.ris isn't UTF-8, so 1 line had to be read as Windows-1252\n"
+    expect read_file("all.ris") == "TY  - JOUR\nTI  - Café\nER  - \n\n"
+  })
+}
+
 test "a folder is one search" with scenarios {
   with_tool(() => { expect run_command("batches").stdout == diet + sleep })
 }

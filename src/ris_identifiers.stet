@@ -54,7 +54,7 @@ fn add_each(edit ids: Identifiers, scheme: Scheme, text: Str) -> Bool {
     for piece in text.split_in(ascii_set(";,()")) {
       if identifiers.parse(scheme, piece) is some(value) {
         found.push(value)
-      } else if scheme == :isbn {
+      } else {
         found.append(piece.words().filter_map(word => identifiers.parse(scheme, word)))
       }
     }
