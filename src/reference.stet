@@ -7,6 +7,8 @@ pub type Year = Int where 1000 <= it <= 2999
 // A field that's carried along under its RIS tag, such as an abstract or a keyword.
 pub data Detail { tag: Text, value: Text }
 
+pub fn Detail.as_note(self) -> Detail { Detail { tag: "N1", value: "{@tag}: {@value}" } }
+
 // An empty text is unknown.
 pub data Reference {
   kind: Text = "",  // a RIS type, such as JOUR

@@ -116,14 +116,12 @@ fn rename_leftovers(fields: [Detail], title: Str, journal: Str) -> List<Detail> 
       }
       "AB" | "N2" => kept.push_unique(Detail { ..detail, tag: "AB" })
       "PY" | "Y1" => kept.push_unique(Detail { ..detail, tag: "Y1" })
-      else => kept.push(if detail.tag.size == 2 { detail } else { as_note(detail) })
+      else => kept.push(if detail.tag.size == 2 { detail } else { detail.as_note() })
     }
   }
 
   kept
 }
-
-fn as_note(detail: Detail) -> Detail { Detail { tag: "N1", value: "{detail.tag}: {detail.value}" } }
 
 // Returns the record with each value on one line, and a blank line after it.
 pub fn write(reference: Reference) -> Text {
@@ -140,7 +138,8 @@ pub fn write(reference: Reference) -> Text {
   add_field(edit out, "SP", if last.is_empty() { first + rest } else { first })
   if not last.is_empty() { add_field(edit out, "EP", last + rest) }
 
-  for detail in ris_identifiers.to_fields(reference.ids) + reference.details {
+  rest_of_record = ris_identifiers.without_false_identifiers(reference.details)
+  for detail in ris_identifiers.to_fields(reference.ids) + rest_of_record {
     add_field(edit out, detail.tag, detail.value)
   }
 

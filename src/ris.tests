@@ -1,4 +1,5 @@
 import ./exports
+import ./merge
 
 // Reads one record, given its lines with | between them.
 fn read_one(lines: Str) -> Reference {
@@ -76,4 +77,13 @@ test "identifiers are written so that they read back" {
   lines = "TY  - BOOK|DO  - 10.1/a|AN  - PMID:123|C2  - PMC9|SN  - 0306406152"
   expect rewritten(lines) == lines
   expect read_one(lines).ids.pmcid == ["PMC9"]
+}
+
+test "another database's accession number doesn't come back as a PMID" {
+  merged = merge.fullest([
+    read_one("TY  - JOUR|AN  - 123|DB  - PubMed"),
+    read_one("TY  - JOUR|AN  - 999|DB  - CINAHL"),
+  ])
+  expect write(merged).contains("N1  - AN: 999\n")
+  expect exports.read("a.ris", write(merged))[0].reference.ids.pmid == ["123"]
 }

@@ -4,7 +4,7 @@ import ./reference { Detail, is_whole_book, values_of }
 
 // Removes the fields that hold just an identifier. Links, notes and ISBNs stay where they are.
 pub fn take_from(edit fields: List<Detail>, kind: Str) -> Identifiers {
-  databases = (values_of(fields, "DB") + values_of(fields, "DP")).join(" ").lower_ascii()
+  databases = database_names(fields)
   var ids = Identifiers {}
   for field in replace(edit fields, []) {
     scheme = scheme_of(field, databases)
@@ -28,6 +28,10 @@ pub fn take_from(edit fields: List<Detail>, kind: Str) -> Identifiers {
   ids
 }
 
+fn database_names(fields: [Detail]) -> Text {
+  (values_of(fields, "DB") + values_of(fields, "DP")).join(" ").lower_ascii()
+}
+
 // A bare number is a PMID only in the field that its database uses for one.
 fn scheme_of(field: Detail, databases: Str) -> Scheme? {
   is_from_pubmed = ["pubmed", "medline", "nlm"].any(name => databases.contains(name))
@@ -47,21 +51,26 @@ fn scheme_of(field: Detail, databases: Str) -> Scheme? {
 
 // Adds every identifier in a list of them, and returns whether there was one.
 fn add_each(edit ids: Identifiers, scheme: Scheme, text: Str) -> Bool {
-  var found = List<Text>()
-  if scheme == :doi {
-    found = text.words().filter_map(word => identifiers.parse(scheme, word))
-  } else {
-    for piece in text.split_in(ascii_set(";,()")) {
-      if identifiers.parse(scheme, piece) is some(value) {
-        found.push(value)
-      } else {
-        found.append(piece.words().filter_map(word => identifiers.parse(scheme, word)))
-      }
-    }
-  }
-
+  found = parse_all(scheme, text)
   for value in found { ids.add(scheme, value) }
   not found.is_empty()
+}
+
+fn parse_all(scheme: Scheme, text: Str) -> List<Text> {
+  // A DOI may have any punctuation inside it, and an ISBN may have spaces.
+  if scheme == :doi { return parse_words(scheme, text) }
+
+  text.split_in(ascii_set(";,()")).flat_map(piece => {
+    if identifiers.parse(scheme, piece) is some(value) {
+      [value]
+    } else {
+      parse_words(scheme, piece)
+    }
+  })
+}
+
+fn parse_words(scheme: Scheme, text: Str) -> List<Text> {
+  text.words().filter_map(word => identifiers.parse(scheme, word))
 }
 
 // Finds the record's own identifier in a link or a note. One in the middle of a note is ignored,
@@ -88,4 +97,15 @@ pub fn to_fields(ids: Identifiers) -> List<Detail> {
   ids.doi.map(doi => Detail { tag: "DO", value: doi })
     + ids.pmid.map(pmid => Detail { tag: "AN", value: "PMID:{pmid}" })
     + ids.pmcid.map(pmcid => Detail { tag: "C2", value: pmcid })
+}
+
+// A merged record may have one database's name beside another's accession number, which would be
+// read back as a PMID. This turns such a number into a note.
+pub fn without_false_identifiers(details: [Detail]) -> List<Detail> {
+  databases = database_names(details)
+  details.map(detail => {
+    is_misread = scheme_of(detail, databases) is some(scheme)
+      and not parse_all(scheme, detail.value).is_empty()
+    if is_misread { detail.as_note() } else { detail }
+  })
 }
