@@ -1,14 +1,20 @@
 // Finds the records that are copies of one publication.
 import ./groups { Groups, is_partition }
 import ./identifiers { are_different }
-import ./matching { Evidence, Profile }
+import ./matching { Difference, Evidence, Profile }
 import ./reference { Reference }
 
 // A reason to take two records, given by position, for one publication.
 pub data Link { earlier: Size, later: Size, evidence: Evidence }
 
-// `groups` has the records of each publication, in the order they were read.
-pub data Findings { groups: List<List<Size>> }
+// A record that another resembles, but wasn't merged with.
+pub data LookAlike { record: Size, difference: Difference? }
+
+pub data Findings {
+  groups: List<List<Size>>,       // the records of each publication, in the order they were read
+  links: List<Link?>,             // by record: the strongest link that put it in its group
+  look_alikes: List<LookAlike?>,  // by record: the first that was found
+}
 
 pub fn find(records: [Reference]) -> Findings {
   claim is_partition(result.groups, records.size)
@@ -21,12 +27,27 @@ pub fn find(records: [Reference]) -> Findings {
   profiles = records.map(record => matching.profile(record))
   (distinct, repeats) = set_aside_repeats(records, profiles)
   var grouped = Groups(records.map(record => record.ids))
+  var links = List<Link?>.filled(records.size, none)
   for link in find_links(profiles, distinct) {
-    if may_join(grouped, profiles, link) { grouped.join(link.earlier, link.later) }
+    if may_join(grouped, profiles, link) { follow(link, edit grouped, edit links) }
   }
 
-  for link in repeats { grouped.join(link.earlier, link.later) }
-  Findings { groups: grouped.list() }
+  for link in repeats { follow(link, edit grouped, edit links) }
+
+  var look_alikes = find_look_alikes(grouped, profiles, distinct)
+  for link in repeats { look_alikes[link.later] = look_alikes[link.earlier] }
+  Findings { groups: grouped.list(), links, look_alikes }
+}
+
+fn follow(link: Link, edit grouped: Groups, edit links: List<Link?>) {
+  claim grouped.ids == old grouped.ids
+
+  grouped.join(link.earlier, link.later)
+  if not grouped.are_together(link.earlier, link.later) { return }
+
+  for record in [link.earlier, link.later] {
+    if links[record] is none { links[record] = link }
+  }
 }
 
 // A record with the same profile as an earlier one goes wherever that goes, and isn't compared with
@@ -90,4 +111,22 @@ fn may_join(grouped: Groups, profiles: [Profile], link: Link) -> Bool {
   not grouped.records_with(link.earlier).any(a => {
     others.any(b => matching.forbids_join(link.evidence, profiles[a], profiles[b]))
   })
+}
+
+fn find_look_alikes(grouped: Groups, profiles: [Profile], distinct: [Size]) -> List<LookAlike?> {
+  var found = List<LookAlike?>.filled(profiles.size, none)
+  each_candidate_pair(profiles, distinct, (a, b) => {
+    if found[a] is not none and found[b] is not none { return }
+    if grouped.are_together(a, b) or not matching.look_alike(profiles[a], profiles[b]) { return }
+
+    difference = matching.difference(profiles[a], profiles[b])
+    if found[a] is none { found[a] = LookAlike { record: b, difference } }
+    if found[b] is none { found[b] = LookAlike { record: a, difference } }
+  })
+
+  found
+}
+
+pub fn Findings.count_groups_with_look_alikes(self) -> Int {
+  @groups.count(group => group.any(record => @look_alikes[record] is not none))
 }

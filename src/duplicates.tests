@@ -47,3 +47,21 @@ test "reading everything twice finds no more publications" (variants: List<Varia
   expect grouping(once + once).map(group => group.filter(record => record < once.size))
     == grouping(once)
 }
+
+test "records that match or look alike are merged or pointed out" (variants: List<Variant>) {
+  records = variants.map(variant => variant.record())
+  profiles = records.map(record => matching.profile(record))
+  findings = find(records)
+  for group in findings.groups {
+    for a in group {
+      expect (findings.links[a] is none) == (group.size == 1)
+
+      has_look_alike = List.filled_by(records.size, b => Size(b)).any(b => {
+        is_match = matching.evidence(profiles[a], profiles[b]) is not none
+        not group.has(b) and (is_match or matching.look_alike(profiles[a], profiles[b]))
+      })
+
+      expect (findings.look_alikes[a] is not none) == has_look_alike
+    }
+  }
+}

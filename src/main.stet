@@ -3,6 +3,7 @@ import cli
 import io
 import system
 import ./bibliography
+import ./decisions
 import ./encoding
 import ./exports
 import ./ris
@@ -16,11 +17,14 @@ import ./tally
 data Options {
   searches: SearchFiles,
   out: cli.File?,  // where to write the bibliography, in place of standard output
+  log: cli.File?,  // where to write a CSV that says what became of each record, and why
 }
 
 type SearchFiles = List<cli.File> where it.size > 0
 
-Options is cli.Cli { searches as "SEARCH", out as "-o --out FILE" }
+Options is cli.Cli {
+  searches as "SEARCH", out as "-o --out FILE", log as "--log FILE"
+}
 
 table Fault      | exit_code: u8 {
   damaged_export | 1
@@ -69,11 +73,25 @@ fn read_searches(given: [cli.File]) -> Searches {
   searches
 }
 
+fn check_outputs(options: Options) {
+  check_output(options.out?.path(), options.searches)
+  check_output(options.log?.path(), options.searches)
+  if options.out is some(out)
+      and options.log is some(log)
+      and would_overwrite(log.path(), out.path()) {
+    fail Failure { fault: :bad_argument, message: "--out and --log are the same file" }
+  }
+}
+
+fn would_overwrite(output: Path, other: Path) -> Bool {
+  io.is_same_file(output, other) or io.is_within(output, other)
+}
+
 // An output inside a search's folder is refused too, since the next run would read it.
 fn check_output(output: Path?, searches: [cli.File]) {
   path = output else return
   for given in searches {
-    if io.is_same_file(path, given.path()) or io.is_within(path, given.path()) {
+    if would_overwrite(path, given.path()) {
       fail Failure {
         fault: :bad_argument,
         message: "an output would be written over or into the search {given}",
@@ -84,10 +102,10 @@ fn check_output(output: Path?, searches: [cli.File]) {
 
 fn run(options: Options) {
   // Nothing is written until every export has been read.
-  claim before write_results(_, _) { check_output returned _ and read_searches returned _ }
+  claim before write_results(_, _) { check_outputs returned _ and read_searches returned _ }
 
   searches = {
-    check_output(options.out?.path(), options.searches)
+    check_outputs(options)
     read_searches(options.searches)
   } catch io.Error(e) {
     fail Failure { fault: :bad_argument, message: e.unquoted() }
@@ -104,8 +122,13 @@ fn write_results(options: Options, searches: Searches) {
     for entry in merged.entries { add(ris.write(entry)) }
   })
 
+  if options.log is some(log) {
+    io.save_or_print(log.path(), add => add(decisions.as_csv(searches, merged.findings)))
+  }
+
   // The tables mustn't end up inside the bibliography.
-  report = tally.report(searches.names, merged.tally, merged.overlap)
+  report =
+    tally.report(searches.names, merged.tally, merged.overlap) + decisions.advice(merged.findings)
   if options.out is none { io.print_error(report.trim_end()) } else { io.write_stdout(report) }
 }
 

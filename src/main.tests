@@ -73,6 +73,31 @@ test "a guess at the encoding is reported" with scenarios {
   })
 }
 
+test "the log says what became of each record" with scenarios {
+  with_tool(() => {
+    with_doi = sleep.replace("ER  -", "DO  - 10.1/a\nER  -")
+    write_file(
+      "c.ris",
+      with_doi + with_doi.replace("1/a", "1/b") + with_doi + diet.replace("Diet", "=Diet"),
+    )
+    expect run_command("a.ris c.ris -o all.ris --log log.csv").stdout.ends_with("""
+      5 records read = 3 kept + 2 duplicates removed
+      2 kept records resemble others that weren't merged with them. --log FILE lists them.
+
+      """)
+
+    expect read_file("log.csv")?.replace("\r", "") == """
+      \u{feff}search,source,title,entry,outcome,merged with,because,resembles,differs in
+      a,a.ris:1,Sleep in shift workers,1,kept,c.ris:1,same title and authors,c.ris:8,
+      c,c.ris:1,Sleep in shift workers,1,found earlier,a.ris:1,same title and authors,c.ris:8,identifiers
+      c,c.ris:15,Sleep in shift workers,1,repeat in search,c.ris:1,same DOI,c.ris:8,identifiers
+      c,c.ris:8,Sleep in shift workers,2,kept,,,a.ris:1,
+      "c","c.ris:22","'=Diet in old age","3","kept","","","",\"\"
+
+      """
+  })
+}
+
 test "a folder is one search" with scenarios {
   with_tool(() => { expect run_command("batches").stdout == diet + sleep })
 }
@@ -96,6 +121,9 @@ test "an export is never overwritten" with scenarios {
       == refusal(2, "an output would be written over or into the search a.ris")
     expect run_command("batches -o batches/all.ris")
       == refusal(2, "an output would be written over or into the search batches")
+    expect run_command("a.ris --log a.ris")
+      == refusal(2, "an output would be written over or into the search a.ris")
+    expect run_command("a.ris -o x --log ./x") == refusal(2, "--out and --log are the same file")
     expect read_file("a.ris") == sleep
   })
 }

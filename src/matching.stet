@@ -169,7 +169,17 @@ pub fn forbids_join(reason: Evidence, a: Profile, b: Profile) -> Bool {
   }
 }
 
-// Two records with any `evidence` have one of these in common, so no others need to be compared.
+// Whether a person should have a look, if these two aren't merged.
+pub fn look_alike(a: Profile, b: Profile) -> Bool {
+  if Scheme.all.any(scheme => share(a, b, scheme)) { return true }
+
+  is_specific = not a.title.is_generic() and not b.title.is_generic()
+  same_place = agree(a.pages.first, b.pages.first) and not disagree(a.volume, b.volume)
+  if same_place and a.title.is_similar(b.title) { return is_specific or not authors_differ(a, b) }
+  is_specific and a.title.is_same(b.title) and not authors_differ(a, b)
+}
+
+// Two records that match or look alike have one of these in common, so no others are compared.
 pub fn Profile.search_keys(self) -> List<Text> {
   var keys = Scheme.all.flat_map(scheme => @ids.values(scheme).map(id => "{scheme.name} {id}"))
   if not @title.is_generic() { keys.push("title {@title.key}") }
