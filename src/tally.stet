@@ -86,9 +86,13 @@ pub fn report(names: [Text], tally: Tally, shared: Overlap) -> Text {
   total = tally.total
   contributions.push(contribution_row("Total", total, shared.only.sum()))
   "{lay_out(contributions)}\n{lay_out(pairs)}\n"
-    + "{total.read.with_noun("record", "records")} read = {total.kept} kept + "
-    + "{total.removed().with_noun("duplicate", "duplicates")} removed\n"
+    + "{counted(total.read, "record")} read = {total.kept} kept + "
+    + "{counted(total.removed(), "duplicate")} removed\n"
 }
+
+// Unlike `with_noun`, this has no thousands separators, so the number reads as it does in the
+// tables.
+fn counted(number: Int, noun: Str) -> Text { "{number} {noun}{if number == 1 { "" } else { "s" }}" }
 
 fn contribution_row(label: Str, counts: Counts, only_here: Int) -> List<Text> {
   row(label, [counts.read, counts.repeats, counts.found_earlier, counts.kept, only_here])

@@ -52,3 +52,5 @@ test "the tables" {
 
     """
 }
+
+expect counted(39999, "record") == "39999 records"

@@ -1,0 +1,104 @@
+#!/usr/bin/env python3
+# Runs the built program on a large review whose true duplicates are known, and on pile-ups of
+# records that are all alike. It runs in an empty folder.
+import collections, os, random, re, subprocess, sys
+
+PAPERS = int(sys.argv[1]) if len(sys.argv) > 1 else 20_000
+rng = random.Random(1)
+
+
+def word():
+    return "".join(rng.choice("bcdfghklmnprstv") + rng.choice("aeiou") for _ in range(rng.randint(2, 4)))
+
+
+WORDS = [word() for _ in range(5000)]
+
+
+def new_paper(number):
+    first_page = rng.choice([1, rng.randint(1, 3000)])
+    return dict(
+        number=number,
+        title="Editorial" if number % 50 == 0 else " ".join(rng.choices(WORDS, k=10)).capitalize(),
+        authors=[(word().title(), word().title()) for _ in range(rng.randint(1, 8))],
+        journal=rng.choice(WORDS[:200]).title(),
+        year=rng.randint(2000, 2026),
+        volume=rng.randint(1, 99),
+        first=str(first_page),
+        last=str(first_page + rng.randint(1, 20)),
+        abstract=rng.choices(WORDS, k=200),
+    )
+
+
+def wrap(words, indent):
+    return ("\n" + indent).join(" ".join(words[at:at + 8]) for at in range(0, len(words), 8))
+
+
+def medline(p):
+    shared = len(os.path.commonprefix([p["first"], p["last"]])) if len(p["first"]) == len(p["last"]) else 0
+    return (
+        f"PMID- {p['number'] + 1}\nTI  - {wrap(p['title'].split(), ' ' * 6)}.\n"
+        + "".join(f"AU  - {surname} {given[0]}\n" for surname, given in p["authors"])
+        + f"TA  - J {p['journal']}\nDP  - {p['year']} Jan\nVI  - {p['volume']}\n"
+        + f"PG  - {p['first']}-{p['last'][shared:]}\nAB  - {wrap(p['abstract'], ' ' * 6)}\n"
+        + f"OT  - paper {p['number']}\n\n"
+    )
+
+
+def ris(p):
+    return (
+        f"TY  - JOUR\nTI  - {p['title']}\n"
+        + "".join(f"AU  - {surname}, {given}\n" for surname, given in p["authors"])
+        + f"T2  - Journal of {p['journal']}\nPY  - {p['year']}\nVL  - {p['volume']}\n"
+        + f"SP  - {p['first']}\nEP  - {p['last']}\nDO  - 10.1000/{p['number']}\n"
+        + f"AB  - {' '.join(p['abstract'])}\nKW  - paper {p['number']}\nER  - \n\n"
+    )
+
+
+def web_of_science(p):
+    names = "\n   ".join(f"{surname.upper()}, {given[0]}" for surname, given in p["authors"])
+    return (
+        f"PT J\nAU {names}\nTI {wrap(p['title'].upper().split(), '   ')}\n"
+        + f"SO JOURNAL OF {p['journal'].upper()}\nPY {p['year']}\nVL {p['volume']}\n"
+        + f"BP {p['first']}\nEP +\nDE paper {p['number']}\nER\n\n"
+    )
+
+
+def run(exports):
+    for name, text in exports.items():
+        with open(name, "w") as file:
+            file.write(text)
+    command = [os.environ["PROGRAM"], *exports, "-o", "out.ris", "--log", "log.csv"]
+    tables = subprocess.run(command, check=True, stdout=subprocess.PIPE, text=True).stdout
+    with open("out.ris") as file:
+        return tables, file.read().split("ER  - \n")[:-1]
+
+
+def expect_counts(tables, entries, read, kept):
+    assert f"{read} records read = {kept} kept + {read - kept} duplicates removed" in tables, tables
+    assert len(entries) == kept
+
+
+# Each paper has its number as a keyword, which shows what was merged.
+papers = [new_paper(number) for number in range(PAPERS)]
+found = {form: rng.sample(papers, PAPERS * 2 // 3) for form in (medline, ris, web_of_science)}
+tables, entries = run({form.__name__: "".join(map(form, hits)) for form, hits in found.items()})
+times_found = collections.Counter(p["number"] for hits in found.values() for p in hits)
+expect_counts(tables, entries, sum(times_found.values()), len(times_found))
+for entry in entries:
+    [number] = re.findall(r"^KW  - paper (\d+)$", entry, re.M)
+    surnames = [name.title() for name in re.findall(r"^AU  - (\w+)", entry, re.M)]
+    assert surnames == [surname for surname, _ in papers[int(number)]["authors"]], entry
+    del times_found[int(number)]
+assert not times_found
+
+# The bibliography is itself an export, and has no duplicates left.
+assert run({"again.ris": "".join(entry + "ER  - \n" for entry in entries) + "\n"})[1] == entries
+
+copies = PAPERS // 2
+expect_counts(*run({"copies.ris": ris(papers[1]) * copies}), copies, 1)
+
+twins = PAPERS // 10
+expect_counts(*run({"twins.ris": "".join(ris({**papers[1], "number": n}) for n in range(twins))}), twins, twins)
+
+crowd = {**papers[1], "authors": [(word().title(), word().title()) for _ in range(3000)]}
+expect_counts(*run({"a": medline(crowd), "b": web_of_science(crowd), "c": ris(crowd)}), 3, 1)
