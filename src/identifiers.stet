@@ -85,7 +85,8 @@ pub fn parse(scheme: Scheme, text: Str) -> Text? {
 // A DOI may follow "doi:" or a resolver's address. Its case doesn't matter.
 fn parse_doi(text: Str) -> Text? {
   is_link = text.contains("://") or text.contains("doi.org/")
-  decoded = if is_link { text.percent_decode() else copy text } else { copy text }
+  address = text.cut('?').0
+  decoded = if is_link { address.percent_decode() else copy address } else { copy text }
   lower = decoded.lower_ascii()
   for word in lower.words() {
     for at, byte in word.bytes {

@@ -5,6 +5,7 @@ test "a DOI is the same however it's dressed" {
     "DOI 10.1000/abc(1)",
     "10.1000/abc(1) [doi]",
     "https://doi.org/10.1000/abc(1)",
+    "https://doi.org/10.1000/abc(1)?via=mail",
     "http://dx.doi.org/10.1000%2Fabc%281%29",
     "https://doi-org.proxy10.example.edu/10.1000/abc(1)",
   )

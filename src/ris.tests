@@ -62,6 +62,7 @@ test "a PMID is found where each database puts it" {
 }
 
 expect read_one("TY  - JOUR|AN  - 123|C2  - 4|C5  - 5|DB  - CINAHL").ids.pmid.is_empty()
+expect read_one("TY  - JOUR|AN  - 2345678901; 123|DB  - MEDLINE").ids.pmid.is_empty()
 
 test "an ISBN identifies a book, but not its chapters" {
   numbers = each(

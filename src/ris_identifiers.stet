@@ -42,7 +42,9 @@ fn scheme_of(field: Detail, databases: Str) -> Scheme? {
     "PM" | "PMID" => :pmid
     "PMC" | "PMCID" => :pmcid
     "AN" | "C2" if field.value.starts_with("PMC") => :pmcid
-    "AN" if is_from_pubmed or field.value.starts_with("PMID") => :pmid
+    "AN" if field.value.starts_with("PMID") => :pmid
+    // ProQuest lists its own number too.
+    "AN" if is_from_pubmed and not field.value.has(';') => :pmid
     "C2" if databases.contains("scopus") => :pmid
     "C5" if databases.contains("embase") => :pmid
     else => none
