@@ -14,6 +14,11 @@ test "a record that resembles two joins the closer one" {
   expect grouping([with_doi("a", early_paper()), paper(), with_doi("b")]) == [[0], [1, 2]]
 }
 
+test "among abstracts that share a DOI, a copy without pages joins the one with its title" {
+  second = Reference { ..with_doi("a"), title: "Diet in shift workers" }
+  expect grouping([with_doi("a"), on_pages("1130", second), on_pages("", second)]) == [[0], [1, 2]]
+}
+
 test "identifiers of two schemes connect records that have nothing in common" {
   blank = Reference {}
   both = with_pmid("1", with_doi("a", blank))

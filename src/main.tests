@@ -90,7 +90,7 @@ test "the log says what became of each record" with scenarios {
       \u{feff}search,source,title,entry,outcome,merged with,because,resembles,differs in
       a,a.ris:1,Sleep in shift workers,1,kept,c.ris:1,same title and authors,c.ris:8,
       c,c.ris:1,Sleep in shift workers,1,found earlier,a.ris:1,same title and authors,c.ris:8,identifiers
-      c,c.ris:15,Sleep in shift workers,1,repeat in search,c.ris:1,same DOI,c.ris:8,identifiers
+      c,c.ris:15,Sleep in shift workers,1,repeat in search,c.ris:1,same DOI and title,c.ris:8,identifiers
       c,c.ris:8,Sleep in shift workers,2,kept,,,a.ris:1,
       "c","c.ris:22","'=Diet in old age","3","kept","","","",\"\"
 

@@ -60,8 +60,9 @@ fn leading_number(text: Str) -> Text {
 // Why two records are taken for one publication, from the strongest reason to the weakest.
 pub table Evidence  | text: Str {
   pubmed_id         | "same PMID or PMCID"
-  doi               | "same DOI"
+  doi               | "same DOI and title"
   isbn              | "same ISBN and title"
+  doi_alone         | "same DOI but not the same title"
   title_and_pages   | "same title and pages"
   similar_title     | "similar title with same authors and pages"
   title_and_authors | "same title and authors"
@@ -79,9 +80,9 @@ pub fn evidence(a: Profile, b: Profile) -> Evidence? {
 
 fn shared_identifier(a: Profile, b: Profile) -> Evidence? {
   if share(a, b, :pmid) or share(a, b, :pmcid) { return :pubmed_id }
-  if share(a, b, :doi) and not are_unrelated(a, b) { return :doi }
+  if share(a, b, :doi) and a.title.is_similar(b.title) { return :doi }
   if share(a, b, :isbn) and a.title.is_similar(b.title) { return :isbn }
-  none
+  if share(a, b, :doi) and not are_unrelated(a, b) { :doi_alone } else { none }
 }
 
 fn share(a: Profile, b: Profile, scheme: Scheme) -> Bool {
@@ -161,7 +162,7 @@ fn same_journal(a: Profile, b: Profile) -> Bool {
 pub fn forbids_join(reason: Evidence, a: Profile, b: Profile) -> Bool {
   match reason {
     :pubmed_id => false
-    :doi | :isbn => are_unrelated(a, b)
+    :doi | :isbn | :doi_alone => are_unrelated(a, b)
     :similar_title => difference(a, b) is not none or not a.title.is_similar(b.title)
     :title_and_pages | :title_and_authors | :title_and_journal | :exact_copy => {
       difference(a, b) is not none

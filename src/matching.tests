@@ -24,9 +24,10 @@ test "different identifiers outweigh everything" {
 
 test "a shared identifier outweighs a translated title or a wrong year" {
   other = Reference { ..paper(), title: "Schlaf bei Schichtarbeit", year: 2002 }
-  expect compare(with_doi("a"), with_doi("a", other)) == :doi
+  expect compare(with_doi("a"), with_doi("a", Reference { ..paper(), year: 2002 })) == :doi
+  expect compare(with_doi("a"), with_doi("a", other)) == :doi_alone
   expect compare(with_pmid("1"), with_pmid("1", other)) == :pubmed_id
-  expect compare(with_doi("a"), with_doi("a", Reference {})) == :doi
+  expect compare(with_doi("a"), with_doi("a", Reference {})) == :doi_alone
 }
 
 test "abstracts that share their supplement's DOI aren't one paper" {
