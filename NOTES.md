@@ -12,3 +12,26 @@
 4. No paper goes missing: every record that's read ends up in exactly one record of the bibliography.
 5. Merging loses no identifier, and leaves nothing blank that one of the copies had.
 6. My exports are never overwritten, and a damaged one is refused rather than half read.
+
+## Other rules that a user would notice
+Reading:
+- A blank file is a search that found nothing. Text between records is skipped, and so are a folder's hidden files.
+- A missing ER line, a RIS tag outside any record, or a second title in a format with no ER lines stops the run. MEDLINE and EndNote have no end marker, so a file of theirs that was cut short isn't noticed.
+- Exports are UTF-8, or UTF-16 with a byte-order mark. A line that's neither is read as Windows-1252, with a warning.
+- Unknown RIS tags are carried along. In the other formats, fields that RIS has no tag for are dropped.
+- A bare number is a PMID only in the field that the record's own database uses for one. A DOI or a PMID in a link counts if the record gives no other.
+- Searches that would have the same name go by their whole paths.
+
+Matching:
+- A record with several values in one scheme, such as two ISBNs, conflicts with one that has only some of them.
+- Author lists agree if the first authors match, and so do at least half of the shorter list. "Anonymous" and "et al." aren't authors.
+- A volume or an issue is compared by its leading number, and is unknown if it has none.
+- Years may be one apart if the journal is the same, as for a paper that was online before it was printed.
+- The same first page, with the same volume or last page, outweighs a different journal or type, or a year that's one off.
+- A sparse record never unites two that disagree, unless a shared identifier connects them.
+
+Writing:
+- Entries come in the order in which their publications were first read, as UTF-8 with one line for each value.
+- The longest title, journal and abstract win. The year, volume, issue and pages come from the copy that best knows its place in print. Keywords, links, notes and ISSNs are pooled, and a title that's quite different is kept as TT.
+- DOIs are written in lower case, a PMID as `AN  - PMID:123` and a PMCID under C2, so the bibliography can be given as a search in a later run.
+- An output may not be an export, or lie in a search's folder. Each output file is replaced whole or not at all.

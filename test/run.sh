@@ -23,6 +23,20 @@ printf 'TY  - JOUR\nTI  - A wrapped title\nER  - \n\n' > expected
 expect_exit 0 "$PROGRAM" in
 diff expected out
 
+# The example in README.md.
+examples=$(dirname "$0")/../examples
+expect_exit 0 "$PROGRAM" "$examples/pubmed.nbib" "$examples/scopus.ris" "$examples/wos.txt" \
+  -o merged.ris --log log.csv
+sed -n '/^    Search  /,/^    2 kept records/s/^\(    \)\{0,1\}//p' "$examples/../README.md" | diff - out
+diff "$examples/merged.ris" merged.ris
+
+# A search may come through a pipe.
+cat in | expect_exit 0 "$PROGRAM" /dev/stdin
+diff expected out
+
+expect_exit 1 "$PROGRAM" log.csv
+expect_text err "isn't a RIS"
+
 expect_exit 2 "$PROGRAM" missing
 expect_text err 'no such file or folder'
 
