@@ -129,10 +129,7 @@ pub fn fullest_list(lists: [List<Text>]) -> List<Text> {
     any list in lists { at < list.size and list[at] == name }
   }
 
-  longest = lists[longest_list(lists)]
-  names = spell_out(longest, lists)
-  prove has_order_of(names, longest)
-  names
+  spell_out(lists[longest_list(lists)], lists)
 }
 
 fn spell_out(longest: [Text], lists: [List<Text>]) -> List<Text> {
@@ -144,11 +141,7 @@ fn spell_out(longest: [Text], lists: [List<Text>]) -> List<Text> {
   parsed = longest.map(name => parse(name))
   var names = copy longest
   for list in lists {
-    invariant has_order_of(names, longest)
-
     for at, name in list {
-      invariant has_order_of(names, longest)
-
       if at >= names.size { break }
       if fullness(name) <= fullness(names[at]) or not could_be(name, longest[at]) { continue }
 

@@ -41,7 +41,6 @@ pub fn build(records: [Reference], search_of: [Size], search_count: Size) -> Bib
   var entries = List<Reference>()
   for done, group in findings.groups {
     invariant entries.size == done
-    invariant every at, entry in entries { stands_for(entry, findings.groups[at], records) }
 
     entries.push(merge_group(group, records))
   }

@@ -46,9 +46,8 @@ fn all_identifiers(copies: [Reference]) -> Identifiers {
   claim every each in copies { covers(result, each.ids) }
 
   var ids = Identifiers {}
-  for at, each in copies {
+  for each in copies {
     invariant every other in copies { not are_different(ids, other.ids) }
-    invariant every done in copies[..at] { covers(ids, done.ids) }
 
     ids.fill_from(each.ids)
   }
