@@ -16,7 +16,7 @@
 ## Other rules that a user would notice
 Reading:
 - A blank file is a search that found nothing. Text between records is skipped, and so are a folder's hidden files.
-- A missing ER line, a RIS tag outside any record, or a second title in a format with no ER lines stops the run. MEDLINE and EndNote have no end marker, so a file of theirs that was cut short isn't noticed.
+- A missing ER line, a RIS or EndNote tag outside any record, or a second title in a format with no ER lines stops the run. MEDLINE and EndNote have no end marker, so a file of theirs that was cut short isn't noticed.
 - Exports are UTF-8, or UTF-16 with a byte-order mark. A line that's neither is read as Windows-1252, with a warning.
 - Unknown RIS tags are carried along. In the other formats, fields that RIS has no tag for are dropped.
 - A bare number is a PMID only in the field that the record's own database uses for one. A DOI or a PMID in a link counts if the record gives no other.

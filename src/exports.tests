@@ -185,6 +185,7 @@ test "an EndNote export" {
 }
 
 expect read("x", "%0 Book\n%T A\n\n%A Cox\n%T B") fails Damage { line: 5, problem: :second_title }
+expect read("x", "%T A\n\n%0 Book") fails Damage { line: 1, problem: :outside_record }
 
 const every_format = "TY  - BOOK\nAU  - Zorn, Zoé\nTI  - Sleep\n  well\nSP  - S12\nEP  - 5\nDO  - 10.1/a\nSN  - 0306406152\nER  - \n"
   + "PMID- 1\nAU  - Zorn Z\nTI  - Sleep well\nDP  - 2020\nPG  - S12-5\n"

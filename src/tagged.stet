@@ -52,7 +52,9 @@ pub fn each_record(text: Str, handle: fn(Record)) {
       record.add_line(line.trim_start())
       open = record
       has_records = true
-    } else if is_end(line) or split_tag(:ris, line) is not none {
+    } else if is_end(line)
+        or split_tag(:ris, line) is not none
+        or split_tag(:endnote, line) is not none {
       fail Damage { line: index + 1, problem: :outside_record }
     }
   }
