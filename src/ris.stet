@@ -1,4 +1,5 @@
 // What RIS's tags mean.
+import unicode
 import ./pages
 import ./reference { Detail, Reference, Year, is_whole_book, values_of }
 import ./ris_identifiers
@@ -88,7 +89,7 @@ fn take_year(edit fields: List<Detail>) -> Year? {
 }
 
 fn find_year(date: Str) -> Year? {
-  for number in date.split_in(ascii_set_where(byte => not byte.is_digit())) {
+  for number in unicode.split_where(date, char => char is not '0'..='9') {
     if number.size is 4 | 8 and Year.of(try number[..4].to_int()) is some(year) { return year }
   }
 

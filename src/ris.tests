@@ -88,3 +88,6 @@ test "another database's accession number doesn't come back as a PMID" {
   expect write(merged).contains("N1  - AN: 999\n")
   expect exports.read("a.ris", write(merged))[0].reference.ids.pmid == ["123"]
 }
+
+expect read_one("TY  - JOUR|PY  - 202😀1").year is none
+expect read_one("TY  - JOUR|PY  - {each("2015–2016", "2015年")}").year == 2015
