@@ -149,3 +149,51 @@ test "a reader that goes away ends the tool with 141" with scenarios {
     expect process.wait_for_exit(1m) == 141
   })
 }
+
+// A journal article in RIS, given its lines with | between them.
+fn article(lines: Str) -> Text { "TY  - JOUR|{lines}|ER  - ||".replace("|", "\n") }
+
+fn by_ames(title: Str, lines: Str) -> Text { article("AU  - Ames, Ann|TI  - {title}|{lines}") }
+
+// Runs the tool with each of these exports as a search.
+fn bibliography_of(texts: [Text]) -> Text {
+  for at, text in texts { write_file("search{at}", text) }
+  outcome = run_command(List.filled_by(texts.size, at => "search{at}").join(" "))
+  expect outcome.exit_code == 0
+  outcome.stdout
+}
+
+test "words for pages neither replace a real page nor keep its copy apart" with scenarios {
+  words = each("no pagination", "No Pagination Specified", "unpaginated")
+  doi = each("DO  - 10.1371/a|", "")
+  title = "Exercise and mood in older adults"
+  embase = article(
+    "T1  - {title}|A1  - Chen W.|Y1  - 2012//|JF  - PLoS ONE|VL  - 7|IS  - 3|SP  - {words}|{doi}DB  - Embase"
+  )
+
+  pubmed = "PMID- 222\nVI  - 7\nIP  - 3\nDP  - 2012\nTI  - {title}\nPG  - e33211\n"
+    + "FAU - Chen, Wei\nAU  - Chen W\nJT  - PLoS ONE\n"
+    + if doi == "" { "" } else { "AID - 10.1371/a [doi]\n" }
+
+  with_tool(() => {
+    expect bibliography_of([embase, pubmed]) == article(
+      "AU  - Chen, Wei|TI  - {title}|T2  - PLoS ONE|PY  - 2012|VL  - 7|IS  - 3|SP  - e33211|{doi}AN  - PMID:222|DB  - Embase"
+    )
+  })
+}
+
+test "Roman numerals are pages, and words aren't written" with scenarios {
+  roman = by_ames("Sleep in shift workers", "SP  - xii|EP  - xiv")
+    + by_ames("Sleep in shift workers", "SP  - VII")
+  worded = by_ames("Diet in old age", "SP  - No Pagination Specified")
+    + by_ames("Walking for depression", "SP  - 45|EP  - unpaginated")
+  endnote = "%0 Journal Article\n%A Ames, Ann\n%T Yoga for back pain\n%P unpaginated\n"
+
+  with_tool(() => {
+    expect bibliography_of([roman + worded, endnote])
+      == roman
+        + article("AU  - Ames, Ann|TI  - Diet in old age")
+        + by_ames("Walking for depression", "SP  - 45")
+        + article("AU  - Ames, Ann|TI  - Yoga for back pain")
+  })
+}
