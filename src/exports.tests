@@ -211,3 +211,71 @@ test "a damaged export is refused, or gives a bibliography that reads back" (
 
 // A stray line after a PMID once hid it.
 expect read("x", "PMID- 1\nA")[0].reference.ids.pmid == ["1"]
+
+// One paper, with a first and a last page that may be blank, in each way that a format gives them.
+fn paged_exports(first: Str, last: Str) -> List<Text> {
+  range = if last == "" { copy first } else { "{first}-{last}" }
+  [
+    "TY  - JOUR\nAU  - Ames A\nTI  - Sleep in shift workers\nSP  - {first}\nEP  - {last}\nER  -\n",
+    "TY  - JOUR\nAU  - Ames A\nTI  - Sleep in shift workers\nSP  - {range}\nER  -\n",
+    "OWN - ERIC\nAU  - Ames A\nTI  - Sleep in shift workers\nPG  - {range}\n",
+    "%0 Journal Article\n%A Ames A\n%T Sleep in shift workers\n%P {range}\n",
+    "PT J\nAU Ames A\nTI Sleep in shift workers\nBP {first}\nEP {last}\nER\n",
+  ]
+}
+
+fn merged(texts: [Text]) -> Text {
+  records = texts.flat_map(text => read("x", text).map(hit => hit.reference))
+  entries = bibliography.build(records, List.filled(records.size, Size(0)), 1).entries
+  entries.map(entry => ris.write(entry)).join("")
+}
+
+// Text with no digit and no Roman numeral, though some of it has only a numeral's letters.
+data Wording { words: List<u8> where 1 <= it.size <= 4, gap: u8 }
+
+fn Wording.text(self) -> Text {
+  words = ["no", "unpaginated", "N", "PAG", "e", "S", "mild", "CIVIL", "ill", "página", "+", "?"]
+  gaps = [" ", "-", ".", "/", " – "]
+  @words.map(word => words[Int(word) % words.size]).join(gaps[Int(@gap) % gaps.size])
+}
+
+test "words in place of a page are as good as no page, in every format" (wording: Wording) {
+  words = wording.text()
+  for (first, last) in [("1123", "1129"), ("S-12", "S-19"), ("xii", "XIV")] {
+    real = paged_exports(first, last)[0]
+    for (worded, blank) in [
+      (paged_exports(words, ""), paged_exports("", "")),
+      (paged_exports("", words), paged_exports("", "")),
+      (paged_exports(words, words), paged_exports("", "")),
+      (paged_exports(first, words), paged_exports(first, "")),
+    ] {
+      for format, text in worded {
+        expect merged([text]) == merged([blank[format]])
+        expect merged([text, real]) == merged([real])
+        expect merged([real, text]) == merged([real])
+      }
+    }
+  }
+}
+
+test "words in place of the first page leave the last page as the last" (wording: Wording) {
+  words = wording.text()
+  real = paged_exports("1123", "1129")[0]
+  for format, text in paged_exports(words, "1129") {
+    // In one field, S-1129 is a single page, and so is bmj-open-1129.
+    is_one_field = format is 1..=3
+    if is_one_field and (words.size <= 2 or words.has('-') or words.contains("–")) { continue }
+
+    expect merged([text]) == merged([paged_exports("1129", "")[0]])
+    expect merged([text, real]) == merged([real])
+    expect merged([text, paged_exports("1130", "1135")[0]]).count("TY  - ") == 2
+  }
+}
+
+test "words don't hide a page that's in another field" (wording: Wording) {
+  words = wording.text()
+  expected = "TY  - JOUR\nSP  - e77\nER\n\n"
+  expect converted("PT J\nBP {words}\nAR e77\nER") == expected
+  expect converted("TY  - JOUR\nSP  - {words}\nSP  - e77\nER  -") == expected
+  expect converted("TY  - JOUR\nSP  - e77\nSP  - {words}\nER  -") == expected
+}
