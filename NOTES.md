@@ -12,6 +12,7 @@
 4. No paper goes missing: every record that's read ends up in exactly one record of the bibliography.
 5. Merging loses no identifier, and leaves nothing blank that one of the copies had.
 6. My exports are never overwritten, and a damaged one is refused rather than half read.
+7. Words that stand in for pages never replace a real page, and never keep two copies apart.
 
 ## Other rules that a user would notice
 Reading:
@@ -20,6 +21,9 @@ Reading:
 - Exports are UTF-8, or UTF-16 with a byte-order mark. A line that's neither is read as Windows-1252, with a warning.
 - Unknown RIS tags are carried along. In the other formats, fields that RIS has no tag for are dropped.
 - A bare number is a PMID only in the field that the record's own database uses for one. A DOI or a PMID in a link counts if the record gives no other.
+- A Roman numeral has to be well formed, so "ill" and "civil" aren't pages. Within one field, `S-12` and `bmjopen-2019-030123` are each a single page.
+- Where words stand in for the first page, a real last page is compared only with other last pages. If no copy has a first page, it's written as SP.
+- Web of Science's article number is the page of a record that has no real first page.
 - Searches that would have the same name go by their whole paths.
 
 Matching:

@@ -1,4 +1,5 @@
 // Page ranges, which one database shortens to 1123-9 and another spells out as 1123-1129.
+import unicode
 
 // Pages are text, because of those like S12, e1004 and xiv. An empty one is unknown.
 pub data Pages {
@@ -8,20 +9,59 @@ pub data Pages {
 }
 
 const digits = ascii_set("0123456789")
-const placeholders: List<Text> = ["n.pag", "n.pag.", "n/a", "na", "+", "&"]
 const dashes: List<Text> = ["‐", "‑", "‒", "–", "—", "−"]
 
 pub fn parse(text: Str) -> Pages {
   var plain = copy text.trim().trim_prefix("pp.").trim_prefix("p.")
   for dash in dashes { plain = plain.replace(dash, "-") }
 
-  range = plain.cut_in(ascii_set(",;")).0.cut_text(".e").0
+  range = without_online_pages(plain.cut_in(ascii_set(",;")).0)
   ends = page_labels(range)
-  first = ends.first() else return Pages {}
-  if ends.size > 2 { return Pages { first: plain.trim() } }
+  last_real = ends.find_last_where(label => is_real(label)) else return Pages {}
+  if last_real > 1 { return Pages { first: plain.trim() } }  // as in bmjopen-2019-030123
 
-  last = if ends.get(1) is some(written) { expand(first, written) } else { "" }
+  first = if is_real(ends[0]) { ends[0] } else { "" }
+  last = if last_real == 1 { expand(first, ends[1]) } else { "" }
   Pages { first, last, rest: plain[range.size..] }
+}
+
+// Reads a range from its two fields. Either may be empty, or hold the whole range.
+pub fn parse_ends(start: Str, end: Str) -> Pages {
+  known = parse(if start.is_empty() { end } else { start })
+  if end.is_empty() or not known.last.is_empty() { return known }
+  if start.is_empty() { return Pages { last: known.first, rest: known.rest } }
+  parse("{known.first}{known.rest}-{end}")
+}
+
+pub fn has_page(text: Str) -> Bool { parse(text) != Pages {} }
+
+// Anything else, such as "no pagination" or N.PAG, stands in for a page that's missing.
+fn is_real(page: Str) -> Bool {
+  page.chars.any(char => unicode.is_digit(char)) or is_roman(page)
+}
+
+// How 9 down to 1 are written in each decimal place, from the thousands to the units.
+const roman_places: List<Text> = [
+  "mmm mm m",
+  "cm dccc dcc dc d cd ccc cc c",
+  "xc lxxx lxx lx l xl xxx xx x",
+  "ix viii vii vi v iv iii ii i",
+]
+
+fn is_roman(text: Str) -> Bool {
+  lower = text.lower_ascii()
+  var read_to = 0
+  for place in roman_places {
+    read_to += place.words().first_where(digit => lower[read_to..].starts_with(digit))?.size else 0
+  }
+
+  0 < read_to == lower.size
+}
+
+// Leaves out the .e4 of 123-129.e4.
+fn without_online_pages(range: Str) -> Str {
+  (printed, online) = range.cut_text(".e")
+  if (online else "").get(0) is some('0'..='9') { printed } else { range }
 }
 
 // Splits at dashes, apart from the one inside a page such as S-12.
@@ -29,7 +69,7 @@ fn page_labels(range: Str) -> List<Text> {
   var labels = List<Text>()
   for piece in range.split('-') {
     label = piece.trim()
-    if label.is_empty() or placeholders.has(label.lower_ascii()) { continue }
+    if label.is_empty() { continue }
 
     if edit labels.last() is some(prefix) and is_section_letter(prefix) and label[0].is_digit() {
       prefix.add("-{label}")
@@ -41,7 +81,10 @@ fn page_labels(range: Str) -> List<Text> {
   labels
 }
 
-fn is_section_letter(label: Str) -> Bool { label.size <= 2 and label.bytes.all(b => b.is_letter()) }
+// NA means that the page is missing.
+fn is_section_letter(label: Str) -> Bool {
+  label.size <= 2 and label.bytes.all(b => b.is_letter()) and label.lower_ascii() != "na"
+}
 
 // Restores what a shortened last page leaves out, so that S123-9 ends at S129.
 fn expand(first: Str, last: Str) -> Text {
@@ -72,7 +115,6 @@ pub fn Pages.span(self) -> Span {
 }
 
 pub fn Span.conflicts_with(self, other: Span) -> Bool {
-  if @first.is_empty() or other.first.is_empty() { return false }
-  @first != other.first
+  (not @first.is_empty() and not other.first.is_empty() and @first != other.first)
     or (not @last.is_empty() and not other.last.is_empty() and @last != other.last)
 }

@@ -18,6 +18,26 @@ expect range("436-+") == "436||"
 expect range("N.PAG-N.PAG") == "||"
 expect range("bmjopen-2019-030123") == "bmjopen-2019-030123||"
 
+expect range("45-non-paginated") == "45||"
+expect range(each("unpaginated-45", "NA-45")) == "|45|"
+expect range("no.e-1129") == "|1129|"
+expect range("１２") == "１２||"
+expect range(each("civil", "ill", "dim", "vv", "ic")) == "||"
+
+test "every Roman numeral is a page, in either case" {
+  values = [1000, 900, 500, 400, 100, 90, 50, 40, 10, 9, 5, 4, 1]
+  symbols = ["m", "cm", "d", "cd", "c", "xc", "l", "xl", "x", "ix", "v", "iv", "i"]
+  for number in 1..4000 {
+    var numeral = "", left: Int = number
+    for at, value in values {
+      numeral.add(symbols[at].repeat(left / value))
+      left %= value
+    }
+
+    for page in [numeral.upper_ascii(), numeral] { expect parse(page) == Pages { first: page } }
+  }
+}
+
 // A range that would run backward is left as it was written.
 expect range("128-3") == "128|3|"
 

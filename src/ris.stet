@@ -97,13 +97,12 @@ fn find_year(date: Str) -> Year? {
 }
 
 fn take_pages(edit fields: List<Detail>) -> pages.Pages {
-  start = take_first(edit fields, ["SP"])
-  if start.is_empty() { return pages.Pages {} }
+  has_start = fields.any(detail => detail.tag == "SP")
+  fields.retain(detail => detail.tag is not "SP" | "EP" or pages.has_page(detail.value))
+  if not has_start { return pages.Pages {} }
 
-  // SP may hold the whole range.
-  end = take_first(edit fields, ["EP"])
-  alone = pages.parse(start)
-  if end.is_empty() or not alone.last.is_empty() { alone } else { pages.parse("{start}-{end}") }
+  start = take_first(edit fields, ["SP"])
+  pages.parse_ends(start, take_first(edit fields, ["EP"]))
 }
 
 // Gives one tag to each kind of detail that RIS has several for, and drops plain repeats.
@@ -136,8 +135,12 @@ pub fn write(reference: Reference) -> Text {
   add_field(edit out, "IS", reference.issue)
 
   pages.Pages { first, last, rest } = reference.pages
-  add_field(edit out, "SP", if last.is_empty() { first + rest } else { first })
-  if not last.is_empty() { add_field(edit out, "EP", last + rest) }
+  if first.is_empty() or last.is_empty() {
+    add_field(edit out, "SP", first + last + rest)  // whichever page is known
+  } else {
+    add_field(edit out, "SP", first)
+    add_field(edit out, "EP", last + rest)
+  }
 
   rest_of_record = ris_identifiers.without_false_identifiers(reference.details)
   for detail in ris_identifiers.to_fields(reference.ids) + rest_of_record {

@@ -33,6 +33,8 @@ expect rewritten("TY  - JOUR|SP  - 123|EP  - 9; quiz 130")
   == "TY  - JOUR|SP  - 123|EP  - 129; quiz 130"
 
 expect rewritten("TY  - JOUR|SP  - 123-9|EP  - 129") == "TY  - JOUR|SP  - 123|EP  - 129"
+expect rewritten("TY  - JOUR|SP  - 123-+|EP  - 129") == "TY  - JOUR|SP  - 123|EP  - 129"
+expect rewritten("TY  - JOUR|SP  - N.PAG|EP  - 123-9") == "TY  - JOUR|SP  - 123|EP  - 129"
 
 test "a DOI is found in its own field or in a link" {
   field =

@@ -1,4 +1,5 @@
 // Web of Science's plain text format, in terms of RIS. Citations and their counts are left out.
+import ./pages
 import ./reference { Detail }
 import ./ris
 import ./tagged { Field, Record }
@@ -39,7 +40,7 @@ pub fn as_ris(record: Record) -> List<Detail> {
         ("KW", field.prose().flat_map(list => list.split_text("; ").map(word => copy word)))
 
       // An article number stands in for pages.
-      "AR" if not record.has("BP") => ("SP", field.prose())
+      "AR" if not has_first_page(record) => ("SP", field.prose())
       else => {
         if ris_tag(field.tag) is some(same) { details.append(ris.renamed(field, same)) }
         continue
@@ -50,6 +51,10 @@ pub fn as_ris(record: Record) -> List<Detail> {
   }
 
   details
+}
+
+fn has_first_page(record: Record) -> Bool {
+  record.fields.any(field => field.tag == "BP" and field.prose().any(page => pages.has_page(page)))
 }
 
 fn kind(record: Record) -> Text {
