@@ -197,3 +197,62 @@ test "Roman numerals are pages, and words aren't written" with scenarios {
         + article("AU  - Ames, Ann|TI  - Yoga for back pain")
   })
 }
+
+const shifts = "Sleep in shift workers"
+
+fn pubmed_record(pmid: Str, title: Str) -> Text {
+  "PMID- {pmid}\nTI  - {title}\nFAU - Ames, Ann\nAU  - Ames A\n"
+}
+
+test "Ovid's and CENTRAL's PMIDs keep records apart" with scenarios {
+  lines = each("DB  - Ovid MEDLINE(R)|ID  - 111", "C3  - PUBMED 111,EMBASE 2003829999")
+  with_tool(() => {
+    expect bibliography_of([by_ames(shifts, lines), pubmed_record("222", shifts)])
+      == by_ames(shifts, "AN  - PMID:111|{lines}") + by_ames(shifts, "AN  - PMID:222")
+  })
+}
+
+test "Ovid's and CENTRAL's PMIDs merge records whose titles differ" with scenarios {
+  lines = each("DB  - Ovid MEDLINE(R)|ID  - 111", "C3  - EMBASE 2003829999,PUBMED 111")
+  (short, long) = ("Shift work and sleep", "Sleep among those who work in shifts")
+  with_tool(() => {
+    expect bibliography_of([by_ames(short, lines), pubmed_record("111", long)])
+      == by_ames(long, "AN  - PMID:111|{lines}|TT  - {short}")
+  })
+}
+
+test "Embase's ID is no PMID, and nor is one beside a PMID in AN" with scenarios {
+  records = by_ames(shifts, "DB  - Embase|ID  - 111")
+    + by_ames("Diet in old age", "DB  - Ovid MEDLINE(R)|AN  - 333|ID  - 7")
+  with_tool(() => {
+    expect bibliography_of([records, pubmed_record("222", shifts)])
+      == by_ames(shifts, "AN  - PMID:222|DB  - Embase|ID  - 111")
+        + by_ames("Diet in old age", "AN  - PMID:333|DB  - Ovid MEDLINE(R)|ID  - 7")
+  })
+}
+
+test "a third record doesn't unite CENTRAL's PMID with another of Ovid's" with scenarios {
+  with_tool(() => {
+    write_file("central.ris", by_ames(shifts, "C3  - PUBMED 111,EMBASE 2003829999"))
+    write_file("other.ris", article("AU  - Ames, Ann|TI  - {shifts}"))
+    write_file("ovid.ris", by_ames(shifts, "DB  - Ovid MEDLINE(R) ALL|ID  - 222"))
+    expect run_command("central.ris other.ris ovid.ris -o all.ris") == CommandResult {
+      stdout: """
+        Search     Read  Repeats  Found earlier  Kept  Only here
+        1 central     1        0              0     1          0
+        2 other       1        0              1     0          0
+        3 ovid        1        0              0     1          1
+        Total         3        0              1     2          1
+
+        Found by both  1  2  3
+        1 central      1  1  0
+        2 other        1  1  0
+        3 ovid         0  0  1
+
+        3 records read = 2 kept + 1 duplicate removed
+        2 kept records resemble others that weren't merged with them. --log FILE lists them.
+
+        """,
+    }
+  })
+}
