@@ -13,6 +13,8 @@
 5. Merging loses no identifier, and leaves nothing blank that one of the copies had.
 6. My exports are never overwritten, and a damaged one is refused rather than half read.
 7. Words that stand in for pages never replace a real page, and never keep two copies apart.
+8. Records with different PMIDs are never merged, in whichever of the places in README.md they give them.
+9. When I give the bibliography as a search in a later run, each entry has just the PMIDs that it was written with.
 
 ## Other rules that a user would notice
 Reading:
@@ -20,7 +22,7 @@ Reading:
 - A missing ER line, a RIS or EndNote tag outside any record, or a second title in a format with no ER lines stops the run. MEDLINE and EndNote have no end marker, so a file of theirs that was cut short isn't noticed.
 - Exports are UTF-8, or UTF-16 with a byte-order mark. A line that's neither is read as Windows-1252, with a warning.
 - Unknown RIS tags are carried along. In the other formats, fields that RIS has no tag for are dropped.
-- A bare number is a PMID only in the field that the record's own database uses for one. A DOI or a PMID in a link counts if the record gives no other.
+- `PUBMED` in C3 has to be in capitals. If several links or notes give a DOI or a PMID, only the first counts.
 - A Roman numeral has to be well formed, so "ill" and "civil" aren't pages. Within one field, `S-12` and `bmjopen-2019-030123` are each a single page.
 - Where words stand in for the first page, a real last page is compared only with other last pages. If no copy has a first page, it's written as SP.
 - Web of Science's article number is the page of a record that has no real first page.
@@ -38,4 +40,5 @@ Writing:
 - Entries come in the order in which their publications were first read, as UTF-8 with one line for each value.
 - The longest title, journal and abstract win. The year, volume, issue and pages come from the copy that best knows its place in print. Keywords, links, notes and ISSNs are pooled, and a title that's quite different is kept as TT.
 - DOIs are written in lower case, a PMID as `AN  - PMID:123` and a PMCID under C2, so the bibliography can be given as a search in a later run.
+- A carried number that would be read back as a PMID is written as a note, such as `N1  - ID: 999`. That happens to Embase's ID in an entry that has Ovid MEDLINE's DB and no PMID.
 - An output may not be an export, or lie in a search's folder. Each output file is replaced whole or not at all.

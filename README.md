@@ -41,6 +41,22 @@ Without a shared identifier, they mustn't disagree on authors, volume, issue or 
 
 In every format, a first or last page is real only if it has a digit or is a Roman numeral, as `e33211` and `xiv` are. Anything else, such as `no pagination` or `N.PAG`, counts as missing: it neither agrees nor disagrees with any page, and isn't written.
 
+## Where DOIs and PMIDs are looked for
+In RIS, the first of these rows to give a DOI counts, and likewise for a PMID.
+
+| Identifier | Where |
+|-|-|
+| DOI | DO, DOI or DI |
+| DOI | UR, L2, L3 or M3, if it's a doi.org link or begins with `10.` or `doi:` |
+| PMID | PM, PMID, or an AN that begins with `PMID`. Also a bare number in the field that the database in DB or DP uses: AN for PubMed, MEDLINE or NLM (unless Embase is named too), C2 for Scopus and C5 for Embase |
+| PMID | a PubMed link in UR or L2, or an N1 that begins with `PMID:` |
+| PMID | each item such as `PUBMED 111` in C3, whatever the database |
+| PMID | an ID that's a bare number, if a DB begins with "Ovid MEDLINE", in any case |
+
+MEDLINE's format gives them in PMID, AID and LID, and Web of Science's in PM and DI. EndNote's %R, %M, %2, %U, %Z, %9, %~ and %W are read as DO, AN, C2, UR, N1, M3, DB and DP.
+
+A DOI or a PMID anywhere else, such as in a publisher's link, isn't seen, so it neither merges records nor keeps them apart.
+
 ## What's proved, and what's only tested
 These are proved for any records, as they stand once they've been read (src/bibliography.stet):
 - No two records with different identifiers go into one entry, whatever else is in it, and the entry has all their identifiers.
@@ -48,6 +64,6 @@ These are proved for any records, as they stand once they've been read (src/bibl
 - An entry's authors are those of one of its records, in that order. Each is either unchanged, or replaced by a name that matches it. Whether two names match is only tested.
 - In the totals, the records kept plus the duplicates removed equal the records read.
 
-The rest is only tested: reading the formats, finding and normalizing the identifiers in them, which records are duplicates, the choice of the other fields, each search's counts and overlaps, writing the results, and never overwriting an export. The tests use invented records in each database's style, and no real exports.
+The rest is only tested: reading the formats, finding and normalizing the identifiers in them, telling pages from words, which records are duplicates, the choice of the other fields, each search's counts and overlaps, writing the results so that they read back with the same PMIDs, and never overwriting an export. The tests use invented records in each database's style, and no real exports.
 
 200,000 records (245 MB) took 8 seconds and 1.5 GB of memory. Different records that share a title or a DOI are compared pair by pair, so 20,000 with one title and first page took 15 seconds.

@@ -76,9 +76,7 @@ fn Numbered.pmids(self) -> List<Text> {
 }
 
 // Each record's keyword shows where it went.
-test "an entry has just its records' PMID wherever they give it, and again when it's read back" (
-  given: List<Numbered>,
-) {
+fn expect_own_pmids(given: [Numbered]) {
   export = List.filled_by(given.size, at => given[at].text(at)).join("")
   records = exports.read("in.ris", export).map(hit => hit.reference)
   entries = build(records, List.filled(records.size, Size(0)), 1).entries
@@ -94,4 +92,22 @@ test "an entry has just its records' PMID wherever they give it, and again when 
   }
 
   expect Set.of(written_pmids).size == written_pmids.size
+}
+
+test "an entry has just its records' PMID wherever they give it, and again when it's read back" (
+  given: List<Numbered>,
+) {
+  expect_own_pmids(given)
+}
+
+// Drawn records seldom leave an entry with no PMID, which is when its ID could be misread.
+test "one database's ID is never read back as another's PMID" {
+  ids: List<Choice?> = [none, 1, 2]
+  records = Database.all.flat_map(database => {
+    ids.map(in_id => Numbered { database, usual: none, in_c3: none, in_id, is_retitled: false })
+  })
+
+  for a in records {
+    for b in records { expect_own_pmids([a, b]) }
+  }
 }

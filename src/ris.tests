@@ -54,6 +54,9 @@ test "a PMID is found where each database puts it" {
     "AN  - PMID:123",
     "C2  - 123|DB  - Scopus",
     "C5  - 123|DB  - Embase|DB  - Medline|AN  - 999",
+    "ID  - 123|DB  - Ovid MEDLINE(R)",
+    "ID  - 123|DB  - Ovid MEDLINE(R)|C3  - EMBASE 999",
+    "C3  - EMBASE 999, PUBMED 0123|ID  - 7|DB  - Ovid MEDLINE(R)",
     "PM  - 123",
     "N1  - PMID: 123|Publisher: X",
     "UR  - https://pubmed.ncbi.nlm.nih.gov/123/",
@@ -65,6 +68,23 @@ test "a PMID is found where each database puts it" {
 
 expect read_one("TY  - JOUR|AN  - 123|C2  - 4|C5  - 5|DB  - CINAHL").ids.pmid.is_empty()
 expect read_one("TY  - JOUR|AN  - 2345678901; 123|DB  - MEDLINE").ids.pmid.is_empty()
+
+expect read_one("TY  - JOUR|C3  - PUBMED 2,CINAHL 3,PUBMED 1").ids.pmid == ["1", "2"]
+
+test "other forms of ID and C3 give no PMID" {
+  field = each(
+    "ID  - Ames2020",
+    "ID  - 123.",
+    "ID  - 0",
+    "C3  - 123",
+    "C3  - PUBMED",
+    "C3  - PUBMED 123 456",
+    "C3  - Cited in PUBMED 123",
+  )
+
+  lines = "TY  - JOUR|DB  - Ovid MEDLINE(R)|{field}"
+  expect rewritten(lines) == lines
+}
 
 test "an ISBN identifies a book, but not its chapters" {
   numbers = each(
@@ -89,6 +109,15 @@ test "another database's accession number doesn't come back as a PMID" {
   ])
   expect write(merged).contains("N1  - AN: 999\n")
   expect exports.read("a.ris", write(merged))[0].reference.ids.pmid == ["123"]
+}
+
+test "another database's ID becomes a note only if it would come back as a PMID" {
+  embase = read_one("TY  - JOUR|DB  - Embase|ID  - 999")
+  without_pmid = write(merge.fullest([embase, read_one("TY  - JOUR|DB  - Ovid MEDLINE(R)")]))
+  expect without_pmid.contains("N1  - ID: 999\n")
+
+  with_pmid = write(merge.fullest([embase, read_one("TY  - JOUR|DB  - Ovid MEDLINE(R)|ID  - 1")]))
+  expect with_pmid.contains("AN  - PMID:1\n") and with_pmid.contains("\nID  - 999\n")
 }
 
 expect read_one("TY  - JOUR|PY  - 202😀1").year is none

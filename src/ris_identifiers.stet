@@ -2,7 +2,7 @@
 import ./identifiers { Identifiers, Scheme }
 import ./reference { Detail, is_whole_book, values_of }
 
-// Removes the fields that hold just an identifier. Links, notes and ISBNs stay where they are.
+// Removes the fields that hold just an identifier. Links, notes, ISBNs, C3 and ID stay in place.
 pub fn take_from(edit fields: List<Detail>, kind: Str) -> Identifiers {
   databases = database_names(fields)
   var ids = Identifiers {}
@@ -19,6 +19,10 @@ pub fn take_from(edit fields: List<Detail>, kind: Str) -> Identifiers {
     if fields.filter_map(field => mentioned(scheme, field)).first() is some(value) {
       ids.add(scheme, value)
     }
+  }
+
+  if ids.pmid.is_empty() {
+    for pmid in last_resort_pmids(fields) { ids.add(:pmid, pmid) }
   }
 
   if is_whole_book(kind) {
@@ -94,6 +98,26 @@ fn is_doi_or_its_link(text: Str) -> Bool {
   text.starts_with("10.") or text.starts_with("doi:") or text.contains("doi.org/")
 }
 
+// Cochrane CENTRAL lists PMIDs in C3. Ovid MEDLINE's ID comes after even that, since a reference
+// manager may have put its own record number there.
+fn last_resort_pmids(fields: [Detail]) -> List<Text> {
+  listed = values_of(fields, "C3").flat_map(list => list.split(',').filter_map(item => {
+    ["PUBMED", number] = item.words().list() else return none
+    bare_pmid(number)
+  }))
+
+  if not listed.is_empty() or not is_from_ovid_medline(fields) { return listed }
+  values_of(fields, "ID").filter_map(id => bare_pmid(id))
+}
+
+fn is_from_ovid_medline(fields: [Detail]) -> Bool {
+  values_of(fields, "DB").any(name => name.lower_ascii().starts_with("ovid medline"))
+}
+
+fn bare_pmid(text: Str) -> Text? {
+  if text.bytes.all(byte => byte.is_digit()) { identifiers.parse(:pmid, text) } else { none }
+}
+
 // The fields that `take_from` reads these identifiers back from. An ISBN is still in its SN field.
 pub fn to_fields(ids: Identifiers) -> List<Detail> {
   ids.doi.map(doi => Detail { tag: "DO", value: doi })
@@ -101,13 +125,15 @@ pub fn to_fields(ids: Identifiers) -> List<Detail> {
     + ids.pmcid.map(pmcid => Detail { tag: "C2", value: pmcid })
 }
 
-// A merged record may have one database's name beside another's accession number, which would be
-// read back as a PMID. This turns such a number into a note.
-pub fn without_false_identifiers(details: [Detail]) -> List<Detail> {
+// A merged record may have one database's name beside another's accession number or ID, which
+// would be read back as a PMID. This turns such a number into a note.
+pub fn without_false_identifiers(details: [Detail], ids: Identifiers) -> List<Detail> {
   databases = database_names(details)
+  would_read_id = ids.pmid.is_empty() and is_from_ovid_medline(details)
   details.map(detail => {
     is_misread = scheme_of(detail, databases) is some(scheme)
       and not parse_all(scheme, detail.value).is_empty()
-    if is_misread { detail.as_note() } else { detail }
+    is_misread_id = would_read_id and detail.tag == "ID" and bare_pmid(detail.value) is not none
+    if is_misread or is_misread_id { detail.as_note() } else { detail }
   })
 }
