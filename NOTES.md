@@ -1,9 +1,7 @@
 # Notes
 
 ## Open questions about the spec
-- **Which identifiers count?** The spec doesn't say. Here they are the DOI, the PMID, the PMCID and a whole book's ISBN. An ISSN or a chapter's ISBN names the container, and an accession number names a database's record, so those don't count.
-- **Where does the third record go?** One that resembles two records with different identifiers joins the one that it matches more strongly, or the earlier on a tie. It could be left on its own instead.
-- **What if two records give the authors in different orders?** The longest list is kept as it stands. Lists are never interleaved, so a name that only a shorter list has is left out.
+- **Should an ID count in a record that names Ovid MEDLINE and another database too?** It does, since any DB may be Ovid MEDLINE. But a file that was merged elsewhere, or by a version of this program that didn't read ID, may have Embase's ID in such a record, and that's then taken for a PMID.
 
 ## Rules that must always hold
 1. Records with different publication identifiers are never merged, even through a third record resembling both.
@@ -29,6 +27,8 @@ Reading:
 - Searches that would have the same name go by their whole paths.
 
 Matching:
+- The identifiers are the DOI, the PMID, the PMCID and a whole book's ISBN. An ISSN, a chapter's ISBN and an accession number don't count.
+- A record that resembles two with different identifiers joins the stronger match, or the earlier on a tie.
 - A record with several values in one scheme, such as two ISBNs, conflicts with one that has only some of them.
 - Author lists agree if the first authors match, and so do at least half of the shorter list. "Anonymous" and "et al." aren't authors.
 - A volume or an issue is compared by its leading number, and is unknown if it has none.
@@ -39,6 +39,7 @@ Matching:
 Writing:
 - Entries come in the order in which their publications were first read, as UTF-8 with one line for each value.
 - The longest title, journal and abstract win. The year, volume, issue and pages come from the copy that best knows its place in print. Keywords, links, notes and ISSNs are pooled, and a title that's quite different is kept as TT.
+- Author lists are never interleaved. The longest gives the order, so a name that only a shorter list has is left out.
 - DOIs are written in lower case, a PMID as `AN  - PMID:123` and a PMCID under C2, so the bibliography can be given as a search in a later run.
 - A carried number that would be read back as a PMID is written as a note, such as `N1  - ID: 999`. That happens to Embase's ID in an entry that has Ovid MEDLINE's DB and no PMID.
 - An output may not be an export, or lie in a search's folder. Each output file is replaced whole or not at all.
