@@ -1,5 +1,6 @@
 import ./bibliography
 import ./encoding
+import ./samples { bibliography_of }
 import ./tagged { Damage }
 
 fn converted(text: Str) -> Text {
@@ -224,12 +225,6 @@ fn paged_exports(first: Str, last: Str) -> List<Text> {
   ]
 }
 
-fn merged(texts: [Text]) -> Text {
-  records = texts.flat_map(text => read("x", text).map(hit => hit.reference))
-  entries = bibliography.build(records, List.filled(records.size, Size(0)), 1).entries
-  entries.map(entry => ris.write(entry)).join("")
-}
-
 // Text with no digit and no Roman numeral, though some of it has only a numeral's letters.
 data Wording { words: List<u8> where 1 <= it.size <= 4, gap: u8 }
 
@@ -250,9 +245,9 @@ test "words in place of a page are as good as no page, in every format" (wording
       (paged_exports(first, words), paged_exports(first, "")),
     ] {
       for format, text in worded {
-        expect merged([text]) == merged([blank[format]])
-        expect merged([text, real]) == merged([real])
-        expect merged([real, text]) == merged([real])
+        expect bibliography_of([text]) == bibliography_of([blank[format]])
+        expect bibliography_of([text, real]) == bibliography_of([real])
+        expect bibliography_of([real, text]) == bibliography_of([real])
       }
     }
   }
@@ -266,9 +261,9 @@ test "words in place of the first page leave the last page as the last" (wording
     is_one_field = format is 1..=3
     if is_one_field and (words.size <= 2 or words.has('-') or words.contains("–")) { continue }
 
-    expect merged([text]) == merged([paged_exports("1129", "")[0]])
-    expect merged([text, real]) == merged([real])
-    expect merged([text, paged_exports("1130", "1135")[0]]).count("TY  - ") == 2
+    expect bibliography_of([text]) == bibliography_of([paged_exports("1129", "")[0]])
+    expect bibliography_of([text, real]) == bibliography_of([real])
+    expect bibliography_of([text, paged_exports("1130", "1135")[0]]).count("TY  - ") == 2
   }
 }
 

@@ -21,7 +21,7 @@ pub fn fullest(copies: [Reference]) -> Reference {
   title = fullest_title(copies)
   year = best(copies, each => (each.year is not none, citation_rank(each))).year
   Reference {
-    kind: best(copies, each => (each.kind != "", each.kind != "GEN", citation_rank(each))).kind,
+    kind: fullest_kind(copies),
     ids: all_identifiers(copies),
     authors: authors.fullest_list(copies.map(each => each.authors)),
     title,
@@ -58,6 +58,13 @@ fn all_identifiers(copies: [Reference]) -> Identifiers {
 // The copy that knows its place in print is the final version, so its year and pages are right.
 fn citation_rank(record: Reference) -> (Bool, Bool, Bool) {
   (record.volume != "", record.pages.first != "", record.issue != "")
+}
+
+// An ISBN identifies only a whole book, so it would be lost to a later run under any other type.
+fn fullest_kind(copies: [Reference]) -> Text {
+  best(copies, each => {
+    (not each.ids.isbn.is_empty(), each.kind != "", each.kind != "GEN", citation_rank(each))
+  }).kind
 }
 
 // More letters come first, and then text that isn't all capitals.

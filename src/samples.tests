@@ -1,7 +1,23 @@
-// Records that several modules' tests start from.
+// Records that several modules' tests start from, and the whole job on the text of exports.
+import ./bibliography
+import ./exports
 import ./identifiers { Identifiers }
 import ./pages
 import ./reference { Reference }
+import ./ris
+
+pub fn records_in(text: Str) -> List<Reference> {
+  exports.read("export", text).map(hit => hit.reference)
+}
+
+pub fn entries_for(records: [Reference]) -> List<Reference> {
+  bibliography.build(records, List.filled(records.size, Size(0)), 1).entries
+}
+
+// What the tool writes for these exports.
+pub fn bibliography_of(texts: [Text]) -> Text {
+  entries_for(texts.flat_map(text => records_in(text))).map(entry => ris.write(entry)).join("")
+}
 
 pub fn paper() -> Reference {
   Reference {
