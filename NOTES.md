@@ -12,7 +12,7 @@
 6. My exports are never overwritten, and a damaged one is refused rather than half read.
 7. Words that stand in for pages never replace a real page, and never keep two copies apart.
 8. Records with different PMIDs are never merged, in whichever of the places in README.md they give them.
-9. When I give the bibliography as a search in a later run, each entry has just the PMIDs that it was written with.
+9. When I give the bibliography as a search in a later run, each entry has just the identifiers that it was written with.
 
 ## Other rules that a user would notice
 Reading:
@@ -42,4 +42,5 @@ Writing:
 - Author lists are never interleaved. The longest gives the order, so a name that only a shorter list has is left out.
 - DOIs are written in lower case, a PMID as `AN  - PMID:123` and a PMCID under C2, so the bibliography can be given as a search in a later run.
 - A carried number that would be read back as a PMID is written as a note, such as `N1  - ID: 999`. That happens to Embase's ID in an entry that has Ovid MEDLINE's DB and no PMID.
+- An entry with a whole book's ISBN keeps that book's type. In a book's entry, an ISBN that only a chapter or an article gave is written as a note, such as `N1  - SN: 9780804429573`.
 - An output may not be an export, or lie in a search's folder. Each output file is replaced whole or not at all.

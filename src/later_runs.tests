@@ -1,5 +1,7 @@
 // A bibliography may be given as a search in a later run, and its entries must still be told apart.
-import ./samples { bibliography_of }
+import ./identifiers { Identifiers }
+import ./reference { values_of }
+import ./samples { bibliography_of, records_in }
 
 // A RIS record, given its type and its lines with | between them.
 fn ris_record(kind: Str, lines: Str) -> Text {
@@ -15,4 +17,135 @@ test "a book stays a book when it's merged with an article, so its ISBN still ke
   expect first_run == ris_record("BOOK", "VL  - 7|DO  - 10.1/a|SN  - 9780306406157")
   expect bibliography_of([first_run, other_book]) == first_run + other_book
   expect bibliography_of([book, article, other_book]) == first_run + other_book
+}
+
+test "a chapter's ISBN doesn't become that of the book that it's merged with" {
+  own_isbn = each("SN  - 9780306406157|", "")
+  book = ris_record("BOOK", "DO  - 10.1/a|{own_isbn}SN  - 0028-4793")
+  chapter = ris_record("CHAP", "DO  - 10.1/a|SN  - 9780804429573")
+
+  expect bibliography_of([book, chapter])
+    == ris_record("BOOK", "DO  - 10.1/a|{own_isbn}SN  - 0028-4793|N1  - SN: 9780804429573")
+}
+
+table Kind    | ris_type: Str | is_book: Bool {
+  book        | "BOOK"        | true
+  edited_book | "EDBOOK"      | true
+  chapter     | "CHAP"        | false
+  article     | "JOUR"        | false
+  generic     | "GEN"         | false
+}
+
+// With only two values in each scheme, records often share one and often conflict.
+type Value = first | second
+
+// A record with one title, and any identifiers. `is_indirect` gives them in less usual ways.
+data Listing {
+  kind: Kind,
+  doi: Value?,
+  pmid: Value?,
+  pmcid: Value?,
+  isbn: Value?,
+  has_volume: Bool,
+  is_indirect: Bool,
+}
+
+fn Value.number(self) -> Int { Int(self) + 1 }
+
+fn Value.isbn(self) -> Str {
+  if self == :first { "9780306406157" } else { "9780804429573" }
+}
+
+fn Value.old_isbn(self) -> Str {
+  if self == :first { "0-306-40615-2" } else { "0-8044-2957-X" }
+}
+
+// The keyword shows which entry the record went into.
+fn Listing.text(self, position: Int) -> Text {
+  var lines = "AU  - Ames A|KW  - {position}"
+  if @has_volume { lines.add("|VL  - 7") }
+  if @doi is some(doi) {
+    lines.add("|{if @is_indirect { "UR  - https://doi.org/" } else { "DO  - " }}10.1/{doi.name}")
+  }
+
+  if @pmid is some(pmid) {
+    lines.add("|{if @is_indirect { "DB  - Scopus|C2" } else { "PM" }}  - {pmid.number()}")
+  }
+
+  if @pmcid is some(pmcid) {
+    lines.add("|{if @is_indirect { "AN" } else { "C2" }}  - PMC{pmcid.number()}")
+  }
+
+  if @isbn is some(isbn) {
+    lines.add("|SN  - {if @is_indirect { "{isbn.old_isbn()}; 0028-4793" } else { isbn.isbn() }}")
+  }
+
+  ris_record(@kind.ris_type, lines)
+}
+
+fn distinct(values: [Text]) -> List<Text> { Set.of(values).keys() }
+
+// Each listing is in one entry, which has just its listings' identifiers, and one in each scheme.
+fn expect_own_identifiers(written: Str, given: [Listing]) {
+  var seen = List<Int>()
+  for entry in records_in(written) {
+    positions = values_of(entry.details, "KW").filter_map(keyword => keyword.to_int())
+    seen.extend(positions)
+
+    copies = positions.map(at => given[at])
+    books = copies.filter(each => each.kind.is_book)
+    own = Identifiers {
+      doi: distinct(copies.filter_map(each => "10.1/{(try each.doi).name}")),
+      pmid: distinct(copies.filter_map(each => "{(try each.pmid).number()}")),
+      pmcid: distinct(copies.filter_map(each => "PMC{(try each.pmcid).number()}")),
+      isbn: distinct(books.filter_map(each => copy (try each.isbn).isbn())),
+    }
+
+    expect [own.doi, own.pmid, own.pmcid, own.isbn].all(values => values.size <= 1)
+    expect entry.ids == own
+  }
+
+  expect seen.sorted() == List.filled_by(given.size, at => Int(at))
+}
+
+// Each run is given the last one's bibliography, and a new search.
+fn expect_runs_keep_identifiers(searches: [List<Listing>]) {
+  var written = "", given = List<Listing>()
+  for search in searches {
+    export = List.filled_by(search.size, at => search[at].text(given.size + at)).join("")
+    given.extend(search)
+    written = bibliography_of([written, export])
+    expect_own_identifiers(written, given)
+  }
+}
+
+type Search = List<Listing> where it.size <= 5
+
+test "however many runs it takes, an entry has just its records' identifiers" (
+  searches: [Search; 3],
+) {
+  expect_runs_keep_identifiers(searches)
+}
+
+// Drawn records with many identifiers mostly conflict, so this tries every merge of types and
+// ISBNs.
+test "an ISBN is neither lost nor gained by a merge of any two types" {
+  isbns: List<Value?> = [none, :first, :second]
+  listings = Kind.all.flat_map(kind => isbns.map(isbn => Listing {
+    kind,
+    doi: :first,
+    pmid: none,
+    pmcid: none,
+    isbn,
+    has_volume: false,
+    is_indirect: false,
+  }))
+
+  for a in listings {
+    for b in listings {
+      for has_volume in [false, true] {
+        expect_runs_keep_identifiers([[a, Listing { ..b, has_volume }]])
+      }
+    }
+  }
 }

@@ -142,7 +142,7 @@ pub fn write(reference: Reference) -> Text {
     add_field(edit out, "EP", last + rest)
   }
 
-  rest_of_record = ris_identifiers.without_false_identifiers(reference.details, reference.ids)
+  rest_of_record = ris_identifiers.without_false_identifiers(reference)
   for detail in ris_identifiers.to_fields(reference.ids) + rest_of_record {
     add_field(edit out, detail.tag, detail.value)
   }

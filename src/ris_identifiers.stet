@@ -1,6 +1,6 @@
 // Where databases put identifiers in RIS, which has a tag for the DOI alone.
 import ./identifiers { Identifiers, Scheme }
-import ./reference { Detail, is_whole_book, values_of }
+import ./reference { Detail, Reference, is_whole_book, values_of }
 
 // Removes the fields that hold just an identifier. Links, notes, ISBNs, C3 and ID stay in place.
 pub fn take_from(edit fields: List<Detail>, kind: Str) -> Identifiers {
@@ -126,14 +126,18 @@ pub fn to_fields(ids: Identifiers) -> List<Detail> {
 }
 
 // A merged record may have one database's name beside another's accession number or ID, which
-// would be read back as a PMID. This turns such a number into a note.
-pub fn without_false_identifiers(details: [Detail], ids: Identifiers) -> List<Detail> {
-  databases = database_names(details)
-  would_read_id = ids.pmid.is_empty() and is_from_ovid_medline(details)
-  details.map(detail => {
+// would be read back as a PMID. A book may have a chapter's ISBN, which would be read back as its
+// own. This returns the record's details, with each such number turned into a note.
+pub fn without_false_identifiers(entry: Reference) -> List<Detail> {
+  databases = database_names(entry.details)
+  would_read_id = entry.ids.pmid.is_empty() and is_from_ovid_medline(entry.details)
+  entry.details.map(detail => {
     is_misread = scheme_of(detail, databases) is some(scheme)
       and not parse_all(scheme, detail.value).is_empty()
     is_misread_id = would_read_id and detail.tag == "ID" and bare_pmid(detail.value) is not none
-    if is_misread or is_misread_id { detail.as_note() } else { detail }
+    is_misread_isbn = is_whole_book(entry.kind)
+      and detail.tag == "SN"
+      and parse_all(:isbn, detail.value).any(isbn => not entry.ids.isbn.has(isbn))
+    if is_misread or is_misread_id or is_misread_isbn { detail.as_note() } else { detail }
   })
 }
