@@ -1,13 +1,15 @@
 // Splits an export into records and their tagged fields, and knows nothing of what the tags mean.
 
 // Without an ER line, a record ends where the next one starts.
-pub table Format | ends_with_er: Bool {
-  ris            | true
-  narrow_ris     | true  // with one space before the dash
-  medline        | false
-  web_of_science | true
-  endnote        | false
+pub table Format | end_line: Str {
+  ris            | "ER  -"
+  narrow_ris     | "ER -"  // with one space before the dash
+  medline        | ""
+  web_of_science | "ER"
+  endnote        | ""
 }
+
+fn Format.ends_with_er(self) -> Bool { not @end_line.is_empty() }
 
 // `lines` has the rest of the tag's own line, and then each line that continues it.
 pub data Field { tag: Str, lines: List<Str> }
@@ -17,6 +19,7 @@ pub data Record { format: Format, line: Size, fields: List<Field> }
 
 pub table Problem | message: Str {
   unfinished      | "the record that starts here has no ER line, so the export may be cut short"
+  no_end_of_file  | "the export that starts here has no EF line, so it may be cut short"
   outside_record  | "this tag is outside any record, so the record's first line may be missing"
   second_title    | "this is a second title, so its record's first line may be missing"
   unknown_format  | "this isn't a RIS, MEDLINE, Web of Science or EndNote export"
@@ -27,19 +30,21 @@ pub data Damage { line: Size, problem: Problem }
 // Calls `handle` with each record in turn. Other text between records, such as a database's banner,
 // is skipped. A blank export is a search that found nothing.
 pub fn each_record(text: Str, handle: fn(Record)) {
+  usual_end = usual_end_line(text)
   var open: Record? = none, has_records = false
+  var header: Size? = none  // the line of Web of Science's FN, until the EF that ends its export
   for index, raw_line in text.lines() {
     line = raw_line.trim_prefix("\u{feff}").trim_end()  // Joined files have a mark for each.
     if line.is_empty() { continue }
 
     if open is some(record) and record.is_followed_by(line) {
-      if record.format.ends_with_er { fail Damage { line: record.line, problem: :unfinished } }
+      if record.format.ends_with_er() { fail Damage { line: record.line, problem: :unfinished } }
       handle(record)
       open = none
     }
 
     if edit open is some(record) {
-      if record.format.ends_with_er and is_end(line) {
+      if record.is_ended_by(line, usual_end) {
         handle(record)
         open = none
       } else if record.is_second_title(line) {
@@ -56,15 +61,29 @@ pub fn each_record(text: Str, handle: fn(Record)) {
         or split_tag(:ris, line) is not none
         or split_tag(:endnote, line) is not none {
       fail Damage { line: index + 1, problem: :outside_record }
+    } else if line.starts_with("FN ") {
+      if header is some(start) { fail Damage { line: start, problem: :no_end_of_file } }
+      header = index + 1
+    } else if line.trim_suffix("\u{1a}") == "EF" {  // Windows's copy command adds that Ctrl-Z.
+      header = none
     }
   }
 
   if open is some(record) {
-    if record.format.ends_with_er { fail Damage { line: record.line, problem: :unfinished } }
+    if record.format.ends_with_er() { fail Damage { line: record.line, problem: :unfinished } }
     handle(record)
+  } else if has_records and stops_in_first_line(text) {
+    fail Damage { line: text.count("\n") + 1, problem: :unfinished }
   }
 
   if not has_records and not text.is_blank() { fail Damage { line: 1, problem: :unknown_format } }
+  if header is some(start) { fail Damage { line: start, problem: :no_end_of_file } }
+}
+
+// Whether the text was cut so early in a record that what's left would pass for a banner.
+fn stops_in_first_line(text: Str) -> Bool {
+  last_line = (text.cut_last('\n').1 else text).trim_prefix("\u{feff}")
+  not last_line.is_empty() and ["TY  -", "TY - ", "PT "].any(start => start.starts_with(last_line))
 }
 
 fn format_opened_by(line: Str) -> Format? {
@@ -79,7 +98,7 @@ fn format_opened_by(line: Str) -> Format? {
 // Whether the line starts the next record.
 fn Record.is_followed_by(self, line: Str) -> Bool {
   next = format_opened_by(line) else return false
-  if @format.ends_with_er { return next == @format }
+  if @format.ends_with_er() { return next == @format }
 
   // ERIC's records start with OWN, which in PubMed's is the second line.
   @format != :medline or not line.starts_with("OWN -") or @has("OWN")
@@ -88,12 +107,28 @@ fn Record.is_followed_by(self, line: Str) -> Bool {
 // With no ER lines, this is the only sign that two records have run together.
 fn Record.is_second_title(self, line: Str) -> Bool {
   (tag, _) = split_tag(@format, line) else return false
-  not @format.ends_with_er and tag is "TI" | "%T" and @has(tag)
+  not @format.ends_with_er() and tag is "TI" | "%T" and @has(tag)
 }
 
 pub fn Record.has(self, tag: Str) -> Bool { @fields.any(field => field.tag == tag) }
 
-fn is_end(line: Str) -> Bool { line == "ER  -" or line == "ER -" or line == "ER" }
+const end_lines: List<Text> = ["ER  -", "ER -", "ER"]
+
+fn is_end(line: Str) -> Bool { line.starts_with("ER") and end_lines.has(line) }
+
+// The fullest way that this export spells ER, unless it stops in the middle of a line.
+fn usual_end_line(text: Str) -> Text? {
+  if not text.ends_with("\n") { return none }
+  end_lines.first_where(end => text.contains("\n{end}"))
+}
+
+// A shorter ER than the format's own may be a keyword, or what a cut left of "ERK". So it counts
+// only in an export that always spells it that way.
+fn Record.is_ended_by(self, line: Str, usual_end: Str?) -> Bool {
+  @format.ends_with_er()
+    and is_end(line)
+    and (line.size >= @format.end_line.size or line == usual_end)
+}
 
 fn Record.add_line(edit self, line: Str) {
   from line

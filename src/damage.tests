@@ -1,0 +1,108 @@
+// A damaged export is refused rather than half read.
+import ./encoding
+import ./papers { Format, Paper }
+import ./reference { Reference }
+import ./samples { records_in }
+import ./tagged { Damage }
+
+// An export, and each size at which it's a whole one, with how many records it then has.
+data Export { text: Text = "", whole_at: Map<Int, Int> = Map.of_pairs([(0, 0)]), count: Int = 0 }
+
+// Notes that the export could end here, or in the space that follows.
+fn Export.may_end(edit self, space: Str) {
+  for extra in 0..=space.size { @whole_at[@text.size + extra] = @count }
+  @text.add(space)
+}
+
+fn Export.add_record(edit self, record: Str) {
+  @text.add(record)
+  @count += 1
+}
+
+// Returns none if the export is refused.
+fn records_or_none(bytes: [u8]) -> List<Reference>? {
+  records_in(encoding.decode(bytes).text) catch _ { return none }
+}
+
+// Cuts the export at every byte. What's left is refused, unless it's a whole export by itself.
+fn expect_cuts_refused(export: Export) {
+  all = records_in(encoding.decode(export.text).text)
+  expect all.size == export.count
+
+  for size in 0..=export.text.size {
+    expected = export.whole_at.get(size).map(count => copy all[..count])
+    expect (size, records_or_none(export.text.bytes[..size])) == (size, expected)
+  }
+}
+
+type Papers = List<Paper> where 1 <= it.size <= 2
+
+test "a RIS export that's cut anywhere but between records is refused" (
+  papers: Papers,
+  is_narrow: Bool,
+) {
+  var export = Export {}
+  for paper in papers {
+    export.add_record(paper.record(if is_narrow { :narrow_ris } else { :ris }, "Sleep"))
+    export.may_end(" " + papers[0].line_break().repeat(2))
+  }
+
+  expect_cuts_refused(export)
+}
+
+test "a Web of Science export that's cut anywhere before its EF is refused" (papers: Papers) {
+  line_break = papers[0].line_break()
+  var export = Export {
+    text: "FN Clarivate Analytics Web of Science{line_break}VR 1.0{line_break}",
+  }
+
+  for paper in papers {
+    export.add_record(paper.record(:web_of_science, "Sleep") + line_break.repeat(2))
+  }
+
+  export.text.add("EF")
+  export.may_end(line_break)
+  expect_cuts_refused(export)
+}
+
+test "without its header, it's refused anywhere but between records" {
+  var export = Export {}
+  for title in ["Sleep", "Diet"] {
+    export.add_record("PT J\nTI {title}\nER")
+    export.may_end("\n\n")
+  }
+
+  expect_cuts_refused(export)
+}
+
+// EndNote doesn't indent such lines, and ER is the estrogen receptor.
+test "a line of an abstract or a keyword isn't taken for the end of a record" {
+  var export = Export {}
+  export.add_record("TY  - JOUR\nAB  - Tumors were\nER - positive\nKW  - cancer\nERK\nER  -")
+  export.may_end(" \n")
+  export.add_record("TY  - JOUR\nKW  - cancer\nER\nPR\nDO  - 10.1/a\nER  -")
+  export.may_end(" \n")
+  expect_cuts_refused(export)
+}
+
+test "an export that misspells all its ER lines is still read" {
+  record = "TY  - JOUR\nTI  - Sleep\n{each("ER", "ER -")}\n"
+  expect records_in(record + record).size == 2
+}
+
+test "a UTF-16 export is refused where the same text in UTF-8 is, and inside a character" {
+  text = "TY  - JOUR\nTI  - Sleep\nER  - \nTY  - JOUR\nTI  - Diet\nER  - \n"
+  bytes = concat([[0xff, 0xfe], text.bytes.flat_map(byte => [byte, 0])])
+  for size in 1..=bytes.size {
+    expected = if size % 2 == 0 { records_or_none(text.bytes[..size / 2 - 1]) } else { none }
+    expect records_or_none(bytes[..size]) == expected
+  }
+}
+
+const batch = "\u{feff}FN Clarivate\nVR 1.0\nPT J\nTI Sleep\nER\n\n"
+
+// The real ones have no line break after EF, and Windows's copy command adds a Ctrl-Z.
+expect records_in("{batch}EF{each("\n", "")}{batch}EF{each("", "\u{1a}")}").size == 2
+expect records_in("{batch}{batch}EF") fails Damage { line: 1, problem: :no_end_of_file }
+expect records_in("{batch}EF\n{batch}") fails Damage { line: 8, problem: :no_end_of_file }
+expect records_in("TY  - JOUR\nER  - \n\nTY") fails Damage { line: 4, problem: :unfinished }
