@@ -18,6 +18,7 @@
 Reading:
 - A blank file is a search that found nothing. Text between records is skipped, and so are a folder's hidden files.
 - A missing ER line, a Web of Science header (FN) without its EF, a RIS or EndNote tag outside any record, or a second title in a format with no ER lines stops the run.
+- Exports may be joined into one file. A record that starts in the middle of another's line stops the run, though `TY - ` with one space is noticed there only after an ER.
 - A cut can't be noticed in MEDLINE and EndNote, which have no end marker. Nor can one that falls exactly between two records of RIS, or of Web of Science without its header.
 - In RIS, a line that's just `ER` is a keyword or part of an abstract. It ends a record only in a file that never spells ER with its dash, and that ends with a line break.
 - Exports are UTF-8, or UTF-16 with a byte-order mark. A line that's neither is read as Windows-1252, with a warning.

@@ -106,3 +106,55 @@ expect records_in("{batch}EF{each("\n", "")}{batch}EF{each("", "\u{1a}")}").size
 expect records_in("{batch}{batch}EF") fails Damage { line: 1, problem: :no_end_of_file }
 expect records_in("{batch}EF\n{batch}") fails Damage { line: 8, problem: :no_end_of_file }
 expect records_in("TY  - JOUR\nER  - \n\nTY") fails Damage { line: 4, problem: :unfinished }
+
+fn whole_export(paper: Paper, format: Format, title: Str) -> Text {
+  record = paper.record(format, title)
+  if format == :web_of_science { "FN Clarivate\nVR 1.0\n{record}\nEF" } else { record }
+}
+
+// As with cat, the second export may start on the first one's last line.
+test "two exports in one file are read as they are apart, or refused" (papers: [Paper; 2]) {
+  for format in Format.all {
+    first = whole_export(papers[0], format, "Sleep")
+    second = whole_export(Paper { ..papers[1], pmid: 7 }, format, "Diet")
+    apart = records_or_none(first).map(records => records + records_in(second.replace("\r", "")))
+    expect apart?.size == 2
+    expect records_or_none("{first}\n{second}") == apart
+
+    for gap in ["", " ", "\u{feff}"] {
+      if records_or_none(first + gap + second) is some(records) { expect records == apart }
+    }
+  }
+}
+
+test "a record that was cut short doesn't swallow the export after it" (
+  papers: [Paper; 2],
+  formats: [Format; 2],
+) {
+  if formats[0] is :medline | :endnote { return }
+
+  record = papers[0].record(formats[0], "Sleep").bytes
+  next = whole_export(papers[1], formats[1], "Diet")
+  before_er = record.cut_last('\n').0.size + 1
+  for size in record.find_or_end('\n')..=before_er + 1 {
+    expect records_or_none(concat([record[..size], "\n{next}\n"])) is none
+
+    // In the middle of a line, "TY - BOOK" could be the end of "SOCIETY - BOOK".
+    if formats[1] == :narrow_ris { continue }
+    expect records_or_none(concat([record[..size], "{next}\n"])) is none
+  }
+}
+
+test "RIS is read in full if only its first line has one space before the dash" {
+  record = "TY  - JOUR\nTI  - Sleep\nDO  - 10.1/a\nER  - \n"
+  expect records_in(record.replace("TY  -", "TY -")) == records_in(record)
+}
+
+test "a line that begins like ER isn't carried along as a field" {
+  expect records_in("TY - JOUR\nTI - Tumors that are\nER - positive\nER -")
+    == [Reference { kind: "JOUR", title: "Tumors that are ER - positive" }]
+}
+
+test "an old Mac's records don't run together when an editor has added a line feed" {
+  expect records_or_none("PMID- 1\rTI  - Sleep\r\rPMID- 2\rTI  - Diet\r\n")?.size == 2
+}

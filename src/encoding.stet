@@ -10,10 +10,10 @@ const windows_specials: List<Char> = "€�‚ƒ„…†‡ˆ‰Š‹Œ�Ž�
 pub fn decode(bytes: [u8]) -> Decoded {
   var decoded = if from_utf16(bytes) is some(text) { Decoded { text } } else { from_bytes(bytes) }
 
-  // Old Macs end lines with a carriage return alone.
+  // Old Macs end lines with a carriage return alone, though an editor may add a last line feed.
   decoded.text = decoded.text
     .replace("\r\n", "\n")
-    .replace("\r", if decoded.text.has('\n') { " " } else { "\n" })
+    .replace("\r", if decoded.text.trim_end().has('\n') { " " } else { "\n" })
   decoded
 }
 

@@ -20,6 +20,7 @@ pub data Record { format: Format, line: Size, fields: List<Field> }
 pub table Problem | message: Str {
   unfinished      | "the record that starts here has no ER line, so the export may be cut short"
   no_end_of_file  | "the export that starts here has no EF line, so it may be cut short"
+  run_together    | "a record starts in the middle of this line, so the one before may be cut short"
   outside_record  | "this tag is outside any record, so the record's first line may be missing"
   second_title    | "this is a second title, so its record's first line may be missing"
   unknown_format  | "this isn't a RIS, MEDLINE, Web of Science or EndNote export"
@@ -47,25 +48,16 @@ pub fn each_record(text: Str, handle: fn(Record)) {
       if record.is_ended_by(line, usual_end) {
         handle(record)
         open = none
-      } else if record.is_second_title(line) {
-        fail Damage { line: index + 1, problem: :second_title }
       } else {
-        record.add_line(line)
+        record.add_line(line, index + 1)
       }
     } else if format_opened_by(line.trim_start()) is some(format) {
       var record = Record { format, line: index + 1, fields: [] }
-      record.add_line(line.trim_start())
+      record.add_line(line.trim_start(), index + 1)
       open = record
       has_records = true
-    } else if is_end(line)
-        or split_tag(:ris, line) is not none
-        or split_tag(:endnote, line) is not none {
-      fail Damage { line: index + 1, problem: :outside_record }
-    } else if line.starts_with("FN ") {
-      if header is some(start) { fail Damage { line: start, problem: :no_end_of_file } }
-      header = index + 1
-    } else if line.trim_suffix("\u{1a}") == "EF" {  // Windows's copy command adds that Ctrl-Z.
-      header = none
+    } else {
+      skip_between_records(line, index + 1, edit header)
     }
   }
 
@@ -80,15 +72,32 @@ pub fn each_record(text: Str, handle: fn(Record)) {
   if header is some(start) { fail Damage { line: start, problem: :no_end_of_file } }
 }
 
+fn skip_between_records(line: Str, number: Size, edit header: Size?) {
+  if is_end(line)
+      or line.starts_with("PT ")
+      or split_tag(:ris, line) is not none
+      or split_tag(:endnote, line) is not none {
+    fail Damage { line: number, problem: :outside_record }
+  }
+
+  if line.starts_with("FN ") {
+    if header is some(start) { fail Damage { line: start, problem: :no_end_of_file } }
+    header = number
+  }
+
+  // Windows's copy command adds a Ctrl-Z to the files that it joins.
+  if line.trim_suffix("\u{1a}") == "EF" { header = none }
+}
+
 // Whether the text was cut so early in a record that what's left would pass for a banner.
 fn stops_in_first_line(text: Str) -> Bool {
   last_line = (text.cut_last('\n').1 else text).trim_prefix("\u{feff}")
-  not last_line.is_empty() and ["TY  -", "TY - ", "PT "].any(start => start.starts_with(last_line))
+  not last_line.is_empty() and ["TY  -", "PT "].any(start => start.starts_with(last_line))
 }
 
 fn format_opened_by(line: Str) -> Format? {
   if line.starts_with("TY  -") { return :ris }
-  if line.starts_with("TY - ") { return :narrow_ris }
+  if line.starts_with("TY -") { return :narrow_ris }
   if line.starts_with("PMID-") or line.starts_with("OWN -") { return :medline }
   if line.starts_with("%0 ") { return :endnote }
   if line.size == 4 and line.starts_with("PT ") and is_tag(line[3..]) { return :web_of_science }
@@ -98,10 +107,21 @@ fn format_opened_by(line: Str) -> Format? {
 // Whether the line starts the next record.
 fn Record.is_followed_by(self, line: Str) -> Bool {
   next = format_opened_by(line) else return false
-  if @format.ends_with_er() { return next == @format }
+  if @format.ends_with_er() { return next.ends_with_er() }
 
   // ERIC's records start with OWN, which in PubMed's is the second line.
   @format != :medline or not line.starts_with("OWN -") or @has("OWN")
+}
+
+// Whether the line ends with a record's first line, as when files are joined with no line break.
+fn Record.runs_into_next(self, line: Str) -> Bool {
+  (start, some(last_word)) = line.cut_last(' ') else return false
+  if start is "TY  -" | "PMID-" { return false }
+  if @format == :medline and start.ends_with("PMID-") { return true }
+
+  // With one space, this could be a title that ends in "SOCIETY - BOOK".
+  has_type_tag = start.ends_with("TY  -") or (start.ends_with("TY -") and line.starts_with("ER"))
+  has_type_tag and 3 <= last_word.size <= 6 and is_tag(last_word)
 }
 
 // With no ER lines, this is the only sign that two records have run together.
@@ -130,10 +150,13 @@ fn Record.is_ended_by(self, line: Str, usual_end: Str?) -> Bool {
     and (line.size >= @format.end_line.size or line == usual_end)
 }
 
-fn Record.add_line(edit self, line: Str) {
+fn Record.add_line(edit self, line: Str, number: Size) {
   from line
 
-  if split_tag(@format, line) is some((tag, value)) {
+  if @runs_into_next(line) { fail Damage { line: number, problem: :run_together } }
+  if @is_second_title(line) { fail Damage { line: number, problem: :second_title } }
+
+  if split_tag(@format, line) is some((tag, value)) and tag != "ER" {
     @fields.push(Field { tag, lines: [value] })
   } else {
     edit field = @fields.last() else panic("a record's first line has a tag")
@@ -141,13 +164,14 @@ fn Record.add_line(edit self, line: Str) {
   }
 }
 
-// A record's tags are spaced like its first, so a wrapped "HR - 0.8" in an abstract isn't a tag.
+// One space before the dash makes a tag only if the record's first has one too, so that a wrapped
+// "HR - 0.8" in an abstract isn't a tag.
 fn split_tag(format: Format, line: Str) -> (Str, Str)? {
   tag = line.cut_in(ascii_set(" -")).0
   rest = line[tag.size..]
   value = match format {
     :ris => try rest.strip_prefix("  -")
-    :narrow_ris => try rest.strip_prefix(" -")
+    :narrow_ris => try (rest.strip_prefix(" -") else rest.strip_prefix("  -"))
     :web_of_science => if tag.size == 2 and not rest.starts_with("-") { rest } else { return none }
     :endnote => return split_percent_tag(line)
     :medline => if line.get(4) == '-' and line[..4].trim_end() == tag {
