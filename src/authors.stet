@@ -80,8 +80,21 @@ fn given_names(word: Str) -> List<Text> {
   words.key(word).char_list().map(initial => "{initial}")
 }
 
+// The rule for names, for claims. It mustn't call `matches`, or one slip would change both.
+pub spec fn may_be_one_person(a: Name, b: Name) -> Bool {
+  same_surname = a.surname == b.surname or a.surname_spelled_out == b.surname_spelled_out
+  one_abbreviates_other = every at in 0..min(a.given.size, b.given.size) {
+    a.given[at].starts_with(b.given[at]) or b.given[at].starts_with(a.given[at])
+  }
+
+  a.whole == b.whole
+    or (same_surname and (one_abbreviates_other or a.given.join("") == b.given.join("")))
+}
+
 // Whether both could be one person's. A given name may be cut short or left out.
 pub fn Name.matches(self, other: Name) -> Bool {
+  claim result == may_be_one_person(self, other)
+
   if @whole == other.whole { return true }
   if @surname != other.surname and @surname_spelled_out != other.surname_spelled_out {
     return false
@@ -121,6 +134,7 @@ pub fn fullest_list(lists: [List<Text>]) -> List<Text> {
   require lists.size > 0
   claim any longest in lists {
     has_order_of(result, longest)
+      and moves_nobody(result, longest)
       and every list in lists { count_named(list) <= count_named(longest) }
   }
 
@@ -134,6 +148,7 @@ pub fn fullest_list(lists: [List<Text>]) -> List<Text> {
 
 fn spell_out(longest: [Text], lists: [List<Text>]) -> List<Text> {
   claim has_order_of(result, longest)
+  claim moves_nobody(result, longest)
   claim every at, name in result {
     name == longest[at] or any list in lists { at < list.size and list[at] == name }
   }
@@ -143,24 +158,44 @@ fn spell_out(longest: [Text], lists: [List<Text>]) -> List<Text> {
   for list in lists {
     for at, name in list {
       if at >= names.size { break }
-      if fullness(name) <= fullness(names[at]) or not could_be(name, longest[at]) { continue }
-
-      // With two Wang Ys, a list that skips an author could put Wang Yi in Wang Yu's place.
-      fuller = parse(name)
-      if parsed.count(other => fuller.matches(other)) == 1 { names[at] = name }
+      if fullness(name) > fullness(names[at]) and matches_only(parse(name), parsed, at) {
+        names[at] = name
+      }
     }
   }
 
   names
 }
 
-// Whether `names` has the same people as `original`, in the same places.
-pub spec fn has_order_of(names: [Text], original: [Text]) -> Bool {
-  names.size == original.size
-    and every at, name in names { name == original[at] or could_be(name, original[at]) }
+// With two Wang Ys, a list that skips an author could put Wang Yi in Wang Yu's place.
+fn matches_only(name: Name, among: [Name], place: Size) -> Bool {
+  require place < among.size
+  claim result == every at, other in among { may_be_one_person(name, other) == (at == place) }
+
+  if not name.matches(among[place]) { return false }
+  for at, other in among {
+    if at != place and name.matches(other) { return false }
+  }
+
+  true
 }
 
-pub fn could_be(a: Str, b: Str) -> Bool { parse(a).matches(parse(b)) }
+// Whether `names` has the same people as `original`, in the same places.
+pub spec fn has_order_of(names: [Text], original: [Text]) -> Bool {
+  names.size == original.size and every at, name in names {
+    name == original[at] or may_be_one_person(parse(name), parse(original[at]))
+  }
+}
+
+// The harm, in terms of the bare text, so that it doesn't depend on how names are read or matched.
+// A name that was replaced isn't one from elsewhere in `original`, and isn't listed twice.
+pub spec fn moves_nobody(names: [Text], original: [Text]) -> Bool {
+  names.size == original.size and every at, name in names {
+    name == original[at] or every other in 0..names.size {
+      other == at or (name != original[other] and name != names[other])
+    }
+  }
+}
 
 pub fn count_named(list: [Text]) -> Int { list.count(name => not is_placeholder(name)) }
 

@@ -1,9 +1,8 @@
 // The whole job on plain values: from the records that were read to the records that are kept.
-import ./authors { has_order_of }
 import ./duplicates { Findings }
 import ./groups { is_partition }
 import ./identifiers { are_different, covers }
-import ./merge
+import ./merge { keeps_authors }
 import ./reference { Reference }
 import ./tally { Overlap, Tally }
 
@@ -57,7 +56,7 @@ pub fn build(records: [Reference], search_of: [Size], search_count: Size) -> Bib
 pub spec fn stands_for(entry: Reference, group: [Size], records: [Reference]) -> Bool {
   (every record in group {
     record < records.size and covers(entry.ids, records[record].ids)
-  }) and any record in group { has_order_of(entry.authors, records[record].authors) }
+  }) and keeps_authors(entry, group.map(record => records[record]))
 }
 
 fn merge_group(group: [Size], records: [Reference]) -> Reference {

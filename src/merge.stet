@@ -1,6 +1,6 @@
 // Builds the fullest record of a publication from its copies. On a tie, the earlier copy wins.
 import unicode
-import ./authors { has_order_of }
+import ./authors { count_named, has_order_of, moves_nobody }
 import ./identifiers { Identifiers, are_different, covers }
 import ./pages { Pages }
 import ./reference { Detail, Reference, values_of }
@@ -14,7 +14,7 @@ pub fn fullest(copies: [Reference]) -> Reference {
   }
 
   claim every each in copies { covers(result.ids, each.ids) }
-  claim any each in copies { has_order_of(result.authors, each.authors) }
+  claim keeps_authors(result, copies)
 
   if copies.size == 1 { return copies[0] }
 
@@ -32,6 +32,19 @@ pub fn fullest(copies: [Reference]) -> Reference {
     pages: fullest_pages(copies),
     details: fullest_details(copies, title, year),
   }
+}
+
+// The entry has the authors of a copy that names the most, in that order. Each name stands where
+// one of the copies has it.
+pub spec fn keeps_authors(entry: Reference, copies: [Reference]) -> Bool {
+  (any longest in copies {
+    has_order_of(entry.authors, longest.authors)
+      and moves_nobody(entry.authors, longest.authors)
+      and every each in copies { count_named(each.authors) <= count_named(longest.authors) }
+  })
+    and every at, name in entry.authors {
+      any each in copies { at < each.authors.size and each.authors[at] == name }
+    }
 }
 
 fn best<K: Ordered + Copy>(copies: [Reference], rank: fn(Reference) -> K) -> read Reference {
