@@ -34,6 +34,7 @@ Matching:
 - A record that resembles two with different identifiers joins the stronger match, or the earlier on a tie.
 - A record with several values in one scheme, such as two ISBNs, conflicts with one that has only some of them.
 - Author lists agree if the first authors match, and so do at least half of the shorter list. "Anonymous" and "et al." aren't authors.
+- Two names with the same letters aren't one person's if their first words differ, as with Chen GY and Cheng Y.
 - A volume or an issue is compared by its leading number, and is unknown if it has none.
 - Years may be one apart if the journal is the same, as for a paper that was online before it was printed.
 - The same first page, with the same volume or last page, outweighs a different journal or type, or a year that's one off.

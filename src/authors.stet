@@ -32,11 +32,19 @@ pub fn parse(written: Str) -> Name {
     .replace("å", "aa")
 
   Name {
-    whole: words.key(written),
+    whole: whole_name(written),
     surname: words.key(surname),
     surname_spelled_out: words.key(spelled_out),
     given: given.flat_map(word => given_names(word)),
   }
+}
+
+// The first word is kept apart from the rest, or Chen GY would be Cheng Y. But a name in a script
+// such as Chinese is often written as one word.
+fn whole_name(written: Str) -> Text {
+  all = words.of(written)
+  if all.size < 2 or not all[0].is_ascii() { return all.join("") }
+  "{all[0]} {all[1..].join("")}"
 }
 
 // Returns the surname, and the words of the given names.

@@ -76,3 +76,62 @@ test "a name that could be either of two authors replaces neither" {
 test "a real name beats a placeholder" {
   expect fullest(["[No author name available]", "Li X"]) == "Li X"
 }
+
+// The claims take `parse` on trust, so these tests know who each name is without asking it. Even
+// as initials, no two of these people could be each other, though many come close.
+table Person | surname: Str     | given: Str {
+  john_smith | "Smith"          | "John Adam"
+  other_john | "Smith"          | "John Bruce"
+  adam_smith | "Smith"          | "Adam John"
+  smithson   | "Smithson"       | "John Adam"
+  adam_john  | "John"           | "Adam"
+  chen       | "Chen"           | "Guo Ying"
+  cheng      | "Cheng"          | "Ying"
+  li         | "Li"             | "Na"
+  lin        | "Lin"            | "Ai"
+  van_berg   | "van der Berg"   | "Jan"
+  de_berg    | "de Berg"        | "Jan"
+  muller     | "Müller"         | "Jürgen"
+  garcia     | "García-Márquez" | "Éva"
+}
+
+type Spelling = full | given_first | dotted | spaced | medline | capitals
+
+fn Person.written(self, spelling: Spelling) -> Text {
+  initials = @given.words().map(name => name.first_chars(1))
+  match spelling {
+    :full => "{@surname}, {@given}"
+    :given_first => "{@given} {@surname}"
+    :dotted => "{@surname}, {initials.join(".")}."
+    :spaced => "{@surname} {initials.join(". ")}."
+    :medline => "{@surname} {initials.join("")}"
+    :capitals => unicode.upper("{@surname}, {initials.join("")}")
+  }
+}
+
+test "two names match just when they're one person's, however each is spelled" {
+  names = Person.all.flat_map(person => Spelling.all.map(way => (person, person.written(way))))
+  for (person, name) in names {
+    matched = names.filter(((_, other)) => parse(name).matches(parse(other)))
+    expect (name, matched) == (name, names.filter(((other, _)) => other == person))
+  }
+}
+
+type Lists = List<(List<Person>, Spelling)> where 1 <= it.size <= 4
+
+test "the fullest list has the people of a longest list, in its order" (lists: Lists) {
+  names = fullest_list(lists.map(((people, way)) => people.map(person => person.written(way))))
+  listed = names.filter_map(name => {
+    Person.all.first_where(person => Spelling.all.any(way => person.written(way) == name))
+  })
+
+  expect lists.any(((people, _)) => people == listed)
+  expect lists.all(((people, _)) => people.size <= listed.size)
+}
+
+test "a name isn't replaced by another that has the same letters" {
+  expect fullest(["Cheng Y;Li X", "Chen, G.Y."]) == "Cheng Y;Li X"
+}
+
+expect same("Wang, Xiao-Ming", "Wang Xiaoming")
+expect same("王, 明", "王明")
