@@ -25,7 +25,7 @@ Reading:
 - Unknown RIS tags are carried along. In the other formats, fields that RIS has no tag for are dropped.
 - `PUBMED` in C3 has to be in capitals. If several links or notes give a DOI or a PMID, only the first counts.
 - A Roman numeral has to be well formed, so "ill" and "civil" aren't pages. Within one field, `S-12` and `bmjopen-2019-030123` are each a single page.
-- Where words stand in for the first page, a real last page is compared only with other last pages. If no copy has a first page, it's written as SP.
+- Where words stand in for the first page, a real last page is compared only with other last pages. It completes a copy that has only an earlier first page, and if no copy has a first page, it's written as SP.
 - Web of Science's article number is the page of a record that has no real first page.
 - Searches that would have the same name go by their whole paths.
 

@@ -91,10 +91,19 @@ fn fullest_title(copies: [Reference]) -> Text {
 
 fn fullest_pages(copies: [Reference]) -> Pages {
   first = best(copies, each => (each.pages.first != "", citation_rank(each))).pages.span().first
-  best(copies, each => {
+  var chosen = best(copies, each => {
     span = each.pages.span()
     (each.pages.first != "", span.first == first, span.last != "", each.pages.rest.size)
   }).pages
+
+  // A copy that had words for its first page may still know the last.
+  for each in copies {
+    if each.pages.first == "" and chosen.may_end_at(each.pages.last) {
+      chosen.last = each.pages.last
+    }
+  }
+
+  chosen
 }
 
 fn fullest_details(copies: [Reference], title: Str, year: reference.Year?) -> List<Detail> {

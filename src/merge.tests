@@ -83,3 +83,9 @@ fn texts(record: Reference) -> List<Text> {
   year = if record.year is some(known) { "{known}" } else { "" }
   [record.kind, record.title, record.journal, year, record.volume, record.issue, record.pages.first]
 }
+
+test "a last page that came with words for the first completes a copy that has only the first" {
+  (only_first, only_last) = (on_pages("1123"), on_pages("unpaginated-1129"))
+  expect fullest(each([only_first, only_last], [only_last, only_first])) == paper()
+  expect fullest([only_first, on_pages("unpaginated-1123")]) == only_first
+}

@@ -98,6 +98,16 @@ fn expand(first: Str, last: Str) -> Text {
   if whole < from { last } else { "{prefix}{whole}" }
 }
 
+// Whether this range lacks its last page, and that one is later in the same numbering.
+pub fn Pages.may_end_at(self, last: Str) -> Bool {
+  if @first.is_empty() or last.is_empty() or not @span().last.is_empty() { return false }
+  if is_roman(@first) { return is_roman(last) and key(last) != key(@first) }
+
+  (prefix, from) = split_number(@first)
+  (last_prefix, to) = split_number(last)
+  key(prefix) == key(last_prefix) and (from.size, from) < (to.size, to)
+}
+
 fn split_number(page: Str) -> (Str, Str) {
   prefix = page.trim_end_chars(digits)
   (prefix, page[prefix.size..])

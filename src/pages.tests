@@ -59,3 +59,7 @@ fn conflict(a: Str, b: Str) -> Bool { parse(a).span().conflicts_with(parse(b).sp
 expect not conflict("123-9", each("123-129", "123", "123-123", "", "123-129.e2"))
 expect not conflict("e12", "E12")
 expect conflict("123-9", each("123-139", "124-9", "S123-9"))
+
+expect parse(each("1123", "998", "1123-1123")).may_end_at("1129")
+expect parse("S12").may_end_at("S15") and parse("xii").may_end_at("XIV")
+expect not parse(each("1129", "1130", "e77", "xii", "1123-5", "")).may_end_at("1129")
