@@ -1,8 +1,8 @@
 // The whole job on plain values: from the records that were read to the records that are kept.
 import ./duplicates { Findings }
 import ./groups { is_partition }
-import ./identifiers { are_different, covers }
-import ./merge { keeps_authors }
+import ./identifiers { are_different }
+import ./merge { keeps_authors, keeps_identifiers, leaves_nothing_blank }
 import ./reference { Reference }
 import ./tally { Overlap, Tally }
 
@@ -52,11 +52,14 @@ pub fn build(records: [Reference], search_of: [Size], search_count: Size) -> Bib
   }
 }
 
-// The entry has every identifier of the group's records, and the authors of one of them in order.
+// The entry keeps the rules for a merge of the group's records.
 pub spec fn stands_for(entry: Reference, group: [Size], records: [Reference]) -> Bool {
-  (every record in group {
-    record < records.size and covers(entry.ids, records[record].ids)
-  }) and keeps_authors(entry, group.map(record => records[record]))
+  if any record in group { record >= records.size } { return false }
+
+  copies = group.map(record => records[record])
+  keeps_identifiers(entry, copies)
+    and keeps_authors(entry, copies)
+    and leaves_nothing_blank(entry, copies)
 }
 
 fn merge_group(group: [Size], records: [Reference]) -> Reference {

@@ -27,6 +27,14 @@ pub spec fn covers(whole: Identifiers, some_of: Identifiers) -> Bool {
     and (some_of.isbn.size == 0 or some_of.isbn == whole.isbn)
 }
 
+// Whether each scheme that `whole` has comes from one of `sources`.
+pub spec fn comes_from(whole: Identifiers, sources: [Identifiers]) -> Bool {
+  (whole.doi.size == 0 or any source in sources { source.doi == whole.doi })
+    and (whole.pmid.size == 0 or any source in sources { source.pmid == whole.pmid })
+    and (whole.pmcid.size == 0 or any source in sources { source.pmcid == whole.pmcid })
+    and (whole.isbn.size == 0 or any source in sources { source.isbn == whole.isbn })
+}
+
 pub fn Identifiers.values(self, scheme: Scheme) -> [Text] {
   match scheme {
     :doi => @doi

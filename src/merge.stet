@@ -1,9 +1,9 @@
 // Builds the fullest record of a publication from its copies. On a tie, the earlier copy wins.
 import unicode
 import ./authors { count_named, has_order_of, moves_nobody }
-import ./identifiers { Identifiers, are_different, covers }
+import ./identifiers { Identifiers, are_different, comes_from, covers }
 import ./pages { Pages }
-import ./reference { Detail, Reference, values_of }
+import ./reference { Detail, Reference, has_isbn_only_as_book, values_of }
 import ./titles
 import ./words
 
@@ -13,8 +13,9 @@ pub fn fullest(copies: [Reference]) -> Reference {
     every b in copies { not are_different(a.ids, b.ids) }
   }
 
-  claim every each in copies { covers(result.ids, each.ids) }
+  claim keeps_identifiers(result, copies)
   claim keeps_authors(result, copies)
+  claim leaves_nothing_blank(result, copies)
 
   if copies.size == 1 { return copies[0] }
 
@@ -31,6 +32,25 @@ pub fn fullest(copies: [Reference]) -> Reference {
     issue: best(copies, each => (each.issue != "", citation_rank(each))).issue,
     pages: fullest_pages(copies),
     details: fullest_details(copies, title, year),
+  }
+}
+
+// The entry has its copies' identifiers and no others, under a type that lets its ISBN count.
+pub spec fn keeps_identifiers(entry: Reference, copies: [Reference]) -> Bool {
+  (every each in copies { covers(entry.ids, each.ids) })
+    and comes_from(entry.ids, copies.map(each => each.ids))
+    and (has_isbn_only_as_book(entry) or any each in copies { not has_isbn_only_as_book(each) })
+}
+
+pub spec fn leaves_nothing_blank(entry: Reference, copies: [Reference]) -> Bool {
+  every each in copies {
+    (entry.kind != "" or each.kind == "")
+      and (entry.title != "" or each.title == "")
+      and (entry.journal != "" or each.journal == "")
+      and (entry.year is not none or each.year is none)
+      and (entry.volume != "" or each.volume == "")
+      and (entry.issue != "" or each.issue == "")
+      and (entry.pages.first != "" or each.pages.first == "")
   }
 }
 
@@ -57,6 +77,7 @@ fn all_identifiers(copies: [Reference]) -> Identifiers {
   }
 
   claim every each in copies { covers(result, each.ids) }
+  claim comes_from(result, copies.map(each => each.ids))
 
   var ids = Identifiers {}
   for each in copies {
@@ -76,13 +97,13 @@ fn citation_rank(record: Reference) -> (Bool, Bool, Bool) {
 // An ISBN identifies only a whole book, so it would be lost to a later run under any other type.
 fn fullest_kind(copies: [Reference]) -> Text {
   best(copies, each => {
-    (not each.ids.isbn.is_empty(), each.kind != "", each.kind != "GEN", citation_rank(each))
+    (each.kind != "", not each.ids.isbn.is_empty(), each.kind != "GEN", citation_rank(each))
   }).kind
 }
 
 // More letters come first, and then text that isn't all capitals.
-fn text_rank(text: Str, key: Str) -> (Int, Bool, Bool) {
-  (key.size, words.has_lower_case(text), text != "")
+fn text_rank(text: Str, key: Str) -> (Bool, Int, Bool) {
+  (text != "", key.size, words.has_lower_case(text))
 }
 
 fn fullest_title(copies: [Reference]) -> Text {
@@ -90,6 +111,8 @@ fn fullest_title(copies: [Reference]) -> Text {
 }
 
 fn fullest_pages(copies: [Reference]) -> Pages {
+  claim result.first != "" or every each in copies { each.pages.first == "" }
+
   first = best(copies, each => (each.pages.first != "", citation_rank(each))).pages.span().first
   var chosen = best(copies, each => {
     span = each.pages.span()

@@ -25,6 +25,11 @@ pub data Reference {
 
 pub fn is_whole_book(kind: Str) -> Bool { kind is "BOOK" | "EBOOK" | "EDBOOK" }
 
+// An ISBN under any other type wouldn't be read back as an identifier.
+pub spec fn has_isbn_only_as_book(record: Reference) -> Bool {
+  record.ids.isbn.size == 0 or record.kind is "BOOK" | "EBOOK" | "EDBOOK"
+}
+
 pub fn values_of(details: [Detail], tag: Str) -> List<Text> {
   details.filter(detail => detail.tag == tag).map(detail => detail.value)
 }

@@ -1,7 +1,7 @@
 // What RIS's tags mean.
 import unicode
 import ./pages
-import ./reference { Detail, Reference, Year, is_whole_book, values_of }
+import ./reference { Detail, Reference, Year, has_isbn_only_as_book, is_whole_book, values_of }
 import ./ris_identifiers
 import ./tagged
 
@@ -26,6 +26,8 @@ fn values(field: tagged.Field) -> List<Text> {
 
 // Each step takes the fields that it understands, and what's left is carried along.
 pub fn to_reference(take fields: List<Detail>) -> Reference {
+  claim has_isbn_only_as_book(result)
+
   kind = take_first(edit fields, ["TY"]).upper_ascii()
   ids = ris_identifiers.take_from(edit fields, kind)
   authors = take_authors(edit fields)

@@ -4,6 +4,8 @@ import ./reference { Detail, Reference, is_whole_book, values_of }
 
 // Removes the fields that hold just an identifier. Links, notes, ISBNs, C3 and ID stay in place.
 pub fn take_from(edit fields: List<Detail>, kind: Str) -> Identifiers {
+  claim result.isbn.is_empty() or is_whole_book(kind)
+
   databases = database_names(fields)
   var ids = Identifiers {}
   for field in replace(edit fields, []) {
