@@ -11,6 +11,10 @@ import ./search { Hit, Searches }
 import ./tagged
 import ./tally
 
+// There's one way to change a file, and `run` says which files that may be.
+claim never uses files except [files.read, io.save_or_print]
+claim never uses io.save_or_print except [run]
+
 // Merges the exports of literature searches into one RIS bibliography without duplicates, and
 // prints how the searches overlapped.
 // Each SEARCH is an export file, or a folder of them if the search was exported in batches.
@@ -101,8 +105,19 @@ fn check_output(output: Path?, searches: [cli.File]) {
 }
 
 fn run(options: Options) {
-  // Nothing is written until every export has been read.
+  // Nothing is written until every export has been read, and none was found damaged.
   claim before write_results(_, _) { check_outputs returned _ and read_searches returned _ }
+  claim before io.save_or_print(_, _) { read_searches returned _ and exports.read never failed }
+
+  // A file is written only once the system has said that it isn't a search, or inside one.
+  claim before io.save_or_print(output, _) {
+    if output is some(path) {
+      every given in options.searches {
+        io.is_same_file(path, given.path()) returned false
+          and io.is_within(path, given.path()) returned false
+      }
+    }
+  }
 
   searches = {
     check_outputs(options)

@@ -2,6 +2,8 @@
 import server/scenarios {
   CommandResult, check_all_or_nothing, read_file, run_command, start_command, write_file,
 }
+import ./papers { Format, Paper }
+import ./samples { Choice }
 
 const sleep = "TY  - JOUR\nAU  - Ames, Ann\nTI  - Sleep in shift workers\nPY  - 2020\nER  - \n\n"
 const diet = "TY  - JOUR\nAU  - Bell, Bo\nTI  - Diet in old age\nPY  - 2021\nER  - \n\n"
@@ -254,5 +256,35 @@ test "a third record doesn't unite CENTRAL's PMID with another of Ovid's" with s
 
         """,
     }
+  })
+}
+
+// The number of each paper that a search found.
+type Found = List<Choice> where it.size <= 4
+
+// The papers differ only in their PMIDs.
+test "the files and the table account for each record of any searches" (
+  paper: Paper,
+  searches: [(Format, Found); 3],
+) with scenarios {
+  with_tool(() => {
+    for at, (format, numbers) in searches {
+      records = numbers.map(number => Paper { ..paper, pmid: number + 1 }.record(format, shifts))
+      write_file("search{at}", records.join("\n\n"))
+    }
+
+    read = searches.flat_map(((_, numbers)) => numbers.map(number => "{number + 1}"))
+    kept = Set.of(read).keys()
+    outcome = run_command("search0 search1 search2 -o all.ris --log log.csv")
+    expect outcome.exit_code == 0
+
+    written = read_file("all.ris") else ""
+    expect written.lines().filter_map(line => copy try line.strip_prefix("AN  - PMID:")) == kept
+    expect written.lines().count(line => line == "ER  - ") == kept.size
+    expect read_file("log.csv")?.lines().size == 1 + read.size
+
+    sum = outcome.stdout.lines().first_where(line => line.contains(" read = ")) else ""
+    expect sum.words().filter_map(word => word.to_int())
+      == [read.size, kept.size, read.size - kept.size]
   })
 }

@@ -34,6 +34,17 @@ diff "$examples/merged.ris" merged.ris
 cat in | expect_exit 0 "$PROGRAM" /dev/stdin
 diff expected out
 
+# An export isn't overwritten by way of a link, or when it's standard input.
+cp in original
+mkdir batches
+ln -s in link
+ln -s ../in batches/link
+expect_exit 2 "$PROGRAM" in -o link
+expect_exit 2 "$PROGRAM" link --log in
+expect_exit 2 "$PROGRAM" batches -o in
+expect_exit 2 "$PROGRAM" /dev/stdin -o in < in
+cmp original in
+
 expect_exit 1 "$PROGRAM" log.csv
 expect_text err "isn't a RIS"
 
