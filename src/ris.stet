@@ -127,31 +127,54 @@ fn rename_leftovers(fields: [Detail], title: Str, journal: Str) -> List<Detail> 
 
 // Returns the record with each value on one line, and a blank line after it.
 pub fn write(reference: Reference) -> Text {
+  claim result.bytes == to_fields(reference).flat_map(field => line_of(field)) + "ER  - \n\n".bytes
+
   var out = ""
-  add_field(edit out, "TY", if reference.kind.is_empty() { "GEN" } else { reference.kind })
-  for author in reference.authors { add_field(edit out, "AU", author) }
-  add_field(edit out, "TI", reference.title)
-  add_field(edit out, "T2", reference.journal)
-  if reference.year is some(year) { add_field(edit out, "PY", "{year}") }
-  add_field(edit out, "VL", reference.volume)
-  add_field(edit out, "IS", reference.issue)
-
-  pages.Pages { first, last, rest } = reference.pages
-  if first.is_empty() or last.is_empty() {
-    add_field(edit out, "SP", first + last + rest)  // whichever page is known
-  } else {
-    add_field(edit out, "SP", first)
-    add_field(edit out, "EP", last + rest)
-  }
-
-  rest_of_record = ris_identifiers.without_false_identifiers(reference)
-  for detail in ris_identifiers.to_fields(reference.ids) + rest_of_record {
-    add_field(edit out, detail.tag, detail.value)
+  for field in to_fields(reference) {
+    if not field.value.is_empty() { out.add("{field.tag}  - {field.value}\n") }
   }
 
   out + "ER  - \n\n"
 }
 
-fn add_field(edit out: Text, tag: Str, value: Str) {
-  if not value.is_empty() { out.add("{tag}  - {value}\n") }
+spec fn line_of(field: Detail) -> [u8] {
+  if field.value == "" { [] } else { field.tag.bytes + "  - ".bytes + field.value.bytes + ['\n'] }
+}
+
+// The fields in the order that they're written. Those that are unknown have an empty value.
+fn to_fields(reference: Reference) -> List<Detail> {
+  // The type comes first, and then the authors in order.
+  claim result.size > reference.authors.size and result[0].tag == "TY"
+  claim reference.kind == "" or result[0].value == reference.kind
+  claim every at, author in reference.authors {
+    result[at + 1] == Detail { tag: "AU", value: author }
+  }
+
+  claim every doi in reference.ids.doi { result.has(Detail { tag: "DO", value: doi }) }
+  claim every pmid in reference.ids.pmid { result.has(Detail { tag: "AN", value: "PMID:{pmid}" }) }
+  claim every pmcid in reference.ids.pmcid { result.has(Detail { tag: "C2", value: pmcid }) }
+
+  var fields: List<Detail> = [
+    Detail { tag: "TY", value: if reference.kind.is_empty() { "GEN" } else { reference.kind } },
+  ]
+
+  fields.append(reference.authors.map(author => Detail { tag: "AU", value: author }))
+  fields.append(citation_fields(reference))
+  fields.append(ris_identifiers.to_fields(reference.ids))
+  fields.append(ris_identifiers.without_false_identifiers(reference))
+  fields
+}
+
+fn citation_fields(reference: Reference) -> List<Detail> {
+  pages.Pages { first, last, rest } = reference.pages
+  is_range = not first.is_empty() and not last.is_empty()
+  [
+    Detail { tag: "TI", value: reference.title },
+    Detail { tag: "T2", value: reference.journal },
+    Detail { tag: "PY", value: if reference.year is some(year) { "{year}" } else { "" } },
+    Detail { tag: "VL", value: reference.volume },
+    Detail { tag: "IS", value: reference.issue },
+    Detail { tag: "SP", value: if is_range { first } else { first + last + rest } },  // either page
+    Detail { tag: "EP", value: if is_range { last + rest } else { "" } },
+  ]
 }
