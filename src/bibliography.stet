@@ -4,7 +4,7 @@ import ./groups { is_partition }
 import ./identifiers { are_different }
 import ./merge { keeps_authors, keeps_identifiers, leaves_nothing_blank }
 import ./reference { Reference }
-import ./tally { Overlap, Tally }
+import ./tally { Overlap, Tally, is_balanced }
 
 // Each entry is made from the group of records in the same place in `findings.groups`.
 pub data Bibliography {
@@ -35,6 +35,11 @@ pub fn build(records: [Reference], search_of: [Size], search_count: Size) -> Bib
   claim result.tally.total.kept == result.entries.size
   claim result.tally.total.read == records.size
   claim result.entries.size + result.tally.total.removed() == records.size
+
+  // So do each search's, and the searches add up to the totals.
+  claim every counts in result.tally.by_search { is_balanced(counts) }
+  claim result.tally.by_search.sum(counts => counts.read) == records.size
+  claim result.tally.by_search.sum(counts => counts.kept) == result.entries.size
 
   findings = duplicates.find(records)
   var entries = List<Reference>()

@@ -13,10 +13,16 @@ pub type Searches {
   pub readonly search_of: List<Size> = [],  // by record
   pub readonly sources: List<Source> = [],  // by record
 }
+  claim @search_of.size == @records.size and @sources.size == @records.size
+  claim every search in @search_of { search < @names.size }
 
 pub fn Searches.new() -> Searches { Searches {} }
 
 pub fn Searches.add(edit self, name: Str, take hits: List<Hit>) {
+  // No record is lost on the way to the merge, or put down to another search.
+  claim @records == old @records + (old hits).map(hit => hit.reference)
+  claim @search_of == old @search_of + (old hits).map(_ => (old @names).size)
+
   for hit in take hits {
     @records.push(take hit.reference)
     @search_of.push(@names.size)

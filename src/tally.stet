@@ -15,7 +15,7 @@ pub data Counts { read: Int = 0, kept: Int = 0, repeats: Int = 0, found_earlier:
 
 pub fn Counts.removed(self) -> Int { @repeats + @found_earlier }
 
-spec fn is_balanced(counts: Counts) -> Bool {
+pub spec fn is_balanced(counts: Counts) -> Bool {
   counts.kept + counts.repeats + counts.found_earlier == counts.read
 }
 
