@@ -17,6 +17,7 @@ test "a placeholder isn't an identifier" {
   expect parse(each(Scheme.all), each("", "n/a", "0", "10.1000/", "-", "é")) is none
 }
 
+expect parse(:doi, "10.1/https://doi.org/10.1/d%3f") == "10.1/https://doi.org/10.1/d%3f"
 expect parse(:pmid, "PMID: 0123") == "123"
 expect parse(:pmid, "WOS:000123") is none
 expect parse(:pmcid, "pmc77") == "PMC77"

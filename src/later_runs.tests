@@ -1,7 +1,8 @@
 // A bibliography may be given as a search in a later run, and its entries must still be told apart.
 import ./identifiers { Identifiers }
 import ./reference { values_of }
-import ./samples { bibliography_of, records_in }
+import ./ris
+import ./samples { bibliography_of, entries_for, records_in }
 
 // A RIS record, given its type and its lines with | between them.
 fn ris_record(kind: Str, lines: Str) -> Text {
@@ -147,5 +148,44 @@ test "an ISBN is neither lost nor gained by a merge of any two types" {
         expect_runs_keep_identifiers([[a, Listing { ..b, has_volume }]])
       }
     }
+  }
+}
+
+// Every tag that an identifier is read from, and what might be found under any of them.
+const tags: List<Str> =
+  "DO DOI DI PM PMID PMC PMCID AN C2 C3 C5 ID UR L2 L3 M3 N1 SN".words().list()
+
+const databases: List<Text> = ["PubMed", "Scopus", "Embase", "Ovid MEDLINE", "CINAHL"]
+
+const field_values: List<Text> = [
+  "1",
+  "2; 3",
+  "PMID: 4",
+  "PUBMED 5",
+  "PMC6",
+  "n/a",
+  "9780306406157",
+  "10.1/a",
+  "https://doi.org/10.1/B%3Fc",
+  "https://doi.org/10.1/https://doi.org/10.1/d%253F",
+  "https://pubmed.ncbi.nlm.nih.gov/7/",
+]
+
+data Jumble { kind: Kind, database: u8, fields: List<(u8, u8)> where it.size <= 3 }
+
+fn Jumble.text(self) -> Text {
+  lines = @fields.map(((tag, value)) => {
+    "|{tags[Int(tag) % tags.size]}  - {field_values[Int(value) % field_values.size]}"
+  })
+
+  database = databases[Int(@database) % databases.size]
+  ris_record(@kind.ris_type, "AU  - Ames A|DB  - {database}{lines.join("")}")
+}
+
+test "whatever its records had in whichever fields, an entry reads back with its identifiers" (
+  jumbles: List<Jumble>,
+) {
+  for entry in entries_for(jumbles.flat_map(jumble => records_in(jumble.text()))) {
+    expect records_in(ris.write(entry)).map(record => record.ids) == [entry.ids]
   }
 }
