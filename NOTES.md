@@ -2,6 +2,7 @@
 
 ## Open questions about the spec
 - **Should an ID count in a record that names Ovid MEDLINE and another database too?** It does, since any DB may be Ovid MEDLINE. But a file that was merged elsewhere, or by a version of this program that didn't read ID, may have Embase's ID in such a record, and that's then taken for a PMID.
+- **Should a Web of Science export with its FN header but no EF be refused?** It is, since nothing else shows that it was cut between two records. Someone who joins batches by hand and drops the EF has to put it back.
 
 ## Rules that must always hold
 1. Records with different publication identifiers are never merged, even through a third record resembling both.
@@ -17,7 +18,7 @@
 ## Other rules that a user would notice
 Reading:
 - A blank file is a search that found nothing. Text between records is skipped, and so are a folder's hidden files.
-- A missing ER line, a Web of Science header (FN) without its EF, a RIS or EndNote tag outside any record, or a second title in a format with no ER lines stops the run.
+- A missing ER line, a Web of Science header (FN) without its EF, a RIS or EndNote tag or a malformed PT line outside any record, or a second title in a format with no ER lines stops the run.
 - Exports may be joined into one file. A record that starts in the middle of another's line stops the run, though `TY - ` with one space is noticed there only after an ER.
 - A cut can't be noticed in MEDLINE and EndNote, which have no end marker. Nor can one that falls exactly between two records of RIS, or of Web of Science without its header.
 - In RIS, a line that's just `ER` is a keyword or part of an abstract. It ends a record only in a file that never spells ER with its dash, and that ends with a line break.

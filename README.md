@@ -58,12 +58,26 @@ MEDLINE's format gives them in PMID, AID and LID, and Web of Science's in PM and
 A DOI or a PMID anywhere else, such as in a publisher's link, isn't seen, so it neither merges records nor keeps them apart.
 
 ## What's proved, and what's only tested
-These are proved for any records, as they stand once they've been read (src/bibliography.stet):
-- No two records with different identifiers go into one entry, whatever else is in it, and the entry has all their identifiers.
+**Merging** is proved for any records, as they stand once they've been read (src/bibliography.stet):
+- No two records with different identifiers go into one entry, whatever else is in it.
+- An entry has all its records' identifiers and no others. If it has an ISBN, it's a whole book, given that only whole books are read with one. That's proved of the step that builds each record (src/ris.stet).
 - Every record goes into exactly one entry.
-- An entry's authors are those of one of its records, in that order. Each is either unchanged, or replaced by a name that matches it. Whether two names match is only tested.
-- In the totals, the records kept plus the duplicates removed equal the records read.
+- An entry's authors are those of one of its records, in that order, and none of its records names more. A name is replaced only by one that another of its records has in the same place, and never so that it repeats a name from another place. That much holds however names are matched.
+- A name is replaced only by one that could be the same person's, by a rule that's written apart from the code. Splitting a name into its surname and given names, and telling "et al." from a name, are only tested.
+- An entry's type, title, journal, year, volume, issue or first page is blank only if it's blank in all its records.
+- The records kept plus the duplicates removed equal the records read, in the totals and for each search. The searches' Read and Kept add up to the totals. That each record is counted under the right search and heading is only tested.
 
-The rest is only tested: reading the formats, finding and normalizing the identifiers in them, telling pages from words, which records are duplicates, the choice of the other fields, each search's counts and overlaps, writing the results so that they read back with the same PMIDs, and never overwriting an export. The tests use invented records in each database's style, and no real exports.
+**Writing** is proved for one entry at a time (src/ris.stet). Its text begins with its type and then its authors in order, and has a line for each of its DOIs, PMIDs and PMCIDs. That its ISBNs are written, that no other line passes for an identifier or an author, and that it reads back with the same identifiers are only tested. So is that every entry reaches the file.
+
+**Files** (src/main.stet): it's proved that no output is written until the searches have been read with no damage found, and the system has said that the output is no search and isn't inside one. Finding the damage is only tested. A link that leads out of a search's folder is refused at run time, by the limits in package.stet.
+
+The rest is only tested:
+- Reading the formats, and finding and normalizing identifiers. Drawn papers go through each format, and their identifiers and authors are compared with what's written.
+- Refusing damage. Drawn RIS and Web of Science exports are cut at every byte, and joined to other exports. [NOTES.md](NOTES.md) says which cuts can't be noticed.
+- Which records are duplicates. The proofs would hold for a program that merged nothing.
+- Telling pages from words, keeping the last page and the fields not named above, and choosing the fullest of each.
+- The overlaps, the printed tables and the log.
+
+The tests use invented records in each database's style, and no real exports.
 
 200,000 records (245 MB) took 8 seconds and 1.5 GB of memory. Different records that share a title or a DOI are compared pair by pair, so 20,000 with one title and first page took 15 seconds.
