@@ -122,3 +122,11 @@ test "another database's ID becomes a note only if it would come back as a PMID"
 
 expect read_one("TY  - JOUR|PY  - 202😀1").year is none
 expect read_one("TY  - JOUR|PY  - {each("2015–2016", "2015年")}").year == 2015
+
+test "what's beside an identifier doesn't hide it, or become part of it" {
+  expect read_one("TY  - JOUR|N1  - PMID: 111; PMCID: PMC9").ids.pmid == ["111"]
+  expect read_one("TY  - BOOK|SN  - ISBN:9780306406157").ids.isbn == ["9780306406157"]
+
+  links = "https://x.example/10.1/s/full; https://doi.org/10.1/a"
+  expect read_one("TY  - JOUR|UR  - {links}").ids.doi == ["10.1/a"]
+}
