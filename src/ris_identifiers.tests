@@ -1,0 +1,81 @@
+// The proofs start from the identifiers that were found. So this tries each place in README.md,
+// with whatever may stand beside the identifier there.
+import ./samples { records_in }
+
+fn expect_found(field: Str, expected: Identifiers) {
+  found = records_in("TY  - BOOK\n{field}\nER  -\n").map(record => record.ids)
+  expect (field, found) == (field, [expected])
+}
+
+const other_links: List<Text> = [
+  "https://press.example/doi/10.9/other/full", "http://ovid.example/web.cgi?T=JS&AN=999",
+  "www.press.example/9",
+]
+
+fn expect_found_among_links(link: Str, expected: Identifiers) {
+  for tag in ["UR", "L2"] {
+    expect_found("{tag}  - {link}", expected)
+    for other in other_links {
+      for gap in [" ", "; ", ";", ", ", "\n", "\n  "] {
+        expect_found("{tag}  - {link}{gap}{other}", expected)
+        expect_found("{tag}  - {other}{gap}{link}", expected)
+      }
+    }
+  }
+}
+
+test "a doi.org link gives its DOI, whatever links are beside it" {
+  link = each("https://doi.org/", "http://dx.doi.org/", "HTTPS://DOI.ORG/")
+  end = each("", ".", "?via=mail", "#abstract")
+  expect_found_among_links("{link}10.1/A(9);2-x{end}", Identifiers { doi: ["10.1/a(9);2-x"] })
+}
+
+test "a PubMed link gives its PMID, whatever links are beside it" {
+  link = each(
+    "https://pubmed.ncbi.nlm.nih.gov/111",
+    "https://pubmed.ncbi.nlm.nih.gov/111/?from=9",
+    "https://www.ncbi.nlm.nih.gov/pubmed/111#abstract",
+    "https://www.ncbi.nlm.nih.gov/pubmed/?term=111",
+    "http://www.ncbi.nlm.nih.gov/entrez/query.fcgi?db=PubMed&list_uids=111&dopt=Citation",
+  )
+
+  expect_found_among_links(link, Identifiers { pmid: ["111"] })
+}
+
+test "a label before an identifier, or punctuation after it, changes nothing" {
+  end = each("", ".", ";", ", cited by 9", "; see 9", " (print)")
+  for gap in ["", " "] {
+    expect_found("N1  - PMID:{gap}111{end}", Identifiers { pmid: ["111"] })
+    for label in ["", "doi:", "DOI:"] {
+      for tag in ["DO", "DOI", "DI", "UR", "L2", "L3", "M3"] {
+        expect_found("{tag}  - {label}{gap}10.1/a{end}", Identifiers { doi: ["10.1/a"] })
+      }
+    }
+
+    for label in ["", "ISBN", "ISBN:", "ISBN-10:"] {
+      expect_found("SN  - {label}{gap}0-306-40615-2{end}", Identifiers { isbn: ["9780306406157"] })
+    }
+  }
+}
+
+test "a DOI may wrap anywhere" {
+  text = each("10.1000/abc", "https://doi.org/10.1000/abc")
+  for tag in ["DO", "DOI", "DI", "UR", "L2", "L3"] {
+    for at in 1..text.size {
+      expect_found("{tag}  - {text[..at]}\n  {text[at..]}", Identifiers { doi: ["10.1000/abc"] })
+    }
+  }
+}
+
+// M3 usually has words, such as "Journal Article", so its first line has to show that it's a DOI.
+expect records_in("TY  - JOUR\nM3  - 10.1000/a\n  bc\nER  -")[0].ids.doi == ["10.1000/abc"]
+
+test "a link to a search or to another of NCBI's databases gives no PMID" {
+  link = each(
+    "https://pubmed.ncbi.nlm.nih.gov/?term=111+sleep",
+    "https://www.ncbi.nlm.nih.gov/pubmedhealth/111",
+    "http://www.ncbi.nlm.nih.gov/entrez/query.fcgi?db=gene&list_uids=111",
+  )
+
+  expect_found("UR  - {link}", Identifiers {})
+}
