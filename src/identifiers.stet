@@ -94,7 +94,7 @@ pub fn parse(scheme: Scheme, text: Str) -> Text? {
 fn parse_doi(text: Str) -> Text? {
   // A bare DOI may have an address inside it, and decoding it again would make it another.
   is_link = not text.starts_with("10.") and (text.contains("://") or text.contains("doi.org/"))
-  address = text.cut('?').0
+  address = without_fragment(text.cut('?').0)
   decoded = if is_link { address.percent_decode() else copy address } else { copy text }
   lower = decoded.lower_ascii()
   for word in lower.words() {
@@ -105,6 +105,12 @@ fn parse_doi(text: Str) -> Text? {
   }
 
   none
+}
+
+// Some of Wiley's DOIs end in #, and links don't always escape it.
+fn without_fragment(link: Str) -> Str {
+  (address, fragment) = link.cut('#')
+  if (fragment else "").get(0)?.is_letter() == true { address } else { link }
 }
 
 fn doi_at_start(text: Str) -> Str? {
@@ -122,7 +128,9 @@ fn parse_number(text: Str, label: Str) -> Text? {
 
 // Gives the 13-digit form, so that it equals the same book's 10-digit one.
 fn parse_isbn(text: Str) -> Text? {
-  digits = text.upper_ascii().replace("-", "").replace(" ", "")
+  compact = text.upper_ascii().replace("-", "").replace(" ", "")
+  digits =
+    compact.trim_prefix("ISBN").trim_prefix("10:").trim_prefix("13:").trim_chars(ascii_set(":."))
   if digits.size == 13 and digits.bytes.all(b => b.is_digit()) { return digits }
 
   if digits.size != 10 or not digits.bytes[..9].all(b => b.is_digit()) { return none }

@@ -1,5 +1,6 @@
 // What RIS's tags mean.
 import unicode
+import ./links
 import ./pages
 import ./reference { Detail, Reference, Year, has_isbn_only_as_book, is_whole_book, values_of }
 import ./ris_identifiers
@@ -19,7 +20,8 @@ fn values(field: tagged.Field) -> List<Text> {
   match field.tag {
     "AU" | "A1" | "A2" | "A3" | "A4" | "ED" => field.names()
     "KW" | "SN" => field.items()
-    "DO" | "DOI" | "UR" | "L1" | "L2" | "L3" => field.links()
+    "DO" | "DOI" | "DI" | "UR" | "L1" | "L2" | "L3" => field.links()
+    "M3" if links.is_doi_or_its_link(field.lines[0]) => field.links()
     else => field.prose()
   }
 }

@@ -1,5 +1,6 @@
 // Where databases put identifiers in RIS, which has a tag for the DOI alone.
 import ./identifiers { Identifiers, Scheme }
+import ./links
 import ./reference { Detail, Reference, is_whole_book, values_of }
 
 // Removes the fields that hold just an identifier. Links, notes, ISBNs, C3 and ID stay in place.
@@ -66,19 +67,17 @@ fn add_each(edit ids: Identifiers, scheme: Scheme, text: Str) -> Bool {
 
 fn parse_all(scheme: Scheme, text: Str) -> List<Text> {
   // A DOI may have any punctuation inside it, and an ISBN may have spaces.
-  if scheme == :doi { return parse_words(scheme, text) }
+  if scheme == :doi {
+    return links.split(text).filter_map(link => identifiers.parse(:doi, link))
+  }
 
   text.split_in(ascii_set(";,()")).flat_map(piece => {
     if identifiers.parse(scheme, piece) is some(value) {
       [value]
     } else {
-      parse_words(scheme, piece)
+      piece.words().filter_map(word => identifiers.parse(scheme, word))
     }
   })
-}
-
-fn parse_words(scheme: Scheme, text: Str) -> List<Text> {
-  text.words().filter_map(word => identifiers.parse(scheme, word))
 }
 
 // Finds the record's own identifier in a link or a note. One in the middle of a note is ignored,
@@ -86,18 +85,14 @@ fn parse_words(scheme: Scheme, text: Str) -> List<Text> {
 fn mentioned(scheme: Scheme, field: Detail) -> Text? {
   text = field.value
   match (scheme, field.tag) {
-    (:doi, "UR" | "L2" | "L3" | "M3") if is_doi_or_its_link(text) => identifiers.parse(:doi, text)
-    (:pmid, "UR" | "L2") => {
-      path = text.cut_text("pubmed.ncbi.nlm.nih.gov/").1 else text.cut_text("nih.gov/pubmed/").1
-      identifiers.parse(:pmid, (try path).cut_in(ascii_set("/?")).0)
+    (:doi, "UR" | "L2" | "L3" | "M3") => links.doi_in(text)
+    (:pmid, "UR" | "L2") => links.pmid_in(text)
+    (:pmid, "N1") => {
+      number = (try text.strip_prefix("PMID:")).trim_start().cut_in(ascii_set(" \t;,(")).0
+      identifiers.parse(:pmid, number)
     }
-    (:pmid, "N1") => identifiers.parse(:pmid, try (try text.strip_prefix("PMID:")).words().first())
     else => none
   }
-}
-
-fn is_doi_or_its_link(text: Str) -> Bool {
-  text.starts_with("10.") or text.starts_with("doi:") or text.contains("doi.org/")
 }
 
 // Cochrane CENTRAL lists PMIDs in C3. Ovid MEDLINE's ID comes after even that, since a reference

@@ -208,7 +208,9 @@ pub fn Field.names(self) -> List<Text> {
 pub fn Field.links(self) -> List<Text> {
   @values("", (link, line) => {
     start = line.trim_start()
-    start.contains("://") or (start.starts_with("10.") and start.has('/') and link.has('/'))
+    is_whole = link.has('/') and not link.ends_with("/")
+    start.contains("://")
+      or (is_whole and (start.starts_with("www.") or (start.starts_with("10.") and start.has('/'))))
   })
 }
 

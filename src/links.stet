@@ -1,0 +1,53 @@
+// Finds a DOI or a PMID in a field of links. A publisher's link gives neither, since nothing shows
+// where the identifier in it ends.
+import ./identifiers
+
+const starts: List<Text> = ["http:", "https:", "www."]
+
+// Returns each link in lower case. A DOI may have a semicolon or a comma inside it, so those
+// separate links only where another plainly starts.
+pub fn split(text: Str) -> List<Text> {
+  var spaced = text.lower_ascii()
+  for start in starts {
+    spaced = spaced.replace(";{start}", " {start}").replace(",{start}", " {start}")
+  }
+
+  spaced.words().map(link => copy link.trim_end_chars(ascii_set(";,")))
+}
+
+pub fn is_doi_or_its_link(text: Str) -> Bool {
+  lower = text.lower_ascii()
+  lower.starts_with("10.") or lower.starts_with("doi:") or lower.contains("doi.org/")
+}
+
+pub fn doi_in(text: Str) -> Text? {
+  if not is_doi_or_its_link(text) { return none }
+
+  for at, link in split(text.lower_ascii().trim_prefix("doi:")) {
+    is_doi = (at == 0 and link.starts_with("10.")) or link.contains("doi.org/")
+    if is_doi and identifiers.parse(:doi, link) is some(doi) { return doi }
+  }
+
+  none
+}
+
+pub fn pmid_in(text: Str) -> Text? {
+  if not text.lower_ascii().contains("nih.gov/") { return none }
+  split(text).filter_map(link => linked_pmid(link)).first()
+}
+
+// What comes just before the number, in each form that PubMed's links have had.
+const pubmed_addresses: List<Text> = [
+  "pubmed.ncbi.nlm.nih.gov/?term=", "pubmed.ncbi.nlm.nih.gov/", "nih.gov/pubmed/?term=",
+  "nih.gov/pubmed?term=", "nih.gov/pubmed/",
+]
+
+fn linked_pmid(link: Str) -> Text? {
+  rest = if link.contains("nih.gov/entrez/") and link.contains("db=pubmed") {
+    link.cut_text("list_uids=").1
+  } else {
+    link.cut_text(try pubmed_addresses.first_where(address => link.contains(address))).1
+  }
+
+  identifiers.parse(:pmid, (try rest).cut_in(ascii_set("/?#&")).0)
+}
