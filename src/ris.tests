@@ -130,3 +130,10 @@ test "what's beside an identifier doesn't hide it, or become part of it" {
   links = "https://x.example/10.1/s/full; https://doi.org/10.1/a"
   expect read_one("TY  - JOUR|UR  - {links}").ids.doi == ["10.1/a"]
 }
+
+test "a PMID or a PMCID is neither missed nor made up" {
+  expect read_one("TY  - JOUR|C2  - Pmc1").ids.pmcid == ["PMC1"]
+  expect read_one("TY  - JOUR|AN  - PMID: 1; PMCID: PMC3").ids.pmcid == ["PMC3"]
+  expect read_one("TY  - JOUR|C2  - PMC5 NIHMS 77").ids.pmcid == ["PMC5"]
+  expect read_one("TY  - JOUR|DB  - MEDLINE|AN  - 111. Entry Date: 20190101.").ids.pmid == ["111"]
+}
