@@ -163,6 +163,8 @@ const field_values: List<Text> = [
   "PMID: 4",
   "PUBMED 5",
   "PMC6",
+  "pmid 8; pmc9",
+  "see PMC10",
   "n/a",
   "9780306406157",
   "10.1/a",

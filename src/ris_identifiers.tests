@@ -79,3 +79,42 @@ test "a link to a search or to another of NCBI's databases gives no PMID" {
 
   expect_found("UR  - {link}", Identifiers {})
 }
+
+fn in_each_case(label: Str) -> List<Text> {
+  [label.upper_ascii(), label.lower_ascii(), label[..1] + label[1..].lower_ascii()]
+}
+
+// Each way to give PMID 111, up to the end of the number.
+fn pmid_fields() -> List<Text> {
+  labeled = in_each_case("PMID").flat_map(label => ["AN  - {label}:111", "AN  - {label} 111"])
+  labeled + ["PM  - 111", "PMID  - 111", "DB  - Scopus\nC2  - 111", "DB  - Embase\nC5  - 111"]
+}
+
+// Each way to give PMC5.
+fn pmcid_fields() -> List<Text> {
+  labeled = in_each_case("PMC").flat_map(label => {
+    ["C2  - {label}5", "C2  - {label} 5", "AN  - {label}5", "C2  - {label}ID: {label}5"]
+  })
+
+  labeled + ["PMC  - 5", "PMCID  - PMC5"]
+}
+
+test "a field gives the numbers that it lists, in either case, and no others" {
+  for end in ["", ". Entry Date: 20190101.", ", cited by 9", " NIHMS 77", " (since 2019)"] {
+    for field in pmid_fields() {
+      expect_found(field + end, Identifiers { pmid: ["111"] })
+      expect_found("{field}; 222{end}", Identifiers { pmid: ["111", "222"] })
+      expect_found("{field}; PMCID: PMC5{end}", Identifiers { pmid: ["111"], pmcid: ["PMC5"] })
+    }
+
+    for field in pmcid_fields() {
+      expect_found(field + end, Identifiers { pmcid: ["PMC5"] })
+      expect_found("{field}, PMC6{end}", Identifiers { pmcid: ["PMC5", "PMC6"] })
+      expect_found("{field}; PMID: 111{end}", Identifiers { pmid: ["111"], pmcid: ["PMC5"] })
+    }
+
+    for label in in_each_case("PMID") {
+      expect_found("N1  - {label}: 111{end}", Identifiers { pmid: ["111"] })
+    }
+  }
+}
