@@ -25,6 +25,7 @@ Reading:
 - Exports are UTF-8, or UTF-16 with a byte-order mark. A line that's neither is read as Windows-1252, with a warning.
 - Unknown RIS tags are carried along. In the other formats, fields that RIS has no tag for are dropped.
 - `PUBMED` in C3 has to be in capitals. If several links or notes give a DOI or a PMID, only the first counts.
+- The labels PMID and PMC may be in any case. A field for either may list both, as in `PMID: 1; PMCID: PMC3`. Any other word ends the list, and the rest of that field is dropped.
 - A field may hold several links. A PubMed link may have `?term=` or `list_uids=` before the number, and a doi.org link's query and fragment are no part of the DOI.
 - A Roman numeral has to be well formed, so "ill" and "civil" aren't pages. Within one field, `S-12` and `bmjopen-2019-030123` are each a single page.
 - Where words stand in for the first page, a real last page is compared only with other last pages. It completes a copy that has only an earlier first page, and if no copy has a first page, it's written as SP.

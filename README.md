@@ -41,7 +41,7 @@ Without a shared identifier, they mustn't disagree on authors, volume, issue or 
 
 In every format, a first or last page is real only if it has a digit or is a Roman numeral, as `e33211` and `xiv` are. Anything else, such as `no pagination` or `N.PAG`, counts as missing: it neither agrees nor disagrees with any page, and isn't written.
 
-## Where DOIs and PMIDs are looked for
+## Where identifiers are looked for
 In RIS, the first of these rows to give a DOI counts, and likewise for a PMID.
 
 | Identifier | Where |
@@ -52,10 +52,11 @@ In RIS, the first of these rows to give a DOI counts, and likewise for a PMID.
 | PMID | a PubMed link in UR or L2, or an N1 that begins with `PMID:` |
 | PMID | each item such as `PUBMED 111` in C3, whatever the database |
 | PMID | an ID that's a bare number, if a DB begins with "Ovid MEDLINE", in any case |
+| PMCID | PMC, PMCID, or an AN or a C2 that begins with `PMC` |
 
-MEDLINE's format gives them in PMID, AID and LID, and Web of Science's in PM and DI. EndNote's %R, %M, %2, %U, %Z, %9, %~ and %W are read as DO, AN, C2, UR, N1, M3, DB and DP.
+MEDLINE's format gives them in PMID, PMC, AID and LID, and Web of Science's in PM and DI. EndNote's %R, %M, %2, %U, %Z, %9, %~ and %W are read as DO, AN, C2, UR, N1, M3, DB and DP.
 
-A DOI or a PMID anywhere else, such as in a publisher's link, isn't seen, so it neither merges records nor keeps them apart.
+An identifier anywhere else, such as in a publisher's link, isn't seen, so it neither merges records nor keeps them apart.
 
 ## What's proved, and what's only tested
 **Merging** is proved for any records, as they stand once they've been read (src/bibliography.stet):

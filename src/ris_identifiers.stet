@@ -10,11 +10,15 @@ pub fn take_from(edit fields: List<Detail>, kind: Str) -> Identifiers {
   databases = database_names(fields)
   var ids = Identifiers {}
   for field in replace(edit fields, []) {
-    scheme = scheme_of(field, databases)
-    if scheme is some(known) and add_each(edit ids, known, field.value) { continue }
+    held = held_by(field, databases)
+    for scheme in [Scheme.doi, Scheme.pmid, Scheme.pmcid] {
+      for value in held.values(scheme) { ids.add(scheme, value) }
+    }
+
+    if held != Identifiers {} { continue }
 
     // Something like "n/a" mustn't be written back as a DOI.
-    fields.push(if scheme == :doi { Detail { ..field, tag: "DOI" } } else { field })
+    fields.push(if field.tag is "DO" | "DI" { Detail { ..field, tag: "DOI" } } else { field })
   }
 
   for scheme in [Scheme.doi, Scheme.pmid] {
@@ -29,7 +33,7 @@ pub fn take_from(edit fields: List<Detail>, kind: Str) -> Identifiers {
   }
 
   if is_whole_book(kind) {
-    for numbers in values_of(fields, "SN") { _ = add_each(edit ids, :isbn, numbers) }
+    for isbn in values_of(fields, "SN").flat_map(text => isbns_in(text)) { ids.add(:isbn, isbn) }
   }
 
   ids
@@ -39,43 +43,70 @@ fn database_names(fields: [Detail]) -> Text {
   (values_of(fields, "DB") + values_of(fields, "DP")).join(" ").lower_ascii()
 }
 
-// A bare number is a PMID only in the field that its database uses for one.
-fn scheme_of(field: Detail, databases: Str) -> Scheme? {
-  is_from_pubmed = ["pubmed", "medline", "nlm"].any(name => databases.contains(name))
-    and not databases.contains("embase")
-
+// The identifiers in a field that's meant for them. A bare number is a PMID only in the field that
+// its database uses for one.
+fn held_by(field: Detail, databases: Str) -> Identifiers {
+  text = field.value
   match field.tag {
-    "DO" | "DOI" | "DI" => :doi
-    "PM" | "PMID" => :pmid
-    "PMC" | "PMCID" => :pmcid
-    "AN" | "C2" if field.value.starts_with("PMC") => :pmcid
-    "AN" if field.value.starts_with("PMID") => :pmid
+    "DO" | "DOI" | "DI" => dois_in(text)
+    "PM" | "PMID" => numbers_in(:pmid, text)
+    "PMC" | "PMCID" => numbers_in(:pmcid, text)
+    "AN" | "C2" if labeled_scheme(text) == :pmcid => numbers_in(:pmcid, text)
+    "AN" if labeled_scheme(text) == :pmid => numbers_in(:pmid, text)
     // ProQuest lists its own number too.
-    "AN" if is_from_pubmed and not field.value.has(';') => :pmid
-    "C2" if databases.contains("scopus") => :pmid
-    "C5" if databases.contains("embase") => :pmid
-    else => none
+    "AN" if is_from_pubmed(databases) and not text.has(';') => numbers_in(:pmid, text)
+    "C2" if databases.contains("scopus") => numbers_in(:pmid, text)
+    "C5" if databases.contains("embase") => numbers_in(:pmid, text)
+    else => Identifiers {}
   }
 }
 
-// Adds every identifier in a list of them, and returns whether there was one.
-fn add_each(edit ids: Identifiers, scheme: Scheme, text: Str) -> Bool {
-  found = parse_all(scheme, text)
-  for value in found { ids.add(scheme, value) }
-  not found.is_empty()
+fn is_from_pubmed(databases: Str) -> Bool {
+  ["pubmed", "medline", "nlm"].any(name => databases.contains(name))
+    and not databases.contains("embase")
 }
 
-fn parse_all(scheme: Scheme, text: Str) -> List<Text> {
-  // A DOI may have any punctuation inside it, and an ISBN may have spaces.
-  if scheme == :doi {
-    return links.split(text).filter_map(link => identifiers.parse(:doi, link))
+fn dois_in(text: Str) -> Identifiers {
+  var ids = Identifiers {}
+  for link in links.split(text) {
+    if identifiers.parse(:doi, link) is some(doi) { ids.add(:doi, doi) }
   }
 
+  ids
+}
+
+fn labeled_scheme(text: Str) -> Scheme? {
+  if text.bytes.starts_with_no_case_ascii("pmid") { return :pmid }
+  if text.bytes.starts_with_no_case_ascii("pmc") { :pmcid } else { none }
+}
+
+const separators = ascii_set(" \t;,()")
+
+// Reads a list of PMIDs or PMCIDs, in which a label may change the scheme. Any other word ends the
+// list, so that a date or a count that follows it isn't taken for one.
+fn numbers_in(usual: Scheme, text: Str) -> Identifiers {
+  var ids = Identifiers {}, scheme: Scheme? = usual
+  for word in text.lower_ascii().split_in(separators) {
+    scheme = labeled_scheme(word) else scheme
+    if word.trim_chars(ascii_set(":.")) is "" | "pmid" | "pmc" | "pmcid" { continue }
+
+    if scheme is some(known) and identifiers.parse(known, word) is some(value) {
+      ids.add(known, value)
+    } else if ids != Identifiers {} {
+      scheme = none
+    }
+  }
+
+  ids
+}
+
+// An ISBN may have spaces inside it.
+fn isbns_in(text: Str) -> List<Text> {
   text.split_in(ascii_set(";,()")).flat_map(piece => {
-    if identifiers.parse(scheme, piece) is some(value) {
-      [value]
+    if identifiers.parse(:isbn, piece) is some(isbn) {
+      [isbn]
     } else {
-      piece.words().filter_map(word => identifiers.parse(scheme, word))
+      piece.words().filter_map(word => identifiers.parse(:isbn, word))
     }
   })
 }
@@ -87,10 +118,8 @@ fn mentioned(scheme: Scheme, field: Detail) -> Text? {
   match (scheme, field.tag) {
     (:doi, "UR" | "L2" | "L3" | "M3") => links.doi_in(text)
     (:pmid, "UR" | "L2") => links.pmid_in(text)
-    (:pmid, "N1") => {
-      number = (try text.strip_prefix("PMID:")).trim_start().cut_in(ascii_set(" \t;,(")).0
-      identifiers.parse(:pmid, number)
-    }
+    (:pmid, "N1") if text.bytes.starts_with_no_case_ascii("pmid:") =>
+      identifiers.parse(:pmid, (try text.cut(':').1).trim_start().cut_in(separators).0)
     else => none
   }
 }
@@ -129,12 +158,11 @@ pub fn without_false_identifiers(entry: Reference) -> List<Detail> {
   databases = database_names(entry.details)
   would_read_id = entry.ids.pmid.is_empty() and is_from_ovid_medline(entry.details)
   entry.details.map(detail => {
-    is_misread = scheme_of(detail, databases) is some(scheme)
-      and not parse_all(scheme, detail.value).is_empty()
+    is_misread = held_by(detail, databases) != Identifiers {}
     is_misread_id = would_read_id and detail.tag == "ID" and bare_pmid(detail.value) is not none
     is_misread_isbn = is_whole_book(entry.kind)
       and detail.tag == "SN"
-      and parse_all(:isbn, detail.value).any(isbn => not entry.ids.isbn.has(isbn))
+      and isbns_in(detail.value).any(isbn => not entry.ids.isbn.has(isbn))
     if is_misread or is_misread_id or is_misread_isbn { detail.as_note() } else { detail }
   })
 }
