@@ -274,3 +274,18 @@ test "words don't hide a page that's in another field" (wording: Wording) {
   expect converted("TY  - JOUR\nSP  - {words}\nSP  - e77\nER  -") == expected
   expect converted("TY  - JOUR\nSP  - e77\nSP  - {words}\nER  -") == expected
 }
+
+test "text after a MEDLINE or EndNote record isn't part of its last field" {
+  expect read("x", "%0 Book\n%R 10.1/a\n\nProvider: X\n")[0].reference.ids.doi == ["10.1/a"]
+  expect read("x", "%0 Book\n%R 10.1/a\n\u{1a}")[0].reference.ids.doi == ["10.1/a"]
+  expect read("x", "PMID- 1\nAU  - Ames A\n\n2.\nPMID- 2")[0].reference.authors == ["Ames A"]
+  expect read("x", "PMID- 1\nTI  - Sleep\n\nFN Clarivate\nVR 1.0\nPT J\nER\n") fails Damage {
+    line: 4,
+    problem: :no_end_of_file,
+  }
+
+  expect read("x", " %0 Book\n %T A\n\n %0 Book\n %T B\n") fails Damage {
+    line: 4,
+    problem: :run_together,
+  }
+}
