@@ -158,3 +158,46 @@ test "a line that begins like ER isn't carried along as a field" {
 test "an old Mac's records don't run together when an editor has added a line feed" {
   expect records_or_none("PMID- 1\rTI  - Sleep\r\rPMID- 2\rTI  - Diet\r\n")?.size == 2
 }
+
+const banners: List<Text> = [
+  "",
+  "2.\n",
+  "Record #2 of 2\nProvider: Wiley\n\n",
+  "https://db.example/9\n\nEnd of results\n",
+]
+
+test "text between records changes none of them, in any formats" (
+  papers: [Paper; 2],
+  formats: [Format; 2],
+) {
+  first = whole_export(papers[0], formats[0], "Sleep")
+  second = whole_export(Paper { ..papers[1], pmid: 7 }, formats[1], "Diet")
+  apart = [first, second].flat_map(text => records_in(encoding.decode(text).text))
+  for banner in banners {
+    for end in ["", "\u{1a}"] {
+      expect records_or_none("{banner}{first}\n\n{banner}{second}\n\n{banner}{end}") == apart
+    }
+  }
+}
+
+test "a Web of Science export needs its EF, whatever comes before it" (paper: Paper) {
+  second = whole_export(paper, :web_of_science, "Diet")
+  for format in Format.all {
+    first = whole_export(paper, format, "Sleep")
+    for gap in ["\n", "\n\n"] {
+      expect records_or_none(first + gap + second)?.size == 2
+      expect records_or_none(first + gap + second.trim_suffix("EF")) is none
+    }
+  }
+}
+
+test "a blank line doesn't end a record that goes on after it" (paper: Paper, format: Format) {
+  text = encoding.decode(whole_export(paper, format, "Sleep at work")).text
+  expect records_in(text.replace("\n", "\n\n")) == records_in(text)
+}
+
+test "EndNote's paragraphs and keywords may have blank lines between them" {
+  text = "%0 Book\n%K sleep\n\nwork\n{each("%X", "%Z")} Aims.\n\nFN was rare.\n"
+  expect records_in(text)[0].details.map(detail => detail.value)
+    == ["sleep", "work", "Aims. FN was rare."]
+}
