@@ -18,6 +18,7 @@
 ## Other rules that a user would notice
 Reading:
 - A blank file is a search that found nothing. Text between records is skipped, and so are a folder's hidden files.
+- In MEDLINE and EndNote, text counts as between records only if it starts at the margin after a blank line, and no more of the record's tags follow. After EndNote's %X or %Z it's another paragraph. A Web of Science header is noticed anywhere.
 - A missing ER line, a Web of Science header (FN) without its EF, a RIS or EndNote tag or a malformed PT line outside any record, or a second title in a format with no ER lines stops the run.
 - Exports may be joined into one file. A record that starts in the middle of another's line stops the run, though `TY - ` with one space is noticed there only after an ER.
 - A cut can't be noticed in MEDLINE and EndNote, which have no end marker. Nor can one that falls exactly between two records of RIS, or of Web of Science without its header.

@@ -34,11 +34,11 @@ pub fn each_record(text: Str, handle: fn(Record)) {
   usual_end = usual_end_line(text)
   var open: Record? = none, has_records = false
   var header: Size? = none  // the line of Web of Science's FN, until the EF that ends its export
-  for index, raw_line in text.lines() {
-    line = raw_line.trim_prefix("\u{feff}").trim_end()  // Joined files have a mark for each.
+  lines = text.lines().map(line => without_file_marks(line))
+  for index, line in lines {
     if line.is_empty() { continue }
 
-    if open is some(record) and record.is_followed_by(line) {
+    if open is some(record) and (record.is_followed_by(line) or record.stops_before(lines, index)) {
       if record.format.ends_with_er() { fail Damage { line: record.line, problem: :unfinished } }
       handle(record)
       open = none
@@ -72,6 +72,11 @@ pub fn each_record(text: Str, handle: fn(Record)) {
   if header is some(start) { fail Damage { line: start, problem: :no_end_of_file } }
 }
 
+// Joined files have a byte-order mark for each, and Windows's copy command adds a Ctrl-Z.
+fn without_file_marks(line: Str) -> Str {
+  line.trim_prefix("\u{feff}").trim_suffix("\u{1a}").trim_end()
+}
+
 fn skip_between_records(line: Str, number: Size, edit header: Size?) {
   if is_end(line)
       or line.starts_with("PT ")
@@ -85,8 +90,7 @@ fn skip_between_records(line: Str, number: Size, edit header: Size?) {
     header = number
   }
 
-  // Windows's copy command adds a Ctrl-Z to the files that it joins.
-  if line.trim_suffix("\u{1a}") == "EF" { header = none }
+  if line == "EF" { header = none }
 }
 
 // Whether the text was cut so early in a record that what's left would pass for a banner.
@@ -113,8 +117,32 @@ fn Record.is_followed_by(self, line: Str) -> Bool {
   @format != :medline or not line.starts_with("OWN -") or @has("OWN")
 }
 
+// Whether the line at this index is text between records, in a format that has no ER to show that.
+// It's so after a blank line, unless the record goes on, or it may be another of EndNote's
+// paragraphs.
+fn Record.stops_before(self, lines: [Str], index: Size) -> Bool {
+  line = lines[index]
+  if @format.ends_with_er() or is_indented(line) or split_tag(@format, line) is not none {
+    return false
+  }
+
+  if line.starts_with("FN ") and lines.get(index + 1) == "VR 1.0" { return true }
+  if not lines[index - 1].is_empty() or @fields.last()?.tag is some("%X" | "%Z") { return false }
+
+  for later in lines[index + 1..] {
+    if @is_followed_by(later) { break }
+    if split_tag(@format, later) is not none { return false }
+  }
+
+  true
+}
+
 // Whether the line ends with a record's first line, as when files are joined with no line break.
 fn Record.runs_into_next(self, line: Str) -> Bool {
+  if @format == :endnote and is_indented(line) and line.trim_start().starts_with("%0 ") {
+    return true
+  }
+
   (start, some(last_word)) = line.cut_last(' ') else return false
   if start is "TY  -" | "PMID-" { return false }
   if @format == :medline and start.ends_with("PMID-") { return true }
