@@ -92,7 +92,7 @@ test "an export that misspells all its ER lines is still read" {
 
 test "a UTF-16 export is refused where the same text in UTF-8 is, and inside a character" {
   text = "TY  - JOUR\nTI  - Sleep\nER  - \nTY  - JOUR\nTI  - Diet\nER  - \n"
-  bytes = concat([[0xff, 0xfe], text.bytes.flat_map(byte => [byte, 0])])
+  bytes = in_utf16(text)
   for size in 1..=bytes.size {
     expected = if size % 2 == 0 { records_or_none(text.bytes[..size / 2 - 1]) } else { none }
     expect records_or_none(bytes[..size]) == expected
@@ -200,4 +200,20 @@ test "EndNote's paragraphs and keywords may have blank lines between them" {
   text = "%0 Book\n%K sleep\n\nwork\n{each("%X", "%Z")} Aims.\n\nFN was rare.\n"
   expect records_in(text)[0].details.map(detail => detail.value)
     == ["sleep", "work", "Aims. FN was rare."]
+}
+
+// This is for ASCII text alone.
+fn in_utf16(text: Str, is_little_endian: Bool = true) -> List<u8> {
+  if is_little_endian {
+    return concat([[0xff, 0xfe], text.bytes.flat_map(byte => [byte, 0])])
+  }
+
+  concat([[0xfe, 0xff], text.bytes.flat_map(byte => [0, byte])])
+}
+
+test "a file that joins UTF-8 and UTF-16 is refused, and so is one that ends in zeros" {
+  record = "TY  - JOUR\nTI  - Diet\nER  - \n\n"
+  expect records_or_none(concat([record, in_utf16(record)])) is none
+  expect records_or_none(concat([in_utf16(record), record])) is none
+  expect records_or_none(concat([record, [0, 0, 0, 0]])) is none
 }
