@@ -217,3 +217,31 @@ test "a file that joins UTF-8 and UTF-16 is refused, and so is one that ends in 
   expect records_or_none(concat([in_utf16(record), record])) is none
   expect records_or_none(concat([record, [0, 0, 0, 0]])) is none
 }
+
+type Encoding = utf8 | little_endian | big_endian
+
+fn encoded(text: Str, way: Encoding) -> List<u8> {
+  if way == :utf8 { copy text.bytes } else { in_utf16(text, way == :little_endian) }
+}
+
+test "two exports in one file are read in full if their encodings agree, and otherwise refused" (
+  drawn: Paper,
+  formats: [Format; 2],
+) {
+  paper = Paper { ..drawn, pmid: 7, authors: drawn.authors.filter(author => author != :diaz) }
+  first = whole_export(paper, formats[0], "Sleep") + "\n"
+
+  // One of the titles makes the size even, as UTF-16's has to be.
+  for title in ["Diet", "Diets"] {
+    second = whole_export(paper, formats[1], title) + "\n"
+    whole = records_in(encoding.decode(first + second).text)
+    expect whole.size == 2
+
+    for a in Encoding.all {
+      for b in Encoding.all {
+        found = records_or_none(encoded(first, a) + encoded(second, b))
+        expect (a, b, found) == (a, b, if a == b { whole } else { none })
+      }
+    }
+  }
+}
