@@ -17,13 +17,19 @@ pub fn decode(bytes: [u8]) -> Decoded {
   decoded
 }
 
+// Every export has one of these tags, and their bytes make no sense as UTF-16.
+const one_byte_tags: List<Text> = ["TY  - ", "TY - ", "PMID- ", "\nTI ", "\n%T "]
+
+// A file that goes on in another encoding isn't decoded, or that part would pass for a banner. Its
+// zero bytes then get it refused.
 fn from_utf16(bytes: [u8]) -> Text? {
   is_little_endian = bytes.be16(0) == 0xfffe
   if bytes.size % 2 != 0 or not (is_little_endian or bytes.be16(0) == 0xfeff) { return none }
+  if one_byte_tags.any(tag => bytes.contains(tag)) { return none }
 
   units = bytes[2..].chunks(2)
     .filter_map(pair => if is_little_endian { pair.le16(0) } else { pair.be16(0) })
-  Text.from_utf16(units)
+  if units.has(0xfffe) { none } else { Text.from_utf16(units) }  // the other order's mark
 }
 
 // This goes a line at a time, so that one stray byte doesn't garble the accents of a whole file.

@@ -117,7 +117,7 @@ fn doi_at_start(text: Str) -> Str? {
   doi = text.trim_end_chars(ascii_set(".,;"))
   (registrant, some(suffix)) = (try doi.strip_prefix("10.")).cut('/') else return none
   is_registrant = not registrant.is_empty() and registrant.bytes.all(b => b.is_digit() or b == '.')
-  if is_registrant and not suffix.is_empty() { doi } else { none }
+  if is_registrant and not suffix.is_empty() and not suffix.has(0) { doi } else { none }
 }
 
 fn parse_number(text: Str, label: Str) -> Text? {

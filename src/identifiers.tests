@@ -18,6 +18,7 @@ test "a placeholder isn't an identifier" {
 }
 
 expect parse(:doi, "10.1/https://doi.org/10.1/d%3f") == "10.1/https://doi.org/10.1/d%3f"
+expect parse(:doi, "https://doi.org/10.1/a%00") is none  // A later run would refuse the zero byte.
 expect parse(:pmid, "PMID: 0123") == "123"
 expect parse(:pmid, "WOS:000123") is none
 expect parse(:pmcid, "pmc77") == "PMC77"

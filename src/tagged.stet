@@ -23,6 +23,7 @@ pub table Problem | message: Str {
   run_together    | "a record starts in the middle of this line, so the one before may be cut short"
   outside_record  | "this tag is outside any record, so the record's first line may be missing"
   second_title    | "this is a second title, so its record's first line may be missing"
+  zero_byte       | "this line has a zero byte, so the file may be damaged, mix encodings or not be text"
   unknown_format  | "this isn't a RIS, MEDLINE, Web of Science or EndNote export"
 }
 
@@ -31,6 +32,10 @@ pub data Damage { line: Size, problem: Problem }
 // Calls `handle` with each record in turn. Other text between records, such as a database's banner,
 // is skipped. A blank export is a search that found nothing.
 pub fn each_record(text: Str, handle: fn(Record)) {
+  if text.find(0) is some(at) {
+    fail Damage { line: text[..at].count("\n") + 1, problem: :zero_byte }
+  }
+
   usual_end = usual_end_line(text)
   var open: Record? = none, has_records = false
   var header: Size? = none  // the line of Web of Science's FN, until the EF that ends its export
