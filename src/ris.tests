@@ -21,6 +21,7 @@ expect read_one("TY  - JOUR|AU  - Wu, Y.|A1  - Li, X.; Wu, Y.").authors
   == ["Wu, Y.", "Li, X.", "Wu, Y."]
 
 expect read_one("TY  - JOUR|AU  - B|AU  - A|A1  - B|A1  - A").authors == ["B", "A"]
+expect read_one("TY  - JOUR|AU  - Ren&eacute; Dubois").authors == ["Ren&eacute; Dubois"]
 expect read_one("TY  - BOOK|BT  - Sleep").title == "Sleep"
 expect read_one("TY  - CHAP|BT  - Sleep").journal == "Sleep"
 
