@@ -289,3 +289,23 @@ test "text after a MEDLINE or EndNote record isn't part of its last field" {
     problem: :run_together,
   }
 }
+
+const list_items: List<Text> = [
+  "Ames, Ann",
+  "Dubois, Ren&eacute;",
+  "Ren&#233; Dubois",
+  "Sleep &amp; Work Group",
+  "AT&T",
+  "R & D",
+]
+
+test "a list of names or keywords is split between its items, and nowhere else" (picks: List<u8>) {
+  items = picks.map(pick => list_items[Int(pick) % list_items.size])
+  list = items.join("; ")
+  for text in ["TY  - JOUR\nAU  - {list}\nER  -", "PMID- 1\nAU  - {list}", "%0 Book\n%A {list}"] {
+    expect read("x", text)[0].reference.authors == items
+  }
+
+  keywords = read("x", "PT J\nDE {list}\nER")[0].reference.details
+  expect keywords.map(keyword => keyword.value) == items
+}
