@@ -5,6 +5,7 @@ import ./pages
 import ./reference { Detail, Reference, Year, has_isbn_only_as_book, is_whole_book, values_of }
 import ./ris_identifiers
 import ./tagged
+import ./words
 
 // Joins the lines of each field into its values.
 pub fn details(fields: [tagged.Field]) -> List<Detail> {
@@ -73,7 +74,7 @@ fn take_authors(edit fields: List<Detail>) -> List<Text> {
   var names = List<Text>()
   for detail in fields {
     if detail.tag is not "AU" | "A1" { continue }
-    for name in detail.value.split_text("; ") { names.push(name.trim()) }
+    for name in words.split_list(detail.value) { names.push(name.trim()) }
   }
 
   fields.retain(detail => detail.tag is not "AU" | "A1")

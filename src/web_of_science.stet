@@ -3,6 +3,7 @@ import ./pages
 import ./reference { Detail }
 import ./ris
 import ./tagged { Field, Record }
+import ./words
 
 table ris_tag(tag: Str) -> Str? {
   "TI"                 => "TI"
@@ -36,8 +37,7 @@ pub fn as_ris(record: Record) -> List<Detail> {
       "CA" => ("AU", field.each_line().map(group => "{group},"))
       "BE" => ("A2", field.each_line())
       "C1" => ("AD", field.each_line())
-      "DE" | "ID" =>
-        ("KW", field.prose().flat_map(list => list.split_text("; ").map(word => copy word)))
+      "DE" | "ID" => ("KW", field.prose().flat_map(list => words.split_list(list)))
 
       // An article number stands in for pages.
       "AR" if not has_first_page(record) => ("SP", field.prose())

@@ -40,6 +40,22 @@ fn without_style_tags(take text: Text) -> Text {
   plain
 }
 
+// Splits at each "; ", apart from one that ends an HTML escape, as in "Sleep &amp; Work".
+pub fn split_list(text: Str) -> List<Text> {
+  var items = List<Text>(), is_open = false
+  for piece in text.split_text("; ") {
+    if is_open and edit items.last() is some(item) {
+      item.add("; {piece}")
+    } else {
+      items.push(piece)
+    }
+
+    is_open = piece.cut_last('&').1 is some(name) and not html.unescape("&{name};").ends_with(";")
+  }
+
+  items
+}
+
 pub fn has_lower_case(text: Str) -> Bool { text.chars.any(char => unicode.is_lower(char)) }
 
 expect of("Crohn’s <i>Disease</i>: CO<SUB>2</SUB> &amp; naïve\u{a0}T‐cells")
