@@ -309,3 +309,12 @@ test "a list of names or keywords is split between its items, and nowhere else" 
   keywords = read("x", "PT J\nDE {list}\nER")[0].reference.details
   expect keywords.map(keyword => keyword.value) == items
 }
+
+test "a last page with no first page stays a last page" {
+  whole = paged_exports("1123", "1129")[0]
+  only_last = "TY  - JOUR\nAU  - Ames A\nTI  - Sleep in shift workers\nEP  - 1129\nER  -\n"
+  expect bibliography_of([only_last, whole]) == bibliography_of([whole])
+
+  first_run = bibliography_of([paged_exports("N.PAG", "1129")[0]])
+  expect bibliography_of([first_run, whole]) == bibliography_of([whole])
+}
