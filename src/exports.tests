@@ -318,3 +318,30 @@ test "a last page with no first page stays a last page" {
   first_run = bibliography_of([paged_exports("N.PAG", "1129")[0]])
   expect bibliography_of([first_run, whole]) == bibliography_of([whole])
 }
+
+fn page_lines(written: Str) -> List<Text> {
+  written.lines().filter(line => line[..min(2, line.size)] is "SP" | "EP").map(line => copy line)
+}
+
+fn line_if_real(tag: Str, page: Str) -> List<Text> {
+  if page is "" | "unpaginated" { [] } else { ["{tag}  - {page}"] }
+}
+
+test "each real page is written in its own place, and merges alike in this run or a later one" {
+  whole = paged_exports("1123", "1129")[0]
+  for first in ["", "unpaginated", "1123"] {
+    for last in ["", "unpaginated", "1129", "1135"] {
+      for format, text in paged_exports(first, last) {
+        // In one field, a page after a bare dash is taken for the first.
+        if format is 1..=3 and first == "" { continue }
+
+        first_run = bibliography_of([text])
+        expect page_lines(first_run) == line_if_real("SP", first) + line_if_real("EP", last)
+
+        merged = (if last == "1135" { first_run } else { "" }) + bibliography_of([whole])
+        expect bibliography_of([text, whole]) == merged
+        expect bibliography_of([first_run, whole]) == merged
+      }
+    }
+  }
+}
