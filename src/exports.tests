@@ -261,7 +261,7 @@ test "words in place of the first page leave the last page as the last" (wording
     is_one_field = format is 1..=3
     if is_one_field and (words.size <= 2 or words.has('-') or words.contains("–")) { continue }
 
-    expect bibliography_of([text]) == bibliography_of([paged_exports("1129", "")[0]])
+    expect bibliography_of([text]) == bibliography_of([paged_exports("", "1129")[0]])
     expect bibliography_of([text, real]) == bibliography_of([real])
     expect bibliography_of([text, paged_exports("1130", "1135")[0]]).count("TY  - ") == 2
   }

@@ -102,10 +102,7 @@ fn find_year(date: Str) -> Year? {
 }
 
 fn take_pages(edit fields: List<Detail>) -> pages.Pages {
-  has_start = fields.any(detail => detail.tag == "SP")
   fields.retain(detail => detail.tag is not "SP" | "EP" or pages.has_page(detail.value))
-  if not has_start { return pages.Pages {} }
-
   start = take_first(edit fields, ["SP"])
   pages.parse_ends(start, take_first(edit fields, ["EP"]))
 }
@@ -170,14 +167,13 @@ fn to_fields(reference: Reference) -> List<Detail> {
 
 fn citation_fields(reference: Reference) -> List<Detail> {
   pages.Pages { first, last, rest } = reference.pages
-  is_range = not first.is_empty() and not last.is_empty()
   [
     Detail { tag: "TI", value: reference.title },
     Detail { tag: "T2", value: reference.journal },
     Detail { tag: "PY", value: if reference.year is some(year) { "{year}" } else { "" } },
     Detail { tag: "VL", value: reference.volume },
     Detail { tag: "IS", value: reference.issue },
-    Detail { tag: "SP", value: if is_range { first } else { first + last + rest } },  // either page
-    Detail { tag: "EP", value: if is_range { last + rest } else { "" } },
+    Detail { tag: "SP", value: if last.is_empty() { first + rest } else { first } },
+    Detail { tag: "EP", value: if last.is_empty() { "" } else { last + rest } },
   ]
 }
