@@ -34,6 +34,7 @@ expect rewritten("TY  - JOUR|SP  - 123|EP  - 9; quiz 130")
   == "TY  - JOUR|SP  - 123|EP  - 129; quiz 130"
 
 expect rewritten("TY  - JOUR|SP  - 123-9|EP  - 129") == "TY  - JOUR|SP  - 123|EP  - 129"
+expect rewritten("TY  - CHAP|SP  - 3-1|EP  - 3-12") == "TY  - CHAP|SP  - 3-1|EP  - 3-12"
 expect rewritten("TY  - JOUR|SP  - 123-+|EP  - 129") == "TY  - JOUR|SP  - 123|EP  - 129"
 expect rewritten("TY  - JOUR|SP  - N.PAG|EP  - 123-9") == "TY  - JOUR|SP  - 123|EP  - 129"
 
