@@ -139,3 +139,18 @@ test "a PMID or a PMCID is neither missed nor made up" {
   expect read_one("TY  - JOUR|C2  - PMC5 NIHMS 77").ids.pmcid == ["PMC5"]
   expect read_one("TY  - JOUR|DB  - MEDLINE|AN  - 111. Entry Date: 20190101.").ids.pmid == ["111"]
 }
+
+test "a first and a last page that are given apart are written as they came" (
+  first: u8,
+  length: u8,
+) {
+  for prefix in ["", "S", "e", "S-", "3-", "061102-", "IV-", "14.", "A2-"] {
+    lines = "TY  - JOUR|SP  - {prefix}{Int(first) + 1}|EP  - {prefix}{Int(first) + length + 2}"
+    expect rewritten(lines) == lines
+  }
+}
+
+test "a range that's given in both fields is one range" {
+  expect rewritten("TY  - JOUR|SP  - 123-9|EP  - {each("123-9", "123-129", "129", "9")}")
+    == "TY  - JOUR|SP  - 123|EP  - 129"
+}
