@@ -29,6 +29,7 @@ Reading:
 - The labels PMID and PMC may be in any case. A field for either may list both, as in `PMID: 1; PMCID: PMC3`. Any other word ends the list, and the rest of that field is dropped.
 - A field may hold several links. A PubMed link may have `?term=` or `list_uids=` before the number, and a doi.org link's query and fragment are no part of the DOI.
 - A Roman numeral has to be well formed, so "ill" and "civil" aren't pages. Within one field, `S-12` and `bmjopen-2019-030123` are each a single page.
+- An SP and an EP such as `3-1` and `3-12` are two pages of one part. Only the first of them is compared, and it agrees with a plain `3`.
 - Where the first page is missing, or words stand in for it, a real last page is compared only with other last pages. It completes a copy that has only an earlier first page, and if no copy has a first page, it's written as an EP alone.
 - Web of Science's article number is the page of a record that has no real first page.
 - Searches that would have the same name go by their whole paths.

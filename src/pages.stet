@@ -27,10 +27,23 @@ pub fn parse(text: Str) -> Pages {
 
 // Reads a range from its two fields. Either may be empty, or hold the whole range.
 pub fn parse_ends(start: Str, end: Str) -> Pages {
+  if are_within_one_part(start, end) { return Pages { first: start, last: end } }
+
   known = parse(if start.is_empty() { end } else { start })
   if end.is_empty() or not known.last.is_empty() { return known }
   if start.is_empty() { return Pages { last: known.first, rest: known.rest } }
   parse("{known.first}{known.rest}-{end}")
+}
+
+// Whether these are two pages such as 3-1 and 3-12, though either alone would pass for a range.
+fn are_within_one_part(first: Str, last: Str) -> Bool {
+  (part, some(_)) = first.cut('-') else return false
+  (range, other) = (parse(first), parse(last))
+  range.first == part
+    and other.first == part
+    and range.last != ""
+    and other.last != ""
+    and range.last != other.last
 }
 
 pub fn has_page(text: Str) -> Bool { parse(text) != Pages {} }
@@ -120,6 +133,9 @@ pub data Span { first: Text, last: Text }
 
 // Some databases repeat the first page when they don't know the last, so that says nothing.
 pub fn Pages.span(self) -> Span {
+  // Another database may give article 061102-1 as just 061102, or as that one field.
+  if are_within_one_part(@first, @last) { return parse(@first).span() }
+
   (first, last) = (key(@first), key(@last))
   Span { first, last: if last == first { "" } else { last } }
 }

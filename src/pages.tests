@@ -63,3 +63,9 @@ expect conflict("123-9", each("123-139", "124-9", "S123-9"))
 expect parse(each("1123", "998", "1123-1123")).may_end_at("1129")
 expect parse("S12").may_end_at("S15") and parse("xii").may_end_at("XIV")
 expect not parse(each("1129", "1130", "e77", "xii", "1123-5", "")).may_end_at("1129")
+
+expect not parse_ends("061102-1", "061102-5")
+  .span()
+  .conflicts_with(parse(each("061102", "061102-1")).span())
+
+expect parse_ends("3-1", "3-12").span().conflicts_with(parse_ends("3-13", "3-20").span())
