@@ -28,6 +28,7 @@ expect read_one("TY  - CHAP|BT  - Sleep").journal == "Sleep"
 expect read_one("TY  - JOUR|{each("PY  - 2015///", "DA  - May 28, 2015", "Y1  - 20150528")}").year
   == 2015
 
+expect read_one("TY  - JOUR|PY  - n.d.|Y1  - 2015").year == 2015
 expect rewritten("TY  - |PY  - in press") == "TY  - GEN|DA  - in press"
 
 expect rewritten("TY  - JOUR|SP  - 123|EP  - 9; quiz 130")
