@@ -155,3 +155,16 @@ test "a range that's given in both fields is one range" {
   expect rewritten("TY  - JOUR|SP  - 123-9|EP  - {each("123-9", "123-129", "129", "9")}")
     == "TY  - JOUR|SP  - 123|EP  - 129"
 }
+
+test "a date with no year hides none that another field has" {
+  for words_tag in ["PY", "Y1", "DA"] {
+    for year_tag in ["PY", "Y1", "DA"] {
+      for words in ["n.d.", "in press", "0000", "///Spring"] {
+        (without, dated) = ("{words_tag}  - {words}", "{year_tag}  - 2015/05/28")
+        for lines in ["{without}|{dated}", "{dated}|{without}"] {
+          expect (lines, read_one("TY  - JOUR|{lines}").year) == (lines, 2015)
+        }
+      }
+    }
+  }
+}
