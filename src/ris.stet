@@ -90,7 +90,10 @@ fn take_year(edit fields: List<Detail>) -> Year? {
     fields.push(Detail { tag: "DA", value: date })
   }
 
-  year else values_of(fields, "DA").filter_map(other => find_year(other)).first()
+  if year is not none { return year }
+
+  others = ["DA", "PY", "Y1"].flat_map(tag => values_of(fields, tag))
+  others.filter_map(other => find_year(other)).first()
 }
 
 fn find_year(date: Str) -> Year? {
