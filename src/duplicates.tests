@@ -70,3 +70,39 @@ test "records that match or look alike are merged or pointed out" (variants: Lis
     }
   }
 }
+
+// The links that are shown have to lead from a group's first record to all the others.
+fn expect_links_explain(records: [Reference]) {
+  findings = find(records)
+  for group in findings.groups {
+    shown = group.filter_map(record => findings.links[record])
+    var reached = Set.of([group[0]])
+    for _ in group {
+      for link in shown {
+        if reached.has(link.earlier) or reached.has(link.later) {
+          reached.extend([link.earlier, link.later])
+        }
+      }
+    }
+
+    expect reached == Set.of(group)
+    for record in group {
+      if findings.links[record] is some(link) {
+        expect record == link.earlier or record == link.later
+      }
+    }
+  }
+}
+
+test "the log has a reason for every merge" (variants: List<Variant>) {
+  expect_links_explain(variants.map(variant => variant.record()))
+}
+
+// Drawn records seldom make two groups that are then joined, so this tries every order of some.
+test "the log has a reason for a merge of two groups" {
+  other = Reference { ..with_doi("a"), title: "Diet in shift workers" }
+  choices = [with_doi("a"), on_pages("", with_doi("a")), other, on_pages("", other)]
+  for number in 0..256 {
+    expect_links_explain([1, 4, 16, 64].map(place => choices[number / place % 4]))
+  }
+}
