@@ -34,8 +34,7 @@ pub fn as_csv(searches: Searches, findings: Findings) -> Text {
 
 fn link_cells(searches: Searches, findings: Findings, record: Size) -> List<Text> {
   link = findings.links[record] else return ["", ""]
-  other = if link.earlier == record { link.later } else { link.earlier }
-  [source(searches, other), link.evidence.text]
+  [source(searches, link.other_than(record)), link.evidence.text]
 }
 
 fn look_alike_cells(searches: Searches, findings: Findings, record: Size) -> List<Text> {

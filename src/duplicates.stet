@@ -7,12 +7,16 @@ import ./reference { Reference }
 // A reason to take two records, given by position, for one publication.
 pub data Link { earlier: Size, later: Size, evidence: Evidence }
 
+pub fn Link.other_than(self, record: Size) -> Size {
+  if @earlier == record { @later } else { @earlier }
+}
+
 // A record that another resembles, but wasn't merged with.
 pub data LookAlike { record: Size, difference: Difference? }
 
 pub data Findings {
   groups: List<List<Size>>,       // the records of each publication, in the order they were read
-  links: List<Link?>,             // by record: the strongest link that put it in its group
+  links: List<Link?>,             // by record: a link that joined it, so that each join is shown
   look_alikes: List<LookAlike?>,  // by record: the first that was found
 }
 
@@ -27,27 +31,50 @@ pub fn find(records: [Reference]) -> Findings {
   profiles = records.map(record => matching.profile(record))
   (distinct, repeats) = set_aside_repeats(records, profiles)
   var grouped = Groups(records.map(record => record.ids))
-  var links = List<Link?>.filled(records.size, none)
+  var joins = List<Link>()
   for link in find_links(profiles, distinct) {
-    if may_join(grouped, profiles, link) { follow(link, edit grouped, edit links) }
+    if may_join(grouped, profiles, link) { follow(link, edit grouped, edit joins) }
   }
 
-  for link in repeats { follow(link, edit grouped, edit links) }
+  for link in repeats { follow(link, edit grouped, edit joins) }
 
   var look_alikes = find_look_alikes(grouped, profiles, distinct)
   for link in repeats { look_alikes[link.later] = look_alikes[link.earlier] }
-  Findings { groups: grouped.list(), links, look_alikes }
+  Findings { groups: grouped.list(), links: links_by_record(joins, records.size), look_alikes }
 }
 
-fn follow(link: Link, edit grouped: Groups, edit links: List<Link?>) {
+fn follow(link: Link, edit grouped: Groups, edit joins: List<Link>) {
   claim grouped.ids == old grouped.ids
 
   grouped.join(link.earlier, link.later)
-  if not grouped.are_together(link.earlier, link.later) { return }
+  if grouped.are_together(link.earlier, link.later) { joins.push(link) }
+}
 
-  for record in [link.earlier, link.later] {
-    if links[record] is none { links[record] = link }
+// A group's joins form a tree. Each record gets the one that leads toward the group's first record,
+// so that none is left out, and the first record gets its strongest.
+fn links_by_record(joins: [Link], count: Size) -> List<Link?> {
+  var joins_of = List.filled(count, List<Link>())
+  for link in joins {
+    for record in [link.earlier, link.later] { joins_of[record].push(link) }
   }
+
+  var links = List<Link?>.filled(count, none)
+  for first, own in joins_of {
+    if links[first] is not none { continue }
+
+    links[first] = own.first()
+    var to_visit: List<Size> = [first]
+    while to_visit.pop() is some(record) {
+      for link in joins_of[record] {
+        next = link.other_than(record)
+        if links[next] is not none { continue }
+        links[next] = link
+        to_visit.push(next)
+      }
+    }
+  }
+
+  links
 }
 
 // A record with the same profile as an earlier one goes wherever that goes, and isn't compared with
