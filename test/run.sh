@@ -45,6 +45,18 @@ expect_exit 2 "$PROGRAM" batches -o in
 expect_exit 2 "$PROGRAM" /dev/stdin -o in < in
 cmp original in
 
+# A link counts as the file that it leads to, even before that exists.
+ln -s new.ris to_new
+expect_exit 2 "$PROGRAM" in -o new.ris --log to_new
+expect_exit 2 "$PROGRAM" in -o to_new --log new.ris
+mkdir search
+cp in search
+ln -s search/new.ris into_search
+expect_exit 2 "$PROGRAM" search -o into_search
+expect_exit 2 "$PROGRAM" search --log into_search
+expect_exit 0 "$PROGRAM" in -o to_new
+diff expected new.ris
+
 expect_exit 1 "$PROGRAM" log.csv
 expect_text err "isn't a RIS"
 
