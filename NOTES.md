@@ -53,4 +53,4 @@ Writing:
 - A carried number that would be read back as a PMID is written as a note, such as `N1  - ID: 999`. That happens to Embase's ID in an entry that has Ovid MEDLINE's DB and no PMID.
 - An entry with a whole book's ISBN keeps that book's type. In a book's entry, an ISBN that only a chapter or an article gave is written as a note, such as `N1  - SN: 9780804429573`.
 - In the log, each record is shown as merged with the one that connects it to its entry's first record, so every merge has a row.
-- An output may not be an export, or lie in a search's folder. Each output file is replaced whole or not at all.
+- An output may not be an export, or lie in a search's folder, even by way of a link to a file that doesn't exist yet. Each output file is replaced whole or not at all.

@@ -1,5 +1,6 @@
 // The command line, and all reading and writing of files.
 import cli
+import file_details
 import io
 import system
 import ./bibliography
@@ -80,9 +81,13 @@ fn read_searches(given: [cli.File]) -> Searches {
 fn check_outputs(options: Options) {
   check_output(options.out?.path(), options.searches)
   check_output(options.log?.path(), options.searches)
-  if options.out is some(out)
-      and options.log is some(log)
-      and would_overwrite(log.path(), out.path()) {
+
+  // Those checks take a link to a missing file for a file of its own, but a save would follow it.
+  out = options.out.map(file => file_details.resolve_link(file.path()))
+  log = options.log.map(file => file_details.resolve_link(file.path()))
+  check_output(out, options.searches)
+  check_output(log, options.searches)
+  if out is some(out_path) and log is some(log_path) and would_overwrite(log_path, out_path) {
     fail Failure { fault: :bad_argument, message: "--out and --log are the same file" }
   }
 }
