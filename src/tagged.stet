@@ -37,13 +37,14 @@ pub fn each_record(text: Str, handle: fn(Record)) {
   }
 
   usual_end = usual_end_line(text)
-  var open: Record? = none, has_records = false
+  var open: Record? = none, has_records = false, next_tag: Size = 0
   var header: Size? = none  // the line of Web of Science's FN, until the EF that ends its export
   lines = text.lines().map(line => without_file_marks(line))
   for index, line in lines {
     if line.is_empty() { continue }
 
-    if open is some(record) and (record.is_followed_by(line) or record.stops_before(lines, index)) {
+    if open is some(record)
+        and (record.is_followed_by(line) or record.stops_before(lines, index, edit next_tag)) {
       if record.format.ends_with_er() { fail Damage { line: record.line, problem: :unfinished } }
       handle(record)
       open = none
@@ -123,9 +124,9 @@ fn Record.is_followed_by(self, line: Str) -> Bool {
 }
 
 // Whether the line at this index is text between records, in a format that has no ER to show that.
-// It's so after a blank line, unless the record goes on, or it may be another of EndNote's
-// paragraphs.
-fn Record.stops_before(self, lines: [Str], index: Size) -> Bool {
+// It's so after a blank line, unless it may be another of EndNote's paragraphs, or more tags
+// follow. `next_tag` remembers where the last search found one, so that no line is searched twice.
+fn Record.stops_before(self, lines: [Str], index: Size, edit next_tag: Size) -> Bool {
   line = lines[index]
   if @format.ends_with_er() or is_indented(line) or split_tag(@format, line) is not none {
     return false
@@ -133,10 +134,14 @@ fn Record.stops_before(self, lines: [Str], index: Size) -> Bool {
 
   if line.starts_with("FN ") and lines.get(index + 1) == "VR 1.0" { return true }
   if not lines[index - 1].is_empty() or @fields.last()?.tag is some("%X" | "%Z") { return false }
+  if index < next_tag { return false }
 
-  for later in lines[index + 1..] {
-    if @is_followed_by(later) { break }
-    if split_tag(@format, later) is not none { return false }
+  for later in index + 1..lines.size {
+    if @is_followed_by(lines[later]) { break }
+    if split_tag(@format, lines[later]) is not none {
+      next_tag = later
+      return false
+    }
   }
 
   true

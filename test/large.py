@@ -102,3 +102,6 @@ expect_counts(*run({"twins.ris": "".join(ris({**papers[1], "number": n}) for n i
 
 crowd = {**papers[1], "authors": [(word().title(), word().title()) for _ in range(3000)]}
 expect_counts(*run({"a": medline(crowd), "b": web_of_science(crowd), "c": ris(crowd)}), 3, 1)
+
+keywords = "".join(f"\nkeyword {number}\n" for number in range(PAPERS * 10))
+expect_counts(*run({"spaced.enw": f"%0 Book\n%K first\n{keywords}%T Sleep\n" * 3}), 3, 1)
