@@ -36,14 +36,17 @@ pub fn parse_ends(start: Str, end: Str) -> Pages {
 }
 
 // Whether these are two pages such as 3-1 and 3-12, though either alone would pass for a range.
+// 123-9 and 123-129 aren't, since one spells out the other.
 fn are_within_one_part(first: Str, last: Str) -> Bool {
-  (part, some(_)) = first.cut('-') else return false
-  (range, other) = (parse(first), parse(last))
-  range.first == part
-    and other.first == part
-    and range.last != ""
-    and other.last != ""
-    and range.last != other.last
+  (part, some(from)) = first.cut('-') else return false
+  (last_part, some(to)) = last.cut('-') else return false
+  is_one_range = from == to or expand(part, from) == to or expand(part, to) == from
+  are_numbers = from.parse_digits(10) is not none and to.parse_digits(10) is not none
+  part == last_part
+    and is_real(part)
+    and not is_section_letter(part)
+    and are_numbers
+    and not is_one_range
 }
 
 pub fn has_page(text: Str) -> Bool { parse(text) != Pages {} }

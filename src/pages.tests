@@ -68,4 +68,5 @@ expect not parse_ends("061102-1", "061102-5")
   .span()
   .conflicts_with(parse(each("061102", "061102-1")).span())
 
+expect parse_ends("061102-2", "061102-102") == Pages { first: "061102-2", last: "061102-102" }
 expect parse_ends("3-1", "3-12").span().conflicts_with(parse_ends("3-13", "3-20").span())
