@@ -1,6 +1,10 @@
 # Notes
 
 ## Open questions about the spec
+- **Should a shared DOI merge two titles that are quite different?** It does, unless the authors or the first pages differ too, since one title may be a translation. But a conference's abstracts often share a DOI, so two by one team become one entry, and so do any number that have no authors or pages. The other titles are kept as TT, and the log marks each such merge. Keeping them apart would leave translations as look-alikes to check by hand.
+- **Should a sign or a word be enough to tell two papers apart?** Today "HER2+" and "HER2-" are the same title, and issues "Suppl 1" and "Suppl 2" are both unknown. Volumes 1 and 2 of a book are merged too, if they have one title and the set's ISBN. Comparing these would lose fewer papers, but miss duplicates that databases spell differently.
+- **Whose order counts when Web of Science names a group as an author?** That format lists groups apart, so they're put after the people. If its list is the fullest, a group that PubMed has first ends up last. The other way is to prefer any list that's as long and gives the group's place.
+- **Should a PubMed export be refused if its last article has no SO line?** It isn't, so one that was cut short is half read, against rule 6, and may end in half a PMID or DOI. SO usually ends an article, but refusing on that needs real exports to try it on. EndNote has no such sign.
 - **Should an ID count in a record that names Ovid MEDLINE and another database too?** It does, since any DB may be Ovid MEDLINE. But a file that was merged elsewhere, or by a version of this program that didn't read ID, may have Embase's ID in such a record, and that's then taken for a PMID.
 - **Should a Web of Science export with its FN header but no EF be refused?** It is, since nothing else shows that it was cut between two records. Someone who joins batches by hand and drops the EF has to put it back.
 
@@ -24,6 +28,7 @@ Reading:
 - A cut can't be noticed in MEDLINE and EndNote, which have no end marker. Nor can one that falls exactly between two records of RIS, or of Web of Science without its header.
 - In RIS, a line that's just `ER` is a keyword or part of an abstract. It ends a record only in a file that never spells ER with its dash, and that ends with a line break.
 - Exports are UTF-8, or UTF-16 with a byte-order mark. A line that's neither is read as Windows-1252, with a warning. A zero byte stops the run, and so does a file that joins UTF-16 to another encoding.
+- In an author's field, `; ` starts another name, and so does a line at the margin that has a comma. Any other line continues the name. AU and A1 are one list, unless they're exactly alike.
 - Unknown RIS tags are carried along. In the other formats, fields that RIS has no tag for are dropped.
 - `PUBMED` in C3 has to be in capitals. If several links or notes give a DOI or a PMID, only the first counts.
 - The labels PMID and PMC may be in any case. A field for either may list both, as in `PMID: 1; PMCID: PMC3`. Any other word ends the list, and the rest of that field is dropped.

@@ -28,6 +28,7 @@ Each record read is a *repeat* of one in the same search, or was *found earlier*
 - `-o FILE` names the bibliography. Without it, that goes to standard output and the tables go to standard error.
 - `--log FILE` writes a CSV with a row for each record: which entry it went into and why, and any look-alike that it was kept apart from. If "differs in" is blank, the two have too little in common, or one was merged with a record that differs from the other. Check the look-alikes by hand, and the rows that say "same DOI but not the same title".
 - It exits with 1 for a damaged export, 2 for a bad argument or a file that can't be read, and 3 if it can't write.
+- A search may come through a pipe, as `/dev/stdin`. The shell's `<(…)` and `>(…)` are denied.
 
 ## What counts as a duplicate
 Records with different DOIs, PMIDs, PMCIDs or book ISBNs are never merged. Otherwise two are merged if they:
@@ -70,14 +71,14 @@ An identifier anywhere else, such as in a publisher's link, isn't seen, so it ne
 
 **Writing** is proved for one entry at a time (src/ris.stet). Its text begins with its type and then its authors in order, and has a line for each of its DOIs, PMIDs and PMCIDs. That its ISBNs are written, that no other line passes for an identifier or an author, and that it reads back with the same identifiers are only tested. So is that every entry reaches the file.
 
-**Files** (src/main.stet): it's proved that no output is written until the searches have been read with no damage found, and the system has said that the output is no search and isn't inside one. Finding the damage is only tested. A link that leads out of a search's folder is refused at run time, by the limits in package.stet.
+**Files** (src/main.stet): it's proved that no output is written until the searches have been read with no damage found, and the system has said that the output is no search and isn't inside one. Finding the damage is only tested. So is following an output that's a link to a missing file, and that the log doesn't replace the bibliography. A link that leads out of a search's folder is refused at run time, by the limits in package.stet.
 
 The rest is only tested:
 - Reading the formats, and finding and normalizing identifiers. Drawn papers go through each format, and their identifiers and authors are compared with what's written.
-- Refusing damage. Drawn RIS and Web of Science exports are cut at every byte, and joined to other exports. [NOTES.md](NOTES.md) says which cuts can't be noticed.
+- Refusing damage. Drawn RIS and Web of Science exports are cut at every byte, and joined to other exports, in the same encoding or another. [NOTES.md](NOTES.md) says which cuts can't be noticed.
 - Which records are duplicates. The proofs would hold for a program that merged nothing.
 - Telling pages from words, keeping the last page and the fields not named above, and choosing the fullest of each.
-- The overlaps, the printed tables and the log.
+- The overlaps, the printed tables, and that the log has a reason for every merge.
 
 The tests use invented records in each database's style, and no real exports.
 
