@@ -299,3 +299,60 @@ test "the log points out a merge of two titles, though each has a copy of its ow
     expect read_file("log.csv")?.count("same DOI but not the same title") == 1
   })
 }
+
+test "two abstracts under their supplement's DOI stay two, and each gets its copy" with scenarios {
+  lines = "PY  - 2020|VL  - 29|SP  - S12|DO  - 10.1111/supp"
+  abstracts = [shifts, "Diet in old age"].map(title => {
+    "AU  - Ames, Ann|AU  - Bell, Bo|TI  - {title}|{lines}"
+  })
+
+  central = article("AU  - Ames A|AU  - Bell B|TI  - DIET IN OLD AGE|DO  - 10.1111/supp|KW  - diet")
+  with_tool(() => {
+    expect bibliography_of([article(abstracts[0]) + article(abstracts[1]), central])
+      == article(abstracts[0]) + article("{abstracts[1]}|KW  - diet")
+  })
+}
+
+fn in_supplement(title: Str) -> Text { article("TI  - {title}|DO  - 10.1111/supp") }
+
+test "a record with no title doesn't unite a supplement's abstracts" with scenarios {
+  with_tool(() => {
+    untitled = article("DO  - 10.1111/supp")
+    diet_abstract = in_supplement("Diet in old age")
+    write_file("a.ris", in_supplement("Yoga for back pain") + diet_abstract + untitled)
+    write_file("b.ris", in_supplement(shifts) + diet_abstract)
+    expect run_command("a.ris b.ris -o all.ris") == CommandResult {
+      stdout: """
+        Search  Read  Repeats  Found earlier  Kept  Only here
+        1 a        3        1              0     2          1
+        2 b        2        0              1     1          1
+        Total      5        1              1     3          2
+
+        Found by both  1  2
+        1 a            2  1
+        2 b            1  2
+
+        5 records read = 3 kept + 2 duplicates removed
+        3 kept records resemble others that weren't merged with them. --log FILE lists them.
+
+        """,
+    }
+  })
+}
+
+test "a folder's batches are one search when they list a supplement's abstracts" with scenarios {
+  with_tool(() => {
+    write_file("batches/1.ris", in_supplement(shifts))
+    write_file("batches/2.ris", in_supplement("Diet in old age"))
+    expect run_command("batches").stdout == in_supplement(shifts) + in_supplement("Diet in old age")
+  })
+}
+
+test "a title that another database translates still merges by its DOI" with scenarios {
+  (english, german) = ("Sleep in those who work shifts", "Schlaf bei Schichtarbeit")
+  translated = article("AU  - Ames A|TI  - {german}|DO  - 10.1007/a")
+  with_tool(() => {
+    expect bibliography_of([by_ames(english, "DO  - 10.1007/a"), translated])
+      == by_ames(english, "DO  - 10.1007/a|TT  - {german}")
+  })
+}
