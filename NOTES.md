@@ -1,7 +1,6 @@
 # Notes
 
 ## Open questions about the spec
-- **Should a shared DOI merge two titles that are quite different?** It does, unless the authors or the first pages differ too, since one title may be a translation. But a conference's abstracts often share a DOI, so two by one team become one entry, and so do any number that have no authors or pages. The other titles are kept as TT, and the log marks each such merge. Keeping them apart would leave translations as look-alikes to check by hand.
 - **Should a sign or a word be enough to tell two papers apart?** Today "HER2+" and "HER2-" are the same title, and issues "Suppl 1" and "Suppl 2" are both unknown. Volumes 1 and 2 of a book are merged too, if they have one title and the set's ISBN. Comparing these would lose fewer papers, but miss duplicates that databases spell differently.
 - **Whose order counts when Web of Science names a group as an author?** That format lists groups apart, so they're put after the people. If its list is the fullest, a group that PubMed has first ends up last. The other way is to prefer any list that's as long and gives the group's place.
 - **Should a PubMed export be refused if its last article has no SO line?** It isn't, so one that was cut short is half read, against rule 6, and may end in half a PMID or DOI. SO usually ends an article, but refusing on that needs real exports to try it on. EndNote has no such sign.
@@ -18,6 +17,7 @@
 7. Words that stand in for pages never replace a real page, and never keep two copies apart.
 8. Records with different PMIDs are never merged, in whichever of the places in README.md they give them.
 9. When I give the bibliography as a search in a later run, each entry has just the identifiers that it was written with.
+10. Two abstracts that one search lists under one DOI, with titles that aren't similar, never become one entry unless a PMID or PMCID connects them.
 
 ## Other rules that a user would notice
 Reading:
@@ -49,6 +49,8 @@ Matching:
 - Years may be one apart if the journal is the same, as for a paper that was online before it was printed.
 - The same first page, with the same volume or last page, outweighs a different journal or type, or a year that's one off.
 - A sparse record never unites two that disagree, unless a shared identifier connects them.
+- A missing title doesn't make a DOI a supplement's. A record that has such a DOI and no title joins the first abstract that it can.
+- An entry with a supplement's DOI has only similar titles, unless a PMID or PMCID has joined two others. Further copies may then have either title, so long as rule 10 holds.
 
 Writing:
 - Entries come in the order in which their publications were first read, as UTF-8 with one line for each value.

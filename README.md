@@ -26,14 +26,14 @@ That writes [this bibliography](examples/merged.ris), and prints:
 Each record read is a *repeat* of one in the same search, or was *found earlier* by a search above it, or is *kept*. *Only here* counts the publications that no other search found. The second table counts publications too, and its diagonal is all that a search found.
 
 - `-o FILE` names the bibliography. Without it, that goes to standard output and the tables go to standard error.
-- `--log FILE` writes a CSV with a row for each record: which entry it went into and why, and any look-alike that it was kept apart from. If "differs in" is blank, the two have too little in common, or one was merged with a record that differs from the other. Check the look-alikes by hand, and the rows that say "same DOI but not the same title".
+- `--log FILE` writes a CSV with a row for each record: which entry it went into and why, and any look-alike that it was kept apart from. If "differs in" is blank, the two differ only in title, or have too little in common, or one was merged with a record that differs from the other. Check the look-alikes by hand, and the rows that say "same DOI but not the same title".
 - It exits with 1 for a damaged export, 2 for a bad argument or a file that can't be read, and 3 if it can't write.
 - A search may come through a pipe, as `/dev/stdin`. The shell's `<(…)` and `>(…)` are denied.
 
 ## What counts as a duplicate
 Records with different DOIs, PMIDs, PMCIDs or book ISBNs are never merged. Otherwise two are merged if they:
 - share a PMID or a PMCID, or an ISBN and a similar title.
-- share a DOI, unless the titles differ and so do the authors or the first pages, as with a conference's abstracts.
+- share a DOI and a similar title. Other titles, such as translations, merge too, unless the authors or the first pages differ or the DOI is a supplement's.
 - have the same title and authors, or the same title, journal and year if one has no authors. A title such as "Editorial" needs the same pages too.
 - have the same authors and pages, and titles that differ only in spelling or a missing subtitle.
 - are exact copies.
@@ -41,6 +41,13 @@ Records with different DOIs, PMIDs, PMCIDs or book ISBNs are never merged. Other
 Without a shared identifier, they mustn't disagree on authors, volume, issue or pages, nor as a rule on year, journal or type. `Smith JA` matches `Smith, John A.`, `1123-9` matches `1123-1129`, and `J Sleep Res` matches `Journal of Sleep Research`. [NOTES.md](NOTES.md) has the finer rules.
 
 In every format, a first or last page is real only if it has a digit or is a Roman numeral, as `e33211` and `xiv` are. Anything else, such as `no pagination` or `N.PAG`, counts as missing: it neither agrees nor disagrees with any page, and isn't written.
+
+## Guesses, and their limits
+The exports can't settle these, so each rule is a guess. Titles are *similar* if they're the same, or differ only in spelling or a missing subtitle.
+
+**A supplement's DOI.** If any one search gives a DOI to two titles that aren't similar, that DOI merges no such titles in any search, even through a third record. They're reported as look-alikes. Copies of each abstract still merge, and so do records that share a PMID or PMCID.
+- If no search has two of the abstracts, they pass for translations, and merge unless their authors or first pages differ. The log says "same DOI but not the same title".
+- If one search lists a paper in two languages, it stays two entries. A folder is one search, and so is a file of joined exports.
 
 ## Where identifiers are looked for
 In RIS, the first of these rows to give a DOI counts, and likewise for a PMID.

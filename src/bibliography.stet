@@ -41,7 +41,7 @@ pub fn build(records: [Reference], search_of: [Size], search_count: Size) -> Bib
   claim result.tally.by_search.sum(counts => counts.read) == records.size
   claim result.tally.by_search.sum(counts => counts.kept) == result.entries.size
 
-  findings = duplicates.find(records)
+  findings = duplicates.find(records, search_of)
   var entries = List<Reference>()
   for done, group in findings.groups {
     invariant entries.size == done

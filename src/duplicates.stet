@@ -3,6 +3,7 @@ import ./groups { Groups, is_partition }
 import ./identifiers { are_different }
 import ./matching { Difference, Evidence, Profile }
 import ./reference { Reference }
+import ./supplements
 
 // A reason to take two records, given by position, for one publication.
 pub data Link { earlier: Size, later: Size, evidence: Evidence }
@@ -20,7 +21,9 @@ pub data Findings {
   look_alikes: List<LookAlike?>,  // by record: the first that was found
 }
 
-pub fn find(records: [Reference]) -> Findings {
+// `search_of` says which search each record came from.
+pub fn find(records: [Reference], search_of: [Size]) -> Findings {
+  require search_of.size == records.size
   claim is_partition(result.groups, records.size)
   claim every group in result.groups {
     every a in group {
@@ -28,12 +31,14 @@ pub fn find(records: [Reference]) -> Findings {
     }
   }
 
-  profiles = records.map(record => matching.profile(record))
+  var profiles = records.map(record => matching.profile(record))
+  supplements.mark(edit profiles, search_of)
   (distinct, repeats) = set_aside_repeats(records, profiles)
+  found_by = searches_by_record(search_of, repeats)
   var grouped = Groups(records.map(record => record.ids))
   var joins = List<Link>()
   for link in find_links(profiles, distinct) {
-    if may_join(grouped, profiles, link) { follow(link, edit grouped, edit joins) }
+    if may_join(grouped, profiles, found_by, link) { follow(link, edit grouped, edit joins) }
   }
 
   for link in repeats { follow(link, edit grouped, edit joins) }
@@ -100,6 +105,13 @@ fn set_aside_repeats(records: [Reference], profiles: [Profile]) -> (List<Size>, 
   (distinct, repeats)
 }
 
+// A record that stands for its repeats was found by their searches too.
+fn searches_by_record(search_of: [Size], repeats: [Link]) -> List<List<Size>> {
+  var found_by: List<List<Size>> = search_of.map(search => [search])
+  for link in repeats { found_by[link.earlier].push_unique(search_of[link.later]) }
+  found_by
+}
+
 // Returns the strongest links first, so that a record that could go two ways follows the stronger.
 fn find_links(profiles: [Profile], distinct: [Size]) -> List<Link> {
   var links = List<Link>()
@@ -131,12 +143,36 @@ fn each_candidate_pair(profiles: [Profile], distinct: [Size], visit: fn(Size, Si
   }
 }
 
-fn may_join(grouped: Groups, profiles: [Profile], link: Link) -> Bool {
+fn may_join(grouped: Groups, profiles: [Profile], found_by: [List<Size>], link: Link) -> Bool {
   if grouped.are_together(link.earlier, link.later) { return false }
 
-  others = grouped.records_with(link.later)
-  not grouped.records_with(link.earlier).any(a => {
-    others.any(b => matching.forbids_join(link.evidence, profiles[a], profiles[b]))
+  (ours, theirs) = (grouped.records_with(link.earlier), grouped.records_with(link.later))
+  both = ours + theirs
+  in_supplement = both.any(record => profiles[record].has_supplement_doi)
+  for a in ours {
+    for b in theirs {
+      (first, second) = (profiles[a], profiles[b])
+      if matching.forbids_join(link.evidence, first, second) { return false }
+      if not matching.titles_clash(link.evidence, in_supplement, first, second) { continue }
+
+      // One search's word that these are two abstracts stands, whatever others say of their titles.
+      are_listed_apart = first.has_supplement_doi
+        and second.has_supplement_doi
+        and found_by[a].any(search => found_by[b].has(search))
+      if are_listed_apart or not has_both_titles(both, profiles, first, second) { return false }
+    }
+  }
+
+  true
+}
+
+// Whether an identifier already shows that these records' titles are one paper's, as when one is a
+// translation. More copies may then come under either title.
+fn has_both_titles(group: [Size], profiles: [Profile], a: Profile, b: Profile) -> Bool {
+  like_b = group.filter(record => profiles[record].title.is_similar(b.title))
+  group.any(x => {
+    profiles[x].title.is_similar(a.title)
+      and like_b.any(y => matching.is_retitled(profiles[x], profiles[y]))
   })
 }
 

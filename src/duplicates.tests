@@ -1,6 +1,15 @@
 import ./samples { Variant, early_paper, on_pages, paper, with_doi, with_pmid }
 
-fn grouping(records: [Reference]) -> List<List<Size>> { find(records).groups }
+// Each record comes from a search of its own, so no DOI is a supplement's.
+fn find_apart(records: [Reference]) -> Findings {
+  find(records, List.filled_by(records.size, at => Size(at)))
+}
+
+fn find_in_one_search(records: [Reference]) -> Findings {
+  find(records, List.filled(records.size, Size(0)))
+}
+
+fn grouping(records: [Reference]) -> List<List<Size>> { find_apart(records).groups }
 
 expect grouping([]).is_empty()
 
@@ -36,6 +45,17 @@ test "a sparse record doesn't unite two that differ" {
   expect grouping(titles.map(title => Reference { ..paper(), title })) == [[0, 1], [2]]
 }
 
+test "in a supplement, a paper that PubMed retitles still gets its copies under either title" {
+  english = with_doi("a")
+  german = Reference { ..english, title: "Schlaf bei Schichtarbeit" }
+  other = Reference { ..english, title: "Diet in old age" }
+  records = [with_pmid("1", english), other, with_pmid("1", german), english, german]
+  expect find(records, [0, 0, 1, 2, 3]).groups == [[0, 2, 3, 4], [1]]
+
+  // These last two are one search's abstracts, and no PMID connects them.
+  expect find(records, [0, 0, 1, 2, 2]).groups == [[0, 2, 3], [1], [4]]
+}
+
 test "records that say little are merged only if they're exact copies" {
   note = Reference { title: "Editorial", year: 2020 }
   expect grouping([note, Reference { ..note, title: "EDITORIAL" }, note]) == [[0, 2], [1]]
@@ -49,14 +69,19 @@ test "the search keys miss no pair that matches" (a: Variant, b: Variant) {
 
 test "reading everything twice finds no more publications" (variants: List<Variant>) {
   once = variants.map(variant => variant.record())
-  expect grouping(once + once).map(group => group.filter(record => record < once.size))
-    == grouping(once)
+  search_of = List.filled_by(once.size, at => Size(at % 3))
+  twice = find(once + once, search_of + search_of).groups
+  expect twice.map(group => group.filter(record => record < once.size))
+    == find(once, search_of).groups
 }
 
-test "records that match or look alike are merged or pointed out" (variants: List<Variant>) {
+test "records that match or look alike are merged or pointed out" (
+  variants: List<Variant>,
+  is_one_search: Bool,
+) {
   records = variants.map(variant => variant.record())
   profiles = records.map(record => matching.profile(record))
-  findings = find(records)
+  findings = if is_one_search { find_in_one_search(records) } else { find_apart(records) }
   for group in findings.groups {
     for a in group {
       expect (findings.links[a] is none) == (group.size == 1)
@@ -72,8 +97,7 @@ test "records that match or look alike are merged or pointed out" (variants: Lis
 }
 
 // The links that are shown have to lead from a group's first record to all the others.
-fn expect_links_explain(records: [Reference]) {
-  findings = find(records)
+fn expect_links_explain(findings: Findings) {
   for group in findings.groups {
     shown = group.filter_map(record => findings.links[record])
     var reached = Set.of([group[0]])
@@ -95,7 +119,9 @@ fn expect_links_explain(records: [Reference]) {
 }
 
 test "the log has a reason for every merge" (variants: List<Variant>) {
-  expect_links_explain(variants.map(variant => variant.record()))
+  records = variants.map(variant => variant.record())
+  expect_links_explain(find_apart(records))
+  expect_links_explain(find_in_one_search(records))
 }
 
 // Drawn records seldom make two groups that are then joined, so this tries every order of some.
@@ -103,6 +129,6 @@ test "the log has a reason for a merge of two groups" {
   other = Reference { ..with_doi("a"), title: "Diet in shift workers" }
   choices = [with_doi("a"), on_pages("", with_doi("a")), other, on_pages("", other)]
   for number in 0..256 {
-    expect_links_explain([1, 4, 16, 64].map(place => choices[number / place % 4]))
+    expect_links_explain(find_apart([1, 4, 16, 64].map(place => choices[number / place % 4])))
   }
 }

@@ -290,10 +290,11 @@ test "the files and the table account for each record of any searches" (
 }
 
 test "the log points out a merge of two titles, though each has a copy of its own" with scenarios {
-  abstracts = by_ames(shifts, "DO  - 10.1/s") + by_ames("Diet in old age", "DO  - 10.1/s")
   with_tool(() => {
-    write_file("c.ris", abstracts)
-    write_file("d.ris", abstracts.replace("ER  -", "PY  - 2020\nER  -"))
+    for (name, title) in [("c.ris", shifts), ("d.ris", "Diet in old age")] {
+      write_file(name, by_ames(title, "DO  - 10.1/s") + by_ames(title, "DO  - 10.1/s|PY  - 2020"))
+    }
+
     expect run_command("c.ris d.ris -o all.ris --log log.csv").stdout
       .ends_with("4 records read = 1 kept + 3 duplicates removed\n")
     expect read_file("log.csv")?.count("same DOI but not the same title") == 1

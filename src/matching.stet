@@ -20,6 +20,7 @@ pub data Profile {
   volume: Text,
   issue: Text,
   pages: pages.Span,
+  has_supplement_doi: Bool = false,  // This depends on other records, so `supplements` sets it.
 }
 
 pub fn profile(record: Reference) -> Profile {
@@ -82,20 +83,18 @@ fn shared_identifier(a: Profile, b: Profile) -> Evidence? {
   if share(a, b, :pmid) or share(a, b, :pmcid) { return :pubmed_id }
   if share(a, b, :doi) and a.title.is_similar(b.title) { return :doi }
   if share(a, b, :isbn) and a.title.is_similar(b.title) { return :isbn }
-  if share(a, b, :doi) and not are_unrelated(a, b) { :doi_alone } else { none }
+  if not share(a, b, :doi) or (a.has_supplement_doi and a.title.is_unlike(b.title)) { return none }
+  if are_unrelated(a, b) { none } else { :doi_alone }
 }
 
 fn share(a: Profile, b: Profile, scheme: Scheme) -> Bool {
   a.ids.values(scheme).any(value => b.ids.values(scheme).has(value))
 }
 
-// A conference's abstracts often share one DOI. A title that differs by itself may be a
-// translation.
+// Abstracts may share a DOI that no search shows to be a supplement's. But a title that differs by
+// itself may be a translation.
 fn are_unrelated(a: Profile, b: Profile) -> Bool {
-  not a.title.key.is_empty()
-    and not b.title.key.is_empty()
-    and not a.title.is_similar(b.title)
-    and (authors_differ(a, b) or disagree(a.pages.first, b.pages.first))
+  a.title.is_unlike(b.title) and (authors_differ(a, b) or disagree(a.pages.first, b.pages.first))
 }
 
 // This only looks for agreement, so it's for records with no `difference`.
@@ -168,6 +167,17 @@ pub fn forbids_join(reason: Evidence, a: Profile, b: Profile) -> Bool {
       difference(a, b) is not none
     }
   }
+}
+
+// Whether these two titles are too far apart for their groups to be joined on this evidence.
+// `in_supplement` says that some record of either group has a supplement's DOI.
+pub fn titles_clash(reason: Evidence, in_supplement: Bool, a: Profile, b: Profile) -> Bool {
+  reason != :pubmed_id and in_supplement and a.title.is_unlike(b.title)
+}
+
+// Whether an identifier makes these one paper, though their titles are unlike.
+pub fn is_retitled(a: Profile, b: Profile) -> Bool {
+  shared_identifier(a, b) is not none and a.title.is_unlike(b.title)
 }
 
 // Whether a person should have a look, if these two aren't merged.

@@ -57,6 +57,11 @@ pub fn Title.is_similar(self, other: Title) -> Bool {
     or spelled_alike(@words, other.main_words)
 }
 
+// Whether both say something, and they aren't similar.
+pub fn Title.is_unlike(self, other: Title) -> Bool {
+  not @key.is_empty() and not other.key.is_empty() and not @is_similar(other)
+}
+
 // Titles that are similar, but not the same, have one of these in common.
 pub fn Title.outlines(self) -> List<Text> {
   var outlines: List<Text> = [outline(@words)]
