@@ -357,3 +357,17 @@ test "a title that another database translates still merges by its DOI" with sce
       == by_ames(english, "DO  - 10.1007/a|TT  - {german}")
   })
 }
+
+test "a group that PubMed lists first stays first beside its Web of Science copy" with scenarios {
+  title = "Dexamethasone in hospital"
+  wos = "PT J\nAU Horby, P\n   Lim, W\nAF Horby, Peter\n   Lim, Wei\n"
+    + "CA RECOVERY Collaborative Group\nTI {title}\nPM 111\nER\n"
+  pubmed = "PMID- 111\nTI  - {title}\nCN  - RECOVERY Collaborative Group\n"
+    + "FAU - Horby, Peter\nAU  - Horby P\nFAU - Lim, Wei\nAU  - Lim W\n"
+
+  with_tool(() => {
+    expect bibliography_of(each([wos, pubmed], [pubmed, wos])) == article(
+      "AU  - RECOVERY Collaborative Group,|AU  - Horby, Peter|AU  - Lim, Wei|TI  - {title}|AN  - PMID:111"
+    )
+  })
+}
