@@ -1,7 +1,7 @@
 // One paper goes in by each format, and what comes out is compared with the paper itself.
 import ./encoding
 import ./identifiers { Identifiers }
-import ./papers { Format, Paper, Style }
+import ./papers { Author, Format, Paper, Style }
 import ./samples { bibliography_of, records_in }
 
 fn export_of(paper: Paper, format: Format) -> Text {
@@ -62,12 +62,33 @@ test "a paper's copies in two formats make one entry, with its identifiers and a
 
   expect_identifiers(written, paper, has_pmcid: formats.any(format => format != :web_of_science))
 
+  // Any format but Web of Science gives the paper's own order.
+  knows_order = formats.any(format => format != :web_of_science)
+  expect_authors(written, if knows_order { paper.authors } else { paper.authors_in(formats[0]) })
+}
+
+fn expect_authors(written: Str, authors: [Author]) {
   names = written_after("AU  - ", written).map(name => copy name.trim_suffix(","))
-  expect names.size == paper.authors.size
-  expect formats.any(format => {
-    authors = paper.authors_in(format)
-    List
-      .filled_by(names.size, at => names[at] == authors[at].full or names[at] == authors[at].short)
-      .all(is_in_place => is_in_place)
-  })
+  expect names.size == authors.size
+  for at, author in authors { expect names[at] == author.full or names[at] == author.short }
+}
+
+test "Web of Science moves a group only if it names more authors, whichever search comes first" (
+  drawn: Paper,
+  other_style: Style,
+) {
+  for place in 0..3 {
+    var authors: List<Author> = [:zorn, :ames]
+    authors.insert(place, :group)
+    paper = Paper { ..drawn, pmid: 1, authors }
+    wos = export_of(paper, :web_of_science)
+    for format in Format.all.filter(each => each != :web_of_science) {
+      for count in [2, 3] {
+        other = export_of(Paper { ..paper, authors: authors[..count], style: other_style }, format)
+        expected = if count == 3 { authors } else { paper.authors_in(:web_of_science) }
+        expect_authors(bibliography_of([wos, other]), expected)
+        expect_authors(bibliography_of([other, wos]), expected)
+      }
+    }
+  }
 }
