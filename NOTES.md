@@ -2,7 +2,6 @@
 
 ## Open questions about the spec
 - **Should a sign or a word be enough to tell two papers apart?** Today "HER2+" and "HER2-" are the same title, and issues "Suppl 1" and "Suppl 2" are both unknown. Volumes 1 and 2 of a book are merged too, if they have one title and the set's ISBN. Comparing these would lose fewer papers, but miss duplicates that databases spell differently.
-- **Whose order counts when Web of Science names a group as an author?** That format lists groups apart, so they're put after the people. If its list is the fullest, a group that PubMed has first ends up last. The other way is to prefer any list that's as long and gives the group's place.
 - **Should a PubMed export be refused if its last article has no SO line?** It isn't, so one that was cut short is half read, against rule 6, and may end in half a PMID or DOI. SO usually ends an article, but refusing on that needs real exports to try it on. EndNote has no such sign.
 - **Should an ID count in a record that names Ovid MEDLINE and another database too?** It does, since any DB may be Ovid MEDLINE. But a file that was merged elsewhere, or by a version of this program that didn't read ID, may have Embase's ID in such a record, and that's then taken for a PMID.
 - **Should a Web of Science export with its FN header but no EF be refused?** It is, since nothing else shows that it was cut between two records. Someone who joins batches by hand and drops the EF has to put it back.
@@ -55,7 +54,7 @@ Matching:
 Writing:
 - Entries come in the order in which their publications were first read, as UTF-8 with one line for each value.
 - The longest title, journal and abstract win. The year, volume, issue and pages come from the copy that best knows its place in print. Keywords, links, notes and ISSNs are pooled, and a title that's quite different is kept as TT.
-- Author lists are never interleaved. The longest gives the order, so a name that only a shorter list has is left out.
+- Author lists are never interleaved. The longest gives the order, so a name that only a shorter list has is left out. A Web of Science list with only people, or only groups, competes like any other.
 - DOIs are written in lower case, a PMID as `AN  - PMID:123` and a PMCID under C2, so the bibliography can be given as a search in a later run.
 - A carried number that would be read back as a PMID is written as a note, such as `N1  - ID: 999`. That happens to Embase's ID in an entry that has Ovid MEDLINE's DB and no PMID.
 - An entry with a whole book's ISBN keeps that book's type. In a book's entry, an ISBN that only a chapter or an article gave is written as a note, such as `N1  - SN: 9780804429573`.

@@ -49,6 +49,11 @@ The exports can't settle these, so each rule is a guess. Titles are *similar* if
 - If no search has two of the abstracts, they pass for translations, and merge unless their authors or first pages differ. The log says "same DOI but not the same title".
 - If one search lists a paper in two languages, it stays two entries. A folder is one search, and so is a file of joined exports.
 
+**A group author's place.** Web of Science names groups apart from people. Such a list gives the order only if no other kind of list names as many authors, whichever search comes first.
+- If it's the longest list or the only one, the group goes where the export has it, usually last. In a later run, that entry's order counts like any other.
+- A name is spelled out only from a list that has it in the same place, so the people after the group may keep their initials.
+- Two copies that begin with different authors need a shared identifier to merge.
+
 ## Where identifiers are looked for
 In RIS, the first of these rows to give a DOI counts, and likewise for a PMID.
 
@@ -71,7 +76,7 @@ An identifier anywhere else, such as in a publisher's link, isn't seen, so it ne
 - No two records with different identifiers go into one entry, whatever else is in it.
 - An entry has all its records' identifiers and no others. If it has an ISBN, it's a whole book, given that only whole books are read with one. That's proved of the step that builds each record (src/ris.stet).
 - Every record goes into exactly one entry.
-- An entry's authors are those of one of its records, in that order, and none of its records names more. A name is replaced only by one that another of its records has in the same place, and never so that it repeats a name from another place. That much holds however names are matched.
+- An entry's authors are those of one of its records, in that order, and none of its records names more. If that record has its groups apart, so do all that name as many. Noticing that a record has them apart is only tested. A name is replaced only by one that another of its records has in the same place, and never so that it repeats a name from another place. That much holds however names are matched.
 - A name is replaced only by one that could be the same person's, by a rule that's written apart from the code. Splitting a name into its surname and given names, and telling "et al." from a name, are only tested.
 - An entry's type, title, journal, year, volume, issue or first page is blank only if it's blank in all its records.
 - The records kept plus the duplicates removed equal the records read, in the totals and for each search. The searches' Read and Kept add up to the totals. That each record is counted under the right search and heading is only tested.

@@ -136,35 +136,48 @@ fn count_found(names: [Name], among: [Name]) -> Int {
   found
 }
 
+// One record's authors. If its groups were listed apart from its people, their place is a guess.
+pub data Byline { names: List<Text>, has_groups_apart: Bool = false }
+
+// The rule for whose order counts, for claims. A list with its groups apart has to name more
+// authors than one that gives each a place.
+pub spec fn may_give_order(chosen: Byline, other: Byline) -> Bool {
+  if chosen.has_groups_apart and not other.has_groups_apart {
+    count_named(other.names) < count_named(chosen.names)
+  } else {
+    count_named(other.names) <= count_named(chosen.names)
+  }
+}
+
 // Builds the fullest list. It's the longest one as it stands, with names spelled out from the
 // others.
-pub fn fullest_list(lists: [List<Text>]) -> List<Text> {
+pub fn fullest_list(lists: [Byline]) -> List<Text> {
   require lists.size > 0
   claim any longest in lists {
-    has_order_of(result, longest)
-      and moves_nobody(result, longest)
-      and every list in lists { count_named(list) <= count_named(longest) }
+    has_order_of(result, longest.names)
+      and moves_nobody(result, longest.names)
+      and every list in lists { may_give_order(longest, list) }
   }
 
   // No name is made up, or moved from the place where a record had it.
   claim every at, name in result {
-    any list in lists { at < list.size and list[at] == name }
+    any list in lists { at < list.names.size and list.names[at] == name }
   }
 
-  spell_out(lists[longest_list(lists)], lists)
+  spell_out(lists[longest_list(lists)].names, lists)
 }
 
-fn spell_out(longest: [Text], lists: [List<Text>]) -> List<Text> {
+fn spell_out(longest: [Text], lists: [Byline]) -> List<Text> {
   claim has_order_of(result, longest)
   claim moves_nobody(result, longest)
   claim every at, name in result {
-    name == longest[at] or any list in lists { at < list.size and list[at] == name }
+    name == longest[at] or any list in lists { at < list.names.size and list.names[at] == name }
   }
 
   parsed = longest.map(name => parse(name))
   var names = copy longest
   for list in lists {
-    for at, name in list {
+    for at, name in list.names {
       if at >= names.size { break }
       if fullness(name) > fullness(names[at]) and matches_only(parse(name), parsed, at) {
         names[at] = name
@@ -207,22 +220,24 @@ pub spec fn moves_nobody(names: [Text], original: [Text]) -> Bool {
 
 pub fn count_named(list: [Text]) -> Int { list.count(name => not is_placeholder(name)) }
 
-fn longest_list(lists: [List<Text>]) -> Size {
+fn longest_list(lists: [Byline]) -> Size {
   require lists.size > 0
   claim result < lists.size
-  claim every list in lists { count_named(list) <= count_named(lists[result]) }
+  claim every list in lists { may_give_order(lists[result], list) }
 
   var best: Size = 0
   for at, list in lists {
-    (count, best_count) = (count_named(list), count_named(lists[best]))
-    if count > best_count
-        or (count == best_count and list_fullness(list) > list_fullness(lists[best])) {
+    (rank, best_rank) = (order_rank(list), order_rank(lists[best]))
+    if rank > best_rank
+        or (rank == best_rank and list_fullness(list.names) > list_fullness(lists[best].names)) {
       best = at
     }
   }
 
   best
 }
+
+fn order_rank(list: Byline) -> (Int, Bool) { (count_named(list.names), not list.has_groups_apart) }
 
 fn list_fullness(list: [Text]) -> (Int, Bool, Int) { fullness(list.join(" ")) }
 

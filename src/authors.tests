@@ -56,7 +56,8 @@ expect not same_list(
 expect not lists_match([], [])
 
 fn fullest(lists: [Str]) -> Text {
-  fullest_list(lists.map(list => list.split(';').map(name => copy name))).join(";")
+  fullest_list(lists.map(list => Byline { names: list.split(';').map(name => copy name) }))
+    .join(";")
 }
 
 test "the longest list gives the order, and the others spell out its names" {
@@ -120,7 +121,10 @@ test "two names match just when they're one person's, however each is spelled" {
 type Lists = List<(List<Person>, Spelling)> where 1 <= it.size <= 4
 
 test "the fullest list has the people of a longest list, in its order" (lists: Lists) {
-  names = fullest_list(lists.map(((people, way)) => people.map(person => person.written(way))))
+  names = fullest_list(lists.map(((people, way)) => Byline {
+    names: people.map(person => person.written(way)),
+  }))
+
   listed = names.filter_map(name => {
     Person.all.first_where(person => Spelling.all.any(way => person.written(way) == name))
   })

@@ -63,7 +63,7 @@ pub spec fn stands_for(entry: Reference, group: [Size], records: [Reference]) ->
 
   copies = group.map(record => records[record])
   keeps_identifiers(entry, copies)
-    and keeps_authors(entry, copies)
+    and keeps_authors(entry.authors, copies)
     and leaves_nothing_blank(entry, copies)
 }
 

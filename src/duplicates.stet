@@ -90,7 +90,10 @@ fn set_aside_repeats(records: [Reference], profiles: [Profile]) -> (List<Size>, 
   for record, profile in profiles {
     evidence = matching.evidence(profile, profile)
     first: Size = if evidence is none {
-      first_copy.get_or_insert(records[record], record)
+      // A copy that has been through RIS no longer shows that its groups were listed apart.
+      var whole = copy records[record]
+      whole.has_groups_apart = false
+      first_copy.get_or_insert(whole, record)
     } else {
       first_with_profile.get_or_insert(profile, record)
     }

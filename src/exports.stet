@@ -10,7 +10,9 @@ import ./web_of_science
 pub fn read(file: Str, text: Str) -> List<Hit> {
   var hits = List<Hit>()
   tagged.each_record(text, record => {
-    reference = ris.to_reference(as_ris(record))
+    var reference = ris.to_reference(as_ris(record))
+    reference.has_groups_apart =
+      record.format == :web_of_science and web_of_science.has_groups_apart(record)
     hits.push(Hit { reference, source: Source { file, line: record.line } })
   })
 

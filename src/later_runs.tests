@@ -191,3 +191,9 @@ test "whatever its records had in whichever fields, an entry reads back with its
     expect records_in(ris.write(entry)).map(record => record.ids) == [entry.ids]
   }
 }
+
+test "a Web of Science record with a group is an exact copy of the entry that it made" {
+  export = "PT J\nAU Ames, A\nCA Night Work Study Group\nTI Editorial\nER\n"
+  first_run = bibliography_of([export])
+  expect bibliography_of([first_run, export]) == first_run
+}

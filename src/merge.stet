@@ -1,6 +1,6 @@
 // Builds the fullest record of a publication from its copies. On a tie, the earlier copy wins.
 import unicode
-import ./authors { count_named, has_order_of, moves_nobody }
+import ./authors { Byline, has_order_of, may_give_order, moves_nobody }
 import ./identifiers { Identifiers, are_different, comes_from, covers }
 import ./pages { Pages }
 import ./reference { Detail, Reference, has_isbn_only_as_book, values_of }
@@ -14,7 +14,7 @@ pub fn fullest(copies: [Reference]) -> Reference {
   }
 
   claim keeps_identifiers(result, copies)
-  claim keeps_authors(result, copies)
+  claim keeps_authors(result.authors, copies)
   claim leaves_nothing_blank(result, copies)
 
   if copies.size == 1 { return copies[0] }
@@ -24,7 +24,7 @@ pub fn fullest(copies: [Reference]) -> Reference {
   Reference {
     kind: fullest_kind(copies),
     ids: all_identifiers(copies),
-    authors: authors.fullest_list(copies.map(each => each.authors)),
+    authors: fullest_authors(copies),
     title,
     journal: best(copies, each => text_rank(each.journal, words.key(each.journal))).journal,
     year,
@@ -54,15 +54,15 @@ pub spec fn leaves_nothing_blank(entry: Reference, copies: [Reference]) -> Bool 
   }
 }
 
-// The entry has the authors of a copy that names the most, in that order. Each name stands where
-// one of the copies has it.
-pub spec fn keeps_authors(entry: Reference, copies: [Reference]) -> Bool {
+// These are the authors of a copy that names the most, in that order. That copy has its groups
+// apart only if all that name as many do. Each name stands where one of the copies has it.
+pub spec fn keeps_authors(names: [Text], copies: [Reference]) -> Bool {
   (any longest in copies {
-    has_order_of(entry.authors, longest.authors)
-      and moves_nobody(entry.authors, longest.authors)
-      and every each in copies { count_named(each.authors) <= count_named(longest.authors) }
+    has_order_of(names, longest.authors)
+      and moves_nobody(names, longest.authors)
+      and every each in copies { may_give_order(longest.byline(), each.byline()) }
   })
-    and every at, name in entry.authors {
+    and every at, name in names {
       any each in copies { at < each.authors.size and each.authors[at] == name }
     }
 }
@@ -87,6 +87,13 @@ fn all_identifiers(copies: [Reference]) -> Identifiers {
   }
 
   ids
+}
+
+fn fullest_authors(copies: [Reference]) -> List<Text> {
+  require copies.size > 0
+  claim keeps_authors(result, copies)
+
+  authors.fullest_list(copies.map(each => each.byline()))
 }
 
 // The copy that knows its place in print is the final version, so its year and pages are right.
@@ -135,7 +142,7 @@ fn fullest_details(copies: [Reference], title: Str, year: reference.Year?) -> Li
   for tag in Set.of(all.map(detail => detail.tag)) {
     values = match tag {
       "A2" | "A3" | "A4" | "ED" =>
-        authors.fullest_list(copies.map(each => values_of(each.details, tag)))
+        authors.fullest_list(copies.map(each => Byline { names: values_of(each.details, tag) }))
       "KW" | "N1" | "SN" | "AN" | "DB" | "DP" | "M3" | "J2" | "TT" => {
         without_repeats(values_of(all, tag), value => unicode.lower(value))
       }

@@ -1,4 +1,5 @@
 // A bibliographic record, whichever format it came from.
+import ./authors { Byline }
 import ./identifiers { Identifiers }
 import ./pages { Pages }
 
@@ -14,6 +15,7 @@ pub data Reference {
   kind: Text = "",  // a RIS type, such as JOUR
   ids: Identifiers = Identifiers {},
   authors: List<Text> = [],
+  has_groups_apart: Bool = false,  // Its export didn't say where the groups stand among the people.
   title: Text = "",
   journal: Text = "",  // or the book or proceedings that it's in
   year: Year? = none,
@@ -21,6 +23,10 @@ pub data Reference {
   issue: Text = "",
   pages: Pages = Pages {},
   details: List<Detail> = [],
+}
+
+pub fn Reference.byline(self) -> Byline {
+  Byline { names: @authors, has_groups_apart: @has_groups_apart }
 }
 
 pub fn is_whole_book(kind: Str) -> Bool { kind is "BOOK" | "EBOOK" | "EDBOOK" }

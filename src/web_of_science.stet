@@ -53,6 +53,15 @@ pub fn as_ris(record: Record) -> List<Detail> {
   details
 }
 
+// This format doesn't say where a group stands among the people.
+pub fn has_groups_apart(record: Record) -> Bool {
+  has_names(record, "CA") and (has_names(record, "AU") or has_names(record, "AF"))
+}
+
+fn has_names(record: Record, tag: Str) -> Bool {
+  record.fields.any(field => field.tag == tag and not field.each_line().is_empty())
+}
+
 fn has_first_page(record: Record) -> Bool {
   record.fields.any(field => field.tag == "BP" and field.prose().any(page => pages.has_page(page)))
 }
