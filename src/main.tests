@@ -371,3 +371,26 @@ test "a group that PubMed lists first stays first beside its Web of Science copy
     )
   })
 }
+
+const pubmed_article = "PMID- 111\nTI  - Sleep in shift workers\nFAU - Ames, Ann\nAU  - Ames A\n"
+  + "SO  - J Sleep Res. 2020;29(3):1123-9.\n\n"
+
+test "a PubMed export that stops in its last record is refused" with scenarios {
+  with_tool(() => {
+    write_file("pubmed.nbib", pubmed_article + "PMID- 33")
+    expect run_command(each("pubmed.nbib", "pubmed.nbib -o all.ris --log log.csv")) == refusal(
+      1,
+      "pubmed.nbib:7: the record that starts here has no SO line, so the export may be cut short",
+    )
+    expect read_file("all.ris") is none and read_file("log.csv") is none
+  })
+}
+
+test "a PubMed export may end with a book, which has no SO" with scenarios {
+  book = "PMID- 333\nBTI - Handbook of sleep\nFAU - Bell, Bo\nAU  - Bell B\n"
+  with_tool(() => {
+    expect bibliography_of([pubmed_article + book])
+      == by_ames(shifts, "AN  - PMID:111")
+        + "TY  - BOOK\nAU  - Bell, Bo\nTI  - Handbook of sleep\nAN  - PMID:333\nER  - \n\n"
+  })
+}
