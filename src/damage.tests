@@ -75,6 +75,48 @@ test "without its header, it's refused anywhere but between records" {
   expect_cuts_refused(export)
 }
 
+// A drawn paper is a book or a chapter. PubMed gives an article no BTI, and ends it with SO.
+fn pubmed_record(paper: Paper, is_article: Bool) -> Text {
+  record = Paper { ..paper, pmid: paper.pmid else 1 }.record(:medline, "Sleep")
+  if not is_article { return record }
+  record.replace("BTI -", "JT  -") + paper.line_break() + "SO  - Sleep. 2020;29(3):1123-9."
+}
+
+// Returns none if the export isn't refused.
+fn damaged_line(bytes: [u8]) -> Size? {
+  _ = records_in(encoding.decode(bytes).text) catch damage { return damage.line }
+  none
+}
+
+test "after an article, a PubMed record that's cut anywhere before its SO or BTI is refused" (
+  papers: [Paper; 3],
+  are_articles: [Bool; 3],
+) {
+  gap = papers[0].line_break().repeat(2)
+  earlier = [0, 1].map(at => pubmed_record(papers[at], are_articles[at]) + gap).join("")
+  start = earlier.count("\n") + 1
+  last = pubmed_record(papers[2], are_articles[2])
+  last_tag = if are_articles[2] { "\nSO  -" } else { "\nBTI -" }
+  whole_from = last.cut_text(last_tag).0.size + last_tag.size
+
+  for size in "PMID-".size..=last.size {
+    is_noticed = size < whole_from and (are_articles[0] or are_articles[1])
+    expected: Size? = if is_noticed { start } else { none }
+    expect (size, damaged_line(concat([earlier, last.bytes[..size]]))) == (size, expected)
+  }
+}
+
+test "other formats in the file neither hide a cut PubMed record nor make one" (paper: Paper) {
+  article = pubmed_record(paper, is_article: true) + "\n\n"
+  for format in Format.all.filter(each => each != :medline) {
+    // Web of Science has an SO of its own.
+    other = whole_export(paper, format, "Diet").replace("\nTI ", "\nSO Sleep\nTI ") + "\n\n"
+    expect damaged_line(article + other) is none
+    expect damaged_line(other + "PMID- 33") is none
+    expect damaged_line(article + "PMID- 33\n\n" + other) == article.count("\n") + 1
+  }
+}
+
 // EndNote doesn't indent such lines, and ER is the estrogen receptor.
 test "a line of an abstract or a keyword isn't taken for the end of a record" {
   var export = Export {}
