@@ -2,7 +2,6 @@
 
 ## Open questions about the spec
 - **Should a sign or a word be enough to tell two papers apart?** Today "HER2+" and "HER2-" are the same title, and issues "Suppl 1" and "Suppl 2" are both unknown. Volumes 1 and 2 of a book are merged too, if they have one title and the set's ISBN. Comparing these would lose fewer papers, but miss duplicates that databases spell differently.
-- **Should a PubMed export be refused if its last article has no SO line?** It isn't, so one that was cut short is half read, against rule 6, and may end in half a PMID or DOI. SO usually ends an article, but refusing on that needs real exports to try it on. EndNote has no such sign.
 - **Should an ID count in a record that names Ovid MEDLINE and another database too?** It does, since any DB may be Ovid MEDLINE. But a file that was merged elsewhere, or by a version of this program that didn't read ID, may have Embase's ID in such a record, and that's then taken for a PMID.
 - **Should a Web of Science export with its FN header but no EF be refused?** It is, since nothing else shows that it was cut between two records. Someone who joins batches by hand and drops the EF has to put it back.
 
@@ -24,7 +23,8 @@ Reading:
 - In MEDLINE and EndNote, text counts as between records only if it starts at the margin after a blank line, and no more of the record's tags follow. After EndNote's %X or %Z it's another paragraph. A Web of Science header is noticed anywhere.
 - A missing ER line, a Web of Science header (FN) without its EF, a RIS or EndNote tag or a malformed PT line outside any record, or a second title in a format with no ER lines stops the run.
 - Exports may be joined into one file. A record that starts in the middle of another's line stops the run, though `TY - ` with one space is noticed there only after an ER.
-- A cut can't be noticed in MEDLINE and EndNote, which have no end marker. Nor can one that falls exactly between two records of RIS, or of Web of Science without its header.
+- A cut can't be noticed if it falls exactly between two records of RIS, or of Web of Science without its header. README.md has the limits for MEDLINE and EndNote.
+- In a file that joins several formats, only the MEDLINE records count in the rule about SO, and the last of them is checked.
 - In RIS, a line that's just `ER` is a keyword or part of an abstract. It ends a record only in a file that never spells ER with its dash, and that ends with a line break.
 - Exports are UTF-8, or UTF-16 with a byte-order mark. A line that's neither is read as Windows-1252, with a warning. A zero byte stops the run, and so does a file that joins UTF-16 to another encoding.
 - In an author's field, `; ` starts another name, and so does a line at the margin that has a comma. Any other line continues the name. AU and A1 are one list, unless they're exactly alike.

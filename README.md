@@ -54,6 +54,10 @@ The exports can't settle these, so each rule is a guess. Titles are *similar* if
 - A name is spelled out only from a list that has it in the same place, so the people after the group may keep their initials.
 - Two copies that begin with different authors need a shared identifier to merge.
 
+**A cut PubMed export.** If a MEDLINE file's last record has neither SO nor BTI, and an earlier one has SO, the file is damaged. The message names the line where that record starts, and nothing is written.
+- A cut isn't noticed in a file with no SO, in the first article, in the SO line itself, after a book's BTI, or between records, up to the dash of the next `PMID-`. Nor is it if another MEDLINE export is joined on after it. Compare *Read* with the database's count.
+- A whole file is refused if it ends with some other record that has no SO, as when ERIC's export is joined after PubMed's. Give the two as separate files.
+
 ## Where identifiers are looked for
 In RIS, the first of these rows to give a DOI counts, and likewise for a PMID.
 
@@ -87,7 +91,7 @@ An identifier anywhere else, such as in a publisher's link, isn't seen, so it ne
 
 The rest is only tested:
 - Reading the formats, and finding and normalizing identifiers. Drawn papers go through each format, and their identifiers and authors are compared with what's written.
-- Refusing damage. Drawn RIS and Web of Science exports are cut at every byte, and joined to other exports, in the same encoding or another. [NOTES.md](NOTES.md) says which cuts can't be noticed.
+- Refusing damage. Drawn RIS and Web of Science exports are cut at every byte, and joined to other exports, in the same encoding or another. A PubMed export's last record is cut at every byte too. Some cuts can't be noticed, as said above and in [NOTES.md](NOTES.md).
 - Which records are duplicates. The proofs would hold for a program that merged nothing.
 - Telling pages from words, keeping the last page and the fields not named above, and choosing the fullest of each.
 - The overlaps, the printed tables, and that the log has a reason for every merge.

@@ -1,7 +1,7 @@
 // PubMed's export format (.nbib), in terms of RIS. The library's housekeeping fields are left out.
 import ./reference { Detail }
 import ./ris
-import ./tagged { Field, Record }
+import ./tagged { Damage, Field, Record }
 
 table ris_tag(tag: Str) -> Str? {
   "PMID"         => "PMID"
@@ -26,6 +26,22 @@ table ris_tag(tag: Str) -> Str? {
   "PL"           => "CY"
   "EN"           => "ET"
   else           => none
+}
+
+// Notices an export that was cut short. This format has no end marker, but PubMed ends each article
+// with SO. Books have none, and nor do some other databases' exports.
+pub data Ending { has_seen_source: Bool = false, unfinished_line: Size? = none }
+
+pub fn Ending.add(edit self, record: Record) {
+  has_source = record.has("SO")
+  if has_source { @has_seen_source = true }
+  @unfinished_line = if has_source or record.has("BTI") { none } else { record.line }
+}
+
+pub fn Ending.check(self) {
+  if @has_seen_source and @unfinished_line is some(line) {
+    fail Damage { line, problem: :no_source }
+  }
 }
 
 pub fn as_ris(record: Record) -> List<Detail> {

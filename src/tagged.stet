@@ -20,6 +20,7 @@ pub data Record { format: Format, line: Size, fields: List<Field> }
 pub table Problem | message: Str {
   unfinished      | "the record that starts here has no ER line, so the export may be cut short"
   no_end_of_file  | "the export that starts here has no EF line, so it may be cut short"
+  no_source       | "the record that starts here has no SO line, so the export may be cut short"
   run_together    | "a record starts in the middle of this line, so the one before may be cut short"
   outside_record  | "this tag is outside any record, so the record's first line may be missing"
   second_title    | "this is a second title, so its record's first line may be missing"
