@@ -394,3 +394,21 @@ test "a PubMed export may end with a book, which has no SO" with scenarios {
         + "TY  - BOOK\nAU  - Bell, Bo\nTI  - Handbook of sleep\nAN  - PMID:333\nER  - \n\n"
   })
 }
+
+test "titles with opposite signs stay apart, and one with no sign joins the first" with scenarios {
+  titles = [
+    "Outcomes in HER2+ breast cancer",
+    "Outcomes in HER2- breast cancer",
+    "Falls in patients <65 years",
+    "Falls in patients >65 years",
+    "Na+/K+-ATPase in the kidney",
+  ]
+
+  signed = titles.map(title => by_ames(title, "PY  - 2020"))
+  signless = by_ames("Outcomes in HER2 breast cancer", "PY  - 2020|KW  - signless")
+    + by_ames("Na-K-ATPase in the kidney", "PY  - 2020")
+  with_tool(() => {
+    expect bibliography_of([signed.join(""), signless])
+      == by_ames(titles[0], "PY  - 2020|KW  - signless") + signed[1..].join("")
+  })
+}
