@@ -1,7 +1,7 @@
 # Notes
 
 ## Open questions about the spec
-- **Should a sign or a word be enough to tell two papers apart?** Today "HER2+" and "HER2-" are the same title, and issues "Suppl 1" and "Suppl 2" are both unknown. Volumes 1 and 2 of a book are merged too, if they have one title and the set's ISBN. Comparing these would lose fewer papers, but miss duplicates that databases spell differently.
+- **Should a word be enough to tell two papers apart?** Today issues "Suppl 1" and "Suppl 2" are both unknown. Volumes 1 and 2 of a book are merged too, if they have one title and the set's ISBN. Comparing these would lose fewer papers, but miss duplicates that databases spell differently.
 - **Should an ID count in a record that names Ovid MEDLINE and another database too?** It does, since any DB may be Ovid MEDLINE. But a file that was merged elsewhere, or by a version of this program that didn't read ID, may have Embase's ID in such a record, and that's then taken for a PMID.
 - **Should a Web of Science export with its FN header but no EF be refused?** It is, since nothing else shows that it was cut between two records. Someone who joins batches by hand and drops the EF has to put it back.
 
@@ -48,6 +48,7 @@ Matching:
 - Years may be one apart if the journal is the same, as for a paper that was online before it was printed.
 - The same first page, with the same volume or last page, outweighs a different journal or type, or a year that's one off.
 - A sparse record never unites two that disagree, unless a shared identifier connects them.
+- Any dash in a title counts as a hyphen, so the en dash of "HER2– cancer" is a sign. Several signs in one place are compared in order, so +/- is opposite to -/-. A dash with spaces that both titles have isn't compared.
 - A missing title doesn't make a DOI a supplement's. A record that has such a DOI and no title joins the first abstract that it can.
 - An entry with a supplement's DOI has only similar titles, unless a PMID or PMCID has joined two others. Further copies may then have either title, so long as rule 10 holds.
 

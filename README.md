@@ -58,6 +58,10 @@ The exports can't settle these, so each rule is a guess. Titles are *similar* if
 - A cut isn't noticed in a file with no SO, in the first article, in the SO line itself, after a book's BTI, or between records, up to the dash of the next `PMID-`. Nor is it if another MEDLINE export is joined on after it. Compare *Read* with the database's count.
 - A whole file is refused if it ends with some other record that has no SO, as when ERIC's export is joined after PubMed's. Give the two as separate files.
 
+**Opposite signs.** Two titles are neither the same nor similar if one has `+` where the other has `-` or `−`, or `<` or `≤` where the other has `>` or `≥`. A sign that only one title has makes no difference, but a title without it never unites two with opposite signs. A shared DOI, PMID or PMCID treats them as it does any two different titles.
+- A hyphen before a letter or a digit is no sign, so `HER2-cancer` matches `HER2+ cancer`, and `-5` matches `+5`. Any other hyphen is one, even if it was meant as a dash.
+- A copy with no sign joins the stronger match, or the earlier on a tie, which may be the wrong one. If it was read first, the entry may have its title, and so no sign.
+
 ## Where identifiers are looked for
 In RIS, the first of these rows to give a DOI counts, and likewise for a PMID.
 

@@ -1,9 +1,10 @@
 // Finds the records that are copies of one publication.
 import ./groups { Groups, is_partition }
 import ./identifiers { are_different }
-import ./matching { Difference, Evidence, Profile }
+import ./matching { Difference, Evidence, Profile, TitleRule }
 import ./reference { Reference }
 import ./supplements
+import ./titles { Title }
 
 // A reason to take two records, given by position, for one publication.
 pub data Link { earlier: Size, later: Size, evidence: Evidence }
@@ -151,32 +152,41 @@ fn may_join(grouped: Groups, profiles: [Profile], found_by: [List<Size>], link: 
 
   (ours, theirs) = (grouped.records_with(link.earlier), grouped.records_with(link.later))
   both = ours + theirs
-  in_supplement = both.any(record => profiles[record].has_supplement_doi)
+  rule = matching.title_rule(link.evidence, both.any(record => profiles[record].has_supplement_doi))
   for a in ours {
     for b in theirs {
       (first, second) = (profiles[a], profiles[b])
       if matching.forbids_join(link.evidence, first, second) { return false }
-      if not matching.titles_clash(link.evidence, in_supplement, first, second) { continue }
+      if not rule.is_broken_by(first, second) { continue }
 
       // One search's word that these are two abstracts stands, whatever others say of their titles.
       are_listed_apart = first.has_supplement_doi
         and second.has_supplement_doi
         and found_by[a].any(search => found_by[b].has(search))
-      if are_listed_apart or not has_both_titles(both, profiles, first, second) { return false }
+      if are_listed_apart or not has_both_titles(both, profiles, rule, first.title, second.title) {
+        return false
+      }
     }
   }
 
   true
 }
 
-// Whether an identifier already shows that these records' titles are one paper's, as when one is a
-// translation. More copies may then come under either title.
-fn has_both_titles(group: [Size], profiles: [Profile], a: Profile, b: Profile) -> Bool {
-  like_b = group.filter(record => profiles[record].title.is_similar(b.title))
-  group.any(x => {
-    profiles[x].title.is_similar(a.title)
-      and like_b.any(y => matching.is_retitled(profiles[x], profiles[y]))
-  })
+// Whether an identifier already shows that two titles which break the rule are one paper's, as when
+// one is a translation. More copies may then come under either title.
+fn has_both_titles(
+  group: [Size],
+  profiles: [Profile],
+  rule: TitleRule,
+  a: Title,
+  b: Title,
+) -> Bool {
+  like_a = group.filter(record => profiles[record].title.is_similar(a))
+  like_b = group.filter(record => profiles[record].title.is_similar(b))
+  like_a.any(x => like_b.any(y => {
+    matching.shared_identifier(profiles[x], profiles[y]) is not none
+      and rule.is_broken_by(profiles[x], profiles[y])
+  }))
 }
 
 fn find_look_alikes(grouped: Groups, profiles: [Profile], distinct: [Size]) -> List<LookAlike?> {

@@ -56,6 +56,18 @@ test "in a supplement, a paper that PubMed retitles still gets its copies under 
   expect find(records, [0, 0, 1, 2, 2]).groups == [[0, 2, 3], [1], [4]]
 }
 
+test "a PMID that joins two titles with no sign doesn't let in opposite signs" {
+  titles: List<Text> = [
+    "HER2 cancer: a trial",
+    "HER2 cancer: a survey",
+    "HER2+ cancer: a trial",
+    "HER2- cancer: a survey",
+  ]
+  records = titles.map(title => Reference { ..paper(), title })
+  expect grouping([with_pmid("1", records[0]), with_pmid("1", records[1]), records[2], records[3]])
+    == [[0, 1, 2], [3]]
+}
+
 test "records that say little are merged only if they're exact copies" {
   note = Reference { title: "Editorial", year: 2020 }
   expect grouping([note, Reference { ..note, title: "EDITORIAL" }, note]) == [[0, 2], [1]]

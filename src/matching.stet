@@ -79,7 +79,7 @@ pub fn evidence(a: Profile, b: Profile) -> Evidence? {
   shared_identifier(a, b) else same_description(a, b)
 }
 
-fn shared_identifier(a: Profile, b: Profile) -> Evidence? {
+pub fn shared_identifier(a: Profile, b: Profile) -> Evidence? {
   if share(a, b, :pmid) or share(a, b, :pmcid) { return :pubmed_id }
   if share(a, b, :doi) and a.title.is_similar(b.title) { return :doi }
   if share(a, b, :isbn) and a.title.is_similar(b.title) { return :isbn }
@@ -169,15 +169,22 @@ pub fn forbids_join(reason: Evidence, a: Profile, b: Profile) -> Bool {
   }
 }
 
-// Whether these two titles are too far apart for their groups to be joined on this evidence.
+// What a join asks of each title in one group, beside each title in the other.
+pub type TitleRule = anything | not_opposite | similar
+
 // `in_supplement` says that some record of either group has a supplement's DOI.
-pub fn titles_clash(reason: Evidence, in_supplement: Bool, a: Profile, b: Profile) -> Bool {
-  reason != :pubmed_id and in_supplement and a.title.is_unlike(b.title)
+pub fn title_rule(reason: Evidence, in_supplement: Bool) -> TitleRule {
+  if reason == :pubmed_id { return :anything }
+  if in_supplement { return :similar }
+  if reason is :doi | :doi_alone { :anything } else { :not_opposite }
 }
 
-// Whether an identifier makes these one paper, though their titles are unlike.
-pub fn is_retitled(a: Profile, b: Profile) -> Bool {
-  shared_identifier(a, b) is not none and a.title.is_unlike(b.title)
+pub fn TitleRule.is_broken_by(self, a: Profile, b: Profile) -> Bool {
+  match self {
+    :anything => false
+    :not_opposite => a.title.opposes(b.title)
+    :similar => a.title.is_unlike(b.title)
+  }
 }
 
 // Whether a person should have a look, if these two aren't merged.

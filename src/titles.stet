@@ -1,4 +1,5 @@
 // How alike two titles are.
+import ./signs
 import ./words
 
 // A title as it's compared.
@@ -6,6 +7,7 @@ pub data Title {
   key: Text,
   words: List<Text>,
   main_words: List<Text>,  // without a subtitle, or a database's note such as [Review]
+  signs: List<Text>,       // before each word and after the last, or empty if it has none
 }
 
 const spelled_out: List<(Text, Text)> = [
@@ -38,10 +40,41 @@ pub fn parse(written: Str) -> Title {
   for mark in subtitle_marks { main = main.cut_text(mark).0 }
 
   all = words.of(text)
-  Title { key: all.join(""), words: all, main_words: words.of(main) }
+  Title { key: all.join(""), words: all, main_words: words.of(main), signs: signs.in_gaps(text) }
 }
 
-pub fn Title.is_same(self, other: Title) -> Bool { not @key.is_empty() and @key == other.key }
+pub fn Title.is_same(self, other: Title) -> Bool {
+  not @key.is_empty() and @key == other.key and not @opposes(other)
+}
+
+// Whether they have opposite signs in one place. The words before it may be spelled differently, or
+// be split differently, as HER-2 and HER2 are.
+pub fn Title.opposes(self, other: Title) -> Bool {
+  if @signs.is_empty() or other.signs.is_empty() { return false }
+
+  has_same_letters = @key == other.key
+  var ours = 0, theirs = 0, letters_ahead = 0
+  loop {
+    if letters_ahead == 0 and signs.are_opposite(@signs[ours], other.signs[theirs]) { return true }
+
+    if letters_ahead > 0 {
+      letters_ahead -= (other.words.get(theirs) else return false).size
+      theirs += 1
+      continue
+    }
+
+    word = @words.get(ours) else return false
+    ours += 1
+    if letters_ahead == 0
+        and not has_same_letters
+        and other.words.get(theirs) is some(other_word)
+        and is_variant(word, other_word) {
+      theirs += 1
+    } else {
+      letters_ahead += word.size
+    }
+  }
+}
 
 // Whether the title says too little to tell one paper from another. Any one short word does, in
 // whatever language. A Chinese title is one word too, but a long one.
@@ -51,10 +84,12 @@ pub fn Title.is_generic(self) -> Bool {
 
 // Whether they differ only in spelling, or in that one leaves out the subtitle.
 pub fn Title.is_similar(self, other: Title) -> Bool {
-  @is_same(other)
+  has_like_words = (not @key.is_empty() and @key == other.key)
     or spelled_alike(@words, other.words)
     or spelled_alike(@main_words, other.words)
     or spelled_alike(@words, other.main_words)
+
+  has_like_words and not @opposes(other)
 }
 
 // Whether both say something, and they aren't similar.

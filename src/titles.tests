@@ -30,3 +30,21 @@ expect parse(each("Editorial", "Authors' reply", "Letter to the Editor", "Vorwor
   .is_generic()
 
 expect not parse(each("Deep learning", "糖尿病的早期诊断与治疗")).is_generic()
+
+test "several signs in one place are compared in order" {
+  genotypes: List<Text> = ["+/+", "+/-", "-/+", "-/-"]
+  for a in genotypes {
+    for b in genotypes { expect same("ApoE{a} mice", "ApoE {b} mice") == (a == b) }
+  }
+
+  expect not similar("ApoE+/- mice", "ApoE-/-mice")
+}
+
+expect not similar("<65 years", ">65 years")
+expect not similar("Outcomes in HER2+", each("Outcomes in HER2-", "Outcomes in HER2–: a trial"))
+expect not similar("A shift of +5 hours", "A shift of &minus;5 hours")
+expect same("A shift of +5 hours", "A shift of -5 hours")
+expect same("Sleep if HIV+ - a trial", each("Sleep if HIV - a trial", "Sleep if HIV+: a trial"))
+expect not similar("Sleep if HIV+ - a trial", "Sleep if HIV- - a trial")
+expect same("HER-2+ ER- cancer", "HER2+ ER- cancer")
+expect same("Vitamin+ D- mice", "VitaminD- mice")

@@ -9,7 +9,7 @@ pub fn of(text: Str) -> List<Text> {
   folded = text_search.fold(without_style_tags(html.unescape(text)))
   var words = List<Text>(), word = ""
   for char in folded.chars {
-    if char is '\'' | '’' { continue }  // Crohn's is one word.
+    if is_apostrophe(char) { continue }  // Crohn's is one word.
 
     if is_word_char(char) {
       word.push_char(char)
@@ -21,6 +21,27 @@ pub fn of(text: Str) -> List<Text> {
   if not word.is_empty() { words.push(word) }
   words
 }
+
+// What stands before each of the text's words, and after the last. Every kind of dash becomes a
+// hyphen, so a minus sign gets a space after it to show that it doesn't join two words.
+pub fn gaps(text: Str) -> List<Text> {
+  folded = text_search.fold(without_style_tags(html.unescape(text)).replace("−", "- "))
+  var found = List<Text>(), gap = "", is_in_word = false
+  for char in folded.chars {
+    if is_word_char(char) {
+      if not is_in_word { found.push(replace(edit gap, "")) }
+      is_in_word = true
+    } else if not is_in_word or not is_apostrophe(char) {
+      gap.push_char(char)
+      is_in_word = false
+    }
+  }
+
+  found.push(gap)
+  found
+}
+
+fn is_apostrophe(char: Char) -> Bool { char is '\'' | '’' }
 
 // The words run together, so that "follow-up", "follow up" and "followup" are the same.
 pub fn key(text: Str) -> Text { of(text).join("") }
@@ -62,5 +83,10 @@ expect of("Crohn’s <i>Disease</i>: CO<SUB>2</SUB> &amp; naïve\u{a0}T‐cells"
   == ["crohns", "disease", "co2", "naive", "t", "cells"]
 
 expect of("Aged <5 or >65") == ["aged", "5", "or", "65"]
+expect gaps("<i>Crohn’s</i> &lt;5, −1 or ‘2’+") == ["", " <", ", - ", " ", " '", "+"]
 expect of("糖尿病，治疗") == ["糖尿病", "治疗"]
 expect key("दिल") != key("दाल")
+
+test "there's a gap on each side of every word" (text: Text) {
+  expect gaps(text).size == of(text).size + 1
+}

@@ -1,0 +1,41 @@
+// The signs that turn a title into its opposite, as in HER2+ and HER2-, or <65 and >65.
+import ./words
+
+const plus_or_minus = ascii_set("+-")
+const less_or_more = ascii_set("<>")
+
+// Returns the punctuation before each of the title's words and after the last, or an empty list if
+// none of it is a sign.
+pub fn in_gaps(title: Str) -> List<Text> {
+  var gaps = words.gaps(title)
+  last = gaps.size - 1
+  for at, edit gap in gaps {
+    // A hyphen that's followed by a letter or a digit is no sign.
+    if at < last and gap.ends_with("-") { gap.truncate(gap.size - 1) }
+    if not gap.is_ascii() { gap = gap.replace("≤", "<").replace("≥", ">") }
+  }
+
+  if gaps.any(gap => gap.bytes.any(b => plus_or_minus.has(b) or less_or_more.has(b))) {
+    gaps
+  } else {
+    []
+  }
+}
+
+// Several signs in one gap are compared in order, so +/- is opposite to -/-, but not to itself.
+pub fn are_opposite(a: Str, b: Str) -> Bool {
+  if a == b { return false }
+
+  // The dash before both subtitles mustn't be compared with a sign that only one title has.
+  (ours, theirs) = if a.ends_with(" - ") and b.ends_with(" - ") {
+    (a.trim_suffix(" - "), b.trim_suffix(" - "))
+  } else {
+    (a, b)
+  }
+
+  [plus_or_minus, less_or_more].any(scale => {
+    (x, y) =
+      (ours.bytes.filter(byte => scale.has(byte)), theirs.bytes.filter(byte => scale.has(byte)))
+    not x.starts_with(y) and not y.starts_with(x)
+  })
+}
