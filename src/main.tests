@@ -412,3 +412,25 @@ test "titles with opposite signs stay apart, and one with no sign joins the firs
       == by_ames(titles[0], "PY  - 2020|KW  - signless") + signed[1..].join("")
   })
 }
+
+fn handbook(volume_line: Str) -> Text {
+  by_ames("Handbook of sleep", "PY  - 2020|{volume_line}SN  - 9780804429573")
+    .replace("JOUR", "BOOK")
+}
+
+test "a set's volumes stay apart under its ISBN, as look-alikes" with scenarios {
+  volumes = handbook("VL  - 1|") + handbook("VL  - 2|")
+  with_tool(() => {
+    write_file("a.ris", volumes)
+    write_file("b.ris", handbook(""))
+    outcome = run_command("a.ris b.ris --log log.csv")
+    expect outcome.exit_code == 0 and outcome.stdout == volumes
+    expect read_file("log.csv")?.replace("\r", "") == """
+      \u{feff}search,source,title,entry,outcome,merged with,because,resembles,differs in
+      a,a.ris:1,Handbook of sleep,1,kept,b.ris:1,same ISBN and title,a.ris:9,volume
+      b,b.ris:1,Handbook of sleep,1,found earlier,a.ris:1,same ISBN and title,a.ris:9,
+      a,a.ris:9,Handbook of sleep,2,kept,,,a.ris:1,volume
+
+      """
+  })
+}
