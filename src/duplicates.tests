@@ -1,4 +1,5 @@
-import ./samples { Variant, early_paper, on_pages, paper, with_doi, with_pmid }
+import ./identifiers { Identifiers }
+import ./samples { Choice, Variant, early_paper, on_pages, paper, with_doi, with_pmid }
 
 // Each record comes from a search of its own, so no DOI is a supplement's.
 fn find_apart(records: [Reference]) -> Findings {
@@ -66,6 +67,65 @@ test "a PMID that joins two titles with no sign doesn't let in opposite signs" {
   records = titles.map(title => Reference { ..paper(), title })
   expect grouping([with_pmid("1", records[0]), with_pmid("1", records[1]), records[2], records[3]])
     == [[0, 1, 2], [3]]
+}
+
+// A copy of one of a set's volumes. Volume 0 stands for one that isn't given.
+data Volume { number: Choice, has_isbn: Bool, has_doi: Bool, has_title: Bool }
+
+fn Volume.record(self) -> Reference {
+  Reference {
+    kind: "BOOK",
+    ids: Identifiers {
+      isbn: if @has_isbn { ["9780804429573"] } else { [] },
+      doi: if @has_doi { ["10.1/set"] } else { [] },
+    },
+    authors: ["Ames, Ann"],
+    title: if @has_title { "Handbook of sleep" } else { "" },
+    volume: if @number == 0 { "" } else { "{@number}" },
+  }
+}
+
+fn expect_volumes_kept(given: [Volume]) {
+  has_dois = given.any(each => each.has_doi)
+  for group in grouping(given.map(each => each.record())) {
+    for at in group {
+      for other, b in given {
+        a = given[at]
+        if a.number == b.number {
+          // Without a DOI to take one elsewhere, an ISBN still merges the copies of one volume.
+          if not has_dois and a == b and a.has_isbn and a.has_title { expect group.has(other) }
+        } else if a.number != 0 and b.number != 0 and not (a.has_doi and b.has_doi) {
+          expect not group.has(other)
+        }
+      }
+    }
+  }
+}
+
+test "only a DOI that both have merges two volumes of a set" (given: List<Volume>) {
+  expect_volumes_kept(given)
+  expect_volumes_kept(given.map(each => Volume { ..each, has_doi: false }))
+}
+
+// Drawn records seldom make a chain, so this tries every copy with no volume beside every two.
+test "nor does a copy with no volume unite them" {
+  ways = List.filled_by(8, bits => Volume {
+    number: 0,
+    has_isbn: bits % 2 == 1,
+    has_doi: bits / 2 % 2 == 1,
+    has_title: bits / 4 == 1,
+  })
+
+  place = each(0..3)
+  for first in ways {
+    for second in ways {
+      for unnumbered in ways {
+        var given: List<Volume> = [Volume { ..first, number: 1 }, Volume { ..second, number: 2 }]
+        given.insert(place, unnumbered)
+        expect_volumes_kept(given)
+      }
+    }
+  }
 }
 
 test "records that say little are merged only if they're exact copies" {
