@@ -1,7 +1,6 @@
 # Notes
 
 ## Open questions about the spec
-- **Should a word be enough to tell two papers apart?** Today issues "Suppl 1" and "Suppl 2" are both unknown. Volumes 1 and 2 of a book are merged too, if they have one title and the set's ISBN. Comparing these would lose fewer papers, but miss duplicates that databases spell differently.
 - **Should an ID count in a record that names Ovid MEDLINE and another database too?** It does, since any DB may be Ovid MEDLINE. But a file that was merged elsewhere, or by a version of this program that didn't read ID, may have Embase's ID in such a record, and that's then taken for a PMID.
 - **Should a Web of Science export with its FN header but no EF be refused?** It is, since nothing else shows that it was cut between two records. Someone who joins batches by hand and drops the EF has to put it back.
 

@@ -32,7 +32,8 @@ Each record read is a *repeat* of one in the same search, or was *found earlier*
 
 ## What counts as a duplicate
 Records with different DOIs, PMIDs, PMCIDs or book ISBNs are never merged. Otherwise two are merged if they:
-- share a PMID or a PMCID, or an ISBN and a similar title.
+- share a PMID or a PMCID.
+- share an ISBN and a similar title, unless their volumes differ.
 - share a DOI and a similar title. Other titles, such as translations, merge too, unless the authors or the first pages differ or the DOI is a supplement's.
 - have the same title and authors, or the same title, journal and year if one has no authors. A title such as "Editorial" needs the same pages too.
 - have the same authors and pages, and titles that differ only in spelling or a missing subtitle.
@@ -61,6 +62,11 @@ The exports can't settle these, so each rule is a guess. Titles are *similar* if
 **Opposite signs.** Two titles are neither the same nor similar if one has `+` where the other has `-` or `−`, or `<` or `≤` where the other has `>` or `≥`. A sign that only one title has makes no difference, but a title without it never unites two with opposite signs. A shared DOI, PMID or PMCID treats them as it does any two different titles.
 - A hyphen before a letter or a digit is no sign, so `HER2-cancer` matches `HER2+ cancer`, and `-5` matches `+5`. Any other hyphen is one, even if it was meant as a dash.
 - A copy with no sign joins the stronger match, or the earlier on a tie, which may be the wrong one. If it was read first, the entry may have its title, and so no sign.
+
+**A set's ISBN.** An ISBN doesn't merge books whose volumes differ, even through a copy that gives no volume. They're look-alikes that differ in volume.
+- Only a number at the start of the volume field counts, so `Vol. 2` and `II` are unknown. A copy with no volume joins the earliest one that it matches.
+- Two copies of one book stay apart if one gives its number in a series as its volume, and the other a different number.
+- A DOI, PMID or PMCID that two volumes share still merges them.
 
 ## Where identifiers are looked for
 In RIS, the first of these rows to give a DOI counts, and likewise for a PMID.

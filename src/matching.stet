@@ -82,7 +82,10 @@ pub fn evidence(a: Profile, b: Profile) -> Evidence? {
 pub fn shared_identifier(a: Profile, b: Profile) -> Evidence? {
   if share(a, b, :pmid) or share(a, b, :pmcid) { return :pubmed_id }
   if share(a, b, :doi) and a.title.is_similar(b.title) { return :doi }
-  if share(a, b, :isbn) and a.title.is_similar(b.title) { return :isbn }
+  if share(a, b, :isbn) and a.title.is_similar(b.title) and not disagree(a.volume, b.volume) {
+    return :isbn
+  }
+
   if not share(a, b, :doi) or (a.has_supplement_doi and a.title.is_unlike(b.title)) { return none }
   if are_unrelated(a, b) { none } else { :doi_alone }
 }
@@ -161,7 +164,14 @@ fn same_journal(a: Profile, b: Profile) -> Bool {
 pub fn forbids_join(reason: Evidence, a: Profile, b: Profile) -> Bool {
   match reason {
     :pubmed_id => false
-    :doi | :isbn | :doi_alone => are_unrelated(a, b)
+    :doi => are_unrelated(a, b)
+    :isbn => are_unrelated(a, b) or disagree(a.volume, b.volume)
+
+    // This comes after the ISBNs, so one may have brought in a volume that doesn't have the DOI.
+    :doi_alone => {
+      has_isbn = not a.ids.isbn.is_empty() or not b.ids.isbn.is_empty()
+      are_unrelated(a, b) or (has_isbn and disagree(a.volume, b.volume) and not share(a, b, :doi))
+    }
     :similar_title => difference(a, b) is not none or not a.title.is_similar(b.title)
     :title_and_pages | :title_and_authors | :title_and_journal | :exact_copy => {
       difference(a, b) is not none
