@@ -1,8 +1,7 @@
 # Notes
 
 ## Open questions about the spec
-- **Should an ID count in a record that names Ovid MEDLINE and another database too?** It does, since any DB may be Ovid MEDLINE. But a file that was merged elsewhere, or by a version of this program that didn't read ID, may have Embase's ID in such a record, and that's then taken for a PMID.
-- **Should a Web of Science export with its FN header but no EF be refused?** It is, since nothing else shows that it was cut between two records. Someone who joins batches by hand and drops the EF has to put it back.
+- **Should an entry prefer the title that has a sign?** It doesn't, since a sign that only one title has makes no difference. So if "HER2 cancer" is read before its copy "HER2+ cancer", the entry has no sign, and a later run on that bibliography may merge it with "HER2- cancer". Preferring the sign would prevent that, but change which title some entries get.
 
 ## Rules that must always hold
 1. Records with different publication identifiers are never merged, even through a third record resembling both.
@@ -28,6 +27,7 @@ Reading:
 - Exports are UTF-8, or UTF-16 with a byte-order mark. A line that's neither is read as Windows-1252, with a warning. A zero byte stops the run, and so does a file that joins UTF-16 to another encoding.
 - In an author's field, `; ` starts another name, and so does a line at the margin that has a comma. Any other line continues the name. AU and A1 are one list, unless they're exactly alike.
 - Unknown RIS tags are carried along. In the other formats, fields that RIS has no tag for are dropped.
+- An ID counts as a PMID in a record that names Ovid MEDLINE, even if it names another database too.
 - `PUBMED` in C3 has to be in capitals. If several links or notes give a DOI or a PMID, only the first counts.
 - The labels PMID and PMC may be in any case. A field for either may list both, as in `PMID: 1; PMCID: PMC3`. Any other word ends the list, and the rest of that field is dropped.
 - A field may hold several links. A PubMed link may have `?term=` or `list_uids=` before the number, and a doi.org link's query and fragment are no part of the DOI.
@@ -43,7 +43,7 @@ Matching:
 - A record with several values in one scheme, such as two ISBNs, conflicts with one that has only some of them.
 - Author lists agree if the first authors match, and so do at least half of the shorter list. "Anonymous" and "et al." aren't authors.
 - Two names with the same letters aren't one person's if their first words differ, as with Chen GY and Cheng Y.
-- A volume or an issue is compared by its leading number, and is unknown if it has none.
+- A volume or an issue is compared by its leading number, and is unknown if it has none. So "Suppl 1" and "Suppl 2" are both unknown issues.
 - Years may be one apart if the journal is the same, as for a paper that was online before it was printed.
 - The same first page, with the same volume or last page, outweighs a different journal or type, or a year that's one off.
 - A sparse record never unites two that disagree, unless a shared identifier connects them.

@@ -68,6 +68,8 @@ The exports can't settle these, so each rule is a guess. Titles are *similar* if
 - Two copies of one book stay apart if one gives its number in a series as its volume, and the other a different number.
 - A DOI, PMID or PMCID that two volumes share still merges them.
 
+**Damage that can't be noticed.** A cut EndNote export is read as far as it goes, since nothing marks the end of a record. In MEDLINE and EndNote, a banner with no blank line before it joins the last field.
+
 ## Where identifiers are looked for
 In RIS, the first of these rows to give a DOI counts, and likewise for a PMID.
 
@@ -102,7 +104,7 @@ An identifier anywhere else, such as in a publisher's link, isn't seen, so it ne
 The rest is only tested:
 - Reading the formats, and finding and normalizing identifiers. Drawn papers go through each format, and their identifiers and authors are compared with what's written.
 - Refusing damage. Drawn RIS and Web of Science exports are cut at every byte, and joined to other exports, in the same encoding or another. A PubMed export's last record is cut at every byte too. Some cuts can't be noticed, as said above and in [NOTES.md](NOTES.md).
-- Which records are duplicates. The proofs would hold for a program that merged nothing.
+- Which records are duplicates. That includes keeping a supplement's abstracts, opposite signs and a set's volumes apart, which is tried on drawn records and on chains through a third. The proofs would hold for a program that merged nothing.
 - Telling pages from words, keeping the last page and the fields not named above, and choosing the fullest of each.
 - The overlaps, the printed tables, and that the log has a reason for every merge.
 
