@@ -37,9 +37,17 @@ pub fn find(records: [Reference], search_of: [Size]) -> Findings {
   (distinct, repeats) = set_aside_repeats(records, profiles)
   found_by = searches_by_record(search_of, repeats)
   var grouped = Groups(records.map(record => record.ids))
-  var joins = List<Link>()
+  var joins = List<Link>(), refused = Set<(Size, Size, Evidence)>()
   for link in find_links(profiles, distinct) {
-    if may_join(grouped, profiles, found_by, link) { follow(link, edit grouped, edit joins) }
+    // Two large groups may have many links, and each try compares all their records.
+    attempt = (grouped.group_of[link.earlier], grouped.group_of[link.later], link.evidence)
+    if grouped.are_together(link.earlier, link.later) or refused.has(attempt) { continue }
+
+    if may_join(grouped, profiles, found_by, link) {
+      follow(link, edit grouped, edit joins)
+    } else {
+      refused.add(attempt)
+    }
   }
 
   for link in repeats { follow(link, edit grouped, edit joins) }
@@ -148,8 +156,6 @@ fn each_candidate_pair(profiles: [Profile], distinct: [Size], visit: fn(Size, Si
 }
 
 fn may_join(grouped: Groups, profiles: [Profile], found_by: [List<Size>], link: Link) -> Bool {
-  if grouped.are_together(link.earlier, link.later) { return false }
-
   (ours, theirs) = (grouped.records_with(link.earlier), grouped.records_with(link.later))
   both = ours + theirs
   rule = matching.title_rule(link.evidence, both.any(record => profiles[record].has_supplement_doi))

@@ -81,13 +81,18 @@ pub fn evidence(a: Profile, b: Profile) -> Evidence? {
 
 pub fn shared_identifier(a: Profile, b: Profile) -> Evidence? {
   if share(a, b, :pmid) or share(a, b, :pmcid) { return :pubmed_id }
-  if share(a, b, :doi) and a.title.is_similar(b.title) { return :doi }
-  if share(a, b, :isbn) and a.title.is_similar(b.title) and not disagree(a.volume, b.volume) {
-    return :isbn
+
+  if share(a, b, :doi) {
+    if a.title.is_similar(b.title) { return :doi }
+
+    may_be_abstracts = a.has_supplement_doi or authors_or_pages_differ(a, b)
+    has_titles = not a.title.key.is_empty() and not b.title.key.is_empty()
+    return if has_titles and may_be_abstracts { none } else { :doi_alone }
   }
 
-  if not share(a, b, :doi) or (a.has_supplement_doi and a.title.is_unlike(b.title)) { return none }
-  if are_unrelated(a, b) { none } else { :doi_alone }
+  is_one_book =
+    share(a, b, :isbn) and not disagree(a.volume, b.volume) and a.title.is_similar(b.title)
+  if is_one_book { :isbn } else { none }
 }
 
 fn share(a: Profile, b: Profile, scheme: Scheme) -> Bool {
@@ -97,7 +102,11 @@ fn share(a: Profile, b: Profile, scheme: Scheme) -> Bool {
 // Abstracts may share a DOI that no search shows to be a supplement's. But a title that differs by
 // itself may be a translation.
 fn are_unrelated(a: Profile, b: Profile) -> Bool {
-  a.title.is_unlike(b.title) and (authors_differ(a, b) or disagree(a.pages.first, b.pages.first))
+  a.title.is_unlike(b.title) and authors_or_pages_differ(a, b)
+}
+
+fn authors_or_pages_differ(a: Profile, b: Profile) -> Bool {
+  authors_differ(a, b) or disagree(a.pages.first, b.pages.first)
 }
 
 // This only looks for agreement, so it's for records with no `difference`.

@@ -7,6 +7,8 @@ const less_or_more = ascii_set("<>")
 // Returns the punctuation before each of the title's words and after the last, or an empty list if
 // none of it is a sign.
 pub fn in_gaps(title: Str) -> List<Text> {
+  if title.is_ascii() and title.find_in(ascii_set("+-<>&")) is none { return [] }  // Most are so.
+
   var gaps = words.gaps(title)
   last = gaps.size - 1
   for at, edit gap in gaps {

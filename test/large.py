@@ -100,6 +100,15 @@ expect_counts(*run({"copies.ris": ris(papers[1]) * copies}), copies, 1)
 twins = PAPERS // 10
 expect_counts(*run({"twins.ris": "".join(ris({**papers[1], "number": n}) for n in range(twins))}), twins, twins)
 
+# One team's abstracts on one page of a supplement, each found by two searches.
+abstracts = [{**papers[1], "title": p["title"]} for p in papers[:PAPERS // 10] if p["title"] != "Editorial"]
+exports = {"a.ris": "".join(map(ris, abstracts)), "b.ris": "".join(ris({**p, "last": ""}) for p in abstracts)}
+expect_counts(*run(exports), 2 * len(abstracts), len(abstracts))
+
+# Two papers with opposite signs, and many copies of each that all differ a little.
+signed = [{**papers[1], "title": f"Outcomes in HER2{'+- '[n % 3]} cancer", "journal": f"Sleep {n}"} for n in range(900)]
+expect_counts(*run({"signs.txt": "".join(map(web_of_science, signed))}), len(signed), 2)
+
 crowd = {**papers[1], "authors": [(word().title(), word().title()) for _ in range(3000)]}
 expect_counts(*run({"a": medline(crowd), "b": web_of_science(crowd), "c": ris(crowd)}), 3, 1)
 
