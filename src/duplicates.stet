@@ -22,6 +22,9 @@ pub data Findings {
   look_alikes: List<LookAlike?>,  // by record: the first that was found
 }
 
+// Up to this size, comparing groups again is about as quick as remembering that they were refused.
+const small_group = 8
+
 // `search_of` says which search each record came from.
 pub fn find(records: [Reference], search_of: [Size]) -> Findings {
   require search_of.size == records.size
@@ -45,7 +48,7 @@ pub fn find(records: [Reference], search_of: [Size]) -> Findings {
 
     if may_join(grouped, profiles, found_by, link) {
       follow(link, edit grouped, edit joins)
-    } else {
+    } else if [link.earlier, link.later].any(end => grouped.records_with(end).size > small_group) {
       refused.add(attempt)
     }
   }
