@@ -13,6 +13,11 @@ test "a DOI is the same however it's dressed" {
   expect parse(:doi, written) == "10.1000/abc(1)"
 }
 
+test "a label doesn't make a link of a DOI that has an address inside it" {
+  doi = each("10.1000/://#x", "10.1000/a://b?c", "10.1/https://doi.org/10.1/d%3f")
+  expect parse(:doi, each("", "doi:", "DOI: ") + doi) == doi
+}
+
 test "a placeholder isn't an identifier" {
   expect parse(each(Scheme.all), each("", "n/a", "0", "10.1000/", "-", "é")) is none
 }
