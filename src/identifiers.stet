@@ -93,7 +93,8 @@ pub fn parse(scheme: Scheme, text: Str) -> Text? {
 // A DOI may follow "doi:" or a resolver's address. Its case doesn't matter.
 fn parse_doi(text: Str) -> Text? {
   // A bare DOI may have an address inside it, and decoding it again would make it another.
-  is_link = not text.starts_with("10.") and (text.contains("://") or text.contains("doi.org/"))
+  is_bare = text.lower_ascii().trim_prefix("doi:").trim_start().starts_with("10.")
+  is_link = not is_bare and (text.contains("://") or text.contains("doi.org/"))
   address = without_fragment(text.cut('?').0)
   decoded = if is_link { address.percent_decode() else copy address } else { copy text }
   lower = decoded.lower_ascii()
