@@ -1,10 +1,10 @@
 # Notes
 
 ## Open questions about the spec
-- **Should an entry prefer the title that has a sign?** It doesn't, since a sign that only one title has makes no difference. So if "HER2 cancer" is read before its copy "HER2+ cancer", the entry has no sign, and a later run on that bibliography may merge it with "HER2- cancer". Preferring the sign would prevent that, but change which title some entries get.
+- **After a `different`, should an identical copy follow its twin?** A match is as strong as its reason in the log, so a copy that has "same DOI and title" with both records joins the earlier, even if it's identical to the later. That entry may then take the copy's title. Another `different`, naming the copy, puts it right.
 
 ## Rules that must always hold
-1. Records with different publication identifiers are never merged, even through a third record resembling both.
+1. Records with different publication identifiers are never merged, even through a third record resembling both, or by a verdict.
 2. Author order is preserved.
 3. The records kept plus the duplicates removed equal the records read.
 4. No paper goes missing: every record that's read ends up in exactly one record of the bibliography.
@@ -13,7 +13,9 @@
 7. Words that stand in for pages never replace a real page, and never keep two copies apart.
 8. Records with different PMIDs are never merged, in whichever of the places in README.md they give them.
 9. When I give the bibliography as a search in a later run, each entry has just the identifiers that it was written with.
-10. Two abstracts that one search lists under one DOI, with titles that aren't similar, never become one entry unless a PMID or PMCID connects them.
+10. Two abstracts that one search lists under one DOI, with titles that aren't similar, never become one entry unless a PMID, a PMCID or my verdict connects them.
+11. Every verdict is obeyed, or the run is refused: two records that I call the same are in one entry, and two that I call different never are.
+12. My verdicts are never overwritten.
 
 ## Other rules that a user would notice
 Reading:
@@ -49,11 +51,25 @@ Matching:
 - A sparse record never unites two that disagree, unless a shared identifier connects them.
 - Any dash in a title counts as a hyphen, so the en dash of "HER2– cancer" is a sign. Several signs in one place are compared in order, so +/- is opposite to -/-. A dash with spaces that both titles have isn't compared.
 - A missing title doesn't make a DOI a supplement's. A record that has such a DOI and no title joins the first abstract that it can.
-- An entry with a supplement's DOI has only similar titles, unless a PMID or PMCID has joined two others. Further copies may then have either title, so long as rule 10 holds.
+- Without a verdict, an entry with a supplement's DOI has only similar titles, unless a PMID or PMCID has joined two others. Further copies may then have either title, so long as rule 10 holds.
+- Two records look alike, whatever their titles, if both give authors, a volume and a first page, and those agree.
+
+Verdicts:
+- Headings may be in any case, and spaces around a heading, a verdict or a source don't count. A row may have fewer or more cells than there are headings. A needed heading that comes twice stops the run.
+- A verdicts file may be in any encoding that an export may.
+- A row's title isn't its record's if the two have opposite signs.
+- If an export is given twice, a verdict holds for both readings of its records.
+- The `same` rows are applied in the order that they're read, and the first that can't be obeyed is named. One whose records are already in one entry leaves the log's reason as it was.
+- No output replaces a file that has a verdict filled in, whether it's named by `--pairs`, `--out` or `--log`. Any text under a verdict heading counts, and so does a file with that heading that can't be read to its end. An old output that can't be read at all stops the run too.
+
+Pairs to check:
+- A row names the earlier record first. Rows are in order of that record and then the other, and the same order picks two entries' "earliest two records".
+- A title, a citation and "differs in" are those of the row's records, and not of their entries. A missing title isn't similar to any, and missing authors don't agree with any.
 
 Writing:
 - Entries come in the order in which their publications were first read, as UTF-8 with one line for each value.
-- The longest title, journal and abstract win. The year, volume, issue and pages come from the copy that best knows its place in print. Keywords, links, notes and ISSNs are pooled, and a title that's quite different is kept as TT.
+- The longest title, journal and abstract win. Of titles with the same letters and digits, one with a sign wins, even if it's in capitals. If several have one, the most signs win, not counting a dash between spaces.
+- The year, volume, issue and pages come from the copy that best knows its place in print. Keywords, links, notes and ISSNs are pooled, and a title that's quite different is kept as TT.
 - Author lists are never interleaved. The longest gives the order, so a name that only a shorter list has is left out. A Web of Science list with only people, or only groups, competes like any other.
 - DOIs are written in lower case, a PMID as `AN  - PMID:123` and a PMCID under C2, so the bibliography can be given as a search in a later run.
 - A carried number that would be read back as a PMID is written as a note, such as `N1  - ID: 999`. That happens to Embase's ID in an entry that has Ovid MEDLINE's DB and no PMID.
