@@ -61,7 +61,7 @@ The exports can't settle these, so each rule is a guess. Titles are *similar* if
 
 **Opposite signs.** Two titles are neither the same nor similar if one has `+` where the other has `-` or `−`, or `<` or `≤` where the other has `>` or `≥`. A sign that only one title has makes no difference, but a title without it never unites two with opposite signs. A shared DOI, PMID or PMCID treats them as it does any two different titles.
 - A hyphen before a letter or a digit is no sign, so `HER2-cancer` matches `HER2+ cancer`, and `-5` matches `+5`. Any other hyphen is one, even if it was meant as a dash.
-- A copy with no sign joins the stronger match, or the earlier on a tie, which may be the wrong one. If it was read first, the entry may have its title, and so no sign.
+- A copy with no sign joins the stronger match, or the earlier on a tie, which may be the wrong one. Of titles with the same letters and digits, the entry gets one with a sign. A longer title with no sign still wins.
 
 **A set's ISBN.** An ISBN doesn't merge books whose volumes differ, even through a copy that gives no volume. They're look-alikes that differ in volume.
 - Only a number at the start of the volume field counts, so `Vol. 2` and `II` are unknown. A copy with no volume joins the earliest one that it matches.

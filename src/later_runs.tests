@@ -197,3 +197,11 @@ test "a Web of Science record with a group is an exact copy of the entry that it
   first_run = bibliography_of([export])
   expect bibliography_of([first_run, export]) == first_run
 }
+
+test "an entry keeps its copy's sign, so a later run keeps the opposite apart" {
+  [signless, plus, minus] = ["HER2", "HER2+", "HER2-"].map(marker => {
+    "TY  - JOUR\nAU  - Ames, Ann\nTI  - Outcomes in {marker} cancer\nER  - \n\n"
+  }) else panic("there are three")
+
+  expect bibliography_of([bibliography_of([signless, plus]), minus]) == plus + minus
+}

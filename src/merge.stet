@@ -4,6 +4,7 @@ import ./authors { Byline, has_order_of, may_give_order, moves_nobody }
 import ./identifiers { Identifiers, are_different, comes_from, covers }
 import ./pages { Pages }
 import ./reference { Detail, Reference, has_isbn_only_as_book, values_of }
+import ./signs
 import ./titles
 import ./words
 
@@ -113,8 +114,17 @@ fn text_rank(text: Str, key: Str) -> (Bool, Int, Bool) {
   (text != "", key.size, words.has_lower_case(text))
 }
 
+// A sign decides only among titles with the same letters and digits. Without it, a later run could
+// merge the entry with its opposite.
 fn fullest_title(copies: [Reference]) -> Text {
-  best(copies, each => text_rank(each.title, titles.parse(each.title).key)).title
+  longest = best(copies, each => text_rank(each.title, titles.parse(each.title).key)).title
+  if copies.all(each => each.title == longest) { return longest }
+
+  key = titles.parse(longest).key
+  best(copies, each => {
+    title = titles.parse(each.title)
+    (each.title != "", title.key == key, signs.rank(title.signs), words.has_lower_case(each.title))
+  }).title
 }
 
 fn fullest_pages(copies: [Reference]) -> Pages {

@@ -59,6 +59,29 @@ test "a title in another language is kept" {
     == with_details([("TT", "Schlaf")])
 }
 
+fn title_among(given: [Text]) -> Text {
+  fullest(given.map(title => Reference { ..paper(), title })).title
+}
+
+test "of titles with the same letters and digits, one with a sign wins" {
+  for (signed, other) in [
+    ("HER2+ cancer", "HER2 cancer"),
+    ("HER2- cancer", "HER2-cancer"),
+    ("FALLS AT AGE <65", "Falls at age 65"),
+    ("HER2+ ER- cancer", "HER2+ ER cancer"),
+    ("HER2+ cancer: a trial", "HER2 cancer - a trial"),
+    ("HER2+ cancer: a trial", "HER2+ CANCER - A TRIAL"),
+  ] {
+    expect title_among([signed, other]) == signed and title_among([other, signed]) == signed
+  }
+}
+
+test "a sign doesn't decide between titles with other letters" {
+  expect title_among(["HER2+ cancer", "HER2 cancer: a trial"]) == "HER2 cancer: a trial"
+  expect title_among(["HER2 cancer", "HER2+ tumour"]) == "HER2 cancer"
+  expect title_among(["HER2 cancer", "HER2+ tumour", "HER2+ CANCER"]) == "HER2+ CANCER"
+}
+
 test "nothing is blank that a copy had, and nothing is made up" (
   variants: List<Variant>,
   odd: Reference,

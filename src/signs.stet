@@ -17,11 +17,15 @@ pub fn in_gaps(title: Str) -> List<Text> {
     if not gap.is_ascii() { gap = gap.replace("≤", "<").replace("≥", ">") }
   }
 
-  if gaps.any(gap => gap.bytes.any(b => plus_or_minus.has(b) or less_or_more.has(b))) {
-    gaps
-  } else {
-    []
-  }
+  if gaps.any(gap => gap.bytes.any(is_sign)) { gaps } else { [] }
+}
+
+fn is_sign(byte: u8) -> Bool { plus_or_minus.has(byte) or less_or_more.has(byte) }
+
+// Orders the results of `in_gaps` by how much their signs say. A dash between spaces says least,
+// since it's more often the start of a subtitle.
+pub fn rank(gaps: [Text]) -> (Bool, Int) {
+  (not gaps.is_empty(), gaps.sum(gap => gap.trim_suffix(" - ").bytes.count(is_sign)))
 }
 
 // Several signs in one gap are compared in order, so +/- is opposite to -/-, but not to itself.
