@@ -118,6 +118,13 @@ pub fn Name.matches(self, other: Name) -> Bool {
   true
 }
 
+// Two names that match have one of these in common.
+pub fn Name.keys(self) -> List<Str> {
+  var keys: List<Str> = [@whole, @surname, @surname_spelled_out]
+  keys.dedup()
+  keys
+}
+
 // Whether both could be one paper's authors: the first is the same, and so are at least half of the
 // shorter list. Databases cut long lists short, and misspell the odd name.
 pub fn lists_match(a: [Name], b: [Name]) -> Bool {

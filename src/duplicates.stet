@@ -130,22 +130,32 @@ fn searches_by_record(search_of: [Size], repeats: [Link]) -> List<List<Size>> {
 // Returns the strongest links first, so that a record that could go two ways follows the stronger.
 fn find_links(profiles: [Profile], distinct: [Size]) -> List<Link> {
   var links = List<Link>()
-  each_candidate_pair(profiles, distinct, (earlier, later) => {
-    if matching.evidence(profiles[earlier], profiles[later]) is some(evidence) {
-      links.push(Link { earlier, later, evidence })
-    }
-  })
+  each_candidate_pair(
+    profiles,
+    distinct,
+    profile => profile.search_keys(),
+    (earlier, later) => {
+      if matching.evidence(profiles[earlier], profiles[later]) is some(evidence) {
+        links.push(Link { earlier, later, evidence })
+      }
+    },
+  )
 
   links.sort_by(link => (Int(link.evidence), link.earlier, link.later))
   links
 }
 
-// Visits each pair that has a search key in common, once.
-fn each_candidate_pair(profiles: [Profile], distinct: [Size], visit: fn(Size, Size)) {
+// Visits each pair that has a key in common, once.
+fn each_candidate_pair(
+  profiles: [Profile],
+  distinct: [Size],
+  keys_of: fn(Profile) -> List<Text>,
+  visit: fn(Size, Size),
+) {
   var holders = Map<Text, List<Size>>(), last_paired_with = List<Size?>.filled(profiles.size, none)
   for later in distinct {
     last_paired_with[later] = later
-    for key in profiles[later].search_keys() {
+    for key in keys_of(profiles[later]) {
       edit others = holders.get_or_insert(key, [])
       for earlier in others {
         if last_paired_with[earlier] == later { continue }
@@ -200,14 +210,19 @@ fn has_both_titles(
 
 fn find_look_alikes(grouped: Groups, profiles: [Profile], distinct: [Size]) -> List<LookAlike?> {
   var found = List<LookAlike?>.filled(profiles.size, none)
-  each_candidate_pair(profiles, distinct, (a, b) => {
-    if found[a] is not none and found[b] is not none { return }
-    if grouped.are_together(a, b) or not matching.look_alike(profiles[a], profiles[b]) { return }
+  each_candidate_pair(
+    profiles,
+    distinct,
+    profile => profile.look_alike_keys(),
+    (a, b) => {
+      if found[a] is not none and found[b] is not none { return }
+      if grouped.are_together(a, b) or not matching.look_alike(profiles[a], profiles[b]) { return }
 
-    difference = matching.difference(profiles[a], profiles[b])
-    if found[a] is none { found[a] = LookAlike { record: b, difference } }
-    if found[b] is none { found[b] = LookAlike { record: a, difference } }
-  })
+      difference = matching.difference(profiles[a], profiles[b])
+      if found[a] is none { found[a] = LookAlike { record: b, difference } }
+      if found[b] is none { found[b] = LookAlike { record: a, difference } }
+    },
+  )
 
   found
 }

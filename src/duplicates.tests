@@ -168,6 +168,42 @@ test "records that match or look alike are merged or pointed out" (
   }
 }
 
+fn is_pointed_out(a: Reference, b: Reference) -> Bool {
+  findings = find_apart([a, b])
+  expect findings.groups.size == 2
+  findings.count_groups_with_look_alikes() == 2
+}
+
+test "a reworded title is pointed out if the authors, volume and first page agree" {
+  reworded = Reference { ..paper(), title: each("Does shift work spoil sleep?", "Editorial", "") }
+  expect is_pointed_out(paper(), reworded)
+  expect is_pointed_out(paper(), Reference { ..on_pages("1123", reworded), year: 1999, issue: "4" })
+  for other in [
+    Reference { ..reworded, authors: ["Cox, Cy"] },
+    Reference { ..reworded, authors: [] },
+    Reference { ..reworded, volume: "30" },
+    Reference { ..reworded, volume: "" },
+    on_pages("1124", reworded),
+    on_pages("", reworded),
+  ] {
+    expect not is_pointed_out(paper(), other)
+  }
+}
+
+test "a reworded title is pointed out however the first author is spelled" {
+  for (name, other_name) in [
+    ("Ames, Ann", "AMES A"),
+    ("Müller, Jan", "Mueller J"),
+    ("Müller, Jan", "Muller J"),
+    ("Sleep Study Group", "Sleep Study Group,"),
+  ] {
+    expect is_pointed_out(
+      Reference { ..paper(), authors: [name] },
+      Reference { ..paper(), authors: [other_name], title: "Does shift work spoil sleep?" },
+    )
+  }
+}
+
 // The links that are shown have to lead from a group's first record to all the others.
 fn expect_links_explain(findings: Findings) {
   for group in findings.groups {

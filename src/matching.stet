@@ -158,6 +158,8 @@ fn agree(a: Str, b: Str) -> Bool { not a.is_empty() and a == b }
 
 fn disagree(a: Str, b: Str) -> Bool { not a.is_empty() and not b.is_empty() and a != b }
 
+pub fn authors_agree(a: Profile, b: Profile) -> Bool { authors.lists_match(a.authors, b.authors) }
+
 fn authors_differ(a: Profile, b: Profile) -> Bool {
   not a.authors.is_empty()
     and not b.authors.is_empty()
@@ -210,19 +212,35 @@ pub fn TitleRule.is_broken_by(self, a: Profile, b: Profile) -> Bool {
 pub fn look_alike(a: Profile, b: Profile) -> Bool {
   if Scheme.all.any(scheme => share(a, b, scheme)) { return true }
 
+  // One of the titles may have been reworded.
+  if agree(a.volume, b.volume) and agree(a.pages.first, b.pages.first) and authors_agree(a, b) {
+    return true
+  }
+
   is_specific = not a.title.is_generic() and not b.title.is_generic()
   same_place = agree(a.pages.first, b.pages.first) and not disagree(a.volume, b.volume)
   if same_place and a.title.is_similar(b.title) { return is_specific or not authors_differ(a, b) }
   is_specific and a.title.is_same(b.title) and not authors_differ(a, b)
 }
 
-// Two records that match or look alike have one of these in common, so no others are compared.
+// Two records that match have one of these in common, so no others are compared.
 pub fn Profile.search_keys(self) -> List<Text> {
   var keys = Scheme.all.flat_map(scheme => @ids.values(scheme).map(id => "{scheme.name} {id}"))
   if not @title.is_generic() { keys.push("title {@title.key}") }
   if not @title.key.is_empty() and not @pages.first.is_empty() {
     keys.push("page {@pages.first} {@title.key}")
     for outline in @title.outlines() { keys.push("outline {@pages.first} {outline}") }
+  }
+
+  keys
+}
+
+// Likewise for two that look alike. Many papers share a volume and a page, so the author counts
+// too.
+pub fn Profile.look_alike_keys(self) -> List<Text> {
+  var keys = @search_keys()
+  if not @volume.is_empty() and not @pages.first.is_empty() and @authors.first() is some(author) {
+    for name in author.keys() { keys.push("place {@volume} {@pages.first} {name}") }
   }
 
   keys
