@@ -5,6 +5,7 @@ import ./identifiers { are_different }
 import ./merge { keeps_authors, keeps_identifiers, leaves_nothing_blank }
 import ./reference { Reference }
 import ./tally { Overlap, Tally, is_balanced }
+import ./verdicts { Verdict }
 
 // Each entry is made from the group of records in the same place in `findings.groups`.
 pub data Bibliography {
@@ -15,7 +16,12 @@ pub data Bibliography {
 }
 
 // `search_of` says which search each record came from.
-pub fn build(records: [Reference], search_of: [Size], search_count: Size) -> Bibliography {
+pub fn build(
+  records: [Reference],
+  search_of: [Size],
+  search_count: Size,
+  verdicts: [Verdict] = [],
+) -> Bibliography {
   require search_of.size == records.size
 
   // Every record goes into exactly one entry.
@@ -41,7 +47,7 @@ pub fn build(records: [Reference], search_of: [Size], search_count: Size) -> Bib
   claim result.tally.by_search.sum(counts => counts.read) == records.size
   claim result.tally.by_search.sum(counts => counts.kept) == result.entries.size
 
-  findings = duplicates.find(records, search_of)
+  findings = duplicates.find(records, search_of, verdicts)
   var entries = List<Reference>()
   for done, group in findings.groups {
     invariant entries.size == done

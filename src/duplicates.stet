@@ -5,6 +5,7 @@ import ./matching { Difference, Evidence, Profile, TitleRule }
 import ./reference { Reference }
 import ./supplements
 import ./titles { Title }
+import ./verdicts { Verdict }
 
 // A reason to take two records, given by position, for one publication.
 pub data Link { earlier: Size, later: Size, evidence: Evidence }
@@ -26,7 +27,7 @@ pub data Findings {
 const small_group = 8
 
 // `search_of` says which search each record came from.
-pub fn find(records: [Reference], search_of: [Size]) -> Findings {
+pub fn find(records: [Reference], search_of: [Size], verdicts: [Verdict] = []) -> Findings {
   require search_of.size == records.size
   claim is_partition(result.groups, records.size)
   claim every group in result.groups {
@@ -37,14 +38,24 @@ pub fn find(records: [Reference], search_of: [Size]) -> Findings {
 
   var profiles = records.map(record => matching.profile(record))
   supplements.mark(edit profiles, search_of)
-  (distinct, repeats) = set_aside_repeats(records, profiles)
+  var grouped = Groups(records.map(record => record.ids)), singled_out = Set<Size>()
+  for verdict in verdicts {
+    if verdict.answer != :different { continue }
+    grouped.keep_apart(verdict.record, verdict.other)
+    singled_out.extend([verdict.record, verdict.other])
+  }
+
+  (distinct, repeats) = set_aside_repeats(records, profiles, singled_out)
   found_by = searches_by_record(search_of, repeats)
-  var grouped = Groups(records.map(record => record.ids))
+  var links = find_links(profiles, distinct)
+  if not singled_out.is_empty() { links.append(link_exact_copies(records, profiles, distinct)) }
+
   var joins = List<Link>(), refused = Set<(Size, Size, Evidence)>()
-  for link in find_links(profiles, distinct) {
+  for link in links {
     // Two large groups may have many links, and each try compares all their records.
     attempt = (grouped.group_of[link.earlier], grouped.group_of[link.later], link.evidence)
     if grouped.are_together(link.earlier, link.later) or refused.has(attempt) { continue }
+    if grouped.are_kept_apart(link.earlier, link.later) { continue }
 
     if may_join(grouped, profiles, found_by, link) {
       follow(link, edit grouped, edit joins)
@@ -96,16 +107,24 @@ fn links_by_record(joins: [Link], count: Size) -> List<Link?> {
 
 // A record with the same profile as an earlier one goes wherever that goes, and isn't compared with
 // any other. If the profile says too little to match even itself, the whole record has to be equal.
-fn set_aside_repeats(records: [Reference], profiles: [Profile]) -> (List<Size>, List<Link>) {
+// A record that a verdict has singled out may have to go elsewhere, so it neither follows nor
+// leads.
+fn set_aside_repeats(
+  records: [Reference],
+  profiles: [Profile],
+  singled_out: Set<Size>,
+) -> (List<Size>, List<Link>) {
   var distinct = List<Size>(), repeats = List<Link>()
   var first_with_profile = Map<Profile, Size>(), first_copy = Map<Reference, Size>()
   for record, profile in profiles {
+    if singled_out.has(record) {
+      distinct.push(record)
+      continue
+    }
+
     evidence = matching.evidence(profile, profile)
     first: Size = if evidence is none {
-      // A copy that has been through RIS no longer shows that its groups were listed apart.
-      var whole = copy records[record]
-      whole.has_groups_apart = false
-      first_copy.get_or_insert(whole, record)
+      first_copy.get_or_insert(as_in_ris(records[record]), record)
     } else {
       first_with_profile.get_or_insert(profile, record)
     }
@@ -118,6 +137,22 @@ fn set_aside_repeats(records: [Reference], profiles: [Profile]) -> (List<Size>, 
   }
 
   (distinct, repeats)
+}
+
+// A copy that has been through RIS no longer shows that its groups were listed apart.
+fn as_in_ris(record: Reference) -> Reference { Reference { ..record, has_groups_apart: false } }
+
+// Links the exact copies that weren't set aside, and that say too little for `find_links` to match.
+fn link_exact_copies(records: [Reference], profiles: [Profile], distinct: [Size]) -> List<Link> {
+  sparse = distinct.filter(record => matching.evidence(profiles[record], profiles[record]) is none)
+  var links = List<Link>()
+  for _, copies in sparse.group_by(record => as_in_ris(records[record])) {
+    for at, earlier in copies {
+      for later in copies[at + 1..] { links.push(Link { earlier, later, evidence: :exact_copy }) }
+    }
+  }
+
+  links
 }
 
 // A record that stands for its repeats was found by their searches too.
@@ -217,6 +252,7 @@ fn find_look_alikes(grouped: Groups, profiles: [Profile], distinct: [Size]) -> L
     (a, b) => {
       if found[a] is not none and found[b] is not none { return }
       if grouped.are_together(a, b) or not matching.look_alike(profiles[a], profiles[b]) { return }
+      if grouped.are_kept_apart(a, b) { return }
 
       difference = matching.difference(profiles[a], profiles[b])
       if found[a] is none { found[a] = LookAlike { record: b, difference } }

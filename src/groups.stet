@@ -1,15 +1,18 @@
 // Sorts records, by position, into groups that are each one publication.
 //
 // The matching rules only propose joins. This module has the last word, and it compares the
-// identifiers of whole groups, so that no chain of resemblances can unite two different ones.
+// identifiers of whole groups, so that no chain of resemblances can unite two different ones. Nor
+// can one unite two records that it was told to keep apart.
 import ./identifiers { Identifiers, are_different, covers }
 
 // A group is named by the position of one of its records.
 pub type Groups {
   pub readonly ids: List<Identifiers>,  // by record
-  pub readonly group_of: List<Size>,    // by record
-  members: List<List<Size>>,            // by group
-  known: List<Identifiers>,             // by group: all that its members say
+  pub readonly group_of: List<Size>,  // by record
+  pub readonly apart: List<(Size, Size)> = [],  // records that may never share a group
+  members: List<List<Size>>,  // by group
+  known: List<Identifiers>,  // by group: all that its members say
+  barred: List<List<Size>>,  // by group: the records that its members are kept apart from
 }
   claim @group_of.size == @ids.size and @members.size == @ids.size and @known.size == @ids.size
   claim every record, group in @group_of {
@@ -28,6 +31,7 @@ pub fn Groups.new(ids: [Identifiers]) -> Groups {
     group_of: List.filled_by(ids.size, record => Size(record)),
     members: List.filled_by(ids.size, record => [Size(record)]),
     known: ids,
+    barred: List.filled(ids.size, List<Size>()),
   }
 }
 
@@ -36,17 +40,34 @@ pub fn Groups.are_together(self, a: Size, b: Size) -> Bool { @group_of[a] == @gr
 // Returns the records in the same group as this one, in no particular order.
 pub fn Groups.records_with(self, record: Size) -> [Size] { @members[@group_of[record]] }
 
-// Unites the groups of two records, unless their identifiers conflict.
+pub fn Groups.keep_apart(edit self, a: Size, b: Size) {
+  require a < @ids.size and b < @ids.size and not @are_together(a, b)
+  claim @ids == old @ids
+
+  @apart.push((a, b))
+  @barred[@group_of[a]].push(b)
+  @barred[@group_of[b]].push(a)
+}
+
+// Whether some record in one's group has to be kept apart from some record in the other's.
+pub fn Groups.are_kept_apart(self, a: Size, b: Size) -> Bool {
+  @barred[@group_of[a]].any(record => @are_together(record, b))
+}
+
+// Unites the groups of two records, unless their identifiers conflict or they're kept apart.
 pub fn Groups.join(edit self, a: Size, b: Size) {
   require a < @ids.size and b < @ids.size
   claim @ids == old @ids
 
   var stays = @group_of[a], moves = @group_of[b]
-  if stays == moves or @known[stays].conflicts_with(@known[moves]) { return }
+  if stays == moves or @known[stays].conflicts_with(@known[moves]) or @are_kept_apart(a, b) {
+    return
+  }
 
   // Moving the smaller group keeps the whole job to n log n steps.
   if @members[stays].size < @members[moves].size { swap(edit stays, edit moves) }
   @known[stays].fill_from(copy @known[moves])
+  @barred[stays].append(replace(edit @barred[moves], []))
   moved = replace(edit @members[moves], [])
   for record in moved { @group_of[record] = stays }
   @members[stays].extend(moved)

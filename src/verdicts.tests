@@ -1,0 +1,88 @@
+// What verdicts do to the merge.
+import ./bibliography
+import ./duplicates { Findings }
+import ./reference { Reference }
+import ./samples { Variant, early_paper, on_pages, paper, with_doi, with_pmid }
+
+fn verdict(answer: Answer, record: Size, other: Size, line: Size = 2) -> Verdict {
+  Verdict { answer, record, other, row: Source { file: "v.csv", line } }
+}
+
+fn different(record: Size, other: Size) -> Verdict { verdict(:different, record, other) }
+
+// Each record comes from a search of its own.
+fn findings_for(records: [Reference], given: [Verdict]) -> Findings {
+  search_of = List.filled_by(records.size, at => Size(at))
+  bibliography.build(records, search_of, records.size, given).findings
+}
+
+fn grouping(records: [Reference], given: [Verdict]) -> List<List<Size>> {
+  findings_for(records, given).groups
+}
+
+test "identical records that are called different stay apart, and a third joins the earlier" {
+  record = each(paper(), with_doi("a"), with_pmid("1"), Reference { title: "Editorial" })
+  records = List.filled(3, record)
+  expect grouping(records, [different(0, 1)]) == [[0, 2], [1]]
+  expect grouping(records, [different(2, 0)]) == [[0, 1], [2]]
+  expect grouping(records, [different(1, 2)]) == [[0, 1], [2]]
+  expect grouping(records, [different(0, 1), different(0, 2)]) == [[0], [1, 2]]
+}
+
+test "a verdict on either of two copies takes both from a weaker match" {
+  translated = Reference { ..with_doi("a"), title: "Schlaf bei Schichtarbeit" }
+  (first, second) = each((early_paper(), paper()), (translated, with_doi("a")))
+  expect grouping([first, second, second], []) == [[0, 1, 2]]
+  expect grouping([first, second, second], [different(0, each(1, 2))]) == [[0], [1, 2]]
+}
+
+test "a record that has an identifier of each doesn't unite two that are called different" {
+  records = [with_doi("a"), with_pmid("1"), with_pmid("1", with_doi("a"))]
+  expect grouping(records, [different(0, 1)]) == [[0], [1, 2]]
+}
+
+test "two entries that are called different don't look alike, though a third still does" {
+  records = [paper(), on_pages("1123"), on_pages("7-9"), on_pages("7-9"), on_pages("20-25")]
+  given = [different(1, 3)]
+  expect findings_for(records[..4], given).look_alikes.all(other => other is none)
+  expect findings_for(records, given).look_alikes.map(other => other?.record) == [4, 4, 4, 4, 0]
+}
+
+// The last records repeat earlier ones, since drawn records are seldom identical.
+data Review { variants: [Variant; 5], repeats: [u8; 3], rows: List<(Answer, u8, u8)> }
+
+fn Review.records(self) -> List<Reference> {
+  originals = @variants.map(variant => variant.record())
+  originals + @repeats.map(at => originals[at % 5])
+}
+
+fn Review.verdicts(self) -> List<Verdict> {
+  rows = @rows.filter(((_, a, b)) => a % 8 != b % 8)
+  List.filled_by(rows.size, at => verdict(rows[at].0, rows[at].1 % 8, rows[at].2 % 8, at))
+}
+
+fn are_together(groups: [List<Size>], a: Size, b: Size) -> Bool {
+  groups.any(group => group.has(a) and group.has(b))
+}
+
+test "records that are called different are never in one entry, nor look-alikes" (review: Review) {
+  given = review.verdicts().filter(each => each.answer == :different)
+  findings = findings_for(review.records(), given)
+  for each in given {
+    expect not are_together(findings.groups, each.record, each.other)
+    for record, look_alike in findings.look_alikes {
+      other = look_alike?.record else continue
+      for (a, b) in [(record, other), (other, record)] {
+        expect not are_together(findings.groups, a, each.record)
+          or not are_together(findings.groups, b, each.other)
+      }
+    }
+  }
+}
+
+test "calling records different changes no entry if they were apart anyway" (review: Review) {
+  groups = grouping(review.records(), [])
+  given = review.verdicts()
+    .filter(each => each.answer == :different and not are_together(groups, each.record, each.other))
+  expect grouping(review.records(), given) == groups
+}
