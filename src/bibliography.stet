@@ -15,7 +15,8 @@ pub data Bibliography {
   overlap: Overlap,
 }
 
-// `search_of` says which search each record came from.
+// `search_of` says which search each record came from. Fails with a Clash if the verdicts can't all
+// be obeyed.
 pub fn build(
   records: [Reference],
   search_of: [Size],
@@ -23,29 +24,38 @@ pub fn build(
   verdicts: [Verdict] = [],
 ) -> Bibliography {
   require search_of.size == records.size
+  claim succeeds or any verdict in verdicts { verdict.answer == :same }
 
   // Every record goes into exactly one entry.
-  claim is_partition(result.findings.groups, records.size)
-  claim result.entries.size == result.findings.groups.size
+  claim if succeeds { is_partition(result.findings.groups, records.size) }
+  claim if succeeds { result.entries.size == result.findings.groups.size }
 
   // Records with different identifiers are never merged, whatever else is in their group.
-  claim every group in result.findings.groups {
-    every a in group {
-      every b in group { not are_different(records[a].ids, records[b].ids) }
+  claim if succeeds {
+    every group in result.findings.groups {
+      every a in group {
+        every b in group { not are_different(records[a].ids, records[b].ids) }
+      }
     }
   }
 
-  claim every at, entry in result.entries { stands_for(entry, result.findings.groups[at], records) }
+  claim if succeeds {
+    every at, entry in result.entries { stands_for(entry, result.findings.groups[at], records) }
+  }
 
   // The records kept plus the duplicates removed equal the records read.
-  claim result.tally.total.kept == result.entries.size
-  claim result.tally.total.read == records.size
-  claim result.entries.size + result.tally.total.removed() == records.size
+  claim if succeeds {
+    result.tally.total.kept == result.entries.size
+      and result.tally.total.read == records.size
+      and result.entries.size + result.tally.total.removed() == records.size
+  }
 
   // So do each search's, and the searches add up to the totals.
-  claim every counts in result.tally.by_search { is_balanced(counts) }
-  claim result.tally.by_search.sum(counts => counts.read) == records.size
-  claim result.tally.by_search.sum(counts => counts.kept) == result.entries.size
+  claim if succeeds {
+    (every counts in result.tally.by_search { is_balanced(counts) })
+      and result.tally.by_search.sum(counts => counts.read) == records.size
+      and result.tally.by_search.sum(counts => counts.kept) == result.entries.size
+  }
 
   findings = duplicates.find(records, search_of, verdicts)
   var entries = List<Reference>()

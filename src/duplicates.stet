@@ -5,7 +5,7 @@ import ./matching { Difference, Evidence, Profile, TitleRule }
 import ./reference { Reference }
 import ./supplements
 import ./titles { Title }
-import ./verdicts { Verdict }
+import ./verdicts { Clash, Verdict }
 
 // A reason to take two records, given by position, for one publication.
 pub data Link { earlier: Size, later: Size, evidence: Evidence }
@@ -26,13 +26,17 @@ pub data Findings {
 // Up to this size, comparing groups again is about as quick as remembering that they were refused.
 const small_group = 8
 
-// `search_of` says which search each record came from.
+// `search_of` says which search each record came from. Fails with a Clash if the verdicts can't all
+// be obeyed.
 pub fn find(records: [Reference], search_of: [Size], verdicts: [Verdict] = []) -> Findings {
   require search_of.size == records.size
-  claim is_partition(result.groups, records.size)
-  claim every group in result.groups {
-    every a in group {
-      every b in group { not are_different(records[a].ids, records[b].ids) }
+  claim succeeds or any verdict in verdicts { verdict.answer == :same }
+  claim if succeeds { is_partition(result.groups, records.size) }
+  claim if succeeds {
+    every group in result.groups {
+      every a in group {
+        every b in group { not are_different(records[a].ids, records[b].ids) }
+      }
     }
   }
 
@@ -66,6 +70,10 @@ pub fn find(records: [Reference], search_of: [Size], verdicts: [Verdict] = []) -
 
   for link in repeats { follow(link, edit grouped, edit joins) }
 
+  for verdict in verdicts {
+    if verdict.answer == :same { obey_same(verdict, edit grouped, edit joins) }
+  }
+
   var look_alikes = find_look_alikes(grouped, profiles, distinct)
   for link in repeats { look_alikes[link.later] = look_alikes[link.earlier] }
   Findings { groups: grouped.list(), links: links_by_record(joins, records.size), look_alikes }
@@ -76,6 +84,37 @@ fn follow(link: Link, edit grouped: Groups, edit joins: List<Link>) {
 
   grouped.join(link.earlier, link.later)
   if grouped.are_together(link.earlier, link.later) { joins.push(link) }
+}
+
+fn obey_same(verdict: Verdict, edit grouped: Groups, edit joins: List<Link>) {
+  claim grouped.ids == old grouped.ids
+
+  (earlier, later) = (min(verdict.record, verdict.other), max(verdict.record, verdict.other))
+  if grouped.are_together(earlier, later) { return }
+
+  follow(Link { earlier, later, evidence: :verdict }, edit grouped, edit joins)
+  if not grouped.are_together(earlier, later) { fail find_clash(verdict, grouped) }
+}
+
+// Says why the groups of a verdict's two records couldn't be joined.
+fn find_clash(verdict: Verdict, grouped: Groups) -> Clash {
+  theirs = grouped.records_with(verdict.other).sorted()
+  for record in grouped.records_with(verdict.record).sorted() {
+    for other in theirs {
+      if grouped.ids[record].conflicts_with(grouped.ids[other]) {
+        return Clash { verdict, record, other, obstacle: :different_identifiers }
+      }
+    }
+  }
+
+  for (a, b) in grouped.apart {
+    (record, other) = if grouped.are_together(a, verdict.record) { (a, b) } else { (b, a) }
+    if grouped.are_together(record, verdict.record) and grouped.are_together(other, verdict.other) {
+      return Clash { verdict, record, other, obstacle: :called_different }
+    }
+  }
+
+  panic("a join is refused only for identifiers or for records that are kept apart")
 }
 
 // A group's joins form a tree. Each record gets the one that leads toward the group's first record,

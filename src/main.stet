@@ -137,7 +137,10 @@ fn run(options: Options) {
 }
 
 fn write_results(options: Options, searches: Searches) {
-  merged = bibliography.build(searches.records, searches.search_of, searches.names.size)
+  merged = bibliography.build(searches.records, searches.search_of, searches.names.size) catch _ {
+    panic("there are no verdicts yet")
+  }
+
   io.save_or_print(options.out?.path(), add => {
     for entry in merged.entries { add(ris.write(entry)) }
   })

@@ -58,7 +58,8 @@ fn leading_number(text: Str) -> Text {
   text[..text.bytes.skip(0, ascii_set("0123456789"))].trim_start_chars("0")
 }
 
-// Why two records are taken for one publication, from the strongest reason to the weakest.
+// Why two records are taken for one publication, from the strongest reason to the weakest. A
+// verdict comes last since it's applied last.
 pub table Evidence  | text: Str {
   pubmed_id         | "same PMID or PMCID"
   doi               | "same DOI and title"
@@ -69,6 +70,7 @@ pub table Evidence  | text: Str {
   title_and_authors | "same title and authors"
   title_and_journal | "same title, journal and year"
   exact_copy        | "exact copy"
+  verdict           | "my verdict"
 }
 
 pub fn evidence(a: Profile, b: Profile) -> Evidence? {
@@ -174,7 +176,7 @@ fn same_journal(a: Profile, b: Profile) -> Bool {
 // sparse record can match two that are plainly different, and mustn't unite them.
 pub fn forbids_join(reason: Evidence, a: Profile, b: Profile) -> Bool {
   match reason {
-    :pubmed_id => false
+    :pubmed_id | :verdict => false
     :doi => are_unrelated(a, b)
     :isbn => are_unrelated(a, b) or disagree(a.volume, b.volume)
 

@@ -5,3 +5,8 @@ pub type Answer = same | different
 
 // The records are given by position. `row` is where the verdict was read.
 pub data Verdict { answer: Answer, record: Size, other: Size, row: Source } where record != other
+
+// A `same` that can't be obeyed, and the two records that it mustn't put into one entry.
+pub data Clash { verdict: Verdict, record: Size, other: Size, obstacle: Obstacle }
+
+pub type Obstacle = different_identifiers | called_different

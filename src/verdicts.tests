@@ -8,6 +8,8 @@ fn verdict(answer: Answer, record: Size, other: Size, line: Size = 2) -> Verdict
   Verdict { answer, record, other, row: Source { file: "v.csv", line } }
 }
 
+fn same(record: Size, other: Size) -> Verdict { verdict(:same, record, other) }
+
 fn different(record: Size, other: Size) -> Verdict { verdict(:different, record, other) }
 
 // Each record comes from a search of its own.
@@ -48,6 +50,47 @@ test "two entries that are called different don't look alike, though a third sti
   expect findings_for(records, given).look_alikes.map(other => other?.record) == [4, 4, 4, 4, 0]
 }
 
+test "records that are called the same bring their whole entries, whatever differs" {
+  other = Reference { ..on_pages("7-9"), title: "Diet in old age", authors: ["Cox, Cy"] }
+  findings = findings_for([paper(), other, paper(), other], [same(3, 2)])
+  expect findings.groups == [[0, 1, 2, 3]]
+  expect findings.links[3] == duplicates.Link { earlier: 2, later: 3, evidence: :verdict }
+}
+
+test "a verdict unites a supplement's abstracts" {
+  records = [with_doi("a"), Reference { ..with_doi("a"), title: "Diet in old age" }]
+  expect bibliography.build(records, [0, 0], 1).entries.size == 2
+  expect bibliography.build(records, [0, 0], 1, [same(0, 1)]).entries.size == 1
+}
+
+test "a verdict that agrees with a merge leaves its reason" {
+  expect findings_for([paper(), paper()], [same(0, 1)]) == findings_for([paper(), paper()], [])
+}
+
+test "a clash names the two records that can't be in one entry" {
+  other = Reference { title: "Diet in old age" }
+  expect grouping([with_doi("a"), paper(), with_doi("b", other)], [same(1, 2)]) fails Clash {
+    record: 0,
+    other: 2,
+    obstacle: :different_identifiers,
+    ..,
+  }
+
+  expect grouping([paper(), paper(), other], [same(1, 2), different(2, 0)]) fails Clash {
+    record: 0,
+    other: 2,
+    obstacle: :called_different,
+    ..,
+  }
+
+  expect grouping([paper(), other], [different(0, 1), same(0, 1)]) fails Clash {
+    record: 0,
+    other: 1,
+    obstacle: :called_different,
+    ..,
+  }
+}
+
 // The last records repeat earlier ones, since drawn records are seldom identical.
 data Review { variants: [Variant; 5], repeats: [u8; 3], rows: List<(Answer, u8, u8)> }
 
@@ -85,4 +128,53 @@ test "calling records different changes no entry if they were apart anyway" (rev
   given = review.verdicts()
     .filter(each => each.answer == :different and not are_together(groups, each.record, each.other))
   expect grouping(review.records(), given) == groups
+}
+
+// The ticket's rule for `same`, on each record's entry. Returns the first verdict that it refuses.
+fn unite(edit entry_of: List<Size>, records: [Reference], given: [Verdict]) -> Verdict? {
+  for each in given.filter(each => each.answer == :same) {
+    (stays, moves) = (entry_of[each.record], entry_of[each.other])
+    entry_of = entry_of.map(entry => if entry == moves { stays } else { entry })
+    ids = List
+      .filled_by(8, at => Size(at))
+      .filter(at => entry_of[at] == stays)
+      .map(at => records[at].ids)
+
+    if Set.of(ids.flat_map(own => own.doi)).size > 1
+        or Set.of(ids.flat_map(own => own.pmid)).size > 1
+        or given.any(v => v.answer == :different and entry_of[v.record] == entry_of[v.other]) {
+      return each
+    }
+  }
+
+  none
+}
+
+test "whole entries are united after all other merging, or else the run is refused" (
+  review: Review,
+) {
+  records = review.records()
+  all = review.verdicts()
+
+  // Long lists of drawn verdicts nearly always clash, so the shorter ones are tried too.
+  for count in 0..=min(all.size, 6) {
+    given = all[..count]
+    before = grouping(records, given.filter(each => each.answer == :different))
+    var entry_of: List<Size> = List.filled_by(8, record => {
+      before.find_where(group => group.has(record)) else panic("each record is in a group")
+    })
+
+    refused = unite(edit entry_of, records, given)
+    groups = grouping(records, given) catch Clash(clash) {
+      expect clash.verdict == refused and entry_of[clash.record] == entry_of[clash.other]
+      continue
+    }
+
+    expect refused is none
+    for a in 0..8 {
+      for b in 0..8 {
+        expect are_together(groups, a, b) == (entry_of[a] == entry_of[b])
+      }
+    }
+  }
 }
