@@ -8,13 +8,18 @@ const windows_specials: List<Char> = "€�‚ƒ„…†‡ˆ‰Š‹Œ�Ž�
 
 // The text has no carriage returns.
 pub fn decode(bytes: [u8]) -> Decoded {
-  var decoded = if from_utf16(bytes) is some(text) { Decoded { text } } else { from_bytes(bytes) }
+  var decoded = to_text(bytes)
 
   // Old Macs end lines with a carriage return alone, though an editor may add a last line feed.
   decoded.text = decoded.text
     .replace("\r\n", "\n")
     .replace("\r", if decoded.text.trim_end().has('\n') { " " } else { "\n" })
   decoded
+}
+
+// The line endings stay as they are.
+pub fn to_text(bytes: [u8]) -> Decoded {
+  if from_utf16(bytes) is some(text) { Decoded { text } } else { from_bytes(bytes) }
 }
 
 // Every export has one of these tags, and their bytes make no sense as UTF-16.

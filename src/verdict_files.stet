@@ -1,0 +1,98 @@
+// Reads a CSV of verdicts, as a spreadsheet saves it.
+import csv
+import unicode
+import ./encoding
+import ./search { Source }
+import ./verdicts { Answer }
+
+// A record as a row names it. An empty title wasn't given.
+pub data Mention { source: Text, title: Text = "" }
+
+// A row that has a verdict. `place` is the line where it starts.
+pub data Row { place: Source, answer: Answer, record: Mention, other: Mention }
+
+// What's wrong with a row.
+pub data Mistake { place: Source, message: Text }
+
+const needed_headings: List<Text> = ["verdict", "source", "other source"]
+
+pub fn read(file: Str, bytes: [u8]) -> List<Row> {
+  text = decode(bytes)
+  var reader = csv.reader(text, separator_of(text))
+  read_rows(file, edit reader) catch csv.ParseError(e) {
+    fail Mistake {
+      place: Source { file, line: reader.line },
+      message: "this isn't CSV: {e.kind.message()}",
+    }
+  }
+}
+
+// An old Mac ends each row with a carriage return alone, even if a cell has line feeds.
+fn decode(bytes: [u8]) -> Text {
+  encoding.to_text(bytes).text.replace("\r\n", "\n").replace("\r", "\n")
+}
+
+// The headings decide, since a note or a title may have any number of either.
+fn separator_of(text: Str) -> csv.Separator {
+  if count_needed_headings(text, ';') > count_needed_headings(text, ',') { ';' } else { ',' }
+}
+
+fn count_needed_headings(text: Str, separator: csv.Separator) -> Int {
+  var reader = csv.reader(text, separator)
+  headings = read_headings(edit reader) catch _ { return 0 }
+  needed_headings.count(heading => headings.has(heading))
+}
+
+// A spreadsheet saves an empty row above the headings as a row of empty cells.
+fn read_headings(edit reader: csv.Reader) -> List<Text> {
+  while reader.next() {
+    headings = reader.row.map(cell => as_word(cell))
+    if headings.any(heading => not heading.is_empty()) { return headings }
+  }
+
+  []
+}
+
+fn as_word(cell: Str) -> Text { unicode.trim(cell).lower_ascii() }
+
+fn read_rows(file: Str, edit reader: csv.Reader) -> List<Row> {
+  headings = read_headings(edit reader)
+  for needed in needed_headings {
+    count = headings.count(heading => heading == needed)
+    if count == 1 { continue }
+    fail Mistake {
+      place: Source { file, line: reader.line },
+      message: "{if count == 0 { "no" } else { "more than one" }} column is headed \"{needed}\"",
+    }
+  }
+
+  var rows = List<Row>()
+  while reader.next() {
+    word = cell_under("verdict", headings, reader.row)
+    if word.is_empty() { continue }
+
+    place = Source { file, line: reader.line }
+    answer = Answer.from_name(as_word(word))
+      else fail Mistake { place, message: "the verdict \"{word}\" is neither same nor different" }
+    record = Mention {
+      source: cell_under("source", headings, reader.row),
+      title: cell_under("title", headings, reader.row),
+    }
+
+    other = Mention {
+      source: cell_under("other source", headings, reader.row),
+      title: cell_under("other title", headings, reader.row),
+    }
+
+    rows.push(Row { place, answer, record, other })
+  }
+
+  rows
+}
+
+// A row may leave off its last cells. The mark that keeps a cell from running as a formula is
+// dropped.
+fn cell_under(heading: Str, headings: [Text], row: [Text]) -> Text {
+  column = headings.find_where(each => each == heading) else return ""
+  unicode.trim(csv.unescape_formula(row.get(column) else ""))
+}
