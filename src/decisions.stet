@@ -42,10 +42,7 @@ fn look_alike_cells(searches: Searches, findings: Findings, record: Size) -> Lis
   [source(searches, other.record), other.difference?.name else ""]
 }
 
-fn source(searches: Searches, record: Size) -> Text {
-  place = searches.sources[record]
-  "{place.file}:{place.line}"
-}
+fn source(searches: Searches, record: Size) -> Text { searches.sources[record].label() }
 
 // A line for the end of the tables, if there's anything to check. Look-alikes come in twos at
 // least.

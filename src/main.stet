@@ -3,7 +3,7 @@ import cli
 import file_details
 import io
 import system
-import ./bibliography
+import ./bibliography { Bibliography }
 import ./decisions
 import ./encoding
 import ./exports
@@ -11,6 +11,7 @@ import ./ris
 import ./search { Hit, Searches }
 import ./tagged
 import ./tally
+import ./verdict_files { Mistake, Row }
 
 // There's one way to change a file, and `run` says which files that may be.
 claim never uses files except [files.read, io.save_or_print]
@@ -21,18 +22,20 @@ claim never uses io.save_or_print except [run]
 // Each SEARCH is an export file, or a folder of them if the search was exported in batches.
 data Options {
   searches: SearchFiles,
-  out: cli.File?,  // where to write the bibliography, in place of standard output
-  log: cli.File?,  // where to write a CSV that says what became of each record, and why
+  out: cli.File?,            // where to write the bibliography, in place of standard output
+  log: cli.File?,            // where to write a CSV that says what became of each record, and why
+  verdicts: List<cli.File>,  // a CSV that says which pairs of records are the same, or different
 }
 
 type SearchFiles = List<cli.File> where it.size > 0
 
 Options is cli.Cli {
-  searches as "SEARCH", out as "-o --out FILE", log as "--log FILE"
+  searches as "SEARCH", out as "-o --out FILE", log as "--log FILE", verdicts as "--verdicts FILE"
 }
 
 table Fault      | exit_code: u8 {
   damaged_export | 1
+  bad_verdict    | 1
   bad_argument   | 2
   write_failed   | 3
 }
@@ -78,15 +81,23 @@ fn read_searches(given: [cli.File]) -> Searches {
   searches
 }
 
+// A file that can't be read is reported ahead of a mistake in another.
+fn read_verdicts(given: [cli.File]) -> List<Row> {
+  contents = given.map(file => io.reader(file.path()).read_all())
+  var rows = List<Row>()
+  for at, file in given { rows.append(verdict_files.read(file.text(), contents[at])) }
+  rows
+}
+
 fn check_outputs(options: Options) {
-  check_output(options.out?.path(), options.searches)
-  check_output(options.log?.path(), options.searches)
+  check_output(options.out?.path(), options)
+  check_output(options.log?.path(), options)
 
   // Those checks take a link to a missing file for a file of its own, but a save would follow it.
   out = options.out.map(file => file_details.resolve_link(file.path()))
   log = options.log.map(file => file_details.resolve_link(file.path()))
-  check_output(out, options.searches)
-  check_output(log, options.searches)
+  check_output(out, options)
+  check_output(log, options)
   if out is some(out_path) and log is some(log_path) and would_overwrite(log_path, out_path) {
     fail Failure { fault: :bad_argument, message: "--out and --log are the same file" }
   }
@@ -97,9 +108,9 @@ fn would_overwrite(output: Path, other: Path) -> Bool {
 }
 
 // An output inside a search's folder is refused too, since the next run would read it.
-fn check_output(output: Path?, searches: [cli.File]) {
+fn check_output(output: Path?, options: Options) {
   path = output else return
-  for given in searches {
+  for given in options.searches {
     if would_overwrite(path, given.path()) {
       fail Failure {
         fault: :bad_argument,
@@ -107,11 +118,20 @@ fn check_output(output: Path?, searches: [cli.File]) {
       }
     }
   }
+
+  for given in options.verdicts {
+    if would_overwrite(path, given.path()) {
+      fail Failure {
+        fault: :bad_argument,
+        message: "an output would be written over the verdicts in {given}",
+      }
+    }
+  }
 }
 
 fn run(options: Options) {
   // Nothing is written until every export has been read, and none was found damaged.
-  claim before write_results(_, _) { check_outputs returned _ and read_searches returned _ }
+  claim before write_results(_, _, _, _) { check_outputs returned _ and read_searches returned _ }
   claim before io.save_or_print(_, _) { read_searches returned _ and exports.read never failed }
 
   // A file is written only once the system has said that it isn't a search, or inside one.
@@ -124,23 +144,34 @@ fn run(options: Options) {
     }
   }
 
-  searches = {
+  (rows, searches, merged) = {
     check_outputs(options)
-    read_searches(options.searches)
-  } catch io.Error(e) {
-    fail Failure { fault: :bad_argument, message: e.unquoted() }
+    given = read_verdicts(options.verdicts)
+    found = read_searches(options.searches)
+    (given, found, merge(found, given))
+  } catch e {
+    fail match e {
+      Failure(failure) => failure
+      io.Error(error) => Failure { fault: :bad_argument, message: error.unquoted() }
+      Mistake(mistake) => {
+        Failure { fault: :bad_verdict, message: "{mistake.place.label()}: {mistake.message}" }
+      }
+    }
   }
 
-  write_results(options, searches) catch e {
+  write_results(options, searches, rows, merged) catch e {
     fail Failure { fault: :write_failed, message: e.unquoted() }
   }
 }
 
-fn write_results(options: Options, searches: Searches) {
-  merged = bibliography.build(searches.records, searches.search_of, searches.names.size) catch _ {
-    panic("there are no verdicts yet")
+fn merge(searches: Searches, rows: [Row]) -> Bibliography {
+  given = verdict_files.to_verdicts(rows, searches)
+  bibliography.build(searches.records, searches.search_of, searches.names.size, given) catch clash {
+    fail verdict_files.explain(clash, searches)
   }
+}
 
+fn write_results(options: Options, searches: Searches, rows: [Row], merged: Bibliography) {
   io.save_or_print(options.out?.path(), add => {
     for entry in merged.entries { add(ris.write(entry)) }
   })
@@ -149,9 +180,11 @@ fn write_results(options: Options, searches: Searches) {
     io.save_or_print(log.path(), add => add(decisions.as_csv(searches, merged.findings)))
   }
 
-  // The tables mustn't end up inside the bibliography.
-  report =
+  var report =
     tally.report(searches.names, merged.tally, merged.overlap) + decisions.advice(merged.findings)
+  if not options.verdicts.is_empty() { report.add(verdict_files.summary(rows)) }
+
+  // The tables mustn't end up inside the bibliography.
   if options.out is none { io.print_error(report.trim_end()) } else { io.write_stdout(report) }
 }
 

@@ -434,3 +434,115 @@ test "a set's volumes stay apart under its ISBN, as look-alikes" with scenarios 
       """
   })
 }
+
+fn verdicts_csv(rows: Str) -> Text {
+  "verdict,source,other source,title,other title|{rows}|".replace("|", "\n")
+}
+
+const by_article_number = by_ames(shifts, "PY  - 2020|VL  - 12|SP  - e0123")
+const by_page = "AU  - Ames A|TI  - {shifts}|PY  - 2020|VL  - 12|SP  - 1|EP  - 9"
+
+test "a verdict of same builds one entry from both whole entries" with scenarios {
+  with_tool(() => {
+    write_file("a.ris", by_article_number)
+    write_file("b.ris", article(by_page) + article("{by_page}|KW  - light"))
+    write_file("v.csv", "verdict,source,other source\nsame,a.ris:1,b.ris:1\n")
+    outcome = run_command("a.ris b.ris --verdicts v.csv --log log.csv")
+    expect outcome.stdout == by_ames(shifts, "PY  - 2020|VL  - 12|SP  - e0123|KW  - light")
+    expect outcome.stderr.ends_with(
+      "3 records read = 1 kept + 2 duplicates removed\nVerdicts: 1 same, 0 different\n"
+    )
+    expect read_file("log.csv")?.lines().get(2)
+      == "b,b.ris:1,{shifts},1,found earlier,a.ris:1,my verdict,,"
+  })
+}
+
+test "a record with no title joins the earlier of two that are called different" with scenarios {
+  with_tool(() => {
+    write_file("a.ris", by_ames(shifts, "DO  - 10.1111/supp"))
+    write_file("b.ris", by_ames("Diet in old age", "DO  - 10.1111/supp"))
+    write_file("c.ris", article("AU  - Ames A|DO  - 10.1111/supp|KW  - untitled"))
+    write_file("v.csv", verdicts_csv("different,b.ris:1,a.ris:1"))
+    outcome = run_command("a.ris b.ris c.ris --verdicts v.csv")
+    expect outcome.stdout
+      == by_ames(shifts, "DO  - 10.1111/supp|KW  - untitled")
+        + by_ames("Diet in old age", "DO  - 10.1111/supp")
+    expect outcome.stderr.ends_with("1 duplicate removed\nVerdicts: 0 same, 1 different\n")
+  })
+}
+
+test "verdicts may come in several files" with scenarios {
+  (english, german) = ("Sleep in those who work shifts", "Schlaf bei Schichtarbeit")
+  [signless, signed] = ["HER2", "HER2+"].map(marker => {
+    article("AU  - Bell, Bo|TI  - Outcomes in {marker} breast cancer|PY  - 2020")
+  }) else panic("there are two")
+
+  with_tool(() => {
+    translated = article("AU  - Ames A|TI  - {german}|DO  - 10.1007/a")
+    write_file("a.ris", by_ames(english, "DO  - 10.1007/a") + translated + signless + signed)
+    write_file("v.csv", verdicts_csv("same,a.ris:7,a.ris:1"))
+    write_file("w.csv", verdicts_csv("different,a.ris:1,a.ris:13"))
+    outcome = run_command("a.ris --verdicts v.csv --verdicts w.csv")
+    expect outcome.stdout == by_ames(english, "DO  - 10.1007/a|TT  - {german}") + signed
+    expect outcome.stderr.ends_with("Verdicts: 1 same, 1 different\n")
+  })
+}
+
+test "a verdict holds for both readings of an export that's given twice" with scenarios {
+  with_tool(() => {
+    write_file("batches/1.ris", sleep)
+    write_file("v.csv", verdicts_csv("different,batches/1.ris:1,batches/2.ris:1"))
+    expect run_command("batches batches/2.ris --verdicts v.csv --log log.csv").exit_code == 0
+    expect read_file("log.csv")?.count("batches/2.ris:1,{shifts},2,") == 2
+  })
+}
+
+test "a verdict that can't be obeyed stops the run before anything is written" with scenarios {
+  with_tool(() => {
+    signed = "Outcomes in HER2+ cancer"
+    write_file("a.ris", by_ames(shifts, "DO  - 10.1000/a") + by_ames(shifts, "KW  - no DOI"))
+    write_file(
+      "b.ris",
+      by_ames("Shift work and sleep", "DO  - 10.1000/b") + by_ames(signed, "PY  - 2020"),
+    )
+    for (rows, message) in [
+      (
+        "same,a.ris:7,b.ris:1",
+        "2: calling a.ris:7 and b.ris:1 the same would put a.ris:1 and b.ris:1 into one entry, and they have different identifiers",
+      ),
+      (
+        "same,a.ris:7,b.ris:7|different,b.ris:7,a.ris:1",
+        "2: calling a.ris:7 and b.ris:7 the same would put a.ris:1 and b.ris:7 into one entry, and they are called different",
+      ),
+      (
+        "same,a.ris:1,a.ris:7,SLEEP IN SHIFT-WORKERS.,{shifts}|different,a.ris:1,b.ris:1,{shifts},Naps",
+        `3: the title at b.ris:1 is "Shift work and sleep", and not "Naps"`,
+      ),
+      (
+        "same,b.ris:7,a.ris:1,Outcomes in HER2- cancer",
+        "2: the title at b.ris:7 is \"{signed}\", and not \"Outcomes in HER2- cancer\"",
+      ),
+      ("same,a.ris:2,b.ris:1", `2: no record of this run starts at "a.ris:2"`),
+      ("different,a.ris:1,c.ris:1", `2: no record of this run starts at "c.ris:1"`),
+      ("same,a.ris:1", `2: no record of this run starts at ""`),
+      ("different,a.ris:1, a.ris:1", "2: this row names a.ris:1 twice"),
+      ("yes,a.ris:1,a.ris:7", `2: the verdict "yes" is neither same nor different`),
+    ] {
+      write_file("v.csv", verdicts_csv(rows))
+      expect run_command("a.ris b.ris --verdicts v.csv --log log.csv")
+        == refusal(1, "v.csv:{message}")
+      expect read_file("log.csv") is none
+    }
+  })
+}
+
+test "a verdicts file has to be there, and is never an output" with scenarios {
+  with_tool(() => {
+    write_file("v.csv", verdicts_csv(""))
+    expect run_command("a.ris --verdicts a.ris --verdicts w.csv")
+      == refusal(2, "w.csv: no such file or folder")
+    expect run_command("a.ris --verdicts v.csv {each("-o", "--log")} ./v.csv")
+      == refusal(2, "an output would be written over the verdicts in v.csv")
+    expect read_file("v.csv") == verdicts_csv("")
+  })
+}

@@ -6,6 +6,8 @@ pub data Hit { reference: Reference, source: Source }
 
 pub data Source { file: Text, line: Size }
 
+pub fn Source.label(self) -> Text { "{@file}:{@line}" }
+
 // The records of all the searches, in the order they were read.
 pub type Searches {
   pub readonly names: List<Text> = [],

@@ -1,9 +1,11 @@
-// Reads a CSV of verdicts, as a spreadsheet saves it.
+// Reads a CSV of verdicts, as a spreadsheet saves it, and finds the records that it names.
 import csv
 import unicode
 import ./encoding
-import ./search { Source }
-import ./verdicts { Answer }
+import ./search { Searches, Source }
+import ./titles
+import ./verdicts { Answer, Clash, Verdict }
+import ./words
 
 // A record as a row names it. An empty title wasn't given.
 pub data Mention { source: Text, title: Text = "" }
@@ -95,4 +97,72 @@ fn read_rows(file: Str, edit reader: csv.Reader) -> List<Row> {
 fn cell_under(heading: Str, headings: [Text], row: [Text]) -> Text {
   column = headings.find_where(each => each == heading) else return ""
   unicode.trim(csv.unescape_formula(row.get(column) else ""))
+}
+
+// An export that's given twice has two records at each source, and a verdict holds for both.
+pub fn to_verdicts(rows: [Row], searches: Searches) -> List<Verdict> {
+  if rows.is_empty() { return [] }
+
+  var records_at = Map<Text, List<Size>>()
+  for record, source in searches.sources {
+    records_at.get_or_insert(unicode.trim(source.label()), []).push(record)
+  }
+
+  var found = List<Verdict>()
+  for row in rows {
+    records = find_records(row.record, row.place, records_at, searches)
+    others = find_records(row.other, row.place, records_at, searches)
+    if records == others {
+      fail Mistake { place: row.place, message: "this row names {row.record.source} twice" }
+    }
+
+    for record in records {
+      for other in others {
+        found.push(Verdict { answer: row.answer, record, other, row: row.place })
+      }
+    }
+  }
+
+  found
+}
+
+fn find_records(
+  mention: Mention,
+  place: Source,
+  records_at: Map<Text, List<Size>>,
+  searches: Searches,
+) -> List<Size> {
+  records = records_at.get(mention.source)
+    else fail Mistake { place, message: "no record of this run starts at \"{mention.source}\"" }
+
+  title = searches.records[records[0]].title
+  if not mention.title.is_empty() and not is_one_title(mention.title, title) {
+    fail Mistake {
+      place,
+      message: "the title at {mention.source} is \"{title}\", and not \"{mention.title}\"",
+    }
+  }
+
+  records
+}
+
+// Case and punctuation don't count, but opposite signs do.
+fn is_one_title(a: Str, b: Str) -> Bool {
+  words.key(a) == words.key(b) and not titles.parse(a).opposes(titles.parse(b))
+}
+
+pub fn explain(clash: Clash, searches: Searches) -> Mistake {
+  (sources, verdict) = (searches.sources, clash.verdict)
+  Mistake {
+    place: verdict.row,
+    message: "calling {sources[verdict.record].label()} and {sources[verdict.other].label()} the "
+      + "same would put {sources[clash.record].label()} and {sources[clash.other].label()} into "
+      + "one entry, and they {clash.obstacle.text}",
+  }
+}
+
+// A line for the end of the tables.
+pub fn summary(rows: [Row]) -> Text {
+  same = rows.count(row => row.answer == :same)
+  "Verdicts: {same} same, {rows.size - same} different\n"
 }

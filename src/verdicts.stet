@@ -9,4 +9,7 @@ pub data Verdict { answer: Answer, record: Size, other: Size, row: Source } wher
 // A `same` that can't be obeyed, and the two records that it mustn't put into one entry.
 pub data Clash { verdict: Verdict, record: Size, other: Size, obstacle: Obstacle }
 
-pub type Obstacle = different_identifiers | called_different
+pub table Obstacle      | text: Str {
+  different_identifiers | "have different identifiers"
+  called_different      | "are called different"
+}
