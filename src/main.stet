@@ -101,6 +101,9 @@ fn check_outputs(options: Options) {
   if out is some(out_path) and log is some(log_path) and would_overwrite(log_path, out_path) {
     fail Failure { fault: :bad_argument, message: "--out and --log are the same file" }
   }
+
+  if options.out is some(file) { check_for_verdicts(file) }
+  if options.log is some(file) { check_for_verdicts(file) }
 }
 
 fn would_overwrite(output: Path, other: Path) -> Bool {
@@ -127,6 +130,29 @@ fn check_output(output: Path?, options: Options) {
       }
     }
   }
+}
+
+// The researcher may have filled in verdicts, and then forgotten to give them.
+fn check_for_verdicts(output: cli.File) {
+  if has_verdicts(output.path()) {
+    fail Failure {
+      fault: :bad_argument,
+      message: "an output would be written over the verdicts in {output}",
+    }
+  }
+}
+
+// How much of an old output is searched for the heading of a verdict column.
+const heading_bytes = 65_536
+
+fn has_verdicts(path: Path) -> Bool {
+  // A pipe or a terminal has nothing to lose, and reading one would wait.
+  stat = io.stat(path) else return false
+  if stat.kind != :file or stat.size == 0 { return false }
+
+  start =
+    io.open(path).read_exact(0, min(stat.size, heading_bytes)) else fail io.error(path, :changed)
+  verdict_files.may_have_verdicts(start) and verdict_files.has_verdicts(io.read(path))
 }
 
 fn run(options: Options) {

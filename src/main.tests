@@ -546,3 +546,17 @@ test "a verdicts file has to be there, and is never an output" with scenarios {
     expect read_file("v.csv") == verdicts_csv("")
   })
 }
+
+test "a file that has a verdict is never replaced, even if it isn't given" with scenarios {
+  option = each("-o", "--log")
+  with_tool(() => {
+    filled = verdicts_csv(",a.ris:1,b.ris:1|same,a.ris:1,b.ris:1")
+    write_file("v.csv", filled)
+    expect run_command("a.ris b.ris {option} v.csv")
+      == refusal(2, "an output would be written over the verdicts in v.csv")
+    expect read_file("v.csv") == filled
+
+    write_file("v.csv", verdicts_csv(",a.ris:1,b.ris:1"))
+    expect run_command("a.ris b.ris {option} v.csv").exit_code == 0
+  })
+}

@@ -99,6 +99,45 @@ fn cell_under(heading: Str, headings: [Text], row: [Text]) -> Text {
   unicode.trim(csv.unescape_formula(row.get(column) else ""))
 }
 
+// A quick test of a file's first bytes in any encoding, so that a large bibliography isn't parsed.
+pub fn may_have_verdicts(start: [u8]) -> Bool {
+  start.filter(byte => byte != 0).lower_ascii().contains("verdict")
+}
+
+// Whether replacing this file could lose a verdict. It's true of many that `read` would refuse,
+// since a slip in one row mustn't cost all the others.
+pub fn has_verdicts(bytes: [u8]) -> Bool {
+  text = decode(bytes)
+  separators: [csv.Separator; 3] = [',', ';', '\t']
+  separators.any(separator => {
+    has_filled_column(csv.repair(text, separator, forgiving), separator)
+  })
+}
+
+const forgiving = csv.Leniency { quotes: :allow_stray, trim_around_quotes: true }
+
+fn has_filled_column(text: Str, separator: csv.Separator) -> Bool {
+  var reader = csv.reader(text, separator), columns = List<Size>()
+  var cells = read_headings(edit reader) catch _ { return false }
+
+  // The researcher may have put a title above the headings. In a later row the word alone isn't
+  // enough, since an abstract may have it between commas.
+  while not cells.has("verdict") or (reader.row_number > 1 and not cells.has("source")) {
+    cells = read_headings(edit reader) catch _ { return false }
+    if cells.is_empty() { return false }
+  }
+
+  for column, cell in cells {
+    if cell == "verdict" { columns.push(column) }
+  }
+
+  while reader.next() catch _ { return true } {
+    if columns.any(column => not as_word(reader.row.get(column) else "").is_empty()) { return true }
+  }
+
+  false
+}
+
 // An export that's given twice has two records at each source, and a verdict holds for both.
 pub fn to_verdicts(rows: [Row], searches: Searches) -> List<Verdict> {
   if rows.is_empty() { return [] }

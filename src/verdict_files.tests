@@ -98,3 +98,33 @@ test "verdicts read the same however they were saved" (
     expect each.record.title == "Café; tea, or \"neither\""
   }
 }
+
+test "a verdict is noticed however it was saved, and a blank one isn't" (
+  style: Style,
+  filled: List<Bool>,
+  note: u8,
+  column: u8,
+) {
+  for words in [
+    filled.map(is_filled => if is_filled { "smae" } else { "" }),
+    filled.map(_ => " "),
+  ] {
+    bytes = style.save(sheet(words.map(word => word[..]), notes[note % 5], column % 5))
+    expect may_have_verdicts(bytes) and has_verdicts(bytes) == words.has("smae")
+  }
+}
+
+test "a verdict is noticed in a file that can't be read" {
+  expect has_verdicts(
+    each(
+      "Verdict\nsame\n",
+      "verdict\tsource\nsame\ta:1\n",
+      "My review\n\nverdict,source\nsame,a:1\n",
+      "verdict,source,verdict\n,a:1,same\n",
+      "verdict,source,my \"note\"\n,a:1,5\" disk\nsame,a:2\n",
+      "verdict,source\n,\"a:1\nsame,a:2\n",
+    )
+  )
+}
+
+expect not has_verdicts(each("", "TY  - JOUR\nAB  - Trial, verdict, appeal\nAU  - Ames, Ann\n"))
