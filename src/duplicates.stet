@@ -220,7 +220,7 @@ fn find_links(profiles: [Profile], distinct: [Size]) -> List<Link> {
 }
 
 // Visits each pair that has a key in common, once.
-fn each_candidate_pair(
+pub fn each_candidate_pair(
   profiles: [Profile],
   distinct: [Size],
   keys_of: fn(Profile) -> List<Text>,

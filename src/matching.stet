@@ -225,6 +225,11 @@ pub fn look_alike(a: Profile, b: Profile) -> Bool {
   is_specific and a.title.is_same(b.title) and not authors_differ(a, b)
 }
 
+// Whether to ask for a verdict on them. Every two abstracts in a supplement look alike.
+pub fn is_worth_checking(a: Profile, b: Profile) -> Bool {
+  look_alike(a, b) and (a.title.is_similar(b.title) or authors_agree(a, b))
+}
+
 // Two records that match have one of these in common, so no others are compared.
 pub fn Profile.search_keys(self) -> List<Text> {
   var keys = Scheme.all.flat_map(scheme => @ids.values(scheme).map(id => "{scheme.name} {id}"))

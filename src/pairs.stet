@@ -1,0 +1,96 @@
+// The pairs of records that the researcher should settle by hand.
+import ./bibliography { Bibliography }
+import ./duplicates { Findings }
+import ./matching { Difference, Profile }
+import ./reference { Reference }
+import ./verdicts { Verdict }
+
+// The records are given by position.
+pub data Pair { earlier: Size, later: Size, difference: Difference? }
+
+// Returns them in reading order.
+pub fn to_check(records: [Reference], merged: Bibliography, verdicts: [Verdict]) -> List<Pair> {
+  var all = look_alikes(records, merged, verdicts)
+  all.append(doubtful_merges(records, merged.findings, verdicts))
+  all.sort_by(pair => (pair.earlier, pair.later))
+  all
+}
+
+fn in_order(a: Size, b: Size) -> (Size, Size) { (min(a, b), max(a, b)) }
+
+// One pair for each two entries that a verdict could still unite.
+fn look_alikes(records: [Reference], merged: Bibliography, verdicts: [Verdict]) -> List<Pair> {
+  var entry_of = List.filled(records.size, Size(0))
+  for entry, group in merged.findings.groups {
+    for record in group { entry_of[record] = entry }
+  }
+
+  // After a `same` the two entries are one, so only a `different` counts here.
+  settled = Set.of(verdicts.map(each => in_order(entry_of[each.record], entry_of[each.other])))
+  (suspects, profiles) = find_suspects(records, merged.findings, entry_of)
+  var earliest = Map<(Size, Size), Pair>()
+  duplicates.each_candidate_pair(
+    profiles,
+    List.filled_by(profiles.size, at => Size(at)),
+    profile => profile.look_alike_keys(),
+    (a, b) => {
+      (earlier, later) = (suspects[a], suspects[b])
+      entries = in_order(entry_of[earlier], entry_of[later])
+      if entries.0 == entries.1 or settled.has(entries) { return }
+      if merged.entries[entries.0].ids.conflicts_with(merged.entries[entries.1].ids) { return }
+      if not matching.is_worth_checking(profiles[a], profiles[b]) { return }
+      if earliest.get(entries) is some(pair) and (pair.earlier, pair.later) < (earlier, later) {
+        return
+      }
+
+      earliest[entries] = Pair {
+        earlier,
+        later,
+        difference: matching.difference(profiles[a], profiles[b]),
+      }
+    },
+  )
+
+  earliest.values()
+}
+
+// The records that have a look-alike, and their profiles. An entry needs each profile only once.
+fn find_suspects(
+  records: [Reference],
+  findings: Findings,
+  entry_of: [Size],
+) -> (List<Size>, List<Profile>) {
+  var suspects = List<Size>(), profiles = List<Profile>(), seen = Set<(Size, Profile)>()
+  for record, look_alike in findings.look_alikes {
+    if look_alike is none { continue }
+
+    profile = matching.profile(records[record])
+    if seen.add((entry_of[record], profile)) {
+      suspects.push(record)
+      profiles.push(profile)
+    }
+  }
+
+  (suspects, profiles)
+}
+
+fn doubtful_merges(records: [Reference], findings: Findings, verdicts: [Verdict]) -> List<Pair> {
+  settled = Set.of(verdicts.map(each => in_order(each.record, each.other)))
+
+  // An entry's first record shows a link that another record shows too.
+  var found = Set<(Size, Size)>()
+  for shown in findings.links {
+    link = shown else continue
+    ends = (link.earlier, link.later)
+    if link.evidence == :doi_alone and not settled.has(ends) { found.add(ends) }
+  }
+
+  found.map(((earlier, later)) => Pair {
+    earlier,
+    later,
+    difference: matching.difference(
+      matching.profile(records[earlier]),
+      matching.profile(records[later]),
+    ),
+  })
+}
