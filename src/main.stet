@@ -7,11 +7,13 @@ import ./bibliography { Bibliography }
 import ./decisions
 import ./encoding
 import ./exports
+import ./pairs
 import ./ris
 import ./search { Hit, Searches }
 import ./tagged
 import ./tally
 import ./verdict_files { Mistake, Row }
+import ./verdicts { Verdict }
 
 // There's one way to change a file, and `run` says which files that may be.
 claim never uses files except [files.read, io.save_or_print]
@@ -22,15 +24,20 @@ claim never uses io.save_or_print except [run]
 // Each SEARCH is an export file, or a folder of them if the search was exported in batches.
 data Options {
   searches: SearchFiles,
-  out: cli.File?,            // where to write the bibliography, in place of standard output
-  log: cli.File?,            // where to write a CSV that says what became of each record, and why
-  verdicts: List<cli.File>,  // a CSV that says which pairs of records are the same, or different
+  out: cli.File?,  // where to write the bibliography, in place of standard output
+  log: cli.File?,  // where to write a CSV that says what became of each record, and why
+  pairs: cli.File?,  // where to write a CSV of the doubtful pairs, with a blank for each verdict
+  verdicts: List<cli.File>,  // that CSV, once it says which pairs are the same or different
 }
 
 type SearchFiles = List<cli.File> where it.size > 0
 
 Options is cli.Cli {
-  searches as "SEARCH", out as "-o --out FILE", log as "--log FILE", verdicts as "--verdicts FILE"
+  searches as "SEARCH",
+  out as "-o --out FILE",
+  log as "--log FILE",
+  pairs as "--pairs FILE",
+  verdicts as "--verdicts FILE"
 }
 
 table Fault      | exit_code: u8 {
@@ -90,20 +97,30 @@ fn read_verdicts(given: [cli.File]) -> List<Row> {
 }
 
 fn check_outputs(options: Options) {
-  check_output(options.out?.path(), options)
-  check_output(options.log?.path(), options)
+  check_output(options.out, options)
+  check_output(options.log, options)
+  check_output(options.pairs, options)
+  check_apart(options.out, options.log, "--out and --log")
+  check_apart(options.out, options.pairs, "--out and --pairs")
+  check_apart(options.log, options.pairs, "--log and --pairs")
+}
 
-  // Those checks take a link to a missing file for a file of its own, but a save would follow it.
-  out = options.out.map(file => file_details.resolve_link(file.path()))
-  log = options.log.map(file => file_details.resolve_link(file.path()))
-  check_output(out, options)
-  check_output(log, options)
-  if out is some(out_path) and log is some(log_path) and would_overwrite(log_path, out_path) {
-    fail Failure { fault: :bad_argument, message: "--out and --log are the same file" }
+fn check_output(output: cli.File?, options: Options) {
+  file = output else return
+  check_inputs_are_spared(file.path(), options)
+
+  // That check takes a link to a missing file for a file of its own, but a save would follow it.
+  check_inputs_are_spared(file_details.resolve_link(file.path()), options)
+
+  // The researcher may have filled in verdicts, and then forgotten to give them.
+  if has_verdicts(file.path()) { fail over_verdicts(file) }
+}
+
+fn check_apart(first: cli.File?, second: cli.File?, names: Str) {
+  (some(a), some(b)) = (first, second) else return
+  if would_overwrite(file_details.resolve_link(b.path()), file_details.resolve_link(a.path())) {
+    fail Failure { fault: :bad_argument, message: "{names} are the same file" }
   }
-
-  if options.out is some(file) { check_for_verdicts(file) }
-  if options.log is some(file) { check_for_verdicts(file) }
 }
 
 fn would_overwrite(output: Path, other: Path) -> Bool {
@@ -111,8 +128,7 @@ fn would_overwrite(output: Path, other: Path) -> Bool {
 }
 
 // An output inside a search's folder is refused too, since the next run would read it.
-fn check_output(output: Path?, options: Options) {
-  path = output else return
+fn check_inputs_are_spared(path: Path, options: Options) {
   for given in options.searches {
     if would_overwrite(path, given.path()) {
       fail Failure {
@@ -123,22 +139,14 @@ fn check_output(output: Path?, options: Options) {
   }
 
   for given in options.verdicts {
-    if would_overwrite(path, given.path()) {
-      fail Failure {
-        fault: :bad_argument,
-        message: "an output would be written over the verdicts in {given}",
-      }
-    }
+    if would_overwrite(path, given.path()) { fail over_verdicts(given) }
   }
 }
 
-// The researcher may have filled in verdicts, and then forgotten to give them.
-fn check_for_verdicts(output: cli.File) {
-  if has_verdicts(output.path()) {
-    fail Failure {
-      fault: :bad_argument,
-      message: "an output would be written over the verdicts in {output}",
-    }
+fn over_verdicts(file: cli.File) -> Failure {
+  Failure {
+    fault: :bad_argument,
+    message: "an output would be written over the verdicts in {file}",
   }
 }
 
@@ -157,7 +165,7 @@ fn has_verdicts(path: Path) -> Bool {
 
 fn run(options: Options) {
   // Nothing is written until every export has been read, and none was found damaged.
-  claim before write_results(_, _, _, _) { check_outputs returned _ and read_searches returned _ }
+  claim before write_results(_, _) { check_outputs returned _ and read_searches returned _ }
   claim before io.save_or_print(_, _) { read_searches returned _ and exports.read never failed }
 
   // A file is written only once the system has said that it isn't a search, or inside one.
@@ -170,11 +178,10 @@ fn run(options: Options) {
     }
   }
 
-  (rows, searches, merged) = {
+  review = {
     check_outputs(options)
-    given = read_verdicts(options.verdicts)
-    found = read_searches(options.searches)
-    (given, found, merge(found, given))
+    rows = read_verdicts(options.verdicts)
+    merge(read_searches(options.searches), rows)
   } catch e {
     fail match e {
       Failure(failure) => failure
@@ -185,19 +192,27 @@ fn run(options: Options) {
     }
   }
 
-  write_results(options, searches, rows, merged) catch e {
+  write_results(options, review) catch e {
     fail Failure { fault: :write_failed, message: e.unquoted() }
   }
 }
 
-fn merge(searches: Searches, rows: [Row]) -> Bibliography {
-  given = verdict_files.to_verdicts(rows, searches)
-  bibliography.build(searches.records, searches.search_of, searches.names.size, given) catch clash {
+// All that was read, and what was made of it.
+data Review { searches: Searches, rows: List<Row>, verdicts: List<Verdict>, merged: Bibliography }
+
+fn merge(take searches: Searches, take rows: List<Row>) -> Review {
+  verdicts = verdict_files.to_verdicts(rows, searches)
+  merged = bibliography.build(
+    searches.records, searches.search_of, searches.names.size, verdicts,
+  ) catch clash {
     fail verdict_files.explain(clash, searches)
   }
+
+  Review { searches, rows, verdicts, merged }
 }
 
-fn write_results(options: Options, searches: Searches, rows: [Row], merged: Bibliography) {
+fn write_results(options: Options, review: Review) {
+  Review { searches, rows, verdicts, merged } = review
   io.save_or_print(options.out?.path(), add => {
     for entry in merged.entries { add(ris.write(entry)) }
   })
@@ -209,6 +224,12 @@ fn write_results(options: Options, searches: Searches, rows: [Row], merged: Bibl
   var report =
     tally.report(searches.names, merged.tally, merged.overlap) + decisions.advice(merged.findings)
   if not options.verdicts.is_empty() { report.add(verdict_files.summary(rows)) }
+
+  if options.pairs is some(file) {
+    to_check = pairs.to_check(searches.records, merged, verdicts)
+    io.save_or_print(file.path(), add => pairs.write_csv(searches, to_check, add))
+    report.add("Pairs to check: {to_check.size}\n")
+  }
 
   // The tables mustn't end up inside the bibliography.
   if options.out is none { io.print_error(report.trim_end()) } else { io.write_stdout(report) }

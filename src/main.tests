@@ -541,14 +541,14 @@ test "a verdicts file has to be there, and is never an output" with scenarios {
     write_file("v.csv", verdicts_csv(""))
     expect run_command("a.ris --verdicts a.ris --verdicts w.csv")
       == refusal(2, "w.csv: no such file or folder")
-    expect run_command("a.ris --verdicts v.csv {each("-o", "--log")} ./v.csv")
+    expect run_command("a.ris --verdicts v.csv {each("-o", "--log", "--pairs")} ./v.csv")
       == refusal(2, "an output would be written over the verdicts in v.csv")
     expect read_file("v.csv") == verdicts_csv("")
   })
 }
 
 test "a file that has a verdict is never replaced, even if it isn't given" with scenarios {
-  option = each("-o", "--log")
+  option = each("-o", "--log", "--pairs")
   with_tool(() => {
     filled = verdicts_csv(",a.ris:1,b.ris:1|same,a.ris:1,b.ris:1")
     write_file("v.csv", filled)
@@ -558,5 +558,127 @@ test "a file that has a verdict is never replaced, even if it isn't given" with 
 
     write_file("v.csv", verdicts_csv(",a.ris:1,b.ris:1"))
     expect run_command("a.ris b.ris {option} v.csv").exit_code == 0
+  })
+}
+
+const apnea = "[Sleep apnea in children with Down syndrome]."
+const apnoea = "Sleep apnoea in children with Down's syndrome. [German]"
+
+fn write_doubtful_searches() {
+  write_file(
+    "a.ris",
+    by_article_number
+      + article("AU  - Bell, Bo|TI  - {apnea}|PY  - 2021|VL  - 7|SP  - 100")
+      + article("AU  - Cox, Cy|TI  - Naps for nurses|DO  - 10.1000/a")
+      + article("AU  - Dunn, Di|TI  - Coffee on the night shift|DO  - 10.1000/c"),
+  )
+
+  write_file(
+    "b.ris",
+    article(by_page)
+      + article("{by_page}|KW  - light")
+      + article("AU  - Bell B|TI  - {apnoea}|PY  - 2021|VL  - 7|SP  - 100")
+      + article("AU  - Cox C|TI  - Naps for nurses|DO  - 10.1000/b")
+      + article("AU  - Dunn D|TI  - Kaffee in der Nachtschicht|DO  - 10.1000/c"),
+  )
+}
+
+test "the pairs to check are the look-alikes and the merges on a DOI alone" with scenarios {
+  with_tool(() => {
+    write_doubtful_searches()
+    expect run_command("a.ris b.ris -o all.ris --pairs pairs.csv") == CommandResult {
+      stdout: """
+        Search  Read  Repeats  Found earlier  Kept  Only here
+        1 a        4        0              0     4          3
+        2 b        5        1              1     3          3
+        Total      9        1              1     7          6
+
+        Found by both  1  2
+        1 a            4  1
+        2 b            1  4
+
+        9 records read = 7 kept + 2 duplicates removed
+        6 kept records resemble others that weren't merged with them. --log FILE lists them.
+        Pairs to check: 3
+
+        """,
+    }
+
+    expect read_file("pairs.csv")?.replace("\r", "") == """
+      \u{feff}verdict,source,other source,title,other title,citation,other citation,differs in
+      ,a.ris:1,b.ris:1,{shifts},{shifts},"Ames, Ann | 2020 | vol. 12 | p. e0123",Ames A | 2020 | vol. 12 | p. 1-9,pages
+      "","a.ris:9","b.ris:20","{apnea}","{apnoea}","Bell, Bo | 2021 | vol. 7 | p. 100","Bell B | 2021 | vol. 7 | p. 100",\"\"
+      ,a.ris:23,b.ris:34,Coffee on the night shift,Kaffee in der Nachtschicht,"Dunn, Di | DOI 10.1000/c",Dunn D | DOI 10.1000/c,
+
+      """
+  })
+}
+
+test "verdicts from a spreadsheet settle every pair, with the searches in another order"
+    with scenarios {
+  with_tool(() => {
+    write_doubtful_searches()
+    write_file(
+      "v.csv",
+      """
+        \u{feff}note;verdict;source;other source;title;other title
+        "article number; same paper";Same;a.ris:1;b.ris:1;{shifts};{shifts}
+        ;same;a.ris:9;b.ris:20;{apnea};{apnoea}
+        ;SAME;a.ris:23;b.ris:34;;
+        two trials;different;a.ris:17;b.ris:28;;
+        ask later;;a.ris:1;a.ris:9;;
+
+        """.replace("\n", "\r\n"),
+    )
+
+    expect run_command("b.ris a.ris -o all.ris --verdicts v.csv --pairs more.csv")
+      == CommandResult {
+        stdout: """
+          Search  Read  Repeats  Found earlier  Kept  Only here
+          1 b        5        1              0     4          1
+          2 a        4        0              3     1          1
+          Total      9        1              3     5          2
+
+          Found by both  1  2
+          1 b            4  3
+          2 a            3  4
+
+          9 records read = 5 kept + 4 duplicates removed
+          Verdicts: 3 same, 1 different
+          Pairs to check: 0
+
+          """,
+      }
+  })
+}
+
+test "a row that was written reads back, though its cells could pass for formulas" with scenarios {
+  title = each("=Sleep, =work; \"rest\"", "-5 °C, +α & <i>β</i>", "@night")
+  answer = each("same", "different")
+  with_tool(() => {
+    write_file("=c.ris", by_ames(title, "VL  - 1|SP  - 1") + by_ames("Naps", "VL  - 1|SP  - 1"))
+    expect run_command("=c.ris --pairs v.csv").stderr.ends_with("Pairs to check: 1\n")
+
+    write_file("v.csv", (read_file("v.csv") else "").replace("\n\"\"", "\n{answer}"))
+    expect run_command("=c.ris --verdicts v.csv --pairs more.csv").stderr
+      .ends_with(" different\nPairs to check: 0\n")
+  })
+}
+
+test "the pairs are guarded as the other outputs are" with scenarios {
+  with_tool(() => {
+    expect run_command("a.ris --pairs a.ris")
+      == refusal(2, "an output would be written over or into the search a.ris")
+    expect run_command("batches --pairs batches/p.csv")
+      == refusal(2, "an output would be written over or into the search batches")
+    expect run_command("a.ris -o x --pairs ./x")
+      == refusal(2, "--out and --pairs are the same file")
+    expect run_command("a.ris --log x --pairs ./x")
+      == refusal(2, "--log and --pairs are the same file")
+    expect run_command("a.ris -o all.ris --pairs nowhere/p.csv")
+      == refusal(3, "nowhere/p.csv: no such file or folder")
+
+    write_file("p.csv", verdicts_csv(",a.ris:1,b.ris:1"))
+    check_all_or_nothing("a.ris b.ris --pairs p.csv")
   })
 }

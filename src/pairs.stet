@@ -1,8 +1,11 @@
 // The pairs of records that the researcher should settle by hand.
+import csv
 import ./bibliography { Bibliography }
 import ./duplicates { Findings }
+import ./identifiers { Scheme }
 import ./matching { Difference, Profile }
 import ./reference { Reference }
+import ./search { Searches }
 import ./verdicts { Verdict }
 
 // The records are given by position.
@@ -93,4 +96,58 @@ fn doubtful_merges(records: [Reference], findings: Findings, verdicts: [Verdict]
       matching.profile(records[later]),
     ),
   })
+}
+
+// This passes on a row at a time, since there may be far more pairs than records.
+pub fn write_csv<E>(searches: Searches, all: [Pair], add: fn([u8]) fails E) {
+  var out = csv.Writer.for_people(',')
+  out.write_row([
+    "verdict", "source", "other source", "title", "other title", "citation", "other citation",
+    "differs in",
+  ])
+
+  add("\u{feff}{out.take_text()}")  // Excel needs this mark to read UTF-8.
+  for pair in all {
+    (record, other) = (searches.records[pair.earlier], searches.records[pair.later])
+    out.write_row([
+      "",
+      searches.sources[pair.earlier].label(),
+      searches.sources[pair.later].label(),
+      record.title,
+      other.title,
+      citation(record),
+      citation(other),
+      pair.difference?.name else "",
+    ])
+
+    add(out.take_text())
+  }
+}
+
+fn citation(record: Reference) -> Text {
+  pages = record.pages
+  var parts: List<Text> = [
+    record.authors.join("; "),
+    if record.year is some(year) { "{year}" } else { "" },
+    record.journal,
+    labeled("vol.", record.volume),
+    labeled(
+      "p.",
+      if pages.last == "" {
+        pages.first + pages.rest
+      } else {
+        "{pages.first}-{pages.last}{pages.rest}"
+      },
+    ),
+  ]
+
+  for scheme in Scheme.all {
+    parts.push(labeled(scheme.name.upper_ascii(), record.ids.values(scheme).join(", ")))
+  }
+
+  parts.filter(part => not part.is_empty()).join(" | ")
+}
+
+fn labeled(label: Str, value: Str) -> Text {
+  if value.is_empty() { "" } else { "{label} {value}" }
 }

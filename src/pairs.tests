@@ -94,3 +94,8 @@ test "the rows are those that comparing every two records finds" (
   expect ends(to_check(records, merged, given))
     == (plain_look_alikes(records, merged.findings.groups, given) + by_doi_alone).sorted()
 }
+
+expect citation(with_pmid("1", with_doi("10.1/a")))
+  == "Ames, Ann; Bell, Bo | 2020 | Journal of Sleep Research | vol. 29 | p. 1123-1129 | DOI 10.1/a | PMID 1"
+
+expect citation(Reference {}) == ""
