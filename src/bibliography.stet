@@ -5,7 +5,7 @@ import ./identifiers { are_different }
 import ./merge { keeps_authors, keeps_identifiers, leaves_nothing_blank }
 import ./reference { Reference }
 import ./tally { Overlap, Tally, is_balanced }
-import ./verdicts { Verdict }
+import ./verdicts { Verdict, obeys }
 
 // Each entry is made from the group of records in the same place in `findings.groups`.
 pub data Bibliography {
@@ -38,6 +38,9 @@ pub fn build(
       }
     }
   }
+
+  // Every verdict is obeyed, or the merge is refused.
+  claim if succeeds { obeys(result.findings.groups, verdicts) }
 
   claim if succeeds {
     every at, entry in result.entries { stands_for(entry, result.findings.groups[at], records) }

@@ -1,11 +1,11 @@
 // Finds the records that are copies of one publication.
-import ./groups { Groups, is_partition }
+import ./groups { Groups, is_partition, only_unites }
 import ./identifiers { are_different }
 import ./matching { Difference, Evidence, Profile, TitleRule }
 import ./reference { Reference }
 import ./supplements
 import ./titles { Title }
-import ./verdicts { Clash, Verdict }
+import ./verdicts { Clash, Verdict, obeys }
 
 // A reason to take two records, given by position, for one publication.
 pub data Link { earlier: Size, later: Size, evidence: Evidence }
@@ -32,6 +32,7 @@ pub fn find(records: [Reference], search_of: [Size], verdicts: [Verdict] = []) -
   require search_of.size == records.size
   claim succeeds or any verdict in verdicts { verdict.answer == :same }
   claim if succeeds { is_partition(result.groups, records.size) }
+  claim if succeeds { obeys(result.groups, verdicts) }
   claim if succeeds {
     every group in result.groups {
       every a in group {
@@ -42,19 +43,47 @@ pub fn find(records: [Reference], search_of: [Size], verdicts: [Verdict] = []) -
 
   var profiles = records.map(record => matching.profile(record))
   supplements.mark(edit profiles, search_of)
-  var grouped = Groups(records.map(record => record.ids)), singled_out = Set<Size>()
-  for verdict in verdicts {
-    if verdict.answer != :different { continue }
-    grouped.keep_apart(verdict.record, verdict.other)
-    singled_out.extend([verdict.record, verdict.other])
-  }
-
+  var grouped = start_groups(records, verdicts)
+  singled_out = Set.of(grouped.apart.map(pair => pair.0) + grouped.apart.map(pair => pair.1))
   (distinct, repeats) = set_aside_repeats(records, profiles, singled_out)
-  found_by = searches_by_record(search_of, repeats)
   var links = find_links(profiles, distinct)
   if not singled_out.is_empty() { links.append(link_exact_copies(records, profiles, distinct)) }
 
-  var joins = List<Link>(), refused = Set<(Size, Size, Evidence)>()
+  var joins = List<Link>()
+  follow_matches(links, profiles, searches_by_record(search_of, repeats), edit grouped, edit joins)
+  for link in repeats { follow(link, edit grouped, edit joins) }
+  obey_sames(verdicts, edit grouped, edit joins)
+
+  var look_alikes = find_look_alikes(grouped, profiles, distinct)
+  for link in repeats { look_alikes[link.later] = look_alikes[link.earlier] }
+  Findings { groups: grouped.list(), links: links_by_record(joins, records.size), look_alikes }
+}
+
+// Each record is on its own, and those that are called different will stay apart.
+fn start_groups(records: [Reference], verdicts: [Verdict]) -> Groups {
+  claim result.ids == records.map(record => record.ids)
+  claim every verdict in verdicts {
+    verdict.answer == :same or result.apart.has((verdict.record, verdict.other))
+  }
+
+  var grouped = Groups(records.map(record => record.ids))
+  for verdict in verdicts {
+    if verdict.answer == :different { grouped.keep_apart(verdict.record, verdict.other) }
+  }
+
+  grouped
+}
+
+fn follow_matches(
+  links: [Link],
+  profiles: [Profile],
+  found_by: [List<Size>],
+  edit grouped: Groups,
+  edit joins: List<Link>,
+) {
+  claim grouped.ids == old grouped.ids and grouped.apart == old grouped.apart
+
+  var refused = Set<(Size, Size, Evidence)>()
   for link in links {
     // Two large groups may have many links, and each try compares all their records.
     attempt = (grouped.group_of[link.earlier], grouped.group_of[link.later], link.evidence)
@@ -67,33 +96,39 @@ pub fn find(records: [Reference], search_of: [Size], verdicts: [Verdict] = []) -
       refused.add(attempt)
     }
   }
-
-  for link in repeats { follow(link, edit grouped, edit joins) }
-
-  for verdict in verdicts {
-    if verdict.answer == :same { obey_same(verdict, edit grouped, edit joins) }
-  }
-
-  var look_alikes = find_look_alikes(grouped, profiles, distinct)
-  for link in repeats { look_alikes[link.later] = look_alikes[link.earlier] }
-  Findings { groups: grouped.list(), links: links_by_record(joins, records.size), look_alikes }
 }
 
 fn follow(link: Link, edit grouped: Groups, edit joins: List<Link>) {
-  claim grouped.ids == old grouped.ids
+  claim grouped.ids == old grouped.ids and grouped.apart == old grouped.apart
+  claim only_unites(old grouped.group_of, grouped.group_of)
 
   grouped.join(link.earlier, link.later)
   if grouped.are_together(link.earlier, link.later) { joins.push(link) }
 }
 
-fn obey_same(verdict: Verdict, edit grouped: Groups, edit joins: List<Link>) {
-  claim grouped.ids == old grouped.ids
+fn obey_sames(verdicts: [Verdict], edit grouped: Groups, edit joins: List<Link>) {
+  claim grouped.ids == old grouped.ids and grouped.apart == old grouped.apart
+  claim succeeds or any verdict in verdicts { verdict.answer == :same }
+  claim if succeeds { has_united(grouped.group_of, verdicts) }
 
-  (earlier, later) = (min(verdict.record, verdict.other), max(verdict.record, verdict.other))
-  if grouped.are_together(earlier, later) { return }
+  for done, verdict in verdicts {
+    invariant has_united(grouped.group_of, verdicts[..done])
 
-  follow(Link { earlier, later, evidence: :verdict }, edit grouped, edit joins)
-  if not grouped.are_together(earlier, later) { fail find_clash(verdict, grouped) }
+    (earlier, later) = (min(verdict.record, verdict.other), max(verdict.record, verdict.other))
+    if verdict.answer != :same or grouped.are_together(earlier, later) { continue }
+
+    follow(Link { earlier, later, evidence: :verdict }, edit grouped, edit joins)
+    if not grouped.are_together(earlier, later) { fail find_clash(verdict, grouped) }
+  }
+}
+
+spec fn has_united(group_of: [Size], verdicts: [Verdict]) -> Bool {
+  every verdict in verdicts {
+    verdict.answer == :different
+      or (verdict.record < group_of.size
+        and verdict.other < group_of.size
+        and group_of[verdict.record] == group_of[verdict.other])
+  }
 }
 
 // Says why the groups of a verdict's two records couldn't be joined.

@@ -21,6 +21,14 @@ pub type Groups {
   claim every group, records in @members {
     every record in records { record < @ids.size and @group_of[record] == group }
   }
+  claim @barred.size == @ids.size
+  claim every (a, b) in @apart {
+    a < @ids.size
+      and b < @ids.size
+      and @group_of[a] != @group_of[b]
+      and @barred[@group_of[a]].has(b)
+      and @barred[@group_of[b]].has(a)
+  }
 
 // Starts with each record on its own.
 pub fn Groups.new(ids: [Identifiers]) -> Groups {
@@ -42,7 +50,7 @@ pub fn Groups.records_with(self, record: Size) -> [Size] { @members[@group_of[re
 
 pub fn Groups.keep_apart(edit self, a: Size, b: Size) {
   require a < @ids.size and b < @ids.size and not @are_together(a, b)
-  claim @ids == old @ids
+  claim @ids == old @ids and @apart == old @apart + [(a, b)]
 
   @apart.push((a, b))
   @barred[@group_of[a]].push(b)
@@ -57,7 +65,8 @@ pub fn Groups.are_kept_apart(self, a: Size, b: Size) -> Bool {
 // Unites the groups of two records, unless their identifiers conflict or they're kept apart.
 pub fn Groups.join(edit self, a: Size, b: Size) {
   require a < @ids.size and b < @ids.size
-  claim @ids == old @ids
+  claim @ids == old @ids and @apart == old @apart
+  claim only_unites(old @group_of, @group_of)
 
   var stays = @group_of[a], moves = @group_of[b]
   if stays == moves or @known[stays].conflicts_with(@known[moves]) or @are_kept_apart(a, b) {
@@ -71,6 +80,13 @@ pub fn Groups.join(edit self, a: Size, b: Size) {
   moved = replace(edit @members[moves], [])
   for record in moved { @group_of[record] = stays }
   @members[stays].extend(moved)
+}
+
+// Whether the records that shared a group still do.
+pub spec fn only_unites(before: [Size], after: [Size]) -> Bool {
+  after.size == before.size and every a in 0..before.size {
+    every b in 0..before.size { before[a] != before[b] or after[a] == after[b] }
+  }
 }
 
 // Whether each of the records `0..count` is in exactly one group, and no group is empty.
@@ -91,6 +107,12 @@ pub fn Groups.list(self) -> List<List<Size>> {
     }
   }
 
+  claim every group in result {
+    every a in group {
+      every b in 0..@ids.size { group.has(b) == (@group_of[a] == @group_of[b]) }
+    }
+  }
+
   var listed = List<List<Size>>(), place_of = Map<Size, Size>()
   for record, group in @group_of {
     invariant every label, place in place_of {
@@ -103,6 +125,11 @@ pub fn Groups.list(self) -> List<List<Size>> {
     invariant every records in listed {
       records.size > 0
         and every r in records { r < record and @group_of[r] == @group_of[records[0]] }
+    }
+
+    invariant every place, records in listed { place_of.get(@group_of[records[0]]) == place }
+    invariant every r in 0..record {
+      place_of.get(@group_of[r]) is some(place) and listed[place].has(r)
     }
 
     if place_of.get(group) is some(place) {

@@ -106,6 +106,17 @@ fn check_outputs(options: Options) {
 }
 
 fn check_output(output: cli.File?, options: Options) {
+  claim if succeeds and output is some(file) {
+    has_verdicts(file.path()) returned false
+      and (every given in options.searches {
+        io.is_same_file(file.path(), given.path()) returned false
+          and io.is_within(file.path(), given.path()) returned false
+      })
+      and every given in options.verdicts {
+        io.is_same_file(file.path(), given.path()) returned false
+      }
+  }
+
   file = output else return
   check_inputs_are_spared(file.path(), options)
 
@@ -177,6 +188,17 @@ fn run(options: Options) {
       }
     }
   }
+
+  // Nor is it one of the verdicts files, and no verdict was found in it.
+  claim before io.save_or_print(output, _) {
+    if output is some(path) {
+      has_verdicts(path) returned false
+        and every given in options.verdicts { io.is_same_file(path, given.path()) returned false }
+    }
+  }
+
+  // Nothing is written if a verdict was refused.
+  claim before io.save_or_print(_, _) { read_verdicts returned _ and merge returned _ }
 
   review = {
     check_outputs(options)

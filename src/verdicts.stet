@@ -13,3 +13,13 @@ pub table Obstacle      | text: Str {
   different_identifiers | "have different identifiers"
   called_different      | "are called different"
 }
+
+// The ticket's rule, for claims: a group that has one of a verdict's records has the other just if
+// they're called the same.
+pub spec fn obeys(groups: [List<Size>], verdicts: [Verdict]) -> Bool {
+  every verdict in verdicts {
+    every group in groups {
+      if group.has(verdict.record) { group.has(verdict.other) == (verdict.answer == :same) }
+    }
+  }
+}
