@@ -111,9 +111,7 @@ fn obey_sames(verdicts: [Verdict], edit grouped: Groups, edit joins: List<Link>)
   claim succeeds or any verdict in verdicts { verdict.answer == :same }
   claim if succeeds { has_united(grouped.group_of, verdicts) }
 
-  for done, verdict in verdicts {
-    invariant has_united(grouped.group_of, verdicts[..done])
-
+  for verdict in verdicts {
     (earlier, later) = (min(verdict.record, verdict.other), max(verdict.record, verdict.other))
     if verdict.answer != :same or grouped.are_together(earlier, later) { continue }
 

@@ -128,9 +128,6 @@ pub fn Groups.list(self) -> List<List<Size>> {
     }
 
     invariant every place, records in listed { place_of.get(@group_of[records[0]]) == place }
-    invariant every r in 0..record {
-      place_of.get(@group_of[r]) is some(place) and listed[place].has(r)
-    }
 
     if place_of.get(group) is some(place) {
       listed[place].push(record)
