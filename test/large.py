@@ -1,7 +1,7 @@
 #!/usr/bin/env python3
 # Runs the built program on a large review whose true duplicates are known, and on pile-ups of
 # records that are all alike. It runs in an empty folder.
-import collections, os, random, re, subprocess, sys
+import collections, csv, os, random, re, subprocess, sys
 
 PAPERS = int(sys.argv[1]) if len(sys.argv) > 1 else 20_000
 rng = random.Random(1)
@@ -63,11 +63,11 @@ def web_of_science(p):
     )
 
 
-def run(exports):
+def run(exports, *options):
     for name, text in exports.items():
         with open(name, "w") as file:
             file.write(text)
-    command = [os.environ["PROGRAM"], *exports, "-o", "out.ris", "--log", "log.csv"]
+    command = [os.environ["PROGRAM"], *exports, "-o", "out.ris", "--log", "log.csv", *options]
     tables = subprocess.run(command, check=True, stdout=subprocess.PIPE, text=True).stdout
     with open("out.ris") as file:
         return tables, file.read().split("ER  - \n")[:-1]
@@ -76,6 +76,18 @@ def run(exports):
 def expect_counts(tables, entries, read, kept):
     assert f"{read} records read = {kept} kept + {read - kept} duplicates removed" in tables, tables
     assert len(entries) == kept
+
+
+def read_rows(name):
+    with open(name, encoding="utf-8-sig", newline="") as file:
+        return list(csv.DictReader(file))
+
+
+def save_verdicts(rows):
+    with open("verdicts.csv", "w", newline="") as file:
+        writer = csv.DictWriter(file, rows[0].keys(), delimiter=";")
+        writer.writeheader()
+        writer.writerows(rows)
 
 
 # Each paper has its number as a keyword, which shows what was merged.
@@ -93,6 +105,31 @@ assert not times_found
 
 # The bibliography is itself an export, and has no duplicates left.
 assert run({"again.ris": "".join(entry + "ER  - \n" for entry in entries) + "\n"})[1] == entries
+
+# Every paper has a reworded copy, and each pair gets a verdict.
+doubted = papers[:PAPERS // 2]
+exports = {
+    "a.ris": "".join(map(ris, doubted)),
+    "b.txt": "".join(web_of_science({**p, "title": "On " + p["title"]}) for p in doubted),
+}
+expect_counts(*run(exports, "--pairs", "pairs.csv"), 2 * len(doubted), 2 * len(doubted))
+rows = read_rows("pairs.csv")
+assert [row["title"] for row in rows] == [p["title"] for p in doubted]
+save_verdicts([{**row, "verdict": ["same", "different"][at % 2]} for at, row in enumerate(rows)])
+tables, entries = run(exports, "--verdicts", "verdicts.csv", "--pairs", "pairs.csv")
+expect_counts(tables, entries, 2 * len(rows), 2 * len(rows) - len(rows[::2]))
+assert tables.endswith(f"removed\nVerdicts: {len(rows[::2])} same, {len(rows[1::2])} different\nPairs to check: 0\n")
+entry_of = {row["source"]: row["entry"] for row in read_rows("log.csv")}
+for at, row in enumerate(rows):
+    assert (entry_of[row["source"]] == entry_of[row["other source"]]) == (at % 2 == 0), row
+
+# One verdict parts two titles under one DOI, and each has many copies that all differ a little.
+exports = {
+    name: "".join(ris({**papers[1], "title": title, "journal": f"Sleep {n}"}) for n in range(450))
+    for name, title in [("a.ris", "Sleep in shift workers"), ("b.ris", "Schlaf bei Schichtarbeit")]
+}
+save_verdicts([{"verdict": "different", "source": "a.ris:1", "other source": "b.ris:1"}])
+expect_counts(*run(exports, "--verdicts", "verdicts.csv", "--pairs", "pairs.csv"), 900, 2)
 
 copies = PAPERS // 2
 expect_counts(*run({"copies.ris": ris(papers[1]) * copies}), copies, 1)

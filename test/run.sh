@@ -54,8 +54,27 @@ cp in search
 ln -s search/new.ris into_search
 expect_exit 2 "$PROGRAM" search -o into_search
 expect_exit 2 "$PROGRAM" search --log into_search
+expect_exit 2 "$PROGRAM" search --pairs into_search
+expect_exit 2 "$PROGRAM" in --log new.ris --pairs to_new
 expect_exit 0 "$PROGRAM" in -o to_new
 diff expected new.ris
+
+# Nor are verdicts overwritten by way of a link, or when they're standard input.
+cat in in > twice
+printf 'verdict,source,other source\ndifferent,twice:1,twice:5\n' | tee verdicts > original
+ln -s verdicts to_verdicts
+for option in -o --log --pairs; do
+  expect_exit 2 "$PROGRAM" twice $option to_verdicts
+  expect_exit 2 "$PROGRAM" twice --verdicts to_verdicts $option verdicts
+  expect_exit 2 "$PROGRAM" twice --verdicts /dev/stdin $option verdicts < verdicts
+done
+cmp original verdicts
+
+# Verdicts may come through a pipe, and the pairs may go into one, which isn't read first.
+cat verdicts | "$PROGRAM" twice --verdicts /dev/stdin -o both.ris --pairs /dev/stdout | cat > out
+expect_text out 'verdict,source,other source'
+expect_text out 'Verdicts: 0 same, 1 different'
+cat expected expected | diff - both.ris
 
 expect_exit 1 "$PROGRAM" log.csv
 expect_text err "isn't a RIS"
