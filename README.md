@@ -26,12 +26,42 @@ That writes [this bibliography](examples/merged.ris), and prints:
 Each record read is a *repeat* of one in the same search, or was *found earlier* by a search above it, or is *kept*. *Only here* counts the publications that no other search found. The second table counts publications too, and its diagonal is all that a search found.
 
 - `-o FILE` names the bibliography. Without it, that goes to standard output and the tables go to standard error.
-- `--log FILE` writes a CSV with a row for each record: which entry it went into and why, and any look-alike that it was kept apart from. If "differs in" is blank, the two differ only in title, or have too little in common, or one was merged with a record that differs from the other. Check the look-alikes by hand, and the rows that say "same DOI but not the same title".
-- It exits with 1 for a damaged export, 2 for a bad argument or a file that can't be read, and 3 if it can't write.
+- `--log FILE` writes a CSV with a row for each record: which entry it went into and why, and any look-alike that it was kept apart from. If "differs in" is blank, the two differ only in title, or have too little in common, or one was merged with a record that differs from the other.
+- `--pairs FILE` writes a CSV of the doubtful pairs, and `--verdicts FILE` reads your answers back, as the next section says.
+- It exits with 1 for a damaged export or a refused verdict, 2 for a bad argument or a file that can't be read, and 3 if it can't write.
 - A search may come through a pipe, as `/dev/stdin`. The shell's `<(…)` and `>(…)` are denied.
 
+## Settling doubtful pairs
+Run it with `--pairs pairs.csv`, open that in a spreadsheet, and write `same` or `different` in the verdict column. Then give it with every later run, and send any new pairs to another file:
+
+    tmp/refdedup a.ris b.ris -o all.ris --verdicts pairs.csv --pairs more.csv
+
+The summary then ends with lines such as `Verdicts: 2 same, 1 different`, which counts rows, and `Pairs to check: 3`.
+
+**The pairs** have the columns verdict, source, other source, title, other title, citation, other citation and differs in. There's a row, in reading order, for:
+- each two entries that look alike, naming their earliest two records that do. Entries with different identifiers are left out, and records whose titles aren't similar count only if their authors agree. So the log may show look-alikes that have no row.
+- each merge on "same DOI but not the same title", unless a verdict names its two records.
+
+**The verdicts** may come in several files, each with its own `--verdicts`. Only the columns verdict, source and other source are needed, so you can add any pair from the log, and columns of your own. Commas or semicolons will do, with or without a byte-order mark. A verdict may be in any case, and a row with a blank one is skipped.
+- `different`: the two records never share an entry, and their entries no longer count as look-alikes. Other copies join the stronger match, or the earlier on a tie.
+- `same`: after all other merging, the two records' whole entries become one. The log's reason is "my verdict".
+
+It exits with 1, names the row as in `v.csv:3`, and writes nothing, if:
+- the file isn't CSV, a needed heading is missing, a verdict is some other word, or a row names one record twice.
+- a source isn't where a record of this run starts. Spell the exports' paths as you did before, though their order may change.
+- a row gives a title that isn't that record's, ignoring case and punctuation.
+- a `same` would put into one entry two records that have different identifiers, or that you called different.
+
+It exits with 2, and writes nothing, if a verdicts file can't be read, or if any output would replace one, or any other file that has a verdict filled in.
+
+**The title check's limit.** A source is only a file and a line, so if you download an export again, a verdict may land on another record. That's noticed only if the row gives a title, and the record there has other letters or digits, or an opposite sign.
+- It isn't noticed if the row has no title, or if the new record has the same one. Look-alikes often do, so go through your verdicts again after a new download.
+- Accents and markup are ignored too. But a spreadsheet that saves β as `?` gets the row refused, so save as UTF-8.
+
+**The limit on protecting verdicts.** A file that isn't given with `--verdicts` is recognized only if it's text, with commas, semicolons or tabs, and has a verdict heading in its first 64 KB. A workbook isn't. It's looked at when the run starts, so don't save verdicts to an output's name during a run.
+
 ## What counts as a duplicate
-Records with different DOIs, PMIDs, PMCIDs or book ISBNs are never merged. Otherwise two are merged if they:
+Records with different DOIs, PMIDs, PMCIDs or book ISBNs are never merged, even by a verdict. Otherwise, unless a verdict settles it, two are merged if they:
 - share a PMID or a PMCID.
 - share an ISBN and a similar title, unless their volumes differ.
 - share a DOI and a similar title. Other titles, such as translations, merge too, unless the authors or the first pages differ or the DOI is a supplement's.
@@ -90,7 +120,8 @@ MEDLINE's format gives them in PMID, PMC, AID and LID, and Web of Science's in P
 An identifier anywhere else, such as in a publisher's link, isn't seen, so it neither merges records nor keeps them apart.
 
 ## What's proved, and what's only tested
-**Merging** is proved for any records, as they stand once they've been read (src/bibliography.stet):
+**Merging** is proved for any records and verdicts, as they stand once they've been read (src/bibliography.stet):
+- Unless the merge is refused, two records that are called the same are in one entry, and two that are called different aren't. It's never refused unless some verdict is `same`. That it's refused only for the reasons above is only tested.
 - No two records with different identifiers go into one entry, whatever else is in it.
 - An entry has all its records' identifiers and no others. If it has an ISBN, it's a whole book, given that only whole books are read with one. That's proved of the step that builds each record (src/ris.stet).
 - Every record goes into exactly one entry.
@@ -101,15 +132,17 @@ An identifier anywhere else, such as in a publisher's link, isn't seen, so it ne
 
 **Writing** is proved for one entry at a time (src/ris.stet). Its text begins with its type and then its authors in order, and has a line for each of its DOIs, PMIDs and PMCIDs. That its ISBNs are written, that no other line passes for an identifier or an author, and that it reads back with the same identifiers are only tested. So is that every entry reaches the file.
 
-**Files** (src/main.stet): it's proved that no output is written until the searches have been read with no damage found, and the system has said that the output is no search and isn't inside one. Finding the damage is only tested. So is following an output that's a link to a missing file, and that the log doesn't replace the bibliography. A link that leads out of a search's folder is refused at run time, by the limits in package.stet.
+**Files** (src/main.stet): it's proved that no output is written until the searches have been read with no damage found, and the system has said that the output is no search and isn't inside one. Nor is one written until the verdicts have been read and none was refused, the system has said that the output isn't one of the verdicts files, and a look inside it has found no verdict. Finding the damage, and finding a verdict in an old output, are only tested. So is following an output that's a link to a missing file, and that one output doesn't replace another. A link that leads out of a search's folder is refused at run time, by the limits in package.stet.
 
 The rest is only tested:
 - Reading the formats, and finding and normalizing identifiers. Drawn papers go through each format, and their identifiers and authors are compared with what's written.
 - Refusing damage. Drawn RIS and Web of Science exports are cut at every byte, and joined to other exports, in the same encoding or another. A PubMed export's last record is cut at every byte too. Some cuts can't be noticed, as said above and in [NOTES.md](NOTES.md).
 - Which records are duplicates. That includes keeping a supplement's abstracts, opposite signs and a set's volumes apart, which is tried on drawn records and on chains through a third. The proofs would hold for a program that merged nothing.
+- Reading a verdicts file, in drawn styles of saving, and finding the records that it names. So is where other copies go after a `different`.
+- Which records look alike, and which pairs are listed. On drawn records, the list is compared with one from comparing every two.
 - Telling pages from words, keeping the last page and the fields not named above, and choosing the fullest of each.
 - The overlaps, the printed tables, and that the log has a reason for every merge.
 
 The tests use invented records in each database's style, and no real exports.
 
-200,000 records (245 MB) took 8 seconds and 1.5 GB of memory. Different records that share a title or a DOI are compared pair by pair, so 20,000 with one title and first page took 15 seconds.
+200,000 records (245 MB) took 9 seconds and 1.5 GB of memory, with or without 50,000 verdicts. Different records that share a title or a DOI are compared pair by pair, so 20,000 with one title and first page took 15 seconds. `--pairs` compares the look-alikes again, and lists every two: 2,000 abstracts by one team under one DOI gave 1.9 million rows (1 GB) in 6 seconds.
