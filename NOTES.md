@@ -1,7 +1,7 @@
 # Notes
 
 ## Open questions about the spec
-- **After a `different`, should an identical copy follow its twin?** A match is as strong as its reason in the log, so a copy that has "same DOI and title" with both records joins the earlier, even if it's identical to the later. That entry may then take the copy's title. Another `different`, naming the copy, puts it right.
+None.
 
 ## Rules that must always hold
 1. Records with different publication identifiers are never merged, even through a third record resembling both, or by a verdict.
@@ -16,6 +16,8 @@
 10. Two abstracts that one search lists under one DOI, with titles that aren't similar, never become one entry unless a PMID, a PMCID or my verdict connects them.
 11. Every verdict is obeyed, or the run is refused: two records that I call the same are in one entry, and two that I call different never are.
 12. My verdicts are never overwritten.
+13. With `--mark-searches`, every entry names every search of this run that found it, and gains no mark for one that didn't.
+14. Without that option, no mark is added.
 
 ## Other rules that a user would notice
 Reading:
@@ -59,12 +61,20 @@ Verdicts:
 - A verdicts file may be in any encoding that an export may.
 - A row's title isn't its record's if the two have opposite signs.
 - If an export is given twice, a verdict holds for both readings of its records.
+- After a `different`, a copy that has the same reason to join both records joins the one that it's identical to, in everything that matching compares. If that's both or neither, it joins the earlier.
+- A copy follows its identical record before any other, and the log shows it as merged with that one. A `same` can't move it to the other entry unless a `different` parts it from that record.
 - The `same` rows are applied in the order that they're read, and the first that can't be obeyed is named. One whose records are already in one entry leaves the log's reason as it was.
 - No output replaces a file that has a verdict filled in, whether it's named by `--pairs`, `--out` or `--log`. Any text under a verdict heading counts, and so does a file with that heading that can't be read to its end. An old output that can't be read at all stops the run too.
 
 Pairs to check:
 - A row names the earlier record first. Rows are in order of that record and then the other, and the same order picks two entries' "earliest two records".
 - A title, a citation and "differs in" are those of the row's records, and not of their entries. A missing title isn't similar to any, and missing authors don't agree with any.
+
+Marks:
+- A mark is any DB line that begins with `Search:`. It names no database, so it never decides whether a bare number is a PMID. Nor does it count when records are compared as exact copies.
+- Carried marks are pooled as other DB lines are: in a merged entry they stand with the other DB lines, and of two that differ only in case the first is kept.
+- A mark leaves out any spaces at the end of the search's name, and has `TY -` for `TY  -`, so that a later run reads it back as it was written.
+- Searches with one name, such as an export that's given twice, share one mark.
 
 Writing:
 - Entries come in the order in which their publications were first read, as UTF-8 with one line for each value.
