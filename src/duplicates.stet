@@ -47,7 +47,11 @@ pub fn find(records: [Reference], search_of: [Size], verdicts: [Verdict] = []) -
   singled_out = Set.of(grouped.apart.map(pair => pair.0) + grouped.apart.map(pair => pair.1))
   (distinct, repeats) = set_aside_repeats(records, profiles, singled_out)
   var links = find_links(profiles, distinct)
-  if not singled_out.is_empty() { links.append(link_exact_copies(records, profiles, distinct)) }
+  if not singled_out.is_empty() {
+    links = links_to_twins(links, profiles, singled_out)
+      + links
+      + link_exact_copies(records, profiles, distinct)
+  }
 
   var joins = List<Link>()
   follow_matches(links, profiles, searches_by_record(search_of, repeats), edit grouped, edit joins)
@@ -209,6 +213,15 @@ fn set_aside_repeats(
   }
 
   (distinct, repeats)
+}
+
+// The links between a record that's singled out and one that's identical to it. Neither has a
+// stronger link, so following these first only settles ties.
+fn links_to_twins(links: [Link], profiles: [Profile], singled_out: Set<Size>) -> List<Link> {
+  links.filter(link => {
+    (singled_out.has(link.earlier) or singled_out.has(link.later))
+      and matching.are_identical(profiles[link.earlier], profiles[link.later])
+  })
 }
 
 // A copy that has been through RIS no longer shows that its groups were listed apart.

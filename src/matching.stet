@@ -58,6 +58,14 @@ fn leading_number(text: Str) -> Text {
   text[..text.bytes.skip(0, ascii_set("0123456789"))].trim_start_chars("0")
 }
 
+// Whether no rule here can tell them apart. A profile also has the punctuation around its title's
+// signs, and the order of its journal's names, but no rule looks at those.
+pub fn are_identical(a: Profile, b: Profile) -> Bool {
+  a.title.is_identical(b.title)
+    and Set.of(a.journal_names) == Set.of(b.journal_names)
+    and a == Profile { ..b, title: a.title, journal_names: a.journal_names }
+}
+
 // Why two records are taken for one publication, from the strongest reason to the weakest. A
 // verdict comes last since it's applied last.
 pub table Evidence  | text: Str {

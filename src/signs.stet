@@ -28,6 +28,11 @@ pub fn rank(gaps: [Text]) -> (Bool, Int) {
   (not gaps.is_empty(), gaps.sum(gap => gap.trim_suffix(" - ").bytes.count(is_sign)))
 }
 
+// All that `are_opposite` looks at in a gap.
+pub fn as_compared(gap: Str) -> (List<u8>, Bool) {
+  (gap.bytes.filter(is_sign), gap.ends_with(" - "))
+}
+
 // Several signs in one gap are compared in order, so +/- is opposite to -/-, but not to itself.
 pub fn are_opposite(a: Str, b: Str) -> Bool {
   if a == b { return false }

@@ -47,6 +47,13 @@ pub fn Title.is_same(self, other: Title) -> Bool {
   not @key.is_empty() and @key == other.key and not @opposes(other)
 }
 
+// Whether they're alike in all that's compared.
+pub fn Title.is_identical(self, other: Title) -> Bool {
+  @words == other.words
+    and @main_words == other.main_words
+    and @signs.map(gap => signs.as_compared(gap)) == other.signs.map(gap => signs.as_compared(gap))
+}
+
 // Whether they have opposite signs in one place. The words before it may be spelled differently, or
 // be split differently, as HER-2 and HER2 are.
 pub fn Title.opposes(self, other: Title) -> Bool {

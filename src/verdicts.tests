@@ -1,7 +1,7 @@
 // What verdicts do to the merge.
 import ./bibliography
 import ./duplicates { Findings }
-import ./reference { Reference }
+import ./reference { Detail, Reference }
 import ./samples { Variant, early_paper, on_pages, paper, with_doi, with_pmid }
 
 fn verdict(answer: Answer, record: Size, other: Size, line: Size = 2) -> Verdict {
@@ -29,6 +29,62 @@ test "identical records that are called different stay apart, and a third joins 
   expect grouping(records, [different(2, 0)]) == [[0, 1], [2]]
   expect grouping(records, [different(1, 2)]) == [[0, 1], [2]]
   expect grouping(records, [different(0, 1), different(0, 2)]) == [[0], [1, 2]]
+}
+
+test "a copy that could join either record joins the one that it's identical to" {
+  record = each(paper(), early_paper(), with_doi("a"), with_pmid("1"))
+  other = Reference { ..record, authors: ["Ames, Ann"] }
+  expect grouping([other, record, record], []) == [[0, 1, 2]]
+  expect grouping([other, record, record], [different(0, each(1, 2))]) == [[0], [1, 2]]
+  expect grouping([record, other, record], [different(1, 2)]) == [[0, 2], [1]]
+  expect grouping([other, record, record, record], [different(2, 0)]) == [[0], [1, 2, 3]]
+}
+
+test "a copy is identical whatever it has that matching doesn't compare" {
+  record = Reference {
+    ..paper(),
+    title: "Sleep in HER2+ cancer",
+    details: [Detail { tag: "J2", value: "J Sleep Res" }],
+  }
+
+  twin = each(
+    Reference { ..record, title: "SLEEP IN HER2+ CANCER." },
+    Reference { ..on_pages("1123-9", record), volume: "29 Suppl 1", kind: "EJOUR" },
+    Reference { ..record, details: record.details + [Detail { tag: "KW", value: "nights" }] },
+    Reference {
+      ..record,
+      journal: "J Sleep Res",
+      details: [Detail { tag: "J2", value: record.journal }],
+    },
+  )
+
+  other = Reference { ..record, authors: ["Ames, Ann"] }
+  expect grouping([other, record, twin], [different(0, 1)]) == [[0], [1, 2]]
+}
+
+test "a copy that's identical to neither record joins the earlier" {
+  record = Reference { ..with_doi("a"), title: "Sleep in HER2+ cancer: a trial" }
+  near = each(
+    Reference { ..record, year: none },
+    Reference { ..record, journal: "J Sleep Res" },
+    Reference { ..record, authors: ["Ames A", "Bell B"] },
+    Reference { ..record, title: "Sleep in HER2 cancer: a trial" },
+    Reference { ..record, title: "Sleep in HER2+ cancer, a trial" },
+    on_pages("1123", record),
+    with_pmid("1", record),
+  )
+
+  other = Reference { ..record, authors: ["Ames, Ann"] }
+  expect grouping([other, record, near], [different(0, 1)]) == [[0, 2], [1]]
+}
+
+test "a copy leaves its identical record only if the two are called different" {
+  records = [Reference { ..paper(), authors: ["Ames, Ann"] }, paper(), paper()]
+  expect grouping(records, [different(0, 1), different(1, 2)]) == [[0, 2], [1]]
+  expect grouping(records, [different(0, 1), same(0, 2)]) fails Clash {
+    obstacle: :called_different,
+    ..,
+  }
 }
 
 test "a verdict on either of two copies takes both from a weaker match" {
@@ -119,6 +175,18 @@ test "records that are called different are never in one entry, nor look-alikes"
         expect not are_together(findings.groups, a, each.record)
           or not are_together(findings.groups, b, each.other)
       }
+    }
+  }
+}
+
+test "one verdict parts no identical records, unless it names two of them" (review: Review) {
+  records = review.records()
+  for given in review.verdicts().first_items(6) {
+    if records[given.record] == records[given.other] { continue }
+
+    groups = grouping(records, [different(given.record, given.other)])
+    for a, record in records {
+      for b, other in records { expect record != other or are_together(groups, a, b) }
     }
   }
 }
