@@ -1,6 +1,7 @@
 // Finds the records that are copies of one publication.
 import ./groups { Groups, is_partition, only_unites }
 import ./identifiers { are_different }
+import ./marks
 import ./matching { Difference, Evidence, Profile, TitleRule }
 import ./reference { Reference }
 import ./supplements
@@ -200,7 +201,7 @@ fn set_aside_repeats(
 
     evidence = matching.evidence(profile, profile)
     first: Size = if evidence is none {
-      first_copy.get_or_insert(as_in_ris(records[record]), record)
+      first_copy.get_or_insert(copy_key(records[record]), record)
     } else {
       first_with_profile.get_or_insert(profile, record)
     }
@@ -224,14 +225,18 @@ fn links_to_twins(links: [Link], profiles: [Profile], singled_out: Set<Size>) ->
   })
 }
 
-// A copy that has been through RIS no longer shows that its groups were listed apart.
-fn as_in_ris(record: Reference) -> Reference { Reference { ..record, has_groups_apart: false } }
+// What exact copies have in common. One that has been through an earlier run no longer shows that
+// its groups were listed apart, and may have gained marks.
+fn copy_key(record: Reference) -> Reference {
+  details = record.details.filter(detail => not marks.is_mark(detail))
+  Reference { ..record, has_groups_apart: false, details }
+}
 
 // Links the exact copies that weren't set aside, and that say too little for `find_links` to match.
 fn link_exact_copies(records: [Reference], profiles: [Profile], distinct: [Size]) -> List<Link> {
   sparse = distinct.filter(record => matching.evidence(profiles[record], profiles[record]) is none)
   var links = List<Link>()
-  for _, copies in sparse.group_by(record => as_in_ris(records[record])) {
+  for _, copies in sparse.group_by(record => copy_key(records[record])) {
     for at, earlier in copies {
       for later in copies[at + 1..] { links.push(Link { earlier, later, evidence: :exact_copy }) }
     }

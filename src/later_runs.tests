@@ -205,3 +205,24 @@ test "an entry keeps its copy's sign, so a later run keeps the opposite apart" {
 
   expect bibliography_of([bibliography_of([signless, plus]), minus]) == plus + minus
 }
+
+test "a mark doesn't turn another database's number into a PMID, or into a note" {
+  (search, tag) = each(("pubmed", "AN"), ("MEDLINE 2027", "AN"), ("scopus", "C2"), ("embase", "C5"))
+  marked = ris_record("JOUR", "DB  - CINAHL|{tag}  - 999|DB  - Search: {search}")
+  expect records_in(marked)[0].ids == Identifiers {}
+  expect bibliography_of([marked]) == marked
+}
+
+test "a mark doesn't hide the PMID that a record's own database gives" {
+  marked = ris_record("JOUR", "DB  - PubMed|AN  - 111|DB  - Search: embase")
+  expect records_in(marked)[0].ids == Identifiers { pmid: ["111"] }
+}
+
+test "an entry with marks is still an exact copy of the record that made it" {
+  export = ris_record("JOUR", "DB  - Embase")
+  marked = ris_record("JOUR", "DB  - Embase|DB  - Search: a")
+  expect bibliography_of(each([marked, export], [export, marked])) == marked
+
+  other_database = ris_record("JOUR", "DB  - Embase|DB  - Scopus")
+  expect bibliography_of([marked, other_database]) == marked + other_database
+}

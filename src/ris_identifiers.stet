@@ -1,6 +1,7 @@
 // Where databases put identifiers in RIS, which has a tag for the DOI alone.
 import ./identifiers { Identifiers, Scheme }
 import ./links
+import ./marks
 import ./reference { Detail, Reference, is_whole_book, values_of }
 
 // Removes the fields that hold just an identifier. Links, notes, ISBNs, C3 and ID stay in place.
@@ -39,8 +40,10 @@ pub fn take_from(edit fields: List<Detail>, kind: Str) -> Identifiers {
   ids
 }
 
+// A search may be called pubmed or embase, whichever database its entries' numbers came from.
 fn database_names(fields: [Detail]) -> Text {
-  (values_of(fields, "DB") + values_of(fields, "DP")).join(" ").lower_ascii()
+  named = fields.filter(field => field.tag is "DB" | "DP" and not marks.is_mark(field))
+  named.map(field => field.value).join(" ").lower_ascii()
 }
 
 // The identifiers in a field that's meant for them. A bare number is a PMID only in the field that
