@@ -7,6 +7,7 @@ import ./bibliography { Bibliography }
 import ./decisions
 import ./encoding
 import ./exports
+import ./marks
 import ./pairs
 import ./ris
 import ./search { Hit, Searches }
@@ -28,6 +29,7 @@ data Options {
   log: cli.File?,  // where to write a CSV that says what became of each record, and why
   pairs: cli.File?,  // where to write a CSV of the doubtful pairs, with a blank for each verdict
   verdicts: List<cli.File>,  // that CSV, once it says which pairs are the same or different
+  mark_searches: Bool,  // end each entry with a DB line for each search that found it
 }
 
 type SearchFiles = List<cli.File> where it.size > 0
@@ -37,7 +39,8 @@ Options is cli.Cli {
   out as "-o --out FILE",
   log as "--log FILE",
   pairs as "--pairs FILE",
-  verdicts as "--verdicts FILE"
+  verdicts as "--verdicts FILE",
+  mark_searches as "--mark-searches"
 }
 
 table Fault      | exit_code: u8 {
@@ -203,7 +206,7 @@ fn run(options: Options) {
   review = {
     check_outputs(options)
     rows = read_verdicts(options.verdicts)
-    merge(read_searches(options.searches), rows)
+    merge(read_searches(options.searches), rows, options.mark_searches)
   } catch e {
     fail match e {
       Failure(failure) => failure
@@ -222,12 +225,16 @@ fn run(options: Options) {
 // All that was read, and what was made of it.
 data Review { searches: Searches, rows: List<Row>, verdicts: List<Verdict>, merged: Bibliography }
 
-fn merge(take searches: Searches, take rows: List<Row>) -> Review {
+fn merge(take searches: Searches, take rows: List<Row>, should_mark: Bool) -> Review {
   verdicts = verdict_files.to_verdicts(rows, searches)
-  merged = bibliography.build(
+  var merged = bibliography.build(
     searches.records, searches.search_of, searches.names.size, verdicts,
   ) catch clash {
     fail verdict_files.explain(clash, searches)
+  }
+
+  if should_mark {
+    marks.add_to_all(edit merged.entries, merged.findings.groups, searches)
   }
 
   Review { searches, rows, verdicts, merged }
