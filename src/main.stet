@@ -203,6 +203,13 @@ fn run(options: Options) {
   // Nothing is written if a verdict was refused.
   claim before io.save_or_print(_, _) { read_verdicts returned _ and merge returned _ }
 
+  // Marks are added before anything is written if they were asked for, and otherwise never.
+  claim before io.save_or_print(_, _) {
+    if options.mark_searches { marks.add_to_all called }
+  }
+
+  claim if not options.mark_searches { marks.add_to_all never called }
+
   review = {
     check_outputs(options)
     rows = read_verdicts(options.verdicts)
