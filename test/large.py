@@ -93,7 +93,8 @@ def save_verdicts(rows):
 # Each paper has its number as a keyword, which shows what was merged.
 papers = [new_paper(number) for number in range(PAPERS)]
 found = {form: rng.sample(papers, PAPERS * 2 // 3) for form in (medline, ris, web_of_science)}
-tables, entries = run({form.__name__: "".join(map(form, hits)) for form, hits in found.items()})
+exports = {form.__name__: "".join(map(form, hits)) for form, hits in found.items()}
+tables, entries = run(exports)
 times_found = collections.Counter(p["number"] for hits in found.values() for p in hits)
 expect_counts(tables, entries, sum(times_found.values()), len(times_found))
 for entry in entries:
@@ -102,6 +103,14 @@ for entry in entries:
     assert surnames == [surname for surname, _ in papers[int(number)]["authors"]], entry
     del times_found[int(number)]
 assert not times_found
+
+# Each entry gains a line for each search that has its paper, and nothing else changes.
+marks = collections.defaultdict(str)
+for form, hits in found.items():
+    for p in hits:
+        marks[p["number"]] += f"DB  - Search: {form.__name__}\n"
+marked = [entry + marks[int(re.search(r"^KW  - paper (\d+)$", entry, re.M)[1])] for entry in entries]
+assert run(exports, "--mark-searches") == (tables, marked)
 
 # The bibliography is itself an export, and has no duplicates left.
 assert run({"again.ris": "".join(entry + "ER  - \n" for entry in entries) + "\n"})[1] == entries

@@ -30,6 +30,13 @@ expect_exit 0 "$PROGRAM" "$examples/pubmed.nbib" "$examples/scopus.ris" "$exampl
 sed -n '/^    Search  /,/^    2 kept records/s/^\(    \)\{0,1\}//p' "$examples/../README.md" | diff - out
 diff "$examples/merged.ris" merged.ris
 
+# A line break in a search's name can't add a field. Its mark shows it as the tables do.
+name=$(printf 'a\nDO  - x')
+cp in "$name"
+expect_exit 0 "$PROGRAM" "$name" --mark-searches
+expect_text err '1 a\x0aDO  - x '
+printf 'TY  - JOUR\nTI  - A wrapped title\nDB  - Search: a\\x0aDO  - x\nER  - \n\n' | diff - out
+
 # A search may come through a pipe.
 cat in | expect_exit 0 "$PROGRAM" /dev/stdin
 diff expected out
