@@ -61,6 +61,8 @@ fn leading_number(text: Str) -> Text {
 // Whether no rule here can tell them apart. A profile also has the punctuation around its title's
 // signs, and the order of its journal's names, but no rule looks at those.
 pub fn are_identical(a: Profile, b: Profile) -> Bool {
+  if a == b { return true }  // This is the usual way, and far quicker to check.
+
   a.title.is_identical(b.title)
     and Set.of(a.journal_names) == Set.of(b.journal_names)
     and a == Profile { ..b, title: a.title, journal_names: a.journal_names }
