@@ -28,6 +28,7 @@ Each record read is a *repeat* of one in the same search, or was *found earlier*
 - `-o FILE` names the bibliography. Without it, that goes to standard output and the tables go to standard error.
 - `--log FILE` writes a CSV with a row for each record: which entry it went into and why, and any look-alike that it was kept apart from. If "differs in" is blank, the two differ only in title, or have too little in common, or one was merged with a record that differs from the other.
 - `--pairs FILE` writes a CSV of the doubtful pairs, and `--verdicts FILE` reads your answers back, as the next section says.
+- `--mark-searches` says in each entry which searches found it, as [Marking the searches](#marking-the-searches) says.
 - It exits with 1 for a damaged export or a refused verdict, 2 for a bad argument or a file that can't be read, and 3 if it can't write.
 - A search may come through a pipe, as `/dev/stdin`. The shell's `<(…)` and `>(…)` are denied.
 
@@ -43,7 +44,7 @@ The summary then ends with lines such as `Verdicts: 2 same, 1 different`, which 
 - each merge on "same DOI but not the same title", unless a verdict names its two records.
 
 **The verdicts** may come in several files, each with its own `--verdicts`. Only the columns verdict, source and other source are needed, so you can add any pair from the log, and columns of your own. Commas or semicolons will do, with or without a byte-order mark. A verdict may be in any case, and a row with a blank one is skipped.
-- `different`: the two records never share an entry, and their entries no longer count as look-alikes. Other copies join the stronger match, or the earlier on a tie.
+- `different`: the two records never share an entry, and their entries no longer count as look-alikes. Other copies join the stronger match. On a tie, a copy that's identical to just one of the two, in everything that matching compares, joins that one, and any other joins the earlier.
 - `same`: after all other merging, the two records' whole entries become one. The log's reason is "my verdict".
 
 It exits with 1, names the row as in `v.csv:3`, and writes nothing, if:
@@ -59,6 +60,19 @@ It exits with 2, and writes nothing, if a verdicts file can't be read, or if any
 - Accents and markup are ignored too. But a spreadsheet that saves β as `?` gets the row refused, so save as UTF-8.
 
 **The limit on protecting verdicts.** A file that isn't given with `--verdicts` is recognized only if it's text, with commas, semicolons or tabs, and has a verdict heading in its first 64 KB. A workbook isn't. It's looked at when the run starts, so don't save verdicts to an output's name during a run.
+
+## Marking the searches
+With `--mark-searches`, each entry ends with a line for each search that found it, so that you can filter on them in a reference manager:
+
+    DB  - Search: pubmed
+    DB  - Search: embase
+    ER  - 
+
+- The name is the search's in the tables, without its number, and the lines are in the order that you gave the searches. The exports' own DB lines stay.
+- A search found an entry if any of its records went into it, by matching or by your verdict. It's named once, however many copies it had.
+- The option works with or without `-o`, and doesn't change which records merge, the tables, the log or the pairs.
+- If you give a marked bibliography as a search in a later run, its marks are carried along like any DB line, with or without the option. With it, that search gets its own mark too. A line that the entry already has, letter for letter, isn't added again.
+- A DB line that begins with `Search:` is never taken for a database's name, so a search called pubmed doesn't turn an accession number into a PMID. Nor does it stop two records from being exact copies.
 
 ## What counts as a duplicate
 Records with different DOIs, PMIDs, PMCIDs or book ISBNs are never merged, even by a verdict. Otherwise, unless a verdict settles it, two are merged if they:
@@ -132,6 +146,8 @@ An identifier anywhere else, such as in a publisher's link, isn't seen, so it ne
 
 **Writing** is proved for one entry at a time (src/ris.stet). Its text begins with its type and then its authors in order, and has a line for each of its DOIs, PMIDs and PMCIDs. That its ISBNs are written, that no other line passes for an identifier or an author, and that it reads back with the same identifiers are only tested. So is that every entry reaches the file.
 
+**Marking** is proved for the merged entries (src/marks.stet). Each has the mark of every search that one of its records came from. All that it gains is such marks, after its other fields, and none repeats a line that it has. It's also proved that this step comes before any output if you give `--mark-searches`, and never runs if you don't (src/main.stet). A mark's wording, the order of the marks, that they reach the file, that no other step adds one, and what a later run does with them are only tested.
+
 **Files** (src/main.stet): it's proved that no output is written until the searches have been read with no damage found, and the system has said that the output is no search and isn't inside one. Nor is one written until the verdicts have been read and none was refused, the system has said that the output isn't one of the verdicts files, and a look inside it has found no verdict. Finding the damage, and finding a verdict in an old output, are only tested. So is following an output that's a link to a missing file, and that one output doesn't replace another. A link that leads out of a search's folder is refused at run time, by the limits in package.stet.
 
 The rest is only tested:
@@ -145,4 +161,4 @@ The rest is only tested:
 
 The tests use invented records in each database's style, and no real exports.
 
-200,000 records (245 MB) took 9 seconds and 1.5 GB of memory, with or without 50,000 verdicts. Different records that share a title or a DOI are compared pair by pair, so 20,000 with one title and first page took 15 seconds. `--pairs` compares the look-alikes again, and lists every two: 2,000 abstracts by one team under one DOI gave 1.9 million rows (1 GB) in 6 seconds.
+200,000 records (245 MB) took 9 seconds and 1.5 GB of memory, with or without 50,000 verdicts. `--mark-searches` added about a second. Different records that share a title or a DOI are compared pair by pair, so 20,000 with one title and first page took 15 seconds. `--pairs` compares the look-alikes again, and lists every two: 2,000 abstracts by one team under one DOI gave 1.9 million rows (1 GB) in 6 seconds.
