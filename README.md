@@ -134,26 +134,37 @@ MEDLINE's format gives them in PMID, PMC, AID and LID, and Web of Science's in P
 An identifier anywhere else, such as in a publisher's link, isn't seen, so it neither merges records nor keeps them apart.
 
 ## What's proved, and what's only tested
+The proofs cover separate steps: merging, marking, writing one entry, and the checks before a file is replaced. That each step is handed the right records and verdicts, and that every entry and mark reaches the file, is only tested.
+
 **Merging** is proved for any records and verdicts, as they stand once they've been read (src/bibliography.stet):
-- Unless the merge is refused, two records that are called the same are in one entry, and two that are called different aren't. It's never refused unless some verdict is `same`. That it's refused only for the reasons above is only tested.
+- Every record goes into exactly one entry. That doesn't show that it's the right one: two different papers can still be merged, if their identifiers don't conflict and you haven't called them different.
 - No two records with different identifiers go into one entry, whatever else is in it.
-- An entry has all its records' identifiers and no others. If it has an ISBN, it's a whole book, given that only whole books are read with one. That's proved of the step that builds each record (src/ris.stet).
-- Every record goes into exactly one entry.
-- An entry's authors are those of one of its records, in that order, and none of its records names more. If that record has its groups apart, so do all that name as many. Noticing that a record has them apart is only tested. A name is replaced only by one that another of its records has in the same place, and never so that it repeats a name from another place. That much holds however names are matched.
-- A name is replaced only by one that could be the same person's, by a rule that's written apart from the code. Splitting a name into its surname and given names, and telling "et al." from a name, are only tested.
+- Two records that you call the same are in one entry, and two that you call different aren't, or else the merge is refused. It's never refused unless some verdict is `same`. That it's refused only for the reasons above is only tested.
+- An entry has all its records' identifiers and no others. One that's identified by an ISBN stays a whole book.
+- An entry's authors are those of the record that names the most, in that order. On a tie, a Web of Science list that names its groups apart gives way to any other. Noticing such a list is only tested.
+- An author's name is replaced only by one that could be the same person's, and that another of the entry's records has in the same place. A replacement never repeats a name from elsewhere in the list. Splitting a name into its surname and given names, and telling "et al." from a name, are only tested.
 - An entry's type, title, journal, year, volume, issue or first page is blank only if it's blank in all its records.
 - The records kept plus the duplicates removed equal the records read, in the totals and for each search. The searches' Read and Kept add up to the totals. That each record is counted under the right search and heading is only tested.
 
-**Writing** is proved for one entry at a time (src/ris.stet). Its text begins with its type and then its authors in order, and has a line for each of its DOIs, PMIDs and PMCIDs. That its ISBNs are written, that no other line passes for an identifier or an author, and that it reads back with the same identifiers are only tested. So is that every entry reaches the file.
+**Marking** (src/marks.stet, src/main.stet):
+- It's proved that marking gives an entry the mark of every search that one of its records came from. It adds nothing else, puts the marks last, and repeats no line.
+- It's proved that marking runs before any output if you give `--mark-searches`, and never runs if you don't.
+- Only tested: that a mark has its search's name, the order of the marks, that no other step adds one, and what a later run does with them. Nothing proves that two searches get different marks.
 
-**Marking** is proved for the merged entries (src/marks.stet). Each has the mark of every search that one of its records came from. All that it gains is such marks, after its other fields, and none repeats a line that it has. It's also proved that this step comes before any output if you give `--mark-searches`, and never runs if you don't (src/main.stet). A mark's wording, the order of the marks, that they reach the file, that no other step adds one, and what a later run does with them are only tested.
+**Writing** (src/ris.stet):
+- It's proved that an entry's text begins with its type and then its authors in order, and has a line for each of its DOIs, PMIDs and PMCIDs.
+- Only tested: that its title, journal, year, pages, ISBNs and other fields are written, that no other line passes for an identifier or an author, and that it reads back with the same identifiers.
 
-**Files** (src/main.stet): it's proved that no output is written until the searches have been read with no damage found, and the system has said that the output is no search and isn't inside one. Nor is one written until the verdicts have been read and none was refused, the system has said that the output isn't one of the verdicts files, and a look inside it has found no verdict. Finding the damage, and finding a verdict in an old output, are only tested. So is following an output that's a link to a missing file, and that one output doesn't replace another. A link that leads out of a search's folder is refused at run time, by the limits in package.stet.
+**Files** (src/main.stet):
+- It's proved that nothing is written if an export was found damaged, or until the steps that read the searches, read the verdicts and merge have ended without an error. Finding the damage, and that a bad verdict causes such an error, are only tested.
+- It's proved that `--out`, `--log` or `--pairs` writes a file only after the system has said that it isn't one of this run's searches, inside one, or one of this run's verdicts files. An export that you don't give as a search isn't protected, and nor is a file that you name with the shell's `>`.
+- It's proved that the old file is searched for verdicts first, and isn't replaced if one is found. Finding them is only tested.
+- Also only tested: following an output that's a link to a missing file, and that one output doesn't replace another. A link that leads out of a search's folder is refused at run time, by the limits in package.stet.
 
 The rest is only tested:
 - Reading the formats, and finding and normalizing identifiers. Drawn papers go through each format, and their identifiers and authors are compared with what's written.
 - Refusing damage. Drawn RIS and Web of Science exports are cut at every byte, and joined to other exports, in the same encoding or another. A PubMed export's last record is cut at every byte too. Some cuts can't be noticed, as said above and in [NOTES.md](NOTES.md).
-- Which records are duplicates. That includes keeping a supplement's abstracts, opposite signs and a set's volumes apart, which is tried on drawn records and on chains through a third. The proofs would hold for a program that merged nothing.
+- Which records are duplicates. That includes keeping a supplement's abstracts, opposite signs and a set's volumes apart, which is tried on drawn records and on chains through a third. The proofs would hold for a program that found no duplicates, or far too many.
 - Reading a verdicts file, in drawn styles of saving, and finding the records that it names. So is where other copies go after a `different`.
 - Which records look alike, and which pairs are listed. On drawn records, the list is compared with one from comparing every two.
 - Telling pages from words, keeping the last page and the fields not named above, and choosing the fullest of each.
