@@ -817,3 +817,34 @@ test "marks change nothing else that's written" with scenarios {
       == plain?.lines()
   })
 }
+
+// A RIS record of any type, by one author in 2020, with any more lines after a |.
+fn work(kind: Str, author: Str, title: Str, more: Str = "") -> Text {
+  article("AU  - {author}|TI  - {title}|PY  - 2020{more}").replace("JOUR", kind)
+}
+
+const naps = "Naps for night nurses"
+
+test "a number among words is no PMID or PMCID, and its field is carried along" with scenarios {
+  pending = "|C2  - PMCID: pending as of March 2026"
+  unrelated = work("JOUR", "Ames, Ann", shifts, pending)
+    + work("JOUR", "Bell, Bo", "Diet in old age", pending)
+  in_process = "C2  - PMC Journal - In Process; NIHMSID: 654321"
+  proceedings = work(
+    "CONF",
+    "Dunn, Di",
+    "Coffee on the night shift",
+    "|DB  - Scopus|C2  - Proceedings of the 2019 Sleep Conference",
+  )
+
+  with_tool(() => {
+    written = bibliography_of([
+      unrelated + work("JOUR", "Cox, Cy", naps, "|DO  - 10.1000/c|{in_process}"),
+      work("JOUR", "Cox, Cy", naps, "|DO  - 10.1000/c|C2  - PMCID: 7000001; PMID: 333")
+        + proceedings,
+    ])
+
+    merged = "|DO  - 10.1000/c|AN  - PMID:333|C2  - PMC7000001|{in_process}"
+    expect written == unrelated + work("JOUR", "Cox, Cy", naps, merged) + proceedings
+  })
+}
