@@ -1,6 +1,6 @@
 // The proofs start from the identifiers that were found. So this tries each place in README.md,
 // with whatever may stand beside the identifier there.
-import ./samples { records_in }
+import ./samples { bibliography_of, records_in }
 
 fn expect_found(field: Str, expected: Identifiers) {
   found = records_in("TY  - BOOK\n{field}\nER  -\n").map(record => record.ids)
@@ -117,4 +117,79 @@ test "a field gives the numbers that it lists, in either case, and no others" {
       expect_found("N1  - {label}: 111{end}", Identifiers { pmid: ["111"] })
     }
   }
+}
+
+type Piece = number | word(u8) | pmid_label | pmc_label | pmc_number
+type Pieces = List<Piece> where it.size <= 6
+
+const ordinary_words: List<Text> = [
+  "pending",
+  "Journal - In Process",
+  "NIHMSID:",
+  "March",
+  "n/a",
+  "PMC-exempt",
+  "12th",
+  "в печати",
+]
+
+// Writes the pieces out, each number as its position, and says which of those count.
+fn spelled(pieces: [Piece], usual: Scheme, gap: Str) -> (Text, Identifiers) {
+  var written = List<Text>(), ids = Identifiers {}, expected: Scheme? = usual
+  for at, piece in pieces {
+    (text, scheme): (Text, Scheme?) = match piece {
+      :number => ("{at + 1}", expected)
+      :word(pick) => (ordinary_words[Int(pick) % ordinary_words.size], none)
+      :pmid_label => ("PMID:", :pmid)
+      :pmc_label => ("PMCID:", :pmcid)
+      :pmc_number => ("PMC{at + 1}", :pmcid)
+    }
+
+    written.push(text)
+    expected = scheme
+    if piece is :number | :pmc_number and scheme is some(known) {
+      ids.add(known, if known == :pmcid { "PMC{at + 1}" } else { "{at + 1}" })
+    }
+  }
+
+  (written.join(gap), ids)
+}
+
+// Each field for a PMID or a PMCID, in a record that has * for its value.
+const number_fields: List<(Text, Scheme)> = [
+  ("TY  - JOUR\nPM  - *\nER  -", :pmid),
+  ("TY  - JOUR\nPMID  - *\nER  -", :pmid),
+  ("TY  - JOUR\nAN  - PMID *\nER  -", :pmid),
+  ("TY  - JOUR\nDB  - PubMed\nAN  - *\nER  -", :pmid),
+  ("TY  - JOUR\nDB  - Scopus\nC2  - *\nER  -", :pmid),
+  ("TY  - JOUR\nDB  - Embase\nC5  - *\nER  -", :pmid),
+  ("TY  - JOUR\nPMC  - *\nER  -", :pmcid),
+  ("TY  - JOUR\nPMCID  - *\nER  -", :pmcid),
+  ("TY  - JOUR\nAN  - PMC *\nER  -", :pmcid),
+  ("TY  - JOUR\nC2  - PMCID: *\nER  -", :pmcid),
+  ("PMID- *", :pmid),
+  ("OWN - NLM\nPMC - *", :pmcid),
+  ("PT J\nPM *\nER", :pmid),
+  ("%0 Book\n%W NLM\n%M *", :pmid),
+  ("%0 Book\n%2 PMC *", :pmcid),
+]
+
+test "a number counts only at the start, after its label or after another that counts" (
+  pieces: Pieces,
+  has_commas: Bool,
+) {
+  for (record, usual) in number_fields {
+    (value, ids) = spelled(pieces, usual, if has_commas { ", " } else { " " })
+    export = record.replace("*", value)
+    expect (export, records_in(export).map(found => found.ids)) == (export, [ids])
+
+    written = bibliography_of([export])
+    expect records_in(written).map(entry => entry.ids) == [ids]
+    if ids == Identifiers {} { expect written.contains(value) }
+  }
+}
+
+test "punctuation between a label and its number is no word" {
+  label = each("PMID -", "PMID-", "PMID #", "PMID =", "PMID –")
+  expect_found("AN  - {label} 111 - 2019", Identifiers { pmid: ["111"] })
 }
