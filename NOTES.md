@@ -18,6 +18,7 @@ None.
 12. My verdicts are never overwritten.
 13. With `--mark-searches`, every entry names every search of this run that found it, and gains no mark for one that didn't.
 14. Without that option, no mark is added.
+15. A number that follows an ordinary word is never a PMID or a PMCID.
 
 ## Other rules that a user would notice
 Reading:
@@ -33,7 +34,7 @@ Reading:
 - Unknown RIS tags are carried along. In the other formats, fields that RIS has no tag for are dropped.
 - An ID counts as a PMID in a record that names Ovid MEDLINE, even if it names another database too.
 - `PUBMED` in C3 has to be in capitals. If several links or notes give a DOI or a PMID, only the first counts.
-- The labels PMID and PMC may be in any case. A field for either may list both, as in `PMID: 1; PMCID: PMC3`. Any other word ends the list, and the rest of that field is dropped.
+- The labels PMID and PMC may be in any case. A field for either may list both, as in `PMID: 1; PMCID: PMC3`. If it gives a number, its other words are dropped. Before its first number, punctuation such as the dash of `PMID - 1` is no word.
 - A field may hold several links. A PubMed link may have `?term=` or `list_uids=` before the number, and a doi.org link's query and fragment are no part of the DOI.
 - A Roman numeral has to be well formed, so "ill" and "civil" aren't pages. Within one field, `S-12` and `bmjopen-2019-030123` are each a single page.
 - An SP and an EP such as `3-1` and `3-12` are two pages of one part. Only the first of them is compared, and it agrees with a plain `3`.

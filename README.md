@@ -131,6 +131,8 @@ In RIS, the first of these rows to give a DOI counts, and likewise for a PMID.
 
 MEDLINE's format gives them in PMID, PMC, AID and LID, and Web of Science's in PM and DI. EndNote's %R, %M, %2, %U, %Z, %9, %~ and %W are read as DO, AN, C2, UR, N1, M3, DB and DP.
 
+In a field for a PMID or a PMCID, a number counts only at the start, straight after its label, or straight after another that counts. A field with none, such as `PMCID: pending as of March 2026`, is carried along. A year that comes straight after a label, as in `PMCID: due in PMC 2026`, still counts.
+
 An identifier anywhere else, such as in a publisher's link, isn't seen, so it neither merges records nor keeps them apart.
 
 ## What's proved, and what's only tested

@@ -3,6 +3,7 @@ import ./identifiers { Identifiers, Scheme }
 import ./links
 import ./marks
 import ./reference { Detail, Reference, is_whole_book, values_of }
+import ./words
 
 // Removes the fields that hold just an identifier. Links, notes, ISBNs, C3 and ID stay in place.
 pub fn take_from(edit fields: List<Detail>, kind: Str) -> Identifiers {
@@ -86,22 +87,25 @@ fn labeled_scheme(text: Str) -> Scheme? {
 const separators = ascii_set(" \t;,()")
 
 // Reads a list of PMIDs or PMCIDs, in which a label may change the scheme. Any other word ends the
-// list, so that a date or a count that follows it isn't taken for one.
+// list until the next label, so that a date or a count isn't taken for one. Before the first
+// number, mere punctuation doesn't, as in "PMID - 123".
 fn numbers_in(usual: Scheme, text: Str) -> Identifiers {
   var ids = Identifiers {}, scheme: Scheme? = usual
   for word in text.lower_ascii().split_in(separators) {
     scheme = labeled_scheme(word) else scheme
-    if word.trim_chars(ascii_set(":.")) is "" | "pmid" | "pmc" | "pmcid" { continue }
+    if is_label_or_empty(word.trim_chars(ascii_set(":."))) { continue }
 
     if scheme is some(known) and identifiers.parse(known, word) is some(value) {
       ids.add(known, value)
-    } else if ids != Identifiers {} {
+    } else if ids != Identifiers {} or not is_label_or_empty(words.key(word)) {
       scheme = none
     }
   }
 
   ids
 }
+
+fn is_label_or_empty(word: Str) -> Bool { word is "" | "pmid" | "pmc" | "pmcid" }
 
 // An ISBN may have spaces inside it.
 fn isbns_in(text: Str) -> List<Text> {
