@@ -848,3 +848,30 @@ test "a number among words is no PMID or PMCID, and its field is carried along" 
     expect written == unrelated + work("JOUR", "Cox, Cy", naps, merged) + proceedings
   })
 }
+
+test "a DOI that may go on after a space is kept as a note, and merges nothing" with scenarios {
+  cut = work("JOUR", "Ames, Ann", shifts, "|VL  - 4|DO  - 10.1016/j. sleep.2020.01.001")
+    + work("JOUR", "Ames, Ann", shifts, "|VL  - 9|DO  - 10.1016/j. sleep.2020.09.777")
+  whole = work("JOUR", "Bell, Bo", "Diet in old age", "|DO  - 10.1000/abc")
+  with_tool(() => {
+    expect bibliography_of([cut + whole.replace("abc", "abc. Epub 2020 Jan 5.")])
+      == cut.replace("DO  - ", "N1  - DOI: ") + whole
+  })
+}
+
+test "neither a [pii] line nor a bracket around a DOI keeps its copies apart" with scenarios {
+  by_ann = work("JOUR", "Ames, Ann", shifts, "|DO  - 10.1093/aje/kwn123")
+  by_bo = work("JOUR", "Bell, Bo", "Diet in old age", "|DO  - 10.1000/abc")
+  by_cy = work("JOUR", "Cox, Cy", naps, "|DO  - 10.1000/a(1)")
+  with_tool(() => {
+    written = bibliography_of([
+      by_ann.replace("kwn123", "kwn123\nkwn123 [pii]")
+        + by_bo.replace("10.1000/abc", "(doi:10.1000/abc)")
+        + by_cy,
+      "%0 Journal Article\n%A Ames, Ann\n%T {shifts}\n%D 2020\n%R 10.1093/aje/kwn123\nkwn123 [pii]\n\n",
+      by_ann.replace("aje/", "aje/\n") + by_bo,
+    ])
+
+    expect written == by_ann + by_bo + by_cy
+  })
+}
