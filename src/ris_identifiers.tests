@@ -1,5 +1,6 @@
 // The proofs start from the identifiers that were found. So this tries each place in README.md,
 // with whatever may stand beside the identifier there.
+import ./papers { Paper }
 import ./samples { bibliography_of, records_in }
 
 fn expect_found(field: Str, expected: Identifiers) {
@@ -192,4 +193,81 @@ test "a number counts only at the start, after its label or after another that c
 test "punctuation between a label and its number is no word" {
   label = each("PMID -", "PMID-", "PMID #", "PMID =", "PMID –")
   expect_found("AN  - {label} 111 - 2019", Identifiers { pmid: ["111"] })
+}
+
+// Each place for a DOI, in a record that has * for it. MEDLINE marks where its DOIs end.
+const doi_fields: List<Text> = [
+  "TY  - JOUR\nDO  - *\nER  -",
+  "TY  - JOUR\nDOI  - doi: *\nER  -",
+  "TY  - JOUR\nDI  - https://doi.org/*\nER  -",
+  "TY  - JOUR\nUR  - https://doi.org/*\nER  -",
+  "TY  - JOUR\nL2  - doi:*\nER  -",
+  "TY  - JOUR\nL3  - *\nER  -",
+  "TY  - JOUR\nM3  - *\nER  -",
+  "PT J\nDI *\nER",
+  "%0 Book\n%R *",
+  "%0 Book\n%U https://doi.org/*",
+]
+
+fn expect_dois(export: Str, expected: [Text]) {
+  expect (export, records_in(export).map(record => record.ids.doi)) == (export, [copy expected])
+  expect records_in(bibliography_of([copy export]))[0].ids.doi == expected
+}
+
+// A link reads ? and # in its own way.
+fn plain_doi(paper: Paper) -> Text {
+  (paper.doi() else "10.1000/x").lower_ascii().replace("?", "").replace("#", "")
+}
+
+test "a DOI is read exactly, whatever brackets, words or [pii] lines follow it" (paper: Paper) {
+  for own_end in ["", "(1)", "[2]", "<3>", ")(4)"] {
+    doi = plain_doi(paper) + own_end
+    for record in doi_fields {
+      for after in [
+        ")",
+        "]",
+        ">",
+        "\}",
+        ".)",
+        ")].",
+        "). 2020",
+        ". Epub 2020 Jan 5.",
+        ". doi:{doi}",
+        " 2020",
+        "\nkwn123 [pii]",
+        ".\n  S0140-6736(20)1 [pii]",
+        "\n169/4/398 [pii]\nkwn123 [PII]",
+        "\nkwn123 [pii]\n{doi}",
+      ] {
+        expect_dois(record.replace("*", doi + after), [doi])
+      }
+    }
+
+    expect_dois("PMID- 1\nAID - {doi} [doi]\n      kwn123 [pii]", [doi])
+    expect_dois("PMID- 1\nLID - https://doi.org/{doi}\n      kwn123 [pii]", [doi])
+  }
+}
+
+test "a DOI with a space after any of its full stops is kept, and isn't trusted" (paper: Paper) {
+  doi = "{plain_doi(paper)}.j.sleep.2020.01.001"
+  for at in "10.1000/a".size..doi.size {
+    if doi[at - 1] != '.' or doi[at - 2] == '.' or doi[at..].contains("10.5/") { continue }
+
+    value = "{doi[..at]} {doi[at..]}"
+    for record in doi_fields {
+      export = record.replace("*", value)
+      expect_dois(export, [])
+      expect bibliography_of([export]).contains(value)
+    }
+  }
+}
+
+test "a field that has such a DOI gives no other, though another field may" {
+  cut = each("10.1016/j. sleep.2020", "(doi:10.1016/j. 2020)", "https://doi.org/10.1016%2Fj. s1")
+  expect_found("DO  - 10.1/a; {cut}", Identifiers {})
+  expect_found("DO  - {cut}\nUR  - https://doi.org/10.1/a", Identifiers { doi: ["10.1/a"] })
+}
+
+test "a [pii] line doesn't complete a DOI" {
+  expect_found("DO  - 10.1000/\nabc [pii]", Identifiers {})
 }
