@@ -36,6 +36,7 @@ Reading:
 - `PUBMED` in C3 has to be in capitals. If several links or notes give a DOI or a PMID, only the first counts.
 - The labels PMID and PMC may be in any case. A field for either may list both, as in `PMID: 1; PMCID: PMC3`. If it gives a number, its other words are dropped. Before its first number, punctuation such as the dash of `PMID - 1` is no word.
 - A field may hold several links. A PubMed link may have `?term=` or `list_uids=` before the number, and a doi.org link's query and fragment are no part of the DOI.
+- The brackets that may end a DOI are `)`, `]`, `>` and `}`. A `[pii]` line may be in any case. It's dropped from a DOI's field that gives a DOI, and in a link or a note it follows a semicolon.
 - A Roman numeral has to be well formed, so "ill" and "civil" aren't pages. Within one field, `S-12` and `bmjopen-2019-030123` are each a single page.
 - An SP and an EP such as `3-1` and `3-12` are two pages of one part. Only the first of them is compared, and it agrees with a plain `3`.
 - Where the first page is missing, or words stand in for it, a real last page is compared only with other last pages. It completes a copy that has only an earlier first page, and if no copy has a first page, it's written as an EP alone.

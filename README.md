@@ -96,6 +96,11 @@ The exports can't settle these, so each rule is a guess. Titles are *similar* if
 - If no search has two of the abstracts, they pass for translations, and merge unless their authors or first pages differ. The log says "same DOI but not the same title".
 - If one search lists a paper in two languages, it stays two entries. A folder is one search, and so is a file of joined exports.
 
+**A DOI with a space in it.** If a DOI is followed by a full stop, a space, and a word that has a digit but isn't a DOI, as in `10.1016/j. sleep.2020.01.001`, the field gives no DOI. It's kept as a note, or as the link that it was.
+- A whole DOI is set aside too if such a word follows it, as in `10.1000/abc. 2020 Jan 5`. Its record then merges as one with no DOI does.
+- A DOI is still cut short, and trusted, at a space that follows no full stop, or before a word with no digit, as in `10.1016/j. sleep. 2020`.
+- In UR, L2, L3 and M3, another link doesn't count as such a word. MEDLINE's AID and LID have their spaces removed, so the rule isn't needed there.
+
 **A group author's place.** Web of Science names groups apart from people. Such a list gives the order only if no other kind of list names as many authors, whichever search comes first.
 - If it's the longest list or the only one, the group goes where the export has it, usually last. In a later run, that entry's order counts like any other.
 - A name is spelled out only from a list that has it in the same place, so the people after the group may keep their initials.
@@ -130,6 +135,8 @@ In RIS, the first of these rows to give a DOI counts, and likewise for a PMID.
 | PMCID | PMC, PMCID, or an AN or a C2 that begins with `PMC` |
 
 MEDLINE's format gives them in PMID, PMC, AID and LID, and Web of Science's in PM and DI. EndNote's %R, %M, %2, %U, %Z, %9, %~ and %W are read as DO, AN, C2, UR, N1, M3, DB and DP.
+
+A DOI may wrap, but a line that ends in `[pii]` is no part of the DOI above it. Nor is a last bracket that the DOI didn't open, as in `(doi:10.1000/abc)`.
 
 In a field for a PMID or a PMCID, a number counts only at the start, straight after its label, or straight after another that counts. A field with none, such as `PMCID: pending as of March 2026`, is carried along. A year that comes straight after a label, as in `PMCID: due in PMC 2026`, still counts.
 

@@ -115,10 +115,31 @@ fn without_fragment(link: Str) -> Str {
 }
 
 fn doi_at_start(text: Str) -> Str? {
-  doi = text.trim_end_chars(ascii_set(".,;"))
-  (registrant, some(suffix)) = (try doi.strip_prefix("10.")).cut('/') else return none
+  (registrant, some(rest)) = (try text.strip_prefix("10.")).cut('/') else return none
   is_registrant = not registrant.is_empty() and registrant.bytes.all(b => b.is_digit() or b == '.')
-  if is_registrant and not suffix.is_empty() and not suffix.has(0) { doi } else { none }
+  if not is_registrant or rest.has(0) { return none }
+
+  end = before_punctuation(rest)
+  if end == 0 { none } else { text[..text.size - rest.size + end] }
+}
+
+// Where the text ends without its last stops, commas and semicolons, and any last brackets that it
+// didn't open.
+fn before_punctuation(text: Str) -> Size {
+  var end: Size = 0, open = [0; 4]
+  for at, byte in text.bytes {
+    if byte is '.' | ',' | ';' { continue }
+
+    if "([<\{".bytes.find(byte) is some(kind) { open[kind] += 1 }
+    if ")]>\}".bytes.find(byte) is some(kind) {
+      if open[kind] == 0 { continue }
+      open[kind] -= 1
+    }
+
+    end = at + 1
+  }
+
+  end
 }
 
 fn parse_number(text: Str, label: Str) -> Text? {

@@ -20,8 +20,31 @@ pub fn is_doi_or_its_link(text: Str) -> Bool {
   lower.starts_with("10.") or lower.starts_with("doi:") or lower.contains("doi.org/")
 }
 
+// The words that may each be the rest of a DOI, as in "10.1016/j. sleep.2020.01.001". Such a word
+// follows a DOI, a full stop and a space, and has a digit but is no DOI itself.
+pub fn stray_doi_ends(text: Str) -> List<Text> {
+  all = text.words().list()
+  var found = List<Text>()
+  for at in 1..all.size {
+    (before, word) = (all[at - 1], all[at])
+    if not before.ends_with(".") or not word.bytes.any(byte => byte.is_digit()) { continue }
+
+    // A DOI that a bracket or a link's query has already ended wouldn't go on without the space.
+    doi = identifiers.parse(:doi, before) else continue
+    goes_on = identifiers.parse(:doi, before + word)?.starts_with("{doi}.") == true
+    if goes_on and identifiers.parse(:doi, word) is none { found.push(word.lower_ascii()) }
+  }
+
+  found
+}
+
 pub fn doi_in(text: Str) -> Text? {
   if not is_doi_or_its_link(text) { return none }
+
+  // This field may list other links.
+  if stray_doi_ends(text).any(word => not starts.any(start => word.starts_with(start))) {
+    return none
+  }
 
   for at, link in split(text.lower_ascii().trim_prefix("doi:")) {
     is_doi = (at == 0 and link.starts_with("10.")) or link.contains("doi.org/")

@@ -52,13 +52,18 @@ pub fn as_ris(record: Record) -> List<Detail> {
     if ris_tag(field.tag) is some(tag) {
       details.append(ris.renamed(field, tag))
     } else {
-      details.append(field.prose().filter_map(value => special(field.tag, value, previous_tag)))
+      values = if field.tag is "AID" | "LID" { without_pii(field).prose() } else { field.prose() }
+      details.append(values.filter_map(value => special(field.tag, value, previous_tag)))
     }
 
     previous_tag = field.tag
   }
 
   details
+}
+
+fn without_pii(field: Field) -> Field {
+  Field { ..field, lines: field.lines.filter(line => not tagged.is_pii(line)) }
 }
 
 fn special(tag: Str, value: Str, previous_tag: Str) -> Detail? {

@@ -71,8 +71,13 @@ fn is_from_pubmed(databases: Str) -> Bool {
 }
 
 fn dois_in(text: Str) -> Identifiers {
+  if not links.stray_doi_ends(text).is_empty() { return Identifiers {} }
+
   var ids = Identifiers {}
-  for link in links.split(text) {
+  all = links.split(text)
+  for at, link in all {
+    // The pii after a DOI may look like another.
+    if not ids.doi.is_empty() and all.get(at + 1) == "[pii]" { continue }
     if identifiers.parse(:doi, link) is some(doi) { ids.add(:doi, doi) }
   }
 

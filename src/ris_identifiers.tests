@@ -268,6 +268,7 @@ test "a field that has such a DOI gives no other, though another field may" {
   expect_found("DO  - {cut}\nUR  - https://doi.org/10.1/a", Identifiers { doi: ["10.1/a"] })
 }
 
-test "a [pii] line doesn't complete a DOI" {
+test "a [pii] line neither completes a DOI nor adds another" {
+  expect_found("DO  - 10.1000/a\n10.1000/b [pii]", Identifiers { doi: ["10.1000/a"] })
   expect_found("DO  - 10.1000/\nabc [pii]", Identifiers {})
 }
