@@ -875,3 +875,38 @@ test "neither a [pii] line nor a bracket around a DOI keeps its copies apart" wi
     expect written == by_ann + by_bo + by_cy
   })
 }
+
+test "two teams' abstracts with one title and one DOI are two entries and a pair" with scenarios {
+  title = "TI  - An unusual cause of abdominal pain"
+  by_ann = article("AU  - Ames, Ann|{title}|PY  - 2020|SP  - S12|DO  - 10.1000/supp")
+  by_bo = article("AU  - Bell, Bo|AU  - Dunn, Di|{title}|PY  - 2020|SP  - S340|DO  - 10.1000/supp")
+  all = by_ann + by_bo + work("JOUR", "Cox, Cy", naps, "|SP  - S50|DO  - 10.1000/supp")
+  with_tool(() => {
+    write_file("a.ris", all)
+    write_file(
+      "b.ris",
+      article("{title}|DO  - 10.1000/supp") + by_bo.replace(", Bo", " B").replace(", Di", " D"),
+    )
+
+    expect run_command("a.ris b.ris -o all.ris --pairs pairs.csv").stdout == """
+      Search  Read  Repeats  Found earlier  Kept  Only here
+      1 a        3        0              0     3          1
+      2 b        2        0              2     0          0
+      Total      5        0              2     3          1
+
+      Found by both  1  2
+      1 a            3  2
+      2 b            2  2
+
+      5 records read = 3 kept + 2 duplicates removed
+      3 kept records resemble others that weren't merged with them. --log FILE lists them.
+      Pairs to check: 1
+
+      """
+
+    expect read_file("all.ris") == all
+
+    write_file("v.csv", verdicts_csv("same,a.ris:1,a.ris:9"))
+    expect run_command("a.ris b.ris --verdicts v.csv").stdout.count("TY  - ") == 2
+  })
+}
