@@ -19,6 +19,7 @@ None.
 13. With `--mark-searches`, every entry names every search of this run that found it, and gains no mark for one that didn't.
 14. Without that option, no mark is added.
 15. A number that follows an ordinary word is never a PMID or a PMCID.
+16. A DOI alone never unites two records whose authors and first pages both disagree, even through a third record.
 
 ## Other rules that a user would notice
 Reading:
@@ -56,6 +57,8 @@ Matching:
 - Any dash in a title counts as a hyphen, so the en dash of "HER2– cancer" is a sign. Several signs in one place are compared in order, so +/- is opposite to -/-. A dash with spaces that both titles have isn't compared.
 - A missing title doesn't make a DOI a supplement's. A record that has such a DOI and no title joins the first abstract that it can.
 - Without a verdict, an entry with a supplement's DOI has only similar titles, unless a PMID or PMCID has joined two others. Further copies may then have either title, so long as rule 10 holds.
+- If only their authors and first pages keep two records with one DOI apart, a copy that matches both for the same reason joins the one whose authors or first page it has, so long as it disagrees on neither. Any other joins the earlier.
+- A shared ISBN still merges two books with one DOI, whatever their authors and first pages.
 - Two records look alike, whatever their titles, if both give authors, a volume and a first page, and those agree.
 
 Verdicts:

@@ -78,7 +78,7 @@ With `--mark-searches`, each entry ends with a line for each search that found i
 Records with different DOIs, PMIDs, PMCIDs or book ISBNs are never merged, even by a verdict. Otherwise, unless a verdict settles it, two are merged if they:
 - share a PMID or a PMCID.
 - share an ISBN and a similar title, unless their volumes differ.
-- share a DOI and a similar title. Other titles, such as translations, merge too, unless the authors or the first pages differ or the DOI is a supplement's.
+- share a DOI and a similar title. Other titles, such as translations, merge too, unless the authors or the first pages differ or the DOI is a supplement's. But whatever their titles, no DOI merges records whose authors and first pages both disagree, even through a third record.
 - have the same title and authors, or the same title, journal and year if one has no authors. A title such as "Editorial" needs the same pages too.
 - have the same authors and pages, and titles that differ only in spelling or a missing subtitle.
 - are exact copies.

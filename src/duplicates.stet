@@ -253,8 +253,9 @@ fn searches_by_record(search_of: [Size], repeats: [Link]) -> List<List<Size>> {
 }
 
 // Returns the strongest links first, so that a record that could go two ways follows the stronger.
+// On a tie, a record that has a rival gets its own team's copies before the rival can.
 fn find_links(profiles: [Profile], distinct: [Size]) -> List<Link> {
-  var links = List<Link>()
+  var links = List<Link>(), has_rival = List.filled(profiles.size, false)
   each_candidate_pair(
     profiles,
     distinct,
@@ -262,11 +263,19 @@ fn find_links(profiles: [Profile], distinct: [Size]) -> List<Link> {
     (earlier, later) => {
       if matching.evidence(profiles[earlier], profiles[later]) is some(evidence) {
         links.push(Link { earlier, later, evidence })
+      } else if matching.are_rivals(profiles[earlier], profiles[later]) {
+        has_rival[earlier] = true
+        has_rival[later] = true
       }
     },
   )
 
-  links.sort_by(link => (Int(link.evidence), link.earlier, link.later))
+  links.sort_by(link => {
+    goes_first = (has_rival[link.earlier] or has_rival[link.later])
+      and matching.are_one_team(profiles[link.earlier], profiles[link.later])
+    (Int(link.evidence), not goes_first, link.earlier, link.later)
+  })
+
   links
 }
 

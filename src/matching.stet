@@ -95,11 +95,15 @@ pub fn shared_identifier(a: Profile, b: Profile) -> Evidence? {
   if share(a, b, :pmid) or share(a, b, :pmcid) { return :pubmed_id }
 
   if share(a, b, :doi) {
-    if a.title.is_similar(b.title) { return :doi }
-
-    may_be_abstracts = a.has_supplement_doi or authors_or_pages_differ(a, b)
+    is_similar = a.title.is_similar(b.title)
     has_titles = not a.title.key.is_empty() and not b.title.key.is_empty()
-    return if has_titles and may_be_abstracts { none } else { :doi_alone }
+    if not is_similar and has_titles and (a.has_supplement_doi or authors_or_pages_differ(a, b)) {
+      return none
+    }
+
+    if not are_two_teams(a, b) {
+      return if is_similar { :doi } else { :doi_alone }
+    }
   }
 
   is_one_book =
@@ -119,6 +123,24 @@ fn are_unrelated(a: Profile, b: Profile) -> Bool {
 
 fn authors_or_pages_differ(a: Profile, b: Profile) -> Bool {
   authors_differ(a, b) or disagree(a.pages.first, b.pages.first)
+}
+
+// Two teams may give their abstracts one title, so no DOI unites these.
+fn are_two_teams(a: Profile, b: Profile) -> Bool {
+  disagree(a.pages.first, b.pages.first) and authors_differ(a, b)
+}
+
+// Whether their DOI would merge them, if they weren't two teams'. Copies of either may match both.
+pub fn are_rivals(a: Profile, b: Profile) -> Bool {
+  share(a, b, :doi)
+    and not a.title.is_unlike(b.title)
+    and not a.ids.conflicts_with(b.ids)
+    and are_two_teams(a, b)
+}
+
+// Whether they agree on their authors or their first page, and disagree on neither.
+pub fn are_one_team(a: Profile, b: Profile) -> Bool {
+  (agree(a.pages.first, b.pages.first) or authors_agree(a, b)) and not authors_or_pages_differ(a, b)
 }
 
 // This only looks for agreement, so it's for records with no `difference`.
@@ -187,13 +209,22 @@ fn same_journal(a: Profile, b: Profile) -> Bool {
 pub fn forbids_join(reason: Evidence, a: Profile, b: Profile) -> Bool {
   match reason {
     :pubmed_id | :verdict => false
-    :doi => are_unrelated(a, b)
-    :isbn => are_unrelated(a, b) or disagree(a.volume, b.volume)
+    :doi => are_unrelated(a, b) or are_two_teams(a, b)
+
+    // This comes after the DOIs, so one may have brought in a record that doesn't have the ISBN.
+    :isbn => {
+      has_doi = not a.ids.doi.is_empty() or not b.ids.doi.is_empty()
+      are_unrelated(a, b)
+        or disagree(a.volume, b.volume)
+        or (has_doi and are_two_teams(a, b) and not share(a, b, :isbn))
+    }
 
     // This comes after the ISBNs, so one may have brought in a volume that doesn't have the DOI.
     :doi_alone => {
       has_isbn = not a.ids.isbn.is_empty() or not b.ids.isbn.is_empty()
-      are_unrelated(a, b) or (has_isbn and disagree(a.volume, b.volume) and not share(a, b, :doi))
+      are_unrelated(a, b)
+        or are_two_teams(a, b)
+        or (has_isbn and disagree(a.volume, b.volume) and not share(a, b, :doi))
     }
     :similar_title => difference(a, b) is not none or not a.title.is_similar(b.title)
     :title_and_pages | :title_and_authors | :title_and_journal | :exact_copy => {
