@@ -910,3 +910,27 @@ test "two teams' abstracts with one title and one DOI are two entries and a pair
     expect run_command("a.ris b.ris --verdicts v.csv").stdout.count("TY  - ") == 2
   })
 }
+
+test "a dataset or a patent isn't its article, and a GEN isn't a book with another ISBN"
+    with scenarios {
+  guide = "A guide to shift work"
+  dataset = work("DATA", "Ames, Ann", shifts, "|DO  - 10.5061/dryad.1")
+  generic = work("GEN", "Bell, Bo", guide, "|SN  - 9780804429573")
+  printed = by_ames(shifts, "T2  - Sleep|PY  - 2020|VL  - 4|SP  - 100|EP  - 110")
+  book = work("BOOK", "Bell, Bo", guide, "|SN  - 9780306406157")
+  report = work("RPRT", "Cox, Cy", naps)
+  in_endnote = "%A Ames, Ann\n%T {shifts}\n%D 2020\n\n"
+  with_tool(() => {
+    written = bibliography_of([
+      dataset + generic + work("GEN", "Cox, Cy", naps),
+      printed + book + report,
+      "%0 Patent\n{in_endnote}%0 Dataset\n{in_endnote}",
+    ])
+
+    expect written == dataset + generic + report + printed + book + work("PAT", "Ames, Ann", shifts)
+
+    _ = run_command("search0 search1 --pairs pairs.csv")
+    expect read_file("pairs.csv")?.lines().map(row => copy (row.cut_last(',').1 else ""))
+      == ["differs in", "kind", "isbn"]
+  })
+}
