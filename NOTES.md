@@ -1,7 +1,7 @@
 # Notes
 
 ## Open questions about the spec
-None.
+- Should a GEN that has an ISBN disagree with a book that gives no ISBN at all? For now it doesn't, since nothing else that's missing counts as a disagreement.
 
 ## Rules that must always hold
 1. Records with different publication identifiers are never merged, even through a third record resembling both, or by a verdict.
@@ -53,6 +53,7 @@ Matching:
 - A volume or an issue is compared by its leading number, and is unknown if it has none. So "Suppl 1" and "Suppl 2" are both unknown issues.
 - Years may be one apart if the journal is the same, as for a paper that was online before it was printed.
 - The same first page, with the same volume or last page, outweighs a different journal or type, or a year that's one off.
+- It doesn't outweigh a GEN's ISBNs beside a book's, though a shared DOI, PMID or PMCID, or a verdict, does. A record with no type counts as a GEN.
 - A sparse record never unites two that disagree, unless a shared identifier connects them.
 - Any dash in a title counts as a hyphen, so the en dash of "HER2– cancer" is a sign. Several signs in one place are compared in order, so +/- is opposite to -/-. A dash with spaces that both titles have isn't compared.
 - A missing title doesn't make a DOI a supplement's. A record that has such a DOI and no title joins the first abstract that it can.

@@ -85,6 +85,8 @@ Records with different DOIs, PMIDs, PMCIDs or book ISBNs are never merged, even 
 
 Without a shared identifier, they mustn't disagree on authors, volume, issue or pages, nor as a rule on year, journal or type. `Smith JA` matches `Smith, John A.`, `1123-9` matches `1123-1129`, and `J Sleep Res` matches `Journal of Sleep Research`. [NOTES.md](NOTES.md) has the finer rules.
 
+The types that disagree are an article, a book, a chapter, a conference paper, THES, DATA, COMP, RPRT, PAT, UNPB and NEWS. EndNote's Dataset, Computer Program, Patent, Unpublished Work and Newspaper Article get those types. Any other, such as GEN, goes with every type. But a GEN and a book disagree if both give ISBNs and share none, and then they differ in "isbn".
+
 Records that aren't merged are *look-alikes* if they share an identifier, or come close to the rules above. So are two whose authors, volume and first page agree, whatever their titles.
 
 In every format, a first or last page is real only if it has a digit or is a Roman numeral, as `e33211` and `xiv` are. Anything else, such as `no pagination` or `N.PAG`, counts as missing: it neither agrees nor disagrees with any page, and isn't written.

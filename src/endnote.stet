@@ -43,6 +43,11 @@ table ris_type(name: Str) -> Str {
   "Conference Paper" or "Conference Proceedings" => "CPAPER"
   "Thesis"                                     => "THES"
   "Report"                                     => "RPRT"
+  "Dataset"                                    => "DATA"
+  "Computer Program"                           => "COMP"
+  "Patent"                                     => "PAT"
+  "Unpublished Work"                           => "UNPB"
+  "Newspaper Article"                          => "NEWS"
   "Web Page"                                   => "ELEC"
   else                                         => "GEN"
 }

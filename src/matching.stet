@@ -5,14 +5,27 @@ import ./identifiers { Identifiers, Scheme }
 import ./journals
 import ./pages
 import ./reference { Reference, Year, is_whole_book, values_of }
+import ./ris_identifiers
 import ./titles
 
-type Kind = article | book | chapter | conference_paper | thesis
+type Kind =
+  | article
+  | book
+  | chapter
+  | conference_paper
+  | thesis
+  | dataset
+  | program
+  | report
+  | patent
+  | manuscript
+  | news
 
 // All of a record that's compared.
 pub data Profile {
   ids: Identifiers,
   kind: Kind?,
+  generic_isbns: List<Text>,  // A GEN's ISBN is no identifier, since it may be a chapter's.
   title: titles.Title,
   authors: List<authors.Name>,
   journal_names: List<journals.Name>,
@@ -29,6 +42,11 @@ pub fn profile(record: Reference) -> Profile {
   Profile {
     ids: record.ids,
     kind: kind_of(record.kind),
+    generic_isbns: if record.kind is "GEN" | "" {
+      ris_identifiers.isbns_of(record.details)
+    } else {
+      []
+    },
     title: titles.parse(record.title),
     authors: record.authors
       .filter(name => not authors.is_placeholder(name))
@@ -49,6 +67,12 @@ fn kind_of(ris_type: Str) -> Kind? {
     "CHAP" | "ECHAP" => :chapter
     "CONF" | "CPAPER" => :conference_paper
     "THES" => :thesis
+    "DATA" => :dataset
+    "COMP" => :program
+    "RPRT" => :report
+    "PAT" => :patent
+    "UNPB" => :manuscript
+    "NEWS" => :news
     else => none
   }
 }
@@ -160,7 +184,7 @@ fn same_description(a: Profile, b: Profile) -> Evidence? {
   if same_year and same_journal(a, b) { :title_and_journal } else { none }
 }
 
-pub type Difference = identifiers | volume | issue | pages | year | authors | journal | kind
+pub type Difference = identifiers | volume | issue | pages | year | authors | isbn | journal | kind
 
 // Returns something that both records state, and disagree on.
 pub fn difference(a: Profile, b: Profile) -> Difference? {
@@ -172,6 +196,7 @@ pub fn difference(a: Profile, b: Profile) -> Difference? {
   years_apart = if (a.year, b.year) is (some(x), some(y)) { (x - y).abs() } else { 0 }
   if years_apart > 1 { return :year }
   if authors_differ(a, b) { return :authors }
+  if is_another_book(a, b) or is_another_book(b, a) { return :isbn }
 
   // The same place in print outweighs what databases are loose about.
   if agree(a.pages.first, b.pages.first)
@@ -186,6 +211,13 @@ pub fn difference(a: Profile, b: Profile) -> Difference? {
   }
 
   if a.kind is not none and b.kind is not none and a.kind != b.kind { :kind } else { none }
+}
+
+// Whether these are a GEN and a book that both give ISBNs, and have none in common.
+fn is_another_book(generic: Profile, book: Profile) -> Bool {
+  not generic.generic_isbns.is_empty()
+    and not book.ids.isbn.is_empty()
+    and not generic.generic_isbns.any(isbn => book.ids.isbn.has(isbn))
 }
 
 fn agree(a: Str, b: Str) -> Bool { not a.is_empty() and a == b }

@@ -34,10 +34,7 @@ pub fn take_from(edit fields: List<Detail>, kind: Str) -> Identifiers {
     for pmid in last_resort_pmids(fields) { ids.add(:pmid, pmid) }
   }
 
-  if is_whole_book(kind) {
-    for isbn in values_of(fields, "SN").flat_map(text => isbns_in(text)) { ids.add(:isbn, isbn) }
-  }
-
+  if is_whole_book(kind) { ids.isbn = isbns_of(fields) }
   ids
 }
 
@@ -111,6 +108,11 @@ fn numbers_in(usual: Scheme, text: Str) -> Identifiers {
 }
 
 fn is_label_or_empty(word: Str) -> Bool { word is "" | "pmid" | "pmc" | "pmcid" }
+
+// Returns them sorted and without repeats, whether or not they're the record's own.
+pub fn isbns_of(fields: [Detail]) -> List<Text> {
+  Set.of(values_of(fields, "SN").flat_map(text => isbns_in(text))).keys().sorted()
+}
 
 // An ISBN may have spaces inside it.
 fn isbns_in(text: Str) -> List<Text> {
