@@ -934,3 +934,23 @@ test "a dataset or a patent isn't its article, and a GEN isn't a book with anoth
       == ["differs in", "kind", "isbn"]
   })
 }
+
+test "an export that starts on another format's last line stops the run there" with scenarios {
+  (joined, line) = each(
+    (
+      "PMID- 123|OWN - NLM|TI  - Diet in old age|SO  - Appetite. 2011.%0 Journal Article|%T One study||%0 Journal Article|%T Two study|",
+      4,
+    ),
+    ("%0 Journal Article|%T One study|%R 10.1000/aPT J|AU Cox, C|TI Diet in old age|ER|", 3),
+    ("%0 Journal Article|%T One study|%R 10.1000/aPMID- 123|OWN - NLM|TI  - Diet in old age|", 3),
+    ("PT J|TI One study|ERPT J|TI Diet in old age|ER|", 3),
+  )
+
+  with_tool(() => {
+    write_file("a.txt", joined.replace("|", "\n"))
+    expect run_command("a.txt") == refusal(
+      1,
+      "a.txt:{line}: a record starts in the middle of this line, so the one before may be cut short",
+    )
+  })
+}
