@@ -169,6 +169,85 @@ test "two exports in one file are read as they are apart, or refused" (papers: [
   }
 }
 
+// The paper in every format, with each way that an export may begin.
+fn exports_of(paper: Paper, title: Str) -> List<Text> {
+  in_medline = Paper { ..paper, pmid: none }.record(:medline, title)
+  in_endnote = paper.record(:endnote, title)
+  all = Format.all.map(format => whole_export(Paper { ..paper, pmid: 7 }, format, title)) + [
+    paper.record(:web_of_science, title),
+    paper.record(:ris, title).replace("TY  -", "TY -"),
+    in_medline.replace("NLM", "ERIC"),
+    in_endnote.replace("%0 Book", "%0 Film or Broadcast"),
+    "TY  - Journal Article\nT1  - {title}\nER  - ",
+    "PMID- 8",
+    "%0 Generic",
+  ]
+
+  all.map(text => text.replace("\r", ""))
+}
+
+fn expect_whole_or_refused(first: Str, gap: Str, second: Str) {
+  joined = first + gap + second
+  records = records_in(joined) catch damage {
+    expect (joined, damage)
+      == (joined, Damage { line: first.count("\n") + 1, problem: :run_together })
+    return
+  }
+
+  expect (joined, records) == (joined, records_in(first) + records_in(second))
+}
+
+test "any two exports with no line break between are read whole, or refused at that line" (
+  papers: [Paper; 2],
+  gap: u8,
+) {
+  firsts = exports_of(papers[0], "Sleep") + [
+    "%0 Book\n%R 10.1000/a",
+    "%0 Book\n%K sleep\nwork",
+    "PMID- 1\nAID - 10.1000/a [doi]",
+    "TY  - JOUR\nER  - \n\nLink to the full text",
+    "%0 Book\n%R 10.1000/a\n\u{1a}",
+    "%0 Book\n%R 10.1000/a\n ",
+  ]
+
+  for first in firsts {
+    for second in exports_of(papers[1], "Diet") {
+      expect_whole_or_refused(first, ["", " ", "\u{feff}", "\u{1a}"][gap % 4], second)
+    }
+  }
+}
+
+test "a byte-order mark before an export's first line break isn't part of the export before it" {
+  first = each("%0 Book\n%R 10.1000/a", "TY  - JOUR\nER  - ", "PT J\nER")
+  expect records_in("{first}\u{feff}\nPMID- 1") == records_in("{first}\nPMID- 1")
+}
+
+test "a line that only resembles the start of an export is read as it stands" {
+  end = each(
+    "CONCEPT A",
+    "PT J",
+    "SOCIETY - BOOK",
+    "CAPE TOWN - UK",
+    "5%0 in men",
+    "5%0 NaCl.",
+    "FN rates",
+  )
+  for export in [
+    "TY  - JOUR\nTI  - On {end}\nKW  - cancer\nER\nER  - \n",
+    "PMID- 1\nTI  - On {end}\nAU  - Ames A\n\nTY  - JOUR\nER  - \n",
+    "PMID- 1\nTI  - On {end}\n",
+    "PT J\nTI On {end}\nSO SLEEP\nER\n",
+    "%0 Book\n%T On {end}\n%K cancer\nER\n",
+    "Provider: {end}\n\nTY  - JOUR\nTI  - On {end}\nER  - \n",
+  ] {
+    expect records_in(export)[0].title == "On {end}"
+  }
+
+  for note in ["%0 Book\n%Z See PMID- 123\n%D 2020", "TY  - JOUR\nN1  - See PMID- 123\nER  -"] {
+    expect records_in(note)[0].details.map(detail => detail.value) == ["See PMID- 123"]
+  }
+}
+
 test "a record that was cut short doesn't swallow the export after it" (
   papers: [Paper; 2],
   formats: [Format; 2],
