@@ -20,13 +20,14 @@
 14. Without that option, no mark is added.
 15. A number that follows an ordinary word is never a PMID or a PMCID.
 16. A DOI alone never unites two records whose authors and first pages both disagree, even through a third record.
+17. Exports that are joined without a line break are read whole or refused.
 
 ## Other rules that a user would notice
 Reading:
 - A blank file is a search that found nothing. Text between records is skipped, and so are a folder's hidden files.
 - In MEDLINE and EndNote, text counts as between records only if it starts at the margin after a blank line, and no more of the record's tags follow. After EndNote's %X or %Z it's another paragraph. A Web of Science header is noticed anywhere.
 - A missing ER line, a Web of Science header (FN) without its EF, a RIS or EndNote tag or a malformed PT line outside any record, or a second title in a format with no ER lines stops the run.
-- Exports may be joined into one file. A record that starts in the middle of another's line stops the run, though `TY - ` with one space is noticed there only after an ER.
+- Exports may be joined into one file. A record that starts in the middle of a line stops the run, and README.md says how that's noticed. Whatever follows, so does a line of any record that ends like `TY  - JOUR`, and a MEDLINE line that ends with `PMID-` and one word.
 - A cut can't be noticed if it falls exactly between two records of RIS, or of Web of Science without its header. README.md has the limits for MEDLINE and EndNote.
 - In a file that joins several formats, only the MEDLINE records count in the rule about SO, and the last of them is checked.
 - In RIS, a line that's just `ER` is a keyword or part of an abstract. It ends a record only in a file that never spells ER with its dash, and that ends with a line break.

@@ -112,6 +112,11 @@ The exports can't settle these, so each rule is a guess. Titles are *similar* if
 - A cut isn't noticed in a file with no SO, in the first article, in the SO line itself, after a book's BTI, or between records, up to the dash of the next `PMID-`. Nor is it if another MEDLINE export is joined on after it. Compare *Read* with the database's count.
 - A whole file is refused if it ends with some other record that has no SO, as when ERIC's export is joined after PubMed's. Give the two as separate files.
 
+**Exports joined without a line break.** In any two formats, the run stops and names the line if it ends as an export begins, and the lines after it go on in that export's format. The beginnings are `TY  -` or `TY -`, `PT` and one capital, Web of Science's `FN`, `PMID-` and a number, `OWN - NLM` or `OWN - ERIC`, and `%0` and a type. To go on, the next line has to have one of that format's tags, unless the file ends. RIS and Web of Science also have to reach an ER before the next record.
+- Whole files are refused if a line just happens to fit, as when an EndNote field ends in `5%0 NaCl`, or the file's last line in `PMID- 123`. Put a full stop after it.
+- A join isn't noticed if EndNote's type has a full stop or doesn't begin with a capital, or if the second export begins with a banner, or with a record of one line that another format follows.
+- Nor is it always noticed if one of the two records was also cut short. In a RIS or Web of Science record, most beginnings are looked for only on the ER line. To be safe, give the exports as separate files, or in a folder.
+
 **Opposite signs.** Two titles are neither the same nor similar if one has `+` where the other has `-` or `−`, or `<` or `≤` where the other has `>` or `≥`. A sign that only one title has makes no difference, but a title without it never unites two with opposite signs. A shared DOI, PMID or PMCID treats them as it does any two different titles.
 - A hyphen before a letter or a digit is no sign, so `HER2-cancer` matches `HER2+ cancer`, and `-5` matches `+5`. Any other hyphen is one, even if it was meant as a dash.
 - A copy with no sign joins the stronger match, or the earlier on a tie, which may be the wrong one. Of titles with the same letters and digits, the entry gets one with a sign. A longer title with no sign still wins.

@@ -51,18 +51,21 @@ pub fn each_record(text: Str, handle: fn(Record)) {
       open = none
     }
 
+    later = lines[index + 1..]
     if edit open is some(record) {
       if record.is_ended_by(line, usual_end) {
         handle(record)
         open = none
       } else {
-        record.add_line(line, index + 1)
+        record.add_line(line, index + 1, later)
       }
     } else if format_opened_by(line.trim_start()) is some(format) {
       var record = Record { format, line: index + 1, fields: [] }
-      record.add_line(line.trim_start(), index + 1)
+      record.add_line(line.trim_start(), index + 1, later)
       open = record
       has_records = true
+    } else if hides_first_line(line, later) {
+      fail Damage { line: index + 1, problem: :run_together }
     } else {
       skip_between_records(line, index + 1, edit header)
     }
@@ -81,7 +84,7 @@ pub fn each_record(text: Str, handle: fn(Record)) {
 
 // Joined files have a byte-order mark for each, and Windows's copy command adds a Ctrl-Z.
 fn without_file_marks(line: Str) -> Str {
-  line.trim_prefix("\u{feff}").trim_suffix("\u{1a}").trim_end()
+  line.trim_prefix("\u{feff}").trim_suffix("\u{feff}").trim_suffix("\u{1a}").trim_end()
 }
 
 fn skip_between_records(line: Str, number: Size, edit header: Size?) {
@@ -148,8 +151,19 @@ fn Record.stops_before(self, lines: [Str], index: Size, edit next_tag: Size) -> 
   true
 }
 
-// Whether the line ends with a record's first line, as when files are joined with no line break.
-fn Record.runs_into_next(self, line: Str) -> Bool {
+// Whether the line ends with an export's first line, as when files are joined with no line break.
+fn Record.runs_into_next(self, line: Str, later: [Str]) -> Bool {
+  if later.first() == "VR 1.0" and after_inner(line, "FN ") is not none { return true }
+
+  // A whole export ends on its ER line, if it has them, so other lines needn't be guessed at.
+  is_joined = if @format.ends_with_er() {
+    is_end_and_start(line)
+  } else {
+    hides_first_line(line, later)
+  }
+
+  if is_joined { return true }
+
   if @format == :endnote and is_indented(line) and line.trim_start().starts_with("%0 ") {
     return true
   }
@@ -161,6 +175,55 @@ fn Record.runs_into_next(self, line: Str) -> Bool {
   // With one space, this could be a title that ends in "SOCIETY - BOOK".
   has_type_tag = start.ends_with("TY  -") or (start.ends_with("TY -") and line.starts_with("ER"))
   has_type_tag and 3 <= last_word.size <= 6 and is_tag(last_word)
+}
+
+// Whether the line is one record's ER and then another's first line.
+fn is_end_and_start(line: Str) -> Bool {
+  rest = line.strip_prefix("ER") else return false
+  next = rest.trim_start_chars(ascii_set(" -\u{1a}")).trim_prefix("\u{feff}")
+  format_opened_by(next) is not none
+}
+
+// Ordinary text may end as a record begins, as "CONCEPT A" does, so the later lines have to agree.
+fn hides_first_line(line: Str, later: [Str]) -> Bool {
+  Format.all.any(format => format.may_start_within(line) and format.goes_on_in(later))
+}
+
+fn Format.may_start_within(self, line: Str) -> Bool {
+  match self {
+    :ris => after_inner(line, "TY  -") is not none
+    :narrow_ris => after_inner(line, "TY -") is not none
+    :web_of_science => after_inner(line, "PT ") is some(kind) and kind.size == 1 and is_tag(kind)
+    :medline => after_inner(line, "PMID- ")?.parse_digits(10) is not none
+      or after_inner(line, "OWN - ") is some("NLM" | "ERIC")
+
+    // An abstract may have %0 for a per mille sign.
+    :endnote => after_inner(line, "%0 ") is some(kind)
+      and kind.get(0) is some('A'..='Z')
+      and not kind.has('.')
+  }
+}
+
+// What follows the last `start` in the line, unless that's where the line begins.
+fn after_inner(line: Str, start: Str) -> Str? {
+  if not line.contains(start) { return none }  // This is the usual way, and quicker to check.
+
+  (before, after) = line.cut_last_text(start)
+  if before.is_empty() { none } else { after }
+}
+
+// Whether these lines could be the rest of a record, after its first.
+fn Format.goes_on_in(self, lines: [Str]) -> Bool {
+  if lines.first_where(line => not line.is_empty()) is some(next)
+      and split_tag(self, next) is none {
+    return false
+  }
+
+  if not @ends_with_er() { return true }
+
+  last =
+    lines.first_where(line => is_end(line) or format_opened_by(line) is not none) else return false
+  is_end(last)
 }
 
 // With no ER lines, this is the only sign that two records have run together.
@@ -189,10 +252,10 @@ fn Record.is_ended_by(self, line: Str, usual_end: Str?) -> Bool {
     and (line.size >= @format.end_line.size or line == usual_end)
 }
 
-fn Record.add_line(edit self, line: Str, number: Size) {
+fn Record.add_line(edit self, line: Str, number: Size, later: [Str]) {
   from line
 
-  if @runs_into_next(line) { fail Damage { line: number, problem: :run_together } }
+  if @runs_into_next(line, later) { fail Damage { line: number, problem: :run_together } }
   if @is_second_title(line) { fail Damage { line: number, problem: :second_title } }
 
   if split_tag(@format, line) is some((tag, value)) and tag != "ER" {
