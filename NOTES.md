@@ -86,6 +86,7 @@ Marks:
 Writing:
 - Entries come in the order in which their publications were first read, as UTF-8 with one line for each value.
 - The longest title, journal and abstract win. Of titles with the same letters and digits, one with a sign wins, even if it's in capitals. If several have one, the most signs win, not counting a dash between spaces.
+- The title `[Not Available]` and the abstract `[No abstract available]`, in any case and with or without a full stop after them, are written only if no copy has anything else there. Such a title isn't kept as TT, and is matched like any other.
 - The year, volume, issue and pages come from the copy that best knows its place in print. Keywords, links, notes and ISSNs are pooled, and a title that's quite different is kept as TT.
 - Author lists are never interleaved. The longest gives the order, so a name that only a shorter list has is left out. A Web of Science list with only people, or only groups, competes like any other.
 - DOIs are written in lower case, a PMID as `AN  - PMID:123` and a PMCID under C2, so the bibliography can be given as a search in a later run.

@@ -954,3 +954,20 @@ test "an export that starts on another format's last line stops the run there" w
     )
   })
 }
+
+test "a stand-in for a title or an abstract is written only if no copy has more" with scenarios {
+  in_pubmed = "PMID- 5|TI  - [Not Available].|FAU - Ames, Ann|DP  - 2020|SO  - Rev Prat. 2020.||"
+    + "PMID- 6|TI  - [Not Available].|FAU - Bell, Bo|DP  - 2020|SO  - Rev Prat. 2020.|"
+  by_ann = work("JOUR", "Ames, Ann", "Le sommeil", "|AN  - PMID:5|AB  - Naps help.")
+  by_bo =
+    work("JOUR", "Bell, Bo", "[Not Available].", "|AN  - PMID:6|AB  - [No abstract available]")
+  with_tool(() => {
+    written = bibliography_of([
+      in_pubmed.replace("|", "\n"),
+      by_ann.replace("Naps help.", "[No abstract available]") + by_bo,
+      by_ann,
+    ])
+
+    expect written == by_ann + by_bo
+  })
+}

@@ -18,7 +18,9 @@ pub fn fullest(copies: [Reference]) -> Reference {
   claim keeps_authors(result.authors, copies)
   claim leaves_nothing_blank(result, copies)
 
-  if copies.size == 1 { return copies[0] }
+  if copies.size == 1 {
+    return Reference { ..copies[0], details: without_needless_stand_in(copies[0].details) }
+  }
 
   title = fullest_title(copies)
   year = best(copies, each => (each.year is not none, citation_rank(each))).year
@@ -32,7 +34,7 @@ pub fn fullest(copies: [Reference]) -> Reference {
     volume: best(copies, each => (each.volume != "", citation_rank(each))).volume,
     issue: best(copies, each => (each.issue != "", citation_rank(each))).issue,
     pages: fullest_pages(copies),
-    details: fullest_details(copies, title, year),
+    details: without_needless_stand_in(fullest_details(copies, title, year)),
   }
 }
 
@@ -114,16 +116,45 @@ fn text_rank(text: Str, key: Str) -> (Bool, Int, Bool) {
   (text != "", key.size, words.has_lower_case(text))
 }
 
+// What databases put in place of a title or an abstract.
+fn is_stand_in(tag: Str, value: Str) -> Bool {
+  match tag {
+    "TI" => value.trim_suffix(".").equals_no_case_ascii("[not available]")
+    "AB" => value.trim_suffix(".").equals_no_case_ascii("[no abstract available]")
+    else => false
+  }
+}
+
+// One record may have two abstracts.
+fn without_needless_stand_in(take details: List<Detail>) -> List<Detail> {
+  if details.any(detail => detail.tag == "AB" and not is_stand_in("AB", detail.value)) {
+    details.retain(detail => not is_stand_in(detail.tag, detail.value))
+  }
+
+  details
+}
+
+// A stand-in beats only a blank.
+fn title_standing(title: Str) -> (Bool, Bool) { (title != "", not is_stand_in("TI", title)) }
+
 // A sign decides only among titles with the same letters and digits. Without it, a later run could
 // merge the entry with its opposite.
 fn fullest_title(copies: [Reference]) -> Text {
-  longest = best(copies, each => text_rank(each.title, titles.parse(each.title).key)).title
+  longest = best(copies, each => {
+    (title_standing(each.title), text_rank(each.title, titles.parse(each.title).key))
+  }).title
+
   if copies.all(each => each.title == longest) { return longest }
 
   key = titles.parse(longest).key
   best(copies, each => {
     title = titles.parse(each.title)
-    (each.title != "", title.key == key, signs.rank(title.signs), words.has_lower_case(each.title))
+    (
+      title_standing(each.title),
+      title.key == key,
+      signs.rank(title.signs),
+      words.has_lower_case(each.title),
+    )
   }).title
 }
 
@@ -173,6 +204,7 @@ fn other_titles(copies: [Reference], title: Str) -> List<Detail> {
     .filter(
       each => each.title != ""
         and each.title != title
+        and not is_stand_in("TI", each.title)
         and not chosen.is_similar(titles.parse(each.title))
     )
     .map(each => Detail { tag: "TT", value: each.title })
@@ -190,8 +222,9 @@ fn without_repeats(values: [Text], key: fn(Str) -> Text) -> List<Text> {
 // Takes all of one copy's values, so that two wordings of an abstract don't both appear.
 fn longest_values(copies: [Reference], tag: Str, year: reference.Year?) -> List<Text> {
   chosen = best(copies, each => {
-    size = values_of(each.details, tag).sum(value => value.size)
-    (size > 0, tag != "DA" or each.year == year, size)
+    values = values_of(each.details, tag)
+    size = values.sum(value => if is_stand_in(tag, value) { 0 } else { value.size })
+    (values.any(value => value != ""), tag != "DA" or each.year == year, size)
   })
 
   values_of(chosen.details, tag)

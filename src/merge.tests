@@ -112,3 +112,26 @@ test "a last page that came with words for the first completes a copy that has o
   expect fullest(each([only_first, only_last], [only_last, only_first])) == paper()
   expect fullest([only_first, on_pages("unpaginated-1123")]) == only_first
 }
+
+test "any other title beats [Not Available], which isn't kept as a translation" {
+  stand_in = Reference { ..paper(), title: each("[Not Available].", "[NOT AVAILABLE]") }
+  real = Reference {
+    ..paper(),
+    title: each("Le sommeil", "Z", "NOT AVAILABLE", "[Not available yet]"),
+  }
+
+  expect fullest([stand_in, real]) == real and fullest([real, stand_in]) == real
+  expect fullest([Reference { ..paper(), title: "" }, stand_in]) == stand_in
+}
+
+test "any other abstract beats [No abstract available], even in the same copy" {
+  text = each("[No abstract available]", "[no abstract available].")
+  (stand_in, real) = (with_details([("AB", text)]), with_details([("AB", "Naps help.")]))
+  both = with_details([("AB", text), ("AB", "Yes.")])
+  for other in [stand_in, both] {
+    expect fullest([other, real]) == real and fullest([real, other]) == real
+  }
+
+  expect fullest([both]) == with_details([("AB", "Yes.")])
+  expect fullest([paper(), stand_in]) == stand_in and fullest([stand_in]) == stand_in
+}
