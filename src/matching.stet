@@ -156,7 +156,8 @@ fn are_two_teams(a: Profile, b: Profile) -> Bool {
 
 // Whether their DOI would merge them, if they weren't two teams'. Copies of either may match both.
 pub fn are_rivals(a: Profile, b: Profile) -> Bool {
-  share(a, b, :doi)
+  a.ids.doi == b.ids.doi
+    and not a.ids.doi.is_empty()
     and not a.title.is_unlike(b.title)
     and not a.ids.conflicts_with(b.ids)
     and are_two_teams(a, b)

@@ -186,6 +186,8 @@ fn is_end_and_start(line: Str) -> Bool {
 
 // Ordinary text may end as a record begins, as "CONCEPT A" does, so the later lines have to agree.
 fn hides_first_line(line: Str, later: [Str]) -> Bool {
+  if is_indented(later.first() else "") { return false }  // Most lines are settled here.
+
   Format.all.any(format => format.may_start_within(line) and format.goes_on_in(later))
 }
 
@@ -193,7 +195,7 @@ fn Format.may_start_within(self, line: Str) -> Bool {
   match self {
     :ris => after_inner(line, "TY  -") is not none
     :narrow_ris => after_inner(line, "TY -") is not none
-    :web_of_science => after_inner(line, "PT ") is some(kind) and kind.size == 1 and is_tag(kind)
+    :web_of_science => line.size > 4 and format_opened_by(line.last_bytes(4)) == :web_of_science
     :medline => after_inner(line, "PMID- ")?.parse_digits(10) is not none
       or after_inner(line, "OWN - ") is some("NLM" | "ERIC")
 

@@ -91,6 +91,9 @@ pub fn Title.is_generic(self) -> Bool {
 
 // Whether they differ only in spelling, or in that one leaves out the subtitle.
 pub fn Title.is_similar(self, other: Title) -> Bool {
+  // No spelling changes the first letter, and a supplement's titles are compared pair by pair.
+  if @key.get(0) != other.key.get(0) { return false }
+
   has_like_words = (not @key.is_empty() and @key == other.key)
     or spelled_alike(@words, other.words)
     or spelled_alike(@main_words, other.words)
