@@ -303,6 +303,15 @@ pub fn each_candidate_pair(
 }
 
 fn may_join(grouped: Groups, profiles: [Profile], found_by: [List<Size>], link: Link) -> Bool {
+  // Neither a DOI nor a description unites two teams, whichever of the groups' records it links.
+  claim if result and link.evidence is not :pubmed_id | :isbn | :verdict {
+    every a in grouped.records_with(link.earlier) {
+      every b in grouped.records_with(link.later) {
+        not matching.are_two_teams(profiles[a], profiles[b])
+      }
+    }
+  }
+
   (ours, theirs) = (grouped.records_with(link.earlier), grouped.records_with(link.later))
   both = ours + theirs
   rule = matching.title_rule(link.evidence, both.any(record => profiles[record].has_supplement_doi))

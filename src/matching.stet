@@ -150,7 +150,7 @@ fn authors_or_pages_differ(a: Profile, b: Profile) -> Bool {
 }
 
 // Two teams may give their abstracts one title, so no DOI unites these.
-fn are_two_teams(a: Profile, b: Profile) -> Bool {
+pub fn are_two_teams(a: Profile, b: Profile) -> Bool {
   disagree(a.pages.first, b.pages.first) and authors_differ(a, b)
 }
 

@@ -160,3 +160,11 @@ expect_counts(*run({"a": medline(crowd), "b": web_of_science(crowd), "c": ris(cr
 
 keywords = "".join(f"\nkeyword {number}\n" for number in range(PAPERS * 10))
 expect_counts(*run({"spaced.enw": f"%0 Book\n%K first\n{keywords}%T Sleep\n" * 3}), 3, 1)
+
+# Many teams' abstracts with one title under one DOI, and a copy of each that has no page.
+teams = [{**p, "number": 1, "title": "An unusual cause of pain", "first": f"S{p['number']}", "last": "",
+          "authors": [(f"Team{p['number']}", "Ann")]} for p in papers[:PAPERS // 20]]
+exports = {"a.ris": "".join(map(ris, teams)), "b.ris": "".join(ris({**p, "first": ""}) for p in teams)}
+tables, entries = run(exports)
+expect_counts(tables, entries, 2 * len(teams), len(teams))
+assert [re.search(r"^AU  - Team(\d+)", entry, re.M)[1] for entry in entries] == [str(n) for n in range(len(teams))]
