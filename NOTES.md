@@ -2,6 +2,7 @@
 
 ## Open questions about the spec
 - Should a GEN that has an ISBN disagree with a book that gives no ISBN at all? For now it doesn't, since nothing else that's missing counts as a disagreement.
+- In a field of links, should `https://doi.org/10.1000/a. https://press.example/9` lose its DOI, by the rule about a full stop and a space? For now it doesn't, since the second link plainly isn't the rest of the DOI. In a DO field it does.
 
 ## Rules that must always hold
 1. Records with different publication identifiers are never merged, even through a third record resembling both, or by a verdict.

@@ -162,6 +162,8 @@ The proofs cover separate steps: merging, marking, writing one entry, and the ch
 - An entry's type, title, journal, year, volume, issue or first page is blank only if it's blank in all its records.
 - The records kept plus the duplicates removed equal the records read, in the totals and for each search. The searches' Read and Kept add up to the totals. That each record is counted under the right search and heading is only tested.
 
+It's also proved that the check before a join on a DOI or a description refuses it, if a record on one side and a record on the other disagree on both authors and first page (src/duplicates.stet). Comparing the authors and pages, and that no other step unites such records, are only tested.
+
 **Marking** (src/marks.stet, src/main.stet):
 - It's proved that marking gives an entry the mark of every search that one of its records came from. It adds nothing else, puts the marks last, and repeats no line.
 - It's proved that marking runs before any output if you give `--mark-searches`, and never runs if you don't.
@@ -178,9 +180,9 @@ The proofs cover separate steps: merging, marking, writing one entry, and the ch
 - Also only tested: following an output that's a link to a missing file, and that one output doesn't replace another. A link that leads out of a search's folder is refused at run time, by the limits in package.stet.
 
 The rest is only tested:
-- Reading the formats, and finding and normalizing identifiers. Drawn papers go through each format, and their identifiers and authors are compared with what's written.
-- Refusing damage. Drawn RIS and Web of Science exports are cut at every byte, and joined to other exports, in the same encoding or another. A PubMed export's last record is cut at every byte too. Some cuts can't be noticed, as said above and in [NOTES.md](NOTES.md).
-- Which records are duplicates. That includes keeping a supplement's abstracts, opposite signs and a set's volumes apart, which is tried on drawn records and on chains through a third. The proofs would hold for a program that found no duplicates, or far too many.
+- Reading the formats, and finding and normalizing identifiers. Drawn papers go through each format, and their identifiers and authors are compared with what's written. Drawn words, labels and numbers are put in the fields for a PMID or a PMCID, and brackets, spaces and `[pii]` lines around drawn DOIs.
+- Refusing damage. Drawn RIS and Web of Science exports are cut at every byte, and joined to other exports, in the same encoding or another. Every two formats are joined with no line break. A PubMed export's last record is cut at every byte too. Some cuts can't be noticed, as said above and in [NOTES.md](NOTES.md).
+- Which records are duplicates. That includes keeping a supplement's abstracts, two teams' abstracts, different types, opposite signs and a set's volumes apart, which is tried on drawn records and on chains through a third. The proofs would hold for a program that found no duplicates, or far too many.
 - Reading a verdicts file, in drawn styles of saving, and finding the records that it names. So is where other copies go after a `different`.
 - Which records look alike, and which pairs are listed. On drawn records, the list is compared with one from comparing every two.
 - Telling pages from words, keeping the last page and the fields not named above, and choosing the fullest of each.
