@@ -222,6 +222,10 @@ test "a byte-order mark before an export's first line break isn't part of the ex
   expect records_in("{first}\u{feff}\nPMID- 1") == records_in("{first}\nPMID- 1")
 }
 
+// Elsewhere the mark is part of a value, which a later run has to read back as it was written.
+expect records_in("TY  - JOUR\nDB  - Search: \u{feff}\nER  -")[0].details[0].value
+  == "Search: \u{feff}"
+
 test "a line that only resembles the start of an export is read as it stands" {
   end = each(
     "CONCEPT A",

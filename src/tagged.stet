@@ -40,7 +40,7 @@ pub fn each_record(text: Str, handle: fn(Record)) {
   usual_end = usual_end_line(text)
   var open: Record? = none, has_records = false, next_tag: Size = 0
   var header: Size? = none  // the line of Web of Science's FN, until the EF that ends its export
-  lines = text.lines().map(line => without_file_marks(line))
+  lines = lines_of(text)
   for index, line in lines {
     if line.is_empty() { continue }
 
@@ -82,9 +82,22 @@ pub fn each_record(text: Str, handle: fn(Record)) {
   if header is some(start) { fail Damage { line: start, problem: :no_end_of_file } }
 }
 
+// If a file begins with a byte-order mark and a line break, and is joined on with none, its mark
+// ends the line before its first record.
+fn lines_of(text: Str) -> List<Str> {
+  var lines = text.lines().map(line => without_file_marks(line))
+  for index in 0..lines.size {
+    unmarked = lines[index].strip_suffix("\u{feff}") else continue
+    next = lines[index + 1..].first_where(line => not line.is_empty()) else break
+    if format_opened_by(next) is not none { lines[index] = without_file_marks(unmarked) }
+  }
+
+  lines
+}
+
 // Joined files have a byte-order mark for each, and Windows's copy command adds a Ctrl-Z.
 fn without_file_marks(line: Str) -> Str {
-  line.trim_prefix("\u{feff}").trim_suffix("\u{feff}").trim_suffix("\u{1a}").trim_end()
+  line.trim_prefix("\u{feff}").trim_suffix("\u{1a}").trim_end()
 }
 
 fn skip_between_records(line: Str, number: Size, edit header: Size?) {
