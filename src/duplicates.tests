@@ -1,16 +1,7 @@
 import ./identifiers { Identifiers }
-import ./samples { Choice, Variant, early_paper, on_pages, paper, with_doi, with_pmid }
-
-// Each record comes from a search of its own, so no DOI is a supplement's.
-fn find_apart(records: [Reference]) -> Findings {
-  find(records, List.filled_by(records.size, at => Size(at)))
+import ./samples {
+  Choice, Variant, early_paper, grouping, merge_records, on_pages, paper, with_doi, with_pmid,
 }
-
-fn find_in_one_search(records: [Reference]) -> Findings {
-  find(records, List.filled(records.size, Size(0)))
-}
-
-fn grouping(records: [Reference]) -> List<List<Size>> { find_apart(records).groups }
 
 expect grouping([]).is_empty()
 
@@ -153,7 +144,7 @@ test "records that match or look alike are merged or pointed out" (
 ) {
   records = variants.map(variant => variant.record())
   profiles = records.map(record => matching.profile(record))
-  findings = if is_one_search { find_in_one_search(records) } else { find_apart(records) }
+  findings = merge_records(records, is_one_search: is_one_search).findings
   for group in findings.groups {
     for a in group {
       expect (findings.links[a] is none) == (group.size == 1)
@@ -169,7 +160,7 @@ test "records that match or look alike are merged or pointed out" (
 }
 
 fn is_pointed_out(a: Reference, b: Reference) -> Bool {
-  findings = find_apart([a, b])
+  findings = merge_records([a, b]).findings
   expect findings.groups.size == 2
   findings.count_groups_with_look_alikes() == 2
 }
@@ -228,8 +219,8 @@ fn expect_links_explain(findings: Findings) {
 
 test "the log has a reason for every merge" (variants: List<Variant>) {
   records = variants.map(variant => variant.record())
-  expect_links_explain(find_apart(records))
-  expect_links_explain(find_in_one_search(records))
+  expect_links_explain(merge_records(records).findings)
+  expect_links_explain(merge_records(records, is_one_search: true).findings)
 }
 
 // Drawn records seldom make two groups that are then joined, so this tries every order of some.
@@ -237,6 +228,7 @@ test "the log has a reason for a merge of two groups" {
   other = Reference { ..with_doi("a"), title: "Diet in shift workers" }
   choices = [with_doi("a"), on_pages("", with_doi("a")), other, on_pages("", other)]
   for number in 0..256 {
-    expect_links_explain(find_apart([1, 4, 16, 64].map(place => choices[number / place % 4])))
+    records = [1, 4, 16, 64].map(place => choices[number / place % 4])
+    expect_links_explain(merge_records(records).findings)
   }
 }

@@ -1,21 +1,11 @@
-import ./samples { Variant, on_pages, paper, with_doi, with_pmid }
-import ./search { Source }
+import ./samples { Variant, merge_records, on_pages, paper, verdict, with_doi, with_pmid }
 import ./verdicts { Answer }
-
-fn verdict(answer: Answer, record: Size, other: Size) -> Verdict {
-  Verdict { answer, record, other, row: Source { file: "v.csv", line: 2 } }
-}
-
-fn merged_in(search_count: Size, records: [Reference], given: [Verdict]) -> Bibliography {
-  search_of = List.filled_by(records.size, at => Size(at * search_count / records.size))
-  bibliography.build(records, search_of, search_count, given)
-}
 
 fn ends(pairs: [Pair]) -> List<(Size, Size)> { pairs.map(pair => (pair.earlier, pair.later)) }
 
 // Each record comes from a search of its own.
 fn listed(records: [Reference], given: [Verdict] = []) -> List<(Size, Size)> {
-  ends(to_check(records, merged_in(records.size, records, given), given))
+  ends(to_check(records, merge_records(records, given), given))
 }
 
 test "two entries that look alike have one row, with their earliest records that do" {
@@ -38,7 +28,8 @@ test "a supplement's abstracts have a row only if their authors agree" {
 
   for at, other in records {
     both = [with_doi("a"), other]
-    expect to_check(both, merged_in(1, both, []), []).size == if at == 0 { 1 } else { 0 }
+    merged = merge_records(both, is_one_search: true)
+    expect to_check(both, merged, []).size == if at == 0 { 1 } else { 0 }
   }
 }
 
@@ -85,7 +76,7 @@ test "the rows are those that comparing every two records finds" (
     .filter(((a, b)) => a != b and max(a, b) < records.size)
     .map(((a, b)) => verdict(:different, a, b))
 
-  merged = merged_in(if is_one_search { 1 } else { records.size }, records, given)
+  merged = merge_records(records, given, is_one_search)
   by_doi_alone = merged.findings.groups
     .flat_map(group => group[1..].filter_map(record => merged.findings.links[record]))
     .filter(link => link.evidence == :doi_alone)

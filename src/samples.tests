@@ -1,20 +1,45 @@
 // Records that several modules' tests start from, and the whole job on the text of exports.
-import ./bibliography
+import ./bibliography { Bibliography }
 import ./exports
 import ./identifiers { Identifiers }
 import ./pages
 import ./reference { Reference }
 import ./ris
+import ./search { Source }
+import ./verdicts { Answer, Verdict }
 
 pub fn records_in(text: Str) -> List<Reference> {
   exports.read("export", text).map(hit => hit.reference)
 }
 
-pub fn entries_for(records: [Reference]) -> List<Reference> {
-  bibliography.build(records, List.filled(records.size, Size(0)), 1).entries
+pub fn verdict(answer: Answer, record: Size, other: Size, line: Size = 2) -> Verdict {
+  Verdict { answer, record, other, row: Source { file: "v.csv", line } }
 }
 
-// What the tool writes for these exports.
+// Unless they're one search, each record is a search of its own, so no DOI is a supplement's.
+pub fn merge_records(
+  records: [Reference],
+  given: [Verdict] = [],
+  is_one_search: Bool = false,
+) -> Bibliography {
+  search_of = List.filled_by(records.size, at => Size(if is_one_search { 0 } else { at }))
+  bibliography.build(records, search_of, if is_one_search { 1 } else { records.size }, given)
+}
+
+// The positions of the records in each entry.
+pub fn grouping(
+  records: [Reference],
+  given: [Verdict] = [],
+  is_one_search: Bool = false,
+) -> List<List<Size>> {
+  merge_records(records, given, is_one_search).findings.groups
+}
+
+pub fn entries_for(records: [Reference]) -> List<Reference> {
+  merge_records(records, is_one_search: true).entries
+}
+
+// What the tool writes for these exports, if together they're one search.
 pub fn bibliography_of(texts: [Text]) -> Text {
   entries_for(texts.flat_map(text => records_in(text))).map(entry => ris.write(entry)).join("")
 }

@@ -3,6 +3,7 @@ import ./bibliography
 import ./identifiers { Identifiers }
 import ./pages
 import ./reference { Reference }
+import ./samples { grouping }
 import ./titles
 
 // What comes between two words. One that's `up` is opposite to one that's `down` on the same scale.
@@ -79,15 +80,6 @@ fn Listing.record(self) -> Reference {
     year: 2020,
     pages: pages.parse(if @has_pages { "1-99" } else { "" }),
   }
-}
-
-// Each record comes from a search of its own.
-fn grouping(records: [Reference]) -> List<List<Size>> {
-  bibliography.build(
-    records,
-    List.filled_by(records.size, at => Size(at)),
-    records.size,
-  ).findings.groups
 }
 
 fn expect_no_opposites_merged(given: [Listing]) {

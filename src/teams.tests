@@ -1,8 +1,8 @@
 // Two teams may give their abstracts one title, under their supplement's DOI.
-import ./bibliography
 import ./identifiers { Identifiers }
 import ./pages
 import ./reference { Reference }
+import ./samples { grouping }
 
 type Team = ames | bell | cox
 type Title = pain | case_report | diet | missing
@@ -40,14 +40,9 @@ fn disagree(a: Team?, b: Team?) -> Bool { a is not none and b is not none and a 
 
 fn Listing.is_in_pubmed(self) -> Bool { @has_pmid or @has_pmcid }
 
-fn grouping(given: [Listing], is_one_search: Bool) -> List<List<Size>> {
-  search_of = List.filled_by(given.size, at => Size(if is_one_search { 0 } else { at }))
-  bibliography.build(given.map(each => each.record()), search_of, given.size).findings.groups
-}
-
 fn expect_teams_kept(given: [Listing], is_one_search: Bool) {
   has_bridge = given.any(each => each.has_pmid and each.has_pmcid)
-  for group in grouping(given, is_one_search) {
+  for group in grouping(given.map(each => each.record()), is_one_search: is_one_search) {
     for at in group {
       for other, b in given {
         a = given[at]
@@ -109,7 +104,8 @@ test "a copy with one team's authors or page joins that team, wherever it comes"
         var given: List<Listing> = copy others
         given.insert(blank_place, Listing { authors: none, page: none })
         given.insert(place, partial)
-        groups = grouping(given, is_one_search: true).map(group => group.map(at => given[at]))
+        records = given.map(each => each.record())
+        groups = grouping(records, is_one_search: true).map(group => group.map(at => given[at]))
         expect groups.size == 2 and groups.all(group => group.has(partial) == group.has(bell))
       }
     }
@@ -119,9 +115,9 @@ test "a copy with one team's authors or page joins that team, wherever it comes"
 test "a DOI still merges records that disagree on just one of the two, and an ISBN on both" {
   ames = Listing { authors: :ames, page: :ames }
   other = each(Listing { ..ames, authors: :bell }, Listing { ..ames, page: :bell })
-  expect grouping([ames, other], is_one_search: true) == [[0, 1]]
+  expect grouping([ames.record(), other.record()], is_one_search: true) == [[0, 1]]
 
   book = Listing { ..ames, has_isbn: true }
-  expect grouping([book, Listing { ..book, authors: :bell, page: :bell }], is_one_search: true)
-    == [[0, 1]]
+  other_book = Listing { ..book, authors: :bell, page: :bell }
+  expect grouping([book.record(), other_book.record()], is_one_search: true) == [[0, 1]]
 }

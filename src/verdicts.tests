@@ -1,26 +1,14 @@
 // What verdicts do to the merge.
 import ./bibliography
-import ./duplicates { Findings }
+import ./duplicates
 import ./reference { Detail, Reference }
-import ./samples { Variant, early_paper, on_pages, paper, with_doi, with_pmid }
-
-fn verdict(answer: Answer, record: Size, other: Size, line: Size = 2) -> Verdict {
-  Verdict { answer, record, other, row: Source { file: "v.csv", line } }
+import ./samples {
+  Variant, early_paper, grouping, merge_records, on_pages, paper, verdict, with_doi, with_pmid,
 }
 
 fn same(record: Size, other: Size) -> Verdict { verdict(:same, record, other) }
 
 fn different(record: Size, other: Size) -> Verdict { verdict(:different, record, other) }
-
-// Each record comes from a search of its own.
-fn findings_for(records: [Reference], given: [Verdict]) -> Findings {
-  search_of = List.filled_by(records.size, at => Size(at))
-  bibliography.build(records, search_of, records.size, given).findings
-}
-
-fn grouping(records: [Reference], given: [Verdict]) -> List<List<Size>> {
-  findings_for(records, given).groups
-}
 
 test "identical records that are called different stay apart, and a third joins the earlier" {
   record = each(paper(), with_doi("a"), with_pmid("1"), Reference { title: "Editorial" })
@@ -102,13 +90,14 @@ test "a record that has an identifier of each doesn't unite two that are called 
 test "two entries that are called different don't look alike, though a third still does" {
   records = [paper(), on_pages("1123"), on_pages("7-9"), on_pages("7-9"), on_pages("20-25")]
   given = [different(1, 3)]
-  expect findings_for(records[..4], given).look_alikes.all(other => other is none)
-  expect findings_for(records, given).look_alikes.map(other => other?.record) == [4, 4, 4, 4, 0]
+  expect merge_records(records[..4], given).findings.look_alikes.all(other => other is none)
+  expect merge_records(records, given).findings.look_alikes.map(other => other?.record)
+    == [4, 4, 4, 4, 0]
 }
 
 test "records that are called the same bring their whole entries, whatever differs" {
   other = Reference { ..on_pages("7-9"), title: "Diet in old age", authors: ["Cox, Cy"] }
-  findings = findings_for([paper(), other, paper(), other], [same(3, 2)])
+  findings = merge_records([paper(), other, paper(), other], [same(3, 2)]).findings
   expect findings.groups == [[0, 1, 2, 3]]
   expect findings.links[3] == duplicates.Link { earlier: 2, later: 3, evidence: :verdict }
 }
@@ -120,7 +109,8 @@ test "a verdict unites a supplement's abstracts" {
 }
 
 test "a verdict that agrees with a merge leaves its reason" {
-  expect findings_for([paper(), paper()], [same(0, 1)]) == findings_for([paper(), paper()], [])
+  expect merge_records([paper(), paper()], [same(0, 1)]).findings
+    == merge_records([paper(), paper()], []).findings
 }
 
 test "a clash names the two records that can't be in one entry" {
@@ -166,7 +156,7 @@ fn are_together(groups: [List<Size>], a: Size, b: Size) -> Bool {
 
 test "records that are called different are never in one entry, nor look-alikes" (review: Review) {
   given = review.verdicts().filter(each => each.answer == :different)
-  findings = findings_for(review.records(), given)
+  findings = merge_records(review.records(), given).findings
   for each in given {
     expect not are_together(findings.groups, each.record, each.other)
     for record, look_alike in findings.look_alikes {
