@@ -2,31 +2,28 @@
 import ./identifiers { Identifiers }
 import ./reference { values_of }
 import ./ris
-import ./samples { bibliography_of, entries_for, records_in }
+import ./samples { bibliography_of, by_ames, entries_for, records_in, ris_record }
 
-// A RIS record, given its type and its lines with | between them.
-fn ris_record(kind: Str, lines: Str) -> Text {
-  "TY  - {kind}|TI  - Sleep at work|{lines}|ER  - ||".replace("|", "\n")
-}
+const title = "TI  - Sleep at work"
 
 test "a book stays a book when it's merged with an article, so its ISBN still keeps another apart" {
-  book = ris_record("BOOK", "DO  - 10.1/a|SN  - 9780306406157")
-  article = ris_record("JOUR", "VL  - 7|DO  - 10.1/a")
-  other_book = ris_record("BOOK", "DO  - 10.1/a|SN  - 9780804429573")
+  book = ris_record("{title}|DO  - 10.1/a|SN  - 9780306406157", "BOOK")
+  article = ris_record("{title}|VL  - 7|DO  - 10.1/a")
+  other_book = ris_record("{title}|DO  - 10.1/a|SN  - 9780804429573", "BOOK")
 
   first_run = bibliography_of(each([book, article], [article, book]))
-  expect first_run == ris_record("BOOK", "VL  - 7|DO  - 10.1/a|SN  - 9780306406157")
+  expect first_run == ris_record("{title}|VL  - 7|DO  - 10.1/a|SN  - 9780306406157", "BOOK")
   expect bibliography_of([first_run, other_book]) == first_run + other_book
   expect bibliography_of([book, article, other_book]) == first_run + other_book
 }
 
 test "a chapter's ISBN doesn't become that of the book that it's merged with" {
   own_isbn = each("SN  - 9780306406157|", "")
-  book = ris_record("BOOK", "DO  - 10.1/a|{own_isbn}SN  - 0028-4793")
-  chapter = ris_record("CHAP", "DO  - 10.1/a|SN  - 9780804429573")
+  book = ris_record("{title}|DO  - 10.1/a|{own_isbn}SN  - 0028-4793", "BOOK")
+  chapter = ris_record("{title}|DO  - 10.1/a|SN  - 9780804429573", "CHAP")
 
   expect bibliography_of([book, chapter])
-    == ris_record("BOOK", "DO  - 10.1/a|{own_isbn}SN  - 0028-4793|N1  - SN: 9780804429573")
+    == ris_record("{title}|DO  - 10.1/a|{own_isbn}SN  - 0028-4793|N1  - SN: 9780804429573", "BOOK")
 }
 
 table Kind    | ris_type: Str | is_book: Bool {
@@ -63,7 +60,7 @@ fn Value.old_isbn(self) -> Str {
 
 // The keyword shows which entry the record went into.
 fn Listing.text(self, position: Int) -> Text {
-  var lines = "AU  - Ames A|KW  - {position}"
+  var lines = "{title}|AU  - Ames A|KW  - {position}"
   if @has_volume { lines.add("|VL  - 7") }
   if @doi is some(doi) {
     lines.add("|{if @is_indirect { "UR  - https://doi.org/" } else { "DO  - " }}10.1/{doi.name}")
@@ -81,7 +78,7 @@ fn Listing.text(self, position: Int) -> Text {
     lines.add("|SN  - {if @is_indirect { "{isbn.old_isbn()}; 0028-4793" } else { isbn.isbn() }}")
   }
 
-  ris_record(@kind.ris_type, lines)
+  ris_record(lines, @kind.ris_type)
 }
 
 fn distinct(values: [Text]) -> List<Text> { Set.of(values).keys() }
@@ -181,7 +178,7 @@ fn Jumble.text(self) -> Text {
   })
 
   database = databases[Int(@database) % databases.size]
-  ris_record(@kind.ris_type, "AU  - Ames A|DB  - {database}{lines.join("")}")
+  ris_record("{title}|AU  - Ames A|DB  - {database}{lines.join("")}", @kind.ris_type)
 }
 
 test "whatever its records had in whichever fields, an entry reads back with its identifiers" (
@@ -200,7 +197,7 @@ test "a Web of Science record with a group is an exact copy of the entry that it
 
 test "an entry keeps its copy's sign, so a later run keeps the opposite apart" {
   [signless, plus, minus] = ["HER2", "HER2+", "HER2-"].map(marker => {
-    "TY  - JOUR\nAU  - Ames, Ann\nTI  - Outcomes in {marker} cancer\nER  - \n\n"
+    by_ames("Outcomes in {marker} cancer")
   }) else panic("there are three")
 
   expect bibliography_of([bibliography_of([signless, plus]), minus]) == plus + minus
@@ -208,21 +205,21 @@ test "an entry keeps its copy's sign, so a later run keeps the opposite apart" {
 
 test "a mark doesn't turn another database's number into a PMID, or into a note" {
   (search, tag) = each(("pubmed", "AN"), ("MEDLINE 2027", "AN"), ("scopus", "C2"), ("embase", "C5"))
-  marked = ris_record("JOUR", "DB  - CINAHL|{tag}  - 999|DB  - Search: {search}")
+  marked = ris_record("{title}|DB  - CINAHL|{tag}  - 999|DB  - Search: {search}")
   expect records_in(marked)[0].ids == Identifiers {}
   expect bibliography_of([marked]) == marked
 }
 
 test "a mark doesn't hide the PMID that a record's own database gives" {
-  marked = ris_record("JOUR", "DB  - PubMed|AN  - 111|DB  - Search: embase")
+  marked = ris_record("{title}|DB  - PubMed|AN  - 111|DB  - Search: embase")
   expect records_in(marked)[0].ids == Identifiers { pmid: ["111"] }
 }
 
 test "an entry with marks is still an exact copy of the record that made it" {
-  export = ris_record("JOUR", "DB  - Embase")
-  marked = ris_record("JOUR", "DB  - Embase|DB  - Search: a")
+  export = ris_record("{title}|DB  - Embase")
+  marked = ris_record("{title}|DB  - Embase|DB  - Search: a")
   expect bibliography_of(each([marked, export], [export, marked])) == marked
 
-  other_database = ris_record("JOUR", "DB  - Embase|DB  - Scopus")
+  other_database = ris_record("{title}|DB  - Embase|DB  - Scopus")
   expect bibliography_of([marked, other_database]) == marked + other_database
 }

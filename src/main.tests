@@ -3,7 +3,7 @@ import server/scenarios {
   CommandResult, check_all_or_nothing, read_file, run_command, start_command, write_file,
 }
 import ./papers { Format, Paper }
-import ./samples { Choice }
+import ./samples { Choice, ames_lines, bell_lines, by_ames, cox_lines, ris_record, shifts }
 
 const sleep = "TY  - JOUR\nAU  - Ames, Ann\nTI  - Sleep in shift workers\nPY  - 2020\nER  - \n\n"
 const diet = "TY  - JOUR\nAU  - Bell, Bo\nTI  - Diet in old age\nPY  - 2021\nER  - \n\n"
@@ -152,13 +152,8 @@ test "a reader that goes away ends the tool with 141" with scenarios {
   })
 }
 
-// A journal article in RIS, given its lines with | between them.
-fn article(lines: Str) -> Text { "TY  - JOUR|{lines}|ER  - ||".replace("|", "\n") }
-
-fn by_ames(title: Str, lines: Str) -> Text { article("AU  - Ames, Ann|TI  - {title}|{lines}") }
-
-// Runs the tool with each of these exports as a search.
-fn bibliography_of(texts: [Text]) -> Text {
+// What the tool writes, given each of these exports as a search of its own.
+fn run_searches(texts: [Text]) -> Text {
   for at, text in texts { write_file("search{at}", text) }
   outcome = run_command(List.filled_by(texts.size, at => "search{at}").join(" "))
   expect outcome.exit_code == 0
@@ -169,7 +164,7 @@ test "words for pages neither replace a real page nor keep its copy apart" with 
   words = each("no pagination", "No Pagination Specified", "unpaginated")
   doi = each("DO  - 10.1371/a|", "")
   title = "Exercise and mood in older adults"
-  embase = article(
+  embase = ris_record(
     "T1  - {title}|A1  - Chen W.|Y1  - 2012//|JF  - PLoS ONE|VL  - 7|IS  - 3|SP  - {words}|{doi}DB  - Embase"
   )
 
@@ -178,7 +173,7 @@ test "words for pages neither replace a real page nor keep its copy apart" with 
     + if doi == "" { "" } else { "AID - 10.1371/a [doi]\n" }
 
   with_tool(() => {
-    expect bibliography_of([embase, pubmed]) == article(
+    expect run_searches([embase, pubmed]) == ris_record(
       "AU  - Chen, Wei|TI  - {title}|T2  - PLoS ONE|PY  - 2012|VL  - 7|IS  - 3|SP  - e33211|{doi}AN  - PMID:222|DB  - Embase"
     )
   })
@@ -192,15 +187,13 @@ test "Roman numerals are pages, and words aren't written" with scenarios {
   endnote = "%0 Journal Article\n%A Ames, Ann\n%T Yoga for back pain\n%P unpaginated\n"
 
   with_tool(() => {
-    expect bibliography_of([roman + worded, endnote])
+    expect run_searches([roman + worded, endnote])
       == roman
-        + article("AU  - Ames, Ann|TI  - Diet in old age")
+        + ris_record("AU  - Ames, Ann|TI  - Diet in old age")
         + by_ames("Walking for depression", "SP  - 45")
-        + article("AU  - Ames, Ann|TI  - Yoga for back pain")
+        + ris_record("AU  - Ames, Ann|TI  - Yoga for back pain")
   })
 }
-
-const shifts = "Sleep in shift workers"
 
 fn pubmed_record(pmid: Str, title: Str) -> Text {
   "PMID- {pmid}\nTI  - {title}\nFAU - Ames, Ann\nAU  - Ames A\n"
@@ -209,7 +202,7 @@ fn pubmed_record(pmid: Str, title: Str) -> Text {
 test "Ovid's and CENTRAL's PMIDs keep records apart" with scenarios {
   lines = each("DB  - Ovid MEDLINE(R)|ID  - 111", "C3  - PUBMED 111,EMBASE 2003829999")
   with_tool(() => {
-    expect bibliography_of([by_ames(shifts, lines), pubmed_record("222", shifts)])
+    expect run_searches([by_ames(shifts, lines), pubmed_record("222", shifts)])
       == by_ames(shifts, "AN  - PMID:111|{lines}") + by_ames(shifts, "AN  - PMID:222")
   })
 }
@@ -218,7 +211,7 @@ test "Ovid's and CENTRAL's PMIDs merge records whose titles differ" with scenari
   lines = each("DB  - Ovid MEDLINE(R)|ID  - 111", "C3  - EMBASE 2003829999,PUBMED 111")
   (short, long) = ("Shift work and sleep", "Sleep among those who work in shifts")
   with_tool(() => {
-    expect bibliography_of([by_ames(short, lines), pubmed_record("111", long)])
+    expect run_searches([by_ames(short, lines), pubmed_record("111", long)])
       == by_ames(long, "AN  - PMID:111|{lines}|TT  - {short}")
   })
 }
@@ -227,7 +220,7 @@ test "Embase's ID is no PMID, and nor is one beside a PMID in AN" with scenarios
   records = by_ames(shifts, "DB  - Embase|ID  - 111")
     + by_ames("Diet in old age", "DB  - Ovid MEDLINE(R)|AN  - 333|ID  - 7")
   with_tool(() => {
-    expect bibliography_of([records, pubmed_record("222", shifts)])
+    expect run_searches([records, pubmed_record("222", shifts)])
       == by_ames(shifts, "AN  - PMID:222|DB  - Embase|ID  - 111")
         + by_ames("Diet in old age", "AN  - PMID:333|DB  - Ovid MEDLINE(R)|ID  - 7")
   })
@@ -236,7 +229,7 @@ test "Embase's ID is no PMID, and nor is one beside a PMID in AN" with scenarios
 test "a third record doesn't unite CENTRAL's PMID with another of Ovid's" with scenarios {
   with_tool(() => {
     write_file("central.ris", by_ames(shifts, "C3  - PUBMED 111,EMBASE 2003829999"))
-    write_file("other.ris", article("AU  - Ames, Ann|TI  - {shifts}"))
+    write_file("other.ris", ris_record("AU  - Ames, Ann|TI  - {shifts}"))
     write_file("ovid.ris", by_ames(shifts, "DB  - Ovid MEDLINE(R) ALL|ID  - 222"))
     expect run_command("central.ris other.ris ovid.ris -o all.ris") == CommandResult {
       stdout: """
@@ -308,18 +301,19 @@ test "two abstracts under their supplement's DOI stay two, and each gets its cop
     "AU  - Ames, Ann|AU  - Bell, Bo|TI  - {title}|{lines}"
   })
 
-  central = article("AU  - Ames A|AU  - Bell B|TI  - DIET IN OLD AGE|DO  - 10.1111/supp|KW  - diet")
+  central =
+    ris_record("AU  - Ames A|AU  - Bell B|TI  - DIET IN OLD AGE|DO  - 10.1111/supp|KW  - diet")
   with_tool(() => {
-    expect bibliography_of([article(abstracts[0]) + article(abstracts[1]), central])
-      == article(abstracts[0]) + article("{abstracts[1]}|KW  - diet")
+    expect run_searches([ris_record(abstracts[0]) + ris_record(abstracts[1]), central])
+      == ris_record(abstracts[0]) + ris_record("{abstracts[1]}|KW  - diet")
   })
 }
 
-fn in_supplement(title: Str) -> Text { article("TI  - {title}|DO  - 10.1111/supp") }
+fn in_supplement(title: Str) -> Text { ris_record("TI  - {title}|DO  - 10.1111/supp") }
 
 test "a record with no title doesn't unite a supplement's abstracts" with scenarios {
   with_tool(() => {
-    untitled = article("DO  - 10.1111/supp")
+    untitled = ris_record("DO  - 10.1111/supp")
     diet_abstract = in_supplement("Diet in old age")
     write_file("a.ris", in_supplement("Yoga for back pain") + diet_abstract + untitled)
     write_file("b.ris", in_supplement(shifts) + diet_abstract)
@@ -352,9 +346,9 @@ test "a folder's batches are one search when they list a supplement's abstracts"
 
 test "a title that another database translates still merges by its DOI" with scenarios {
   (english, german) = ("Sleep in those who work shifts", "Schlaf bei Schichtarbeit")
-  translated = article("AU  - Ames A|TI  - {german}|DO  - 10.1007/a")
+  translated = ris_record("AU  - Ames A|TI  - {german}|DO  - 10.1007/a")
   with_tool(() => {
-    expect bibliography_of([by_ames(english, "DO  - 10.1007/a"), translated])
+    expect run_searches([by_ames(english, "DO  - 10.1007/a"), translated])
       == by_ames(english, "DO  - 10.1007/a|TT  - {german}")
   })
 }
@@ -367,7 +361,7 @@ test "a group that PubMed lists first stays first beside its Web of Science copy
     + "FAU - Horby, Peter\nAU  - Horby P\nFAU - Lim, Wei\nAU  - Lim W\n"
 
   with_tool(() => {
-    expect bibliography_of(each([wos, pubmed], [pubmed, wos])) == article(
+    expect run_searches(each([wos, pubmed], [pubmed, wos])) == ris_record(
       "AU  - RECOVERY Collaborative Group,|AU  - Horby, Peter|AU  - Lim, Wei|TI  - {title}|AN  - PMID:111"
     )
   })
@@ -390,7 +384,7 @@ test "a PubMed export that stops in its last record is refused" with scenarios {
 test "a PubMed export may end with a book, which has no SO" with scenarios {
   book = "PMID- 333\nBTI - Handbook of sleep\nFAU - Bell, Bo\nAU  - Bell B\n"
   with_tool(() => {
-    expect bibliography_of([pubmed_article + book])
+    expect run_searches([pubmed_article + book])
       == by_ames(shifts, "AN  - PMID:111")
         + "TY  - BOOK\nAU  - Bell, Bo\nTI  - Handbook of sleep\nAN  - PMID:333\nER  - \n\n"
   })
@@ -409,14 +403,13 @@ test "titles with opposite signs stay apart, and one with no sign joins the firs
   signless = by_ames("Outcomes in HER2 breast cancer", "PY  - 2020|KW  - signless")
     + by_ames("Na-K-ATPase in the kidney", "PY  - 2020")
   with_tool(() => {
-    expect bibliography_of([signed.join(""), signless])
+    expect run_searches([signed.join(""), signless])
       == by_ames(titles[0], "PY  - 2020|KW  - signless") + signed[1..].join("")
   })
 }
 
 fn handbook(volume_line: Str) -> Text {
-  by_ames("Handbook of sleep", "PY  - 2020|{volume_line}SN  - 9780804429573")
-    .replace("JOUR", "BOOK")
+  by_ames("Handbook of sleep", "PY  - 2020|{volume_line}SN  - 9780804429573", "BOOK")
 }
 
 test "a set's volumes stay apart under its ISBN, as look-alikes" with scenarios {
@@ -446,7 +439,7 @@ const by_page = "AU  - Ames A|TI  - {shifts}|PY  - 2020|VL  - 12|SP  - 1|EP  - 9
 test "a verdict of same builds one entry from both whole entries" with scenarios {
   with_tool(() => {
     write_file("a.ris", by_article_number)
-    write_file("b.ris", article(by_page) + article("{by_page}|KW  - light"))
+    write_file("b.ris", ris_record(by_page) + ris_record("{by_page}|KW  - light"))
     write_file("v.csv", "verdict,source,other source\nsame,a.ris:1,b.ris:1\n")
     outcome = run_command("a.ris b.ris --verdicts v.csv --log log.csv")
     expect outcome.stdout == by_ames(shifts, "PY  - 2020|VL  - 12|SP  - e0123|KW  - light")
@@ -462,7 +455,7 @@ test "a record with no title joins the earlier of two that are called different"
   with_tool(() => {
     write_file("a.ris", by_ames(shifts, "DO  - 10.1111/supp"))
     write_file("b.ris", by_ames("Diet in old age", "DO  - 10.1111/supp"))
-    write_file("c.ris", article("AU  - Ames A|DO  - 10.1111/supp|KW  - untitled"))
+    write_file("c.ris", ris_record("AU  - Ames A|DO  - 10.1111/supp|KW  - untitled"))
     write_file("v.csv", verdicts_csv("different,b.ris:1,a.ris:1"))
     outcome = run_command("a.ris b.ris c.ris --verdicts v.csv")
     expect outcome.stdout
@@ -475,11 +468,11 @@ test "a record with no title joins the earlier of two that are called different"
 test "verdicts may come in several files" with scenarios {
   (english, german) = ("Sleep in those who work shifts", "Schlaf bei Schichtarbeit")
   [signless, signed] = ["HER2", "HER2+"].map(marker => {
-    article("AU  - Bell, Bo|TI  - Outcomes in {marker} breast cancer|PY  - 2020")
+    ris_record("AU  - Bell, Bo|TI  - Outcomes in {marker} breast cancer|PY  - 2020")
   }) else panic("there are two")
 
   with_tool(() => {
-    translated = article("AU  - Ames A|TI  - {german}|DO  - 10.1007/a")
+    translated = ris_record("AU  - Ames A|TI  - {german}|DO  - 10.1007/a")
     write_file("a.ris", by_ames(english, "DO  - 10.1007/a") + translated + signless + signed)
     write_file("v.csv", verdicts_csv("same,a.ris:7,a.ris:1"))
     write_file("w.csv", verdicts_csv("different,a.ris:1,a.ris:13"))
@@ -569,18 +562,18 @@ fn write_doubtful_searches() {
   write_file(
     "a.ris",
     by_article_number
-      + article("AU  - Bell, Bo|TI  - {apnea}|PY  - 2021|VL  - 7|SP  - 100")
-      + article("AU  - Cox, Cy|TI  - Naps for nurses|DO  - 10.1000/a")
-      + article("AU  - Dunn, Di|TI  - Coffee on the night shift|DO  - 10.1000/c"),
+      + ris_record("AU  - Bell, Bo|TI  - {apnea}|PY  - 2021|VL  - 7|SP  - 100")
+      + ris_record("AU  - Cox, Cy|TI  - Naps for nurses|DO  - 10.1000/a")
+      + ris_record("AU  - Dunn, Di|TI  - Coffee on the night shift|DO  - 10.1000/c"),
   )
 
   write_file(
     "b.ris",
-    article(by_page)
-      + article("{by_page}|KW  - light")
-      + article("AU  - Bell B|TI  - {apnoea}|PY  - 2021|VL  - 7|SP  - 100")
-      + article("AU  - Cox C|TI  - Naps for nurses|DO  - 10.1000/b")
-      + article("AU  - Dunn D|TI  - Kaffee in der Nachtschicht|DO  - 10.1000/c"),
+    ris_record(by_page)
+      + ris_record("{by_page}|KW  - light")
+      + ris_record("AU  - Bell B|TI  - {apnoea}|PY  - 2021|VL  - 7|SP  - 100")
+      + ris_record("AU  - Cox C|TI  - Naps for nurses|DO  - 10.1000/b")
+      + ris_record("AU  - Dunn D|TI  - Kaffee in der Nachtschicht|DO  - 10.1000/c"),
   )
 }
 
@@ -689,7 +682,7 @@ const cox = "AU  - Cox, Cy|TI  - Naps for night nurses|PY  - 2021"
 
 // An article that ends with a mark for each of these searches.
 fn marked(lines: Str, names: [Str]) -> Text {
-  article(lines + names.map(name => "|DB  - Search: {name}").join(""))
+  ris_record(lines + names.map(name => "|DB  - Search: {name}").join(""))
 }
 
 fn marked_output(arguments: Str) -> Text {
@@ -710,8 +703,8 @@ test "each entry ends by naming the searches that found it, once each" with scen
         + "PG  - 1123-9\nAID - 10.1000/a [doi]\nSO  - J Sleep Res. 2020;12:1123-9.\n",
     )
 
-    repeated = article("{bell}|DB  - Embase")
-    write_file("embase.ris", repeated + article("{ames}|DB  - Embase|KW  - sleep") + repeated)
+    repeated = ris_record("{bell}|DB  - Embase")
+    write_file("embase.ris", repeated + ris_record("{ames}|DB  - Embase|KW  - sleep") + repeated)
     write_file(
       "wos.txt",
       "FN Clarivate Analytics Web of Science\nVR 1.0\n"
@@ -728,11 +721,11 @@ test "each entry ends by naming the searches that found it, once each" with scen
 
 test "marks have the searches' names in the tables, in the order they were given" with scenarios {
   with_tool(() => {
-    write_file("wos/1.ris", article(bell))
-    write_file("wos/2.ris", article(cox) + article(bell))
+    write_file("wos/1.ris", ris_record(bell))
+    write_file("wos/2.ris", ris_record(cox) + ris_record(bell))
     write_file("none.ris", "")
-    write_file("2026/hand.ris", article(cox) + article(bell))
-    write_file("2027/hand.ris", article(cox))
+    write_file("2026/hand.ris", ris_record(cox) + ris_record(bell))
+    write_file("2027/hand.ris", ris_record(cox))
     expect run_command("--mark-searches wos none.ris 2027/hand.ris 2026/hand.ris").stdout
       == marked(bell, ["wos", "2026/hand.ris"])
         + marked(cox, ["wos", "2027/hand.ris", "2026/hand.ris"])
@@ -742,8 +735,11 @@ test "marks have the searches' names in the tables, in the order they were given
 
 test "marks follow the verdicts" with scenarios {
   with_tool(() => {
-    write_file("a.ris", article(bell) + article(cox))
-    write_file("b.ris", article("AU  - Bell, Bo|TI  - Food and mood|PY  - 2019") + article(cox))
+    write_file("a.ris", ris_record(bell) + ris_record(cox))
+    write_file(
+      "b.ris",
+      ris_record("AU  - Bell, Bo|TI  - Food and mood|PY  - 2019") + ris_record(cox),
+    )
     write_file("v.csv", verdicts_csv("same,a.ris:1,b.ris:1|different,a.ris:7,b.ris:7"))
     expect marked_output("a.ris b.ris --verdicts v.csv")
       == marked("{bell}|TT  - Food and mood", ["a", "b"]) + marked(cox, ["a"]) + marked(cox, ["b"])
@@ -754,10 +750,10 @@ test "after a verdict of different, a copy's mark and authors go to its own pape
   alone = "AU  - Ames, Ann|TI  - {shifts}"
   with_bell = "AU  - Ames, Ann|AU  - Bell, Bo|TI  - {shifts}|PY  - 2020"
   with_tool(() => {
-    write_file("a.ris", article("{alone}|PY  - 2020"))
-    write_file("b.ris", article(with_bell))
-    write_file("c.ris", article("{with_bell}|KW  - nights"))
-    write_file("d.ris", article(alone))
+    write_file("a.ris", ris_record("{alone}|PY  - 2020"))
+    write_file("b.ris", ris_record(with_bell))
+    write_file("c.ris", ris_record("{with_bell}|KW  - nights"))
+    write_file("d.ris", ris_record(alone))
     write_file("v.csv", verdicts_csv("different,a.ris:1,b.ris:1"))
     expect marked_output("a.ris b.ris c.ris d.ris --verdicts v.csv")
       == marked("{alone}|PY  - 2020", ["a", "d"]) + marked("{with_bell}|KW  - nights", ["b", "c"])
@@ -767,8 +763,8 @@ test "after a verdict of different, a copy's mark and authors go to its own pape
 test "a later run carries the marks along, and adds those that are new" with scenarios {
   dunn = "AU  - Dunn, Di|TI  - Bright light at work|PY  - 2026"
   with_tool(() => {
-    write_file("central.ris", article(bell))
-    write_file("hand.ris", article(cox) + article(bell))
+    write_file("central.ris", ris_record(bell))
+    write_file("hand.ris", ris_record(cox) + ris_record(bell))
     expect marked_output("central.ris hand.ris -o all.ris") == """
       Search     Read  Repeats  Found earlier  Kept  Only here
       1 central     1        0              0     1          0
@@ -786,7 +782,7 @@ test "a later run carries the marks along, and adds those that are new" with sce
     expect run_command("all.ris").stdout
       == marked(bell, ["central", "hand"]) + marked(cox, ["hand"])
 
-    write_file("update/central.ris", article(dunn) + article(cox) + article(bell))
+    write_file("update/central.ris", ris_record(dunn) + ris_record(cox) + ris_record(bell))
     expect marked_output("all.ris update/central.ris")
       == marked(bell, ["central", "hand", "all"])
         + marked(cox, ["hand", "all", "central"])
@@ -797,8 +793,8 @@ test "a later run carries the marks along, and adds those that are new" with sce
 test "a line stands in for a mark only if it's the same, letter for letter" with scenarios {
   with_tool(() => {
     lines = "{bell}|DB  - Search: Hand|N1  - Search: hand"
-    write_file("hand.ris", article(lines))
-    write_file("HAND.ris", article(bell))
+    write_file("hand.ris", ris_record(lines))
+    write_file("HAND.ris", ris_record(bell))
     expect marked_output("hand.ris HAND.ris") == marked(lines, ["hand", "HAND"])
   })
 }
@@ -818,53 +814,43 @@ test "marks change nothing else that's written" with scenarios {
   })
 }
 
-// A RIS record of any type, by one author in 2020, with any more lines after a |.
-fn work(kind: Str, author: Str, title: Str, more: Str = "") -> Text {
-  article("AU  - {author}|TI  - {title}|PY  - 2020{more}").replace("JOUR", kind)
-}
-
-const naps = "Naps for night nurses"
-
 test "a number among words is no PMID or PMCID, and its field is carried along" with scenarios {
   pending = "|C2  - PMCID: pending as of March 2026"
-  unrelated = work("JOUR", "Ames, Ann", shifts, pending)
-    + work("JOUR", "Bell, Bo", "Diet in old age", pending)
+  unrelated = ris_record(ames_lines + pending) + ris_record(bell_lines + pending)
   in_process = "C2  - PMC Journal - In Process; NIHMSID: 654321"
-  proceedings = work(
+  proceedings = ris_record(
+    "AU  - Dunn, Di|TI  - Coffee on the night shift|PY  - 2020"
+      + "|DB  - Scopus|C2  - Proceedings of the 2019 Sleep Conference",
     "CONF",
-    "Dunn, Di",
-    "Coffee on the night shift",
-    "|DB  - Scopus|C2  - Proceedings of the 2019 Sleep Conference",
   )
 
   with_tool(() => {
-    written = bibliography_of([
-      unrelated + work("JOUR", "Cox, Cy", naps, "|DO  - 10.1000/c|{in_process}"),
-      work("JOUR", "Cox, Cy", naps, "|DO  - 10.1000/c|C2  - PMCID: 7000001; PMID: 333")
-        + proceedings,
+    written = run_searches([
+      unrelated + ris_record("{cox_lines}|DO  - 10.1000/c|{in_process}"),
+      ris_record("{cox_lines}|DO  - 10.1000/c|C2  - PMCID: 7000001; PMID: 333") + proceedings,
     ])
 
     merged = "|DO  - 10.1000/c|AN  - PMID:333|C2  - PMC7000001|{in_process}"
-    expect written == unrelated + work("JOUR", "Cox, Cy", naps, merged) + proceedings
+    expect written == unrelated + ris_record(cox_lines + merged) + proceedings
   })
 }
 
 test "a DOI that may go on after a space is kept as a note, and merges nothing" with scenarios {
-  cut = work("JOUR", "Ames, Ann", shifts, "|VL  - 4|DO  - 10.1016/j. sleep.2020.01.001")
-    + work("JOUR", "Ames, Ann", shifts, "|VL  - 9|DO  - 10.1016/j. sleep.2020.09.777")
-  whole = work("JOUR", "Bell, Bo", "Diet in old age", "|DO  - 10.1000/abc")
+  cut = ris_record("{ames_lines}|VL  - 4|DO  - 10.1016/j. sleep.2020.01.001")
+    + ris_record("{ames_lines}|VL  - 9|DO  - 10.1016/j. sleep.2020.09.777")
+  whole = ris_record("{bell_lines}|DO  - 10.1000/abc")
   with_tool(() => {
-    expect bibliography_of([cut + whole.replace("abc", "abc. Epub 2020 Jan 5.")])
+    expect run_searches([cut + whole.replace("abc", "abc. Epub 2020 Jan 5.")])
       == cut.replace("DO  - ", "N1  - DOI: ") + whole
   })
 }
 
 test "neither a [pii] line nor a bracket around a DOI keeps its copies apart" with scenarios {
-  by_ann = work("JOUR", "Ames, Ann", shifts, "|DO  - 10.1093/aje/kwn123")
-  by_bo = work("JOUR", "Bell, Bo", "Diet in old age", "|DO  - 10.1000/abc")
-  by_cy = work("JOUR", "Cox, Cy", naps, "|DO  - 10.1000/a(1)")
+  by_ann = ris_record("{ames_lines}|DO  - 10.1093/aje/kwn123")
+  by_bo = ris_record("{bell_lines}|DO  - 10.1000/abc")
+  by_cy = ris_record("{cox_lines}|DO  - 10.1000/a(1)")
   with_tool(() => {
-    written = bibliography_of([
+    written = run_searches([
       by_ann.replace("kwn123", "kwn123\nkwn123 [pii]")
         + by_bo.replace("10.1000/abc", "(doi:10.1000/abc)")
         + by_cy,
@@ -878,14 +864,15 @@ test "neither a [pii] line nor a bracket around a DOI keeps its copies apart" wi
 
 test "two teams' abstracts with one title and one DOI are two entries and a pair" with scenarios {
   title = "TI  - An unusual cause of abdominal pain"
-  by_ann = article("AU  - Ames, Ann|{title}|PY  - 2020|SP  - S12|DO  - 10.1000/supp")
-  by_bo = article("AU  - Bell, Bo|AU  - Dunn, Di|{title}|PY  - 2020|SP  - S340|DO  - 10.1000/supp")
-  all = by_ann + by_bo + work("JOUR", "Cox, Cy", naps, "|SP  - S50|DO  - 10.1000/supp")
+  by_ann = ris_record("AU  - Ames, Ann|{title}|PY  - 2020|SP  - S12|DO  - 10.1000/supp")
+  by_bo =
+    ris_record("AU  - Bell, Bo|AU  - Dunn, Di|{title}|PY  - 2020|SP  - S340|DO  - 10.1000/supp")
+  all = by_ann + by_bo + ris_record("{cox_lines}|SP  - S50|DO  - 10.1000/supp")
   with_tool(() => {
     write_file("a.ris", all)
     write_file(
       "b.ris",
-      article("{title}|DO  - 10.1000/supp") + by_bo.replace(", Bo", " B").replace(", Di", " D"),
+      ris_record("{title}|DO  - 10.1000/supp") + by_bo.replace(", Bo", " B").replace(", Di", " D"),
     )
 
     expect run_command("a.ris b.ris -o all.ris --pairs pairs.csv").stdout == """
@@ -913,21 +900,21 @@ test "two teams' abstracts with one title and one DOI are two entries and a pair
 
 test "a dataset or a patent isn't its article, and a GEN isn't a book with another ISBN"
     with scenarios {
-  guide = "A guide to shift work"
-  dataset = work("DATA", "Ames, Ann", shifts, "|DO  - 10.5061/dryad.1")
-  generic = work("GEN", "Bell, Bo", guide, "|SN  - 9780804429573")
+  guide = "AU  - Bell, Bo|TI  - A guide to shift work|PY  - 2020"
+  dataset = ris_record("{ames_lines}|DO  - 10.5061/dryad.1", "DATA")
+  generic = ris_record("{guide}|SN  - 9780804429573", "GEN")
   printed = by_ames(shifts, "T2  - Sleep|PY  - 2020|VL  - 4|SP  - 100|EP  - 110")
-  book = work("BOOK", "Bell, Bo", guide, "|SN  - 9780306406157")
-  report = work("RPRT", "Cox, Cy", naps)
+  book = ris_record("{guide}|SN  - 9780306406157", "BOOK")
+  report = ris_record(cox_lines, "RPRT")
   in_endnote = "%A Ames, Ann\n%T {shifts}\n%D 2020\n\n"
   with_tool(() => {
-    written = bibliography_of([
-      dataset + generic + work("GEN", "Cox, Cy", naps),
+    written = run_searches([
+      dataset + generic + ris_record(cox_lines, "GEN"),
       printed + book + report,
       "%0 Patent\n{in_endnote}%0 Dataset\n{in_endnote}",
     ])
 
-    expect written == dataset + generic + report + printed + book + work("PAT", "Ames, Ann", shifts)
+    expect written == dataset + generic + report + printed + book + ris_record(ames_lines, "PAT")
 
     _ = run_command("search0 search1 --pairs pairs.csv")
     expect read_file("pairs.csv")?.lines().map(row => copy (row.cut_last(',').1 else ""))
@@ -958,11 +945,12 @@ test "an export that starts on another format's last line stops the run there" w
 test "a stand-in for a title or an abstract is written only if no copy has more" with scenarios {
   in_pubmed = "PMID- 5|TI  - [Not Available].|FAU - Ames, Ann|DP  - 2020|SO  - Rev Prat. 2020.||"
     + "PMID- 6|TI  - [Not Available].|FAU - Bell, Bo|DP  - 2020|SO  - Rev Prat. 2020.|"
-  by_ann = work("JOUR", "Ames, Ann", "Le sommeil", "|AN  - PMID:5|AB  - Naps help.")
-  by_bo =
-    work("JOUR", "Bell, Bo", "[Not Available].", "|AN  - PMID:6|AB  - [No abstract available]")
+  by_ann = by_ames("Le sommeil", "PY  - 2020|AN  - PMID:5|AB  - Naps help.")
+  by_bo = ris_record(
+    "AU  - Bell, Bo|TI  - [Not Available].|PY  - 2020|AN  - PMID:6|AB  - [No abstract available]"
+  )
   with_tool(() => {
-    written = bibliography_of([
+    written = run_searches([
       in_pubmed.replace("|", "\n"),
       by_ann.replace("Naps help.", "[No abstract available]") + by_bo,
       by_ann,

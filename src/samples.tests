@@ -8,6 +8,23 @@ import ./ris
 import ./search { Source }
 import ./verdicts { Answer, Verdict }
 
+// A RIS record, given its lines with | between them.
+pub fn ris_record(lines: Str, kind: Str = "JOUR") -> Text {
+  all = "TY  - {kind}|{lines}|ER  - ".split('|').filter(line => not line.is_empty())
+  all.join("\n") + "\n\n"
+}
+
+pub fn by_ames(title: Str, lines: Str = "", kind: Str = "JOUR") -> Text {
+  ris_record("AU  - Ames, Ann|TI  - {title}|{lines}", kind)
+}
+
+pub const shifts = "Sleep in shift workers"
+
+// The lines of three papers that have only their year in common.
+pub const ames_lines = "AU  - Ames, Ann|TI  - {shifts}|PY  - 2020"
+pub const bell_lines = "AU  - Bell, Bo|TI  - Diet in old age|PY  - 2020"
+pub const cox_lines = "AU  - Cox, Cy|TI  - Naps for night nurses|PY  - 2020"
+
 pub fn records_in(text: Str) -> List<Reference> {
   exports.read("export", text).map(hit => hit.reference)
 }
