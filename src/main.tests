@@ -3,12 +3,12 @@ import server/scenarios {
   CommandResult, check_all_or_nothing, read_file, run_command, start_command, write_file,
 }
 import ./papers { Format, Paper }
-import ./samples { Choice, ames_lines, bell_lines, by_ames, cox_lines, ris_record, shifts }
+import ./samples { Choice, ames_lines, by_ames, cox_lines, ris_record, shifts }
 
 const sleep = "TY  - JOUR\nAU  - Ames, Ann\nTI  - Sleep in shift workers\nPY  - 2020\nER  - \n\n"
 const diet = "TY  - JOUR\nAU  - Bell, Bo\nTI  - Diet in old age\nPY  - 2021\nER  - \n\n"
 
-fn with_tool(scene: fn()) {
+pub fn with_tool(scene: fn()) {
   scenarios.run(
     main,
     autostart: false,
@@ -23,8 +23,21 @@ fn with_tool(scene: fn()) {
   )
 }
 
-fn refusal(exit_code: u8, message: Str) -> CommandResult {
+pub fn refusal(exit_code: u8, message: Str) -> CommandResult {
   CommandResult { exit_code, stderr: "refdedup: {message}\n" }
+}
+
+// What the tool writes, given each of these exports as a search of its own.
+pub fn run_searches(texts: [Text]) -> Text {
+  for at, text in texts { write_file("search{at}", text) }
+  outcome = run_command(List.filled_by(texts.size, at => "search{at}").join(" "))
+  expect outcome.exit_code == 0
+  outcome.stdout
+}
+
+// A verdicts file, given its rows with | between them.
+pub fn verdicts_csv(rows: Str) -> Text {
+  "verdict,source,other source,title,other title|{rows}|".replace("|", "\n")
 }
 
 test "the bibliography goes to standard output or a file" with scenarios {
@@ -152,106 +165,6 @@ test "a reader that goes away ends the tool with 141" with scenarios {
   })
 }
 
-// What the tool writes, given each of these exports as a search of its own.
-fn run_searches(texts: [Text]) -> Text {
-  for at, text in texts { write_file("search{at}", text) }
-  outcome = run_command(List.filled_by(texts.size, at => "search{at}").join(" "))
-  expect outcome.exit_code == 0
-  outcome.stdout
-}
-
-test "words for pages neither replace a real page nor keep its copy apart" with scenarios {
-  words = each("no pagination", "No Pagination Specified", "unpaginated")
-  doi = each("DO  - 10.1371/a|", "")
-  title = "Exercise and mood in older adults"
-  embase = ris_record(
-    "T1  - {title}|A1  - Chen W.|Y1  - 2012//|JF  - PLoS ONE|VL  - 7|IS  - 3|SP  - {words}|{doi}DB  - Embase"
-  )
-
-  pubmed = "PMID- 222\nVI  - 7\nIP  - 3\nDP  - 2012\nTI  - {title}\nPG  - e33211\n"
-    + "FAU - Chen, Wei\nAU  - Chen W\nJT  - PLoS ONE\n"
-    + if doi == "" { "" } else { "AID - 10.1371/a [doi]\n" }
-
-  with_tool(() => {
-    expect run_searches([embase, pubmed]) == ris_record(
-      "AU  - Chen, Wei|TI  - {title}|T2  - PLoS ONE|PY  - 2012|VL  - 7|IS  - 3|SP  - e33211|{doi}AN  - PMID:222|DB  - Embase"
-    )
-  })
-}
-
-test "Roman numerals are pages, and words aren't written" with scenarios {
-  roman = by_ames("Sleep in shift workers", "SP  - xii|EP  - xiv")
-    + by_ames("Sleep in shift workers", "SP  - VII")
-  worded = by_ames("Diet in old age", "SP  - No Pagination Specified")
-    + by_ames("Walking for depression", "SP  - 45|EP  - unpaginated")
-  endnote = "%0 Journal Article\n%A Ames, Ann\n%T Yoga for back pain\n%P unpaginated\n"
-
-  with_tool(() => {
-    expect run_searches([roman + worded, endnote])
-      == roman
-        + ris_record("AU  - Ames, Ann|TI  - Diet in old age")
-        + by_ames("Walking for depression", "SP  - 45")
-        + ris_record("AU  - Ames, Ann|TI  - Yoga for back pain")
-  })
-}
-
-fn pubmed_record(pmid: Str, title: Str) -> Text {
-  "PMID- {pmid}\nTI  - {title}\nFAU - Ames, Ann\nAU  - Ames A\n"
-}
-
-test "Ovid's and CENTRAL's PMIDs keep records apart" with scenarios {
-  lines = each("DB  - Ovid MEDLINE(R)|ID  - 111", "C3  - PUBMED 111,EMBASE 2003829999")
-  with_tool(() => {
-    expect run_searches([by_ames(shifts, lines), pubmed_record("222", shifts)])
-      == by_ames(shifts, "AN  - PMID:111|{lines}") + by_ames(shifts, "AN  - PMID:222")
-  })
-}
-
-test "Ovid's and CENTRAL's PMIDs merge records whose titles differ" with scenarios {
-  lines = each("DB  - Ovid MEDLINE(R)|ID  - 111", "C3  - EMBASE 2003829999,PUBMED 111")
-  (short, long) = ("Shift work and sleep", "Sleep among those who work in shifts")
-  with_tool(() => {
-    expect run_searches([by_ames(short, lines), pubmed_record("111", long)])
-      == by_ames(long, "AN  - PMID:111|{lines}|TT  - {short}")
-  })
-}
-
-test "Embase's ID is no PMID, and nor is one beside a PMID in AN" with scenarios {
-  records = by_ames(shifts, "DB  - Embase|ID  - 111")
-    + by_ames("Diet in old age", "DB  - Ovid MEDLINE(R)|AN  - 333|ID  - 7")
-  with_tool(() => {
-    expect run_searches([records, pubmed_record("222", shifts)])
-      == by_ames(shifts, "AN  - PMID:222|DB  - Embase|ID  - 111")
-        + by_ames("Diet in old age", "AN  - PMID:333|DB  - Ovid MEDLINE(R)|ID  - 7")
-  })
-}
-
-test "a third record doesn't unite CENTRAL's PMID with another of Ovid's" with scenarios {
-  with_tool(() => {
-    write_file("central.ris", by_ames(shifts, "C3  - PUBMED 111,EMBASE 2003829999"))
-    write_file("other.ris", ris_record("AU  - Ames, Ann|TI  - {shifts}"))
-    write_file("ovid.ris", by_ames(shifts, "DB  - Ovid MEDLINE(R) ALL|ID  - 222"))
-    expect run_command("central.ris other.ris ovid.ris -o all.ris") == CommandResult {
-      stdout: """
-        Search     Read  Repeats  Found earlier  Kept  Only here
-        1 central     1        0              0     1          0
-        2 other       1        0              1     0          0
-        3 ovid        1        0              0     1          1
-        Total         3        0              1     2          1
-
-        Found by both  1  2  3
-        1 central      1  1  0
-        2 other        1  1  0
-        3 ovid         0  0  1
-
-        3 records read = 2 kept + 1 duplicate removed
-        2 kept records resemble others that weren't merged with them. --log FILE lists them.
-
-        """,
-    }
-  })
-}
-
 // The number of each paper that a search found.
 type Found = List<Choice> where it.size <= 4
 
@@ -367,29 +280,6 @@ test "a group that PubMed lists first stays first beside its Web of Science copy
   })
 }
 
-const pubmed_article = "PMID- 111\nTI  - Sleep in shift workers\nFAU - Ames, Ann\nAU  - Ames A\n"
-  + "SO  - J Sleep Res. 2020;29(3):1123-9.\n\n"
-
-test "a PubMed export that stops in its last record is refused" with scenarios {
-  with_tool(() => {
-    write_file("pubmed.nbib", pubmed_article + "PMID- 33")
-    expect run_command(each("pubmed.nbib", "pubmed.nbib -o all.ris --log log.csv")) == refusal(
-      1,
-      "pubmed.nbib:7: the record that starts here has no SO line, so the export may be cut short",
-    )
-    expect read_file("all.ris") is none and read_file("log.csv") is none
-  })
-}
-
-test "a PubMed export may end with a book, which has no SO" with scenarios {
-  book = "PMID- 333\nBTI - Handbook of sleep\nFAU - Bell, Bo\nAU  - Bell B\n"
-  with_tool(() => {
-    expect run_searches([pubmed_article + book])
-      == by_ames(shifts, "AN  - PMID:111")
-        + "TY  - BOOK\nAU  - Bell, Bo\nTI  - Handbook of sleep\nAN  - PMID:333\nER  - \n\n"
-  })
-}
-
 test "titles with opposite signs stay apart, and one with no sign joins the first" with scenarios {
   titles = [
     "Outcomes in HER2+ breast cancer",
@@ -427,10 +317,6 @@ test "a set's volumes stay apart under its ISBN, as look-alikes" with scenarios 
 
       """
   })
-}
-
-fn verdicts_csv(rows: Str) -> Text {
-  "verdict,source,other source,title,other title|{rows}|".replace("|", "\n")
 }
 
 const by_article_number = by_ames(shifts, "PY  - 2020|VL  - 12|SP  - e0123")
@@ -814,54 +700,6 @@ test "marks change nothing else that's written" with scenarios {
   })
 }
 
-test "a number among words is no PMID or PMCID, and its field is carried along" with scenarios {
-  pending = "|C2  - PMCID: pending as of March 2026"
-  unrelated = ris_record(ames_lines + pending) + ris_record(bell_lines + pending)
-  in_process = "C2  - PMC Journal - In Process; NIHMSID: 654321"
-  proceedings = ris_record(
-    "AU  - Dunn, Di|TI  - Coffee on the night shift|PY  - 2020"
-      + "|DB  - Scopus|C2  - Proceedings of the 2019 Sleep Conference",
-    "CONF",
-  )
-
-  with_tool(() => {
-    written = run_searches([
-      unrelated + ris_record("{cox_lines}|DO  - 10.1000/c|{in_process}"),
-      ris_record("{cox_lines}|DO  - 10.1000/c|C2  - PMCID: 7000001; PMID: 333") + proceedings,
-    ])
-
-    merged = "|DO  - 10.1000/c|AN  - PMID:333|C2  - PMC7000001|{in_process}"
-    expect written == unrelated + ris_record(cox_lines + merged) + proceedings
-  })
-}
-
-test "a DOI that may go on after a space is kept as a note, and merges nothing" with scenarios {
-  cut = ris_record("{ames_lines}|VL  - 4|DO  - 10.1016/j. sleep.2020.01.001")
-    + ris_record("{ames_lines}|VL  - 9|DO  - 10.1016/j. sleep.2020.09.777")
-  whole = ris_record("{bell_lines}|DO  - 10.1000/abc")
-  with_tool(() => {
-    expect run_searches([cut + whole.replace("abc", "abc. Epub 2020 Jan 5.")])
-      == cut.replace("DO  - ", "N1  - DOI: ") + whole
-  })
-}
-
-test "neither a [pii] line nor a bracket around a DOI keeps its copies apart" with scenarios {
-  by_ann = ris_record("{ames_lines}|DO  - 10.1093/aje/kwn123")
-  by_bo = ris_record("{bell_lines}|DO  - 10.1000/abc")
-  by_cy = ris_record("{cox_lines}|DO  - 10.1000/a(1)")
-  with_tool(() => {
-    written = run_searches([
-      by_ann.replace("kwn123", "kwn123\nkwn123 [pii]")
-        + by_bo.replace("10.1000/abc", "(doi:10.1000/abc)")
-        + by_cy,
-      "%0 Journal Article\n%A Ames, Ann\n%T {shifts}\n%D 2020\n%R 10.1093/aje/kwn123\nkwn123 [pii]\n\n",
-      by_ann.replace("aje/", "aje/\n") + by_bo,
-    ])
-
-    expect written == by_ann + by_bo + by_cy
-  })
-}
-
 test "two teams' abstracts with one title and one DOI are two entries and a pair" with scenarios {
   title = "TI  - An unusual cause of abdominal pain"
   by_ann = ris_record("AU  - Ames, Ann|{title}|PY  - 2020|SP  - S12|DO  - 10.1000/supp")
@@ -919,26 +757,6 @@ test "a dataset or a patent isn't its article, and a GEN isn't a book with anoth
     _ = run_command("search0 search1 --pairs pairs.csv")
     expect read_file("pairs.csv")?.lines().map(row => copy (row.cut_last(',').1 else ""))
       == ["differs in", "kind", "isbn"]
-  })
-}
-
-test "an export that starts on another format's last line stops the run there" with scenarios {
-  (joined, line) = each(
-    (
-      "PMID- 123|OWN - NLM|TI  - Diet in old age|SO  - Appetite. 2011.%0 Journal Article|%T One study||%0 Journal Article|%T Two study|",
-      4,
-    ),
-    ("%0 Journal Article|%T One study|%R 10.1000/aPT J|AU Cox, C|TI Diet in old age|ER|", 3),
-    ("%0 Journal Article|%T One study|%R 10.1000/aPMID- 123|OWN - NLM|TI  - Diet in old age|", 3),
-    ("PT J|TI One study|ERPT J|TI Diet in old age|ER|", 3),
-  )
-
-  with_tool(() => {
-    write_file("a.txt", joined.replace("|", "\n"))
-    expect run_command("a.txt") == refusal(
-      1,
-      "a.txt:{line}: a record starts in the middle of this line, so the one before may be cut short",
-    )
   })
 }
 
