@@ -1,10 +1,10 @@
-// These tests run the real main on a simulated machine.
+// These tests run the real main on a simulated machine, and try its command line and its files. The
+// main_*.tests files run it in the same way, with the helpers here.
 import server/scenarios {
   CommandResult, check_all_or_nothing, read_file, run_command, start_command, write_file,
 }
-import ./main_verdicts { write_doubtful_searches }
 import ./papers { Format, Paper }
-import ./samples { Choice, by_ames, ris_record, shifts }
+import ./samples { Choice, shifts }
 
 const sleep = "TY  - JOUR\nAU  - Ames, Ann\nTI  - Sleep in shift workers\nPY  - 2020\nER  - \n\n"
 const diet = "TY  - JOUR\nAU  - Bell, Bo\nTI  - Diet in old age\nPY  - 2021\nER  - \n\n"
@@ -41,6 +41,9 @@ pub fn verdicts_csv(rows: Str) -> Text {
   "verdict,source,other source,title,other title|{rows}|".replace("|", "\n")
 }
 
+// The number of each paper that a search found.
+type Found = List<Choice> where it.size <= 4
+
 test "the bibliography goes to standard output or a file" with scenarios {
   with_tool(() => {
     expect run_command("a.ris b.ris").stdout == sleep + diet
@@ -69,6 +72,10 @@ test "duplicates are merged, and the tables go wherever the bibliography doesn't
     expect run_command("a.ris batches -o all.ris") == CommandResult { stdout: tables }
     expect read_file("all.ris") == sleep + diet
   })
+}
+
+test "a folder is one search" with scenarios {
+  with_tool(() => { expect run_command("batches").stdout == diet + sleep })
 }
 
 test "a search may find nothing" with scenarios {
@@ -114,61 +121,6 @@ test "the log says what became of each record" with scenarios {
   })
 }
 
-test "a folder is one search" with scenarios {
-  with_tool(() => { expect run_command("batches").stdout == diet + sleep })
-}
-
-test "a damaged or missing export stops the run before anything is written" with scenarios {
-  with_tool(() => {
-    write_file("cut.ris", "{sleep}TY  - JOUR\nTI  - Die")
-    expect run_command("a.ris cut.ris -o all.ris") == refusal(
-      1,
-      "cut.ris:7: the record that starts here has no ER line, so the export may be cut short",
-    )
-    expect run_command("a.ris x.ris -o all.ris") == refusal(2, "x.ris: no such file or folder")
-    expect read_file("all.ris") is none
-    expect run_command("").exit_code == 2
-  })
-}
-
-test "an export is never overwritten" with scenarios {
-  with_tool(() => {
-    expect run_command("b.ris a.ris -o ./a.ris")
-      == refusal(2, "an output would be written over or into the search a.ris")
-    expect run_command("batches -o batches/all.ris")
-      == refusal(2, "an output would be written over or into the search batches")
-    expect run_command("a.ris --log a.ris")
-      == refusal(2, "an output would be written over or into the search a.ris")
-    expect run_command("a.ris -o x --log ./x") == refusal(2, "--out and --log are the same file")
-    expect read_file("a.ris") == sleep
-  })
-}
-
-test "an output that can't be written is reported" with scenarios {
-  with_tool(() => {
-    expect run_command("a.ris -o nowhere/all.ris")
-      == refusal(3, "nowhere/all.ris: no such file or folder")
-  })
-}
-
-test "whatever fails, the bibliography is the old one or the new one" with scenarios {
-  with_tool(() => {
-    write_file("all.ris", sleep)
-    check_all_or_nothing("a.ris b.ris -o all.ris")
-  })
-}
-
-test "a reader that goes away ends the tool with 141" with scenarios {
-  with_tool(() => {
-    process = start_command("a.ris")
-    process.close_output()
-    expect process.wait_for_exit(1m) == 141
-  })
-}
-
-// The number of each paper that a search found.
-type Found = List<Choice> where it.size <= 4
-
 // The papers differ only in their PMIDs.
 test "the files and the table account for each record of any searches" (
   paper: Paper,
@@ -194,6 +146,32 @@ test "the files and the table account for each record of any searches" (
     sum = outcome.stdout.lines().first_where(line => line.contains(" read = ")) else ""
     expect sum.words().filter_map(word => word.to_int())
       == [read.size, kept.size, read.size - kept.size]
+  })
+}
+
+test "a damaged or missing export stops the run before anything is written" with scenarios {
+  with_tool(() => {
+    write_file("cut.ris", "{sleep}TY  - JOUR\nTI  - Die")
+    expect run_command("a.ris cut.ris -o all.ris") == refusal(
+      1,
+      "cut.ris:7: the record that starts here has no ER line, so the export may be cut short",
+    )
+    expect run_command("a.ris x.ris -o all.ris") == refusal(2, "x.ris: no such file or folder")
+    expect read_file("all.ris") is none
+    expect run_command("").exit_code == 2
+  })
+}
+
+test "an export is never overwritten" with scenarios {
+  with_tool(() => {
+    expect run_command("b.ris a.ris -o ./a.ris")
+      == refusal(2, "an output would be written over or into the search a.ris")
+    expect run_command("batches -o batches/all.ris")
+      == refusal(2, "an output would be written over or into the search batches")
+    expect run_command("a.ris --log a.ris")
+      == refusal(2, "an output would be written over or into the search a.ris")
+    expect run_command("a.ris -o x --log ./x") == refusal(2, "--out and --log are the same file")
+    expect read_file("a.ris") == sleep
   })
 }
 
@@ -240,139 +218,24 @@ test "the pairs are guarded as the other outputs are" with scenarios {
   })
 }
 
-const bell = "AU  - Bell, Bo|TI  - Diet and mood in old age|PY  - 2019"
-const cox = "AU  - Cox, Cy|TI  - Naps for night nurses|PY  - 2021"
-
-// An article that ends with a mark for each of these searches.
-fn marked(lines: Str, names: [Str]) -> Text {
-  ris_record(lines + names.map(name => "|DB  - Search: {name}").join(""))
-}
-
-fn marked_output(arguments: Str) -> Text {
-  outcome = run_command("{arguments} --mark-searches")
-  expect outcome.exit_code == 0
-  outcome.stdout
-}
-
-test "each entry ends by naming the searches that found it, once each" with scenarios {
-  ames =
-    "AU  - Ames, Ann|TI  - {shifts}|T2  - J Sleep Res|PY  - 2020|VL  - 12|SP  - 1123|EP  - 1129"
-      + "|DO  - 10.1000/a"
-
+test "an output that can't be written is reported" with scenarios {
   with_tool(() => {
-    write_file(
-      "pubmed.nbib",
-      "PMID- 111\nTI  - {shifts}\nFAU - Ames, Ann\nTA  - J Sleep Res\nDP  - 2020\nVI  - 12\n"
-        + "PG  - 1123-9\nAID - 10.1000/a [doi]\nSO  - J Sleep Res. 2020;12:1123-9.\n",
-    )
-
-    repeated = ris_record("{bell}|DB  - Embase")
-    write_file("embase.ris", repeated + ris_record("{ames}|DB  - Embase|KW  - sleep") + repeated)
-    write_file(
-      "wos.txt",
-      "FN Clarivate Analytics Web of Science\nVR 1.0\n"
-        + "PT J\nAU Cox, Cy\nTI Naps for night nurses\nPY 2021\nER\n\n"
-        + "PT J\nAU Ames, Ann\nTI {shifts}\nPY 2020\nDI 10.1000/a\nER\n\nEF\n",
-    )
-
-    expect marked_output("pubmed.nbib embase.ris wos.txt")
-      == marked("{ames}|AN  - PMID:111|DB  - Embase|KW  - sleep", ["pubmed", "embase", "wos"])
-        + marked("{bell}|DB  - Embase", ["embase"])
-        + marked(cox, ["wos"])
+    expect run_command("a.ris -o nowhere/all.ris")
+      == refusal(3, "nowhere/all.ris: no such file or folder")
   })
 }
 
-test "marks have the searches' names in the tables, in the order they were given" with scenarios {
+test "whatever fails, the bibliography is the old one or the new one" with scenarios {
   with_tool(() => {
-    write_file("wos/1.ris", ris_record(bell))
-    write_file("wos/2.ris", ris_record(cox) + ris_record(bell))
-    write_file("none.ris", "")
-    write_file("2026/hand.ris", ris_record(cox) + ris_record(bell))
-    write_file("2027/hand.ris", ris_record(cox))
-    expect run_command("--mark-searches wos none.ris 2027/hand.ris 2026/hand.ris").stdout
-      == marked(bell, ["wos", "2026/hand.ris"])
-        + marked(cox, ["wos", "2027/hand.ris", "2026/hand.ris"])
-    expect marked_output("2027/hand.ris 2027/hand.ris") == marked(cox, ["2027/hand.ris"])
+    write_file("all.ris", sleep)
+    check_all_or_nothing("a.ris b.ris -o all.ris")
   })
 }
 
-test "marks follow the verdicts" with scenarios {
+test "a reader that goes away ends the tool with 141" with scenarios {
   with_tool(() => {
-    write_file("a.ris", ris_record(bell) + ris_record(cox))
-    write_file(
-      "b.ris",
-      ris_record("AU  - Bell, Bo|TI  - Food and mood|PY  - 2019") + ris_record(cox),
-    )
-    write_file("v.csv", verdicts_csv("same,a.ris:1,b.ris:1|different,a.ris:7,b.ris:7"))
-    expect marked_output("a.ris b.ris --verdicts v.csv")
-      == marked("{bell}|TT  - Food and mood", ["a", "b"]) + marked(cox, ["a"]) + marked(cox, ["b"])
-  })
-}
-
-test "after a verdict of different, a copy's mark and authors go to its own paper" with scenarios {
-  alone = "AU  - Ames, Ann|TI  - {shifts}"
-  with_bell = "AU  - Ames, Ann|AU  - Bell, Bo|TI  - {shifts}|PY  - 2020"
-  with_tool(() => {
-    write_file("a.ris", ris_record("{alone}|PY  - 2020"))
-    write_file("b.ris", ris_record(with_bell))
-    write_file("c.ris", ris_record("{with_bell}|KW  - nights"))
-    write_file("d.ris", ris_record(alone))
-    write_file("v.csv", verdicts_csv("different,a.ris:1,b.ris:1"))
-    expect marked_output("a.ris b.ris c.ris d.ris --verdicts v.csv")
-      == marked("{alone}|PY  - 2020", ["a", "d"]) + marked("{with_bell}|KW  - nights", ["b", "c"])
-  })
-}
-
-test "a later run carries the marks along, and adds those that are new" with scenarios {
-  dunn = "AU  - Dunn, Di|TI  - Bright light at work|PY  - 2026"
-  with_tool(() => {
-    write_file("central.ris", ris_record(bell))
-    write_file("hand.ris", ris_record(cox) + ris_record(bell))
-    expect marked_output("central.ris hand.ris -o all.ris") == """
-      Search     Read  Repeats  Found earlier  Kept  Only here
-      1 central     1        0              0     1          0
-      2 hand        2        0              1     1          1
-      Total         3        0              1     2          1
-
-      Found by both  1  2
-      1 central      1  1
-      2 hand         1  2
-
-      3 records read = 2 kept + 1 duplicate removed
-
-      """
-
-    expect run_command("all.ris").stdout
-      == marked(bell, ["central", "hand"]) + marked(cox, ["hand"])
-
-    write_file("update/central.ris", ris_record(dunn) + ris_record(cox) + ris_record(bell))
-    expect marked_output("all.ris update/central.ris")
-      == marked(bell, ["central", "hand", "all"])
-        + marked(cox, ["hand", "all", "central"])
-        + marked(dunn, ["central"])
-  })
-}
-
-test "a line stands in for a mark only if it's the same, letter for letter" with scenarios {
-  with_tool(() => {
-    lines = "{bell}|DB  - Search: Hand|N1  - Search: hand"
-    write_file("hand.ris", ris_record(lines))
-    write_file("HAND.ris", ris_record(bell))
-    expect marked_output("hand.ris HAND.ris") == marked(lines, ["hand", "HAND"])
-  })
-}
-
-test "marks change nothing else that's written" with scenarios {
-  with_tool(() => {
-    write_doubtful_searches()
-    write_file("pubmed.ris", by_ames(shifts, "DB  - CINAHL|AN  - 999"))
-    command = "a.ris b.ris pubmed.ris -o all.ris --log log.csv --pairs pairs.csv"
-    tables = run_command(command).stdout
-    (plain, log, to_check) = (read_file("all.ris"), read_file("log.csv"), read_file("pairs.csv"))
-
-    expect marked_output(command) == tables
-    expect read_file("log.csv") == log and read_file("pairs.csv") == to_check
-    expect read_file("all.ris")?.lines().filter(line => not line.starts_with("DB  - Search: "))
-      == plain?.lines()
+    process = start_command("a.ris")
+    process.close_output()
+    expect process.wait_for_exit(1m) == 141
   })
 }
