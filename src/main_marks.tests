@@ -87,6 +87,20 @@ test "after a verdict of different, a copy's mark and authors go to its own pape
   })
 }
 
+test "an exact copy of two records that are called different joins the earlier" with scenarios {
+  editorial = "TI  - Editorial|PY  - 2020"
+  with_tool(() => {
+    write_file("a.ris", ris_record(editorial))
+    write_file("b.ris", ris_record(editorial))
+    write_file("c.ris", ris_record(editorial) + ris_record("{editorial}|KW  - sleep"))
+    write_file("v.csv", verdicts_csv("different,a.ris:1,b.ris:1"))
+    expect marked_output("a.ris b.ris c.ris --verdicts v.csv")
+      == marked(editorial, ["a", "c"])
+        + marked(editorial, ["b"])
+        + marked("{editorial}|KW  - sleep", ["c"])
+  })
+}
+
 test "a later run carries the marks along, and adds those that are new" with scenarios {
   dunn = "AU  - Dunn, Di|TI  - Bright light at work|PY  - 2026"
   with_tool(() => {

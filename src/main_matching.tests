@@ -9,6 +9,23 @@ fn handbook(volume_line: Str) -> Text {
   by_ames("Handbook of sleep", "PY  - 2020|{volume_line}SN  - 9780804429573", "BOOK")
 }
 
+test "a record that resembles two with different DOIs joins the closer one" with scenarios {
+  first = by_ames(shifts, "PY  - 2020|DO  - 10.1000/a")
+  second = ris_record(
+    "AU  - Ames A|TI  - {shifts}|T2  - J Sleep Res|PY  - 2020|SP  - 1123|DO  - 10.1000/b"
+  )
+  endnote = "%0 Journal Article\n%A Ames, Ann\n%T {shifts}\n%J Journal of Sleep Research\n"
+    + "%D 2020\n%P 1123-9\n"
+
+  with_tool(() => {
+    expect run_searches([first + second, endnote])
+      == first + by_ames(
+        shifts,
+        "T2  - Journal of Sleep Research|PY  - 2020|SP  - 1123|EP  - 1129|DO  - 10.1000/b",
+      )
+  })
+}
+
 test "a title that another database translates still merges by its DOI" with scenarios {
   (english, german) = ("Sleep in those who work shifts", "Schlaf bei Schichtarbeit")
   translated = ris_record("AU  - Ames A|TI  - {german}|DO  - 10.1007/a")
@@ -77,6 +94,21 @@ test "a folder's batches are one search when they list a supplement's abstracts"
   })
 }
 
+test "in a supplement, a title that a PMID shows to be a translation brings its copies"
+    with scenarios {
+  (english, german) = ("Sleep in those who work shifts", "Schlaf bei Schichtarbeit")
+  (doi, both_ids) = ("DO  - 10.1000/supp", "DO  - 10.1000/supp|AN  - PMID:111")
+  marks = "DB  - Search: a|DB  - Search: b|DB  - Search: c"
+  with_tool(() => {
+    write_file("a.ris", by_ames(english, both_ids) + by_ames("Diet in old age", doi))
+    write_file("b.ris", by_ames(german, both_ids))
+    write_file("c.ris", by_ames(german, doi))
+    expect run_command("a.ris b.ris c.ris --mark-searches").stdout
+      == by_ames(english, "{both_ids}|TT  - {german}|{marks}")
+        + by_ames("Diet in old age", "{doi}|DB  - Search: a")
+  })
+}
+
 test "two teams' abstracts with one title and one DOI are two entries and a pair" with scenarios {
   title = "TI  - An unusual cause of abdominal pain"
   by_ann = ris_record("AU  - Ames, Ann|{title}|PY  - 2020|SP  - S12|DO  - 10.1000/supp")
@@ -110,6 +142,17 @@ test "two teams' abstracts with one title and one DOI are two entries and a pair
 
     write_file("v.csv", verdicts_csv("same,a.ris:1,a.ris:9"))
     expect run_command("a.ris b.ris --verdicts v.csv").stdout.count("TY  - ") == 2
+  })
+}
+
+test "a copy with no page joins its own team's abstract, though that's the later" with scenarios {
+  title = "TI  - An unusual cause of abdominal pain"
+  by_ann = ris_record("AU  - Ames, Ann|{title}|PY  - 2020|SP  - S12|DO  - 10.1000/supp")
+  by_bo = "AU  - Bell, Bo|AU  - Dunn, Di|{title}|PY  - 2020|SP  - S340|DO  - 10.1000/supp"
+  unpaged = ris_record("AU  - Bell B|AU  - Dunn D|{title}|DO  - 10.1000/supp|KW  - pain")
+  with_tool(() => {
+    expect run_searches([by_ann + ris_record(by_bo), unpaged])
+      == by_ann + ris_record("{by_bo}|KW  - pain")
   })
 }
 
@@ -169,6 +212,16 @@ test "a dataset or a patent isn't its article, and a GEN isn't a book with anoth
     _ = run_command("search0 search1 --pairs pairs.csv")
     expect read_file("pairs.csv")?.lines().map(row => copy (row.cut_last(',').1 else ""))
       == ["differs in", "kind", "isbn"]
+  })
+}
+
+test "a GEN's ISBN doesn't part it from a book that gives none" with scenarios {
+  guide = "AU  - Bell, Bo|TI  - A guide to shift work|PY  - 2020"
+  with_tool(() => {
+    expect run_searches([
+      ris_record("{guide}|SN  - 9780804429573", "GEN"),
+      ris_record(guide, "BOOK"),
+    ]) == ris_record("{guide}|N1  - SN: 9780804429573", "BOOK")
   })
 }
 

@@ -129,6 +129,18 @@ test "a DOI that may go on after a space is kept as a note, and merges nothing" 
   })
 }
 
+test "a DOI may be followed by a stop and another link, but only in a field of links"
+    with scenarios {
+  links = "UR  - https://doi.org/10.1000/a. https://press.example/9"
+  naps = "AU  - Cox, Cy|TI  - Naps for night nurses"
+  with_tool(() => {
+    export = by_ames(shifts, links) + ris_record("{naps}|DO  - 10.1000/c. https://press.example/9")
+    expect run_searches([export])
+      == by_ames(shifts, "DO  - 10.1000/a|{links}")
+        + ris_record("{naps}|N1  - DOI: 10.1000/c. https://press.example/9")
+  })
+}
+
 test "neither a [pii] line nor a bracket around a DOI keeps its copies apart" with scenarios {
   by_ann = ris_record("{ames_lines}|DO  - 10.1093/aje/kwn123")
   by_bo = ris_record("{bell_lines}|DO  - 10.1000/abc")
@@ -143,6 +155,19 @@ test "neither a [pii] line nor a bracket around a DOI keeps its copies apart" wi
     ])
 
     expect written == by_ann + by_bo + by_cy
+  })
+}
+
+test "a [pii] line is dropped from MEDLINE's DOI, and set off in a link" with scenarios {
+  pubmed = "PMID- 111\nTI  - {shifts}\nFAU - Ames, Ann\nAID - 10.1093/aje/kwn123 [doi]\n"
+    + "      kwn123 [pii]\nSO  - Am J Epidemiol. 2020.\n"
+  (diet, link) =
+    ("AU  - Bell, Bo|TI  - Diet in old age", "UR  - https://doi.org/10.1093/aje/kwn456")
+  linked = ris_record("{diet}|{link}|kwn456 [pii]|AB  - [No abstract available]|AB  - Soup helps.")
+  with_tool(() => {
+    expect run_searches([pubmed, linked])
+      == by_ames(shifts, "DO  - 10.1093/aje/kwn123|AN  - PMID:111")
+        + ris_record("{diet}|DO  - 10.1093/aje/kwn456|{link}; kwn456 [pii]|AB  - Soup helps.")
   })
 }
 
@@ -163,6 +188,22 @@ test "a PubMed export may end with a book, which has no SO" with scenarios {
     expect run_searches([pubmed_article + book])
       == by_ames(shifts, "AN  - PMID:111")
         + "TY  - BOOK\nAU  - Bell, Bo\nTI  - Handbook of sleep\nAN  - PMID:333\nER  - \n\n"
+  })
+}
+
+test "one file may join all four formats" with scenarios {
+  joined = "PMID- 111\nTI  - A trial of CONCEPT A\nFAU - Ames, Ann\nSO  - Sleep. 2020.\n\n"
+    + "Provider: Example\n\nTY  - JOUR\nAU  - Bell, Bo\nTI  - Diet in old age\nER  - \n\n"
+    + "%0 Thesis\n%A Cox, Cy\n%T Naps for night nurses\n"
+    + "FN Clarivate Analytics Web of Science\nVR 1.0\n"
+    + "PT J\nAU Dunn, Di\nTI Coffee on the\n   night shift\nER\n\nEF"
+
+  with_tool(() => {
+    expect run_searches([joined])
+      == by_ames("A trial of CONCEPT A", "AN  - PMID:111")
+        + ris_record("AU  - Bell, Bo|TI  - Diet in old age")
+        + ris_record("AU  - Cox, Cy|TI  - Naps for night nurses", "THES")
+        + ris_record("AU  - Dunn, Di|TI  - Coffee on the night shift")
   })
 }
 
