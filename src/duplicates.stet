@@ -272,7 +272,7 @@ fn find_links(profiles: [Profile], distinct: [Size]) -> List<Link> {
 
   links.sort_by(link => {
     goes_first = (has_rival[link.earlier] or has_rival[link.later])
-      and matching.are_one_team(profiles[link.earlier], profiles[link.later])
+      and matching.agree_on_page_or_authors(profiles[link.earlier], profiles[link.later])
     (Int(link.evidence), not goes_first, link.earlier, link.later)
   })
 
@@ -307,7 +307,7 @@ fn may_join(grouped: Groups, profiles: [Profile], found_by: [List<Size>], link: 
   claim if result and link.evidence is not :pubmed_id | :isbn | :verdict {
     every a in grouped.records_with(link.earlier) {
       every b in grouped.records_with(link.later) {
-        not matching.are_two_teams(profiles[a], profiles[b])
+        not matching.disagree_on_page_and_authors(profiles[a], profiles[b])
       }
     }
   }

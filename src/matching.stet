@@ -108,27 +108,14 @@ pub table Evidence  | text: Str {
 }
 
 pub fn evidence(a: Profile, b: Profile) -> Evidence? {
-  if difference(a, b) is some(found) {
-    return if found == :identifiers { none } else { shared_identifier(a, b) }
-  }
-
-  shared_identifier(a, b) else same_description(a, b)
+  if a.ids.conflicts_with(b.ids) { return none }
+  if shared_identifier(a, b) is some(found) { return found }
+  if difference_in_description(a, b) is none { same_description(a, b) } else { none }
 }
 
 pub fn shared_identifier(a: Profile, b: Profile) -> Evidence? {
   if share(a, b, :pmid) or share(a, b, :pmcid) { return :pubmed_id }
-
-  if share(a, b, :doi) {
-    is_similar = a.title.is_similar(b.title)
-    has_titles = not a.title.key.is_empty() and not b.title.key.is_empty()
-    if not is_similar and has_titles and (a.has_supplement_doi or authors_or_pages_differ(a, b)) {
-      return none
-    }
-
-    if not are_two_teams(a, b) {
-      return if is_similar { :doi } else { :doi_alone }
-    }
-  }
+  if doi_evidence(a, b) is some(found) { return found }
 
   is_one_book =
     share(a, b, :isbn) and not disagree(a.volume, b.volume) and a.title.is_similar(b.title)
@@ -139,33 +126,49 @@ fn share(a: Profile, b: Profile, scheme: Scheme) -> Bool {
   a.ids.values(scheme).any(value => b.ids.values(scheme).has(value))
 }
 
-// Abstracts may share a DOI that no search shows to be a supplement's. But a title that differs by
-// itself may be a translation.
-fn are_unrelated(a: Profile, b: Profile) -> Bool {
-  a.title.is_unlike(b.title) and authors_or_pages_differ(a, b)
+// A DOI that two records share merges them, unless it's a supplement's and their titles are unlike,
+// or there's an obstacle.
+fn doi_evidence(a: Profile, b: Profile) -> Evidence? {
+  if not share(a, b, :doi) { return none }
+  if a.has_supplement_doi and a.title.is_unlike(b.title) { return none }
+  if doi_obstacle(a, b) is not none { return none }
+  if a.title.is_similar(b.title) { :doi } else { :doi_alone }
 }
 
-fn authors_or_pages_differ(a: Profile, b: Profile) -> Bool {
-  authors_differ(a, b) or disagree(a.pages.first, b.pages.first)
+// Why no DOI may put two records in one entry, even if no search shows it to be a supplement's.
+pub type DoiObstacle =
+  | two_papers  // Their titles are unlike, and their first pages or their authors disagree too.
+  | two_teams   // They may have one title, but their first pages and their authors both disagree.
+
+// A title that differs by itself is no obstacle, since it may be a translation.
+pub fn doi_obstacle(a: Profile, b: Profile) -> DoiObstacle? {
+  pages_differ = disagree(a.pages.first, b.pages.first)
+  if a.title.is_unlike(b.title) {
+    if pages_differ or authors_differ(a, b) { :two_papers } else { none }
+  } else {
+    if pages_differ and authors_differ(a, b) { :two_teams } else { none }
+  }
 }
 
-// Two teams may give their abstracts one title, so no DOI unites these.
-pub fn are_two_teams(a: Profile, b: Profile) -> Bool {
+// For claims: the records that no DOI may unite, whatever their titles.
+pub spec fn disagree_on_page_and_authors(a: Profile, b: Profile) -> Bool {
   disagree(a.pages.first, b.pages.first) and authors_differ(a, b)
 }
 
-// Whether their DOI would merge them, if they weren't two teams'. Copies of either may match both.
+// Whether they have one DOI, and only their teams keep them apart. A copy of either may match both.
 pub fn are_rivals(a: Profile, b: Profile) -> Bool {
-  a.ids.doi == b.ids.doi
-    and not a.ids.doi.is_empty()
-    and not a.title.is_unlike(b.title)
-    and not a.ids.conflicts_with(b.ids)
-    and are_two_teams(a, b)
+  if a.ids.doi != b.ids.doi or a.ids.doi.is_empty() { return false }
+  if a.title.is_unlike(b.title) { return false }  // This settles a supplement's many pairs quickly.
+
+  doi_obstacle(a, b) == :two_teams and not a.ids.conflicts_with(b.ids)
 }
 
-// Whether they agree on their authors or their first page, and disagree on neither.
-pub fn are_one_team(a: Profile, b: Profile) -> Bool {
-  (agree(a.pages.first, b.pages.first) or authors_agree(a, b)) and not authors_or_pages_differ(a, b)
+// Whether they agree on their first page or their authors, and disagree on neither. That shows
+// which of two rivals a copy belongs to.
+pub fn agree_on_page_or_authors(a: Profile, b: Profile) -> Bool {
+  (agree(a.pages.first, b.pages.first) or authors_agree(a, b))
+    and not disagree(a.pages.first, b.pages.first)
+    and not authors_differ(a, b)
 }
 
 // This only looks for agreement, so it's for records with no `difference`.
@@ -189,7 +192,10 @@ pub type Difference = identifiers | volume | issue | pages | year | authors | is
 
 // Returns something that both records state, and disagree on.
 pub fn difference(a: Profile, b: Profile) -> Difference? {
-  if a.ids.conflicts_with(b.ids) { return :identifiers }
+  if a.ids.conflicts_with(b.ids) { :identifiers } else { difference_in_description(a, b) }
+}
+
+fn difference_in_description(a: Profile, b: Profile) -> Difference? {
   if disagree(a.volume, b.volume) { return :volume }
   if disagree(a.issue, b.issue) { return :issue }
   if a.pages.conflicts_with(b.pages) { return :pages }
@@ -242,21 +248,21 @@ fn same_journal(a: Profile, b: Profile) -> Bool {
 pub fn forbids_join(reason: Evidence, a: Profile, b: Profile) -> Bool {
   match reason {
     :pubmed_id | :verdict => false
-    :doi => are_unrelated(a, b) or are_two_teams(a, b)
+    :doi => doi_obstacle(a, b) is not none
 
     // This comes after the DOIs, so one may have brought in a record that doesn't have the ISBN.
     :isbn => {
       has_doi = not a.ids.doi.is_empty() or not b.ids.doi.is_empty()
-      are_unrelated(a, b)
+      obstacle = doi_obstacle(a, b)
+      obstacle == :two_papers
         or disagree(a.volume, b.volume)
-        or (has_doi and are_two_teams(a, b) and not share(a, b, :isbn))
+        or (has_doi and obstacle == :two_teams and not share(a, b, :isbn))
     }
 
     // This comes after the ISBNs, so one may have brought in a volume that doesn't have the DOI.
     :doi_alone => {
       has_isbn = not a.ids.isbn.is_empty() or not b.ids.isbn.is_empty()
-      are_unrelated(a, b)
-        or are_two_teams(a, b)
+      doi_obstacle(a, b) is not none
         or (has_isbn and disagree(a.volume, b.volume) and not share(a, b, :doi))
     }
     :similar_title => difference(a, b) is not none or not a.title.is_similar(b.title)
