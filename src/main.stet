@@ -4,10 +4,10 @@ import file_details
 import io
 import system
 import ./bibliography { Bibliography }
-import ./decisions
 import ./encoding
 import ./exports
 import ./marks
+import ./merge_log
 import ./pairs
 import ./ris
 import ./search { Hit, Searches }
@@ -254,11 +254,11 @@ fn write_results(options: Options, review: Review) {
   })
 
   if options.log is some(log) {
-    io.save_or_print(log.path(), add => add(decisions.as_csv(searches, merged.findings)))
+    io.save_or_print(log.path(), add => add(merge_log.as_csv(searches, merged.findings)))
   }
 
   var report =
-    tally.report(searches.names, merged.tally, merged.overlap) + decisions.advice(merged.findings)
+    tally.report(searches.names, merged.tally, merged.overlap) + merge_log.advice(merged.findings)
   if not options.verdicts.is_empty() { report.add(verdict_files.summary(rows)) }
 
   if options.pairs is some(file) {

@@ -44,7 +44,7 @@ fn add(edit entry: Reference, group: [Size], searches: Searches, by_search: [Det
   }
 }
 
-// The ticket's rule, for claims. The entry names the search of each of its records. All that it has
+// What marking does, for claims. The entry names the search of each of its records. All that it has
 // gained is such marks, at its end, and none of them repeats a line.
 pub spec fn is_marked(
   entry: Reference,

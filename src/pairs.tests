@@ -41,7 +41,7 @@ test "a merge on a DOI alone has a row until a verdict names its two records" {
   expect listed(records, [verdict(:same, 0, 2)]) == [(0, 1)]
 }
 
-// The ticket's rule for look-alikes, with every two records compared.
+// A slow model of README.md's rule for the rows of look-alikes, which compares every two records.
 fn plain_look_alikes(
   records: [Reference],
   groups: [List<Size>],

@@ -14,8 +14,8 @@ pub table Obstacle      | text: Str {
   called_different      | "are called different"
 }
 
-// The ticket's rule, for claims: a group that has one of a verdict's records has the other just if
-// they're called the same.
+// Every verdict is obeyed, for claims: a group that has one of a verdict's records has the other
+// just if they're called the same.
 pub spec fn obeys(groups: [List<Size>], verdicts: [Verdict]) -> Bool {
   every verdict in verdicts {
     every group in groups {

@@ -188,7 +188,8 @@ test "calling records different changes no entry if they were apart anyway" (rev
   expect grouping(review.records(), given) == groups
 }
 
-// The ticket's rule for `same`, on each record's entry. Returns the first verdict that it refuses.
+// A model of `same`: each verdict in turn unites two whole entries, unless that would mix
+// identifiers or records that are called different. Returns the first verdict that it refuses.
 fn unite(edit entry_of: List<Size>, records: [Reference], given: [Verdict]) -> Verdict? {
   for each in given.filter(each => each.answer == :same) {
     (stays, moves) = (entry_of[each.record], entry_of[each.other])

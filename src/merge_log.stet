@@ -1,4 +1,4 @@
-// An account of what became of each record, so that a researcher can check the merges.
+// The log: an account of what became of each record, so that a researcher can check the merges.
 import csv
 import ./duplicates { Findings }
 import ./search { Searches }
