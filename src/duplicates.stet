@@ -20,7 +20,7 @@ pub data LookAlike { record: Size, difference: Difference? }
 
 pub data Findings {
   groups: List<List<Size>>,       // the records of each publication, in the order they were read
-  links: List<Link?>,             // by record: a link that joined it, so that each join is shown
+  joins: List<Link>,              // the links that united two groups, in the order that they did
   look_alikes: List<LookAlike?>,  // by record: the first that was found
 }
 
@@ -61,7 +61,7 @@ pub fn find(records: [Reference], search_of: [Size], verdicts: [Verdict] = []) -
 
   var look_alikes = find_look_alikes(grouped, profiles, distinct)
   for link in repeats { look_alikes[link.later] = look_alikes[link.earlier] }
-  Findings { groups: grouped.list(), links: links_by_record(joins, records.size), look_alikes }
+  Findings { groups: grouped.list(), joins, look_alikes }
 }
 
 // Each record is on its own, and those that are called different will stay apart.
@@ -153,33 +153,6 @@ fn find_clash(verdict: Verdict, grouped: Groups) -> Clash {
   }
 
   panic("a join is refused only for identifiers or for records that are kept apart")
-}
-
-// A group's joins form a tree. Each record gets the one that leads toward the group's first record,
-// so that none is left out, and the first record gets its strongest.
-fn links_by_record(joins: [Link], count: Size) -> List<Link?> {
-  var joins_of = List.filled(count, List<Link>())
-  for link in joins {
-    for record in [link.earlier, link.later] { joins_of[record].push(link) }
-  }
-
-  var links = List<Link?>.filled(count, none)
-  for first, own in joins_of {
-    if links[first] is not none { continue }
-
-    links[first] = own.first()
-    var to_visit: List<Size> = [first]
-    while to_visit.pop() is some(record) {
-      for link in joins_of[record] {
-        next = link.other_than(record)
-        if links[next] is not none { continue }
-        links[next] = link
-        to_visit.push(next)
-      }
-    }
-  }
-
-  links
 }
 
 // A record with the same profile as an earlier one goes wherever that goes, and isn't compared with

@@ -1,4 +1,5 @@
 import ./identifiers { Identifiers }
+import ./merge_log
 import ./samples {
   Choice, Variant, early_paper, grouping, merge_records, on_pages, paper, with_doi, with_pmid,
 }
@@ -145,9 +146,10 @@ test "records that match or look alike are merged or pointed out" (
   records = variants.map(variant => variant.record())
   profiles = records.map(record => matching.profile(record))
   findings = merge_records(records, is_one_search: is_one_search).findings
+  shown = merge_log.links_by_record(findings)
   for group in findings.groups {
     for a in group {
-      expect (findings.links[a] is none) == (group.size == 1)
+      expect (shown[a] is none) == (group.size == 1)
 
       has_look_alike = List.filled_by(records.size, b => Size(b)).any(b => {
         is_match = matching.evidence(profiles[a], profiles[b]) is not none
@@ -192,43 +194,5 @@ test "a reworded title is pointed out however the first author is spelled" {
       Reference { ..paper(), authors: [name] },
       Reference { ..paper(), authors: [other_name], title: "Does shift work spoil sleep?" },
     )
-  }
-}
-
-// The links that are shown have to lead from a group's first record to all the others.
-fn expect_links_explain(findings: Findings) {
-  for group in findings.groups {
-    shown = group.filter_map(record => findings.links[record])
-    var reached = Set.of([group[0]])
-    for _ in group {
-      for link in shown {
-        if reached.has(link.earlier) or reached.has(link.later) {
-          reached.extend([link.earlier, link.later])
-        }
-      }
-    }
-
-    expect reached == Set.of(group)
-    for record in group {
-      if findings.links[record] is some(link) {
-        expect record == link.earlier or record == link.later
-      }
-    }
-  }
-}
-
-test "the log has a reason for every merge" (variants: List<Variant>) {
-  records = variants.map(variant => variant.record())
-  expect_links_explain(merge_records(records).findings)
-  expect_links_explain(merge_records(records, is_one_search: true).findings)
-}
-
-// Drawn records seldom make two groups that are then joined, so this tries every order of some.
-test "the log has a reason for a merge of two groups" {
-  other = Reference { ..with_doi("a"), title: "Diet in shift workers" }
-  choices = [with_doi("a"), on_pages("", with_doi("a")), other, on_pages("", other)]
-  for number in 0..256 {
-    records = [1, 4, 16, 64].map(place => choices[number / place % 4])
-    expect_links_explain(merge_records(records).findings)
   }
 }

@@ -1,6 +1,6 @@
 // The log: an account of what became of each record, so that a researcher can check the merges.
 import csv
-import ./duplicates { Findings }
+import ./duplicates { Findings, Link }
 import ./search { Searches }
 import ./tally
 
@@ -12,6 +12,7 @@ pub fn as_csv(searches: Searches, findings: Findings) -> Text {
     "differs in",
   ])
 
+  links = links_by_record(findings)
   for entry, group in findings.groups {
     for at, record in group {
       outcome = tally.fate(group, at, searches.search_of).name.replace("_", " ")
@@ -23,7 +24,7 @@ pub fn as_csv(searches: Searches, findings: Findings) -> Text {
           "{entry + 1}",
           outcome,
         ]
-          + link_cells(searches, findings, record)
+          + link_cells(searches, links, record)
           + look_alike_cells(searches, findings, record)
       )
     }
@@ -32,8 +33,36 @@ pub fn as_csv(searches: Searches, findings: Findings) -> Text {
   "\u{feff}{out.take_text()}"  // Excel needs this mark to read UTF-8.
 }
 
-fn link_cells(searches: Searches, findings: Findings, record: Size) -> List<Text> {
-  link = findings.links[record] else return ["", ""]
+// A group's joins form a tree. Each record gets the one that leads toward the group's first record,
+// so that none is left out, and the first record gets its strongest.
+pub fn links_by_record(findings: Findings) -> List<Link?> {
+  count = findings.groups.sum(group => group.size)
+  var joins_of = List.filled(count, List<Link>())
+  for link in findings.joins {
+    for record in [link.earlier, link.later] { joins_of[record].push(link) }
+  }
+
+  var links = List<Link?>.filled(count, none)
+  for first, own in joins_of {
+    if links[first] is not none { continue }
+
+    links[first] = own.first()
+    var to_visit: List<Size> = [first]
+    while to_visit.pop() is some(record) {
+      for link in joins_of[record] {
+        next = link.other_than(record)
+        if links[next] is not none { continue }
+        links[next] = link
+        to_visit.push(next)
+      }
+    }
+  }
+
+  links
+}
+
+fn link_cells(searches: Searches, links: [Link?], record: Size) -> List<Text> {
+  link = links[record] else return ["", ""]
   [source(searches, link.other_than(record)), link.evidence.text]
 }
 

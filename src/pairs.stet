@@ -79,21 +79,16 @@ fn find_suspects(
 
 fn doubtful_merges(records: [Reference], findings: Findings, verdicts: [Verdict]) -> List<Pair> {
   settled = Set.of(verdicts.map(each => in_order(each.record, each.other)))
+  doubtful = findings.joins.filter(link => {
+    link.evidence == :doi_alone and not settled.has((link.earlier, link.later))
+  })
 
-  // An entry's first record shows a link that another record shows too.
-  var found = Set<(Size, Size)>()
-  for shown in findings.links {
-    link = shown else continue
-    ends = (link.earlier, link.later)
-    if link.evidence == :doi_alone and not settled.has(ends) { found.add(ends) }
-  }
-
-  found.map(((earlier, later)) => Pair {
-    earlier,
-    later,
+  doubtful.map(link => Pair {
+    earlier: link.earlier,
+    later: link.later,
     difference: matching.difference(
-      matching.profile(records[earlier]),
-      matching.profile(records[later]),
+      matching.profile(records[link.earlier]),
+      matching.profile(records[link.later]),
     ),
   })
 }

@@ -1,3 +1,4 @@
+import ./merge_log
 import ./samples { Variant, merge_records, on_pages, paper, verdict, with_doi, with_pmid }
 import ./verdicts { Answer }
 
@@ -77,8 +78,9 @@ test "the rows are those that comparing every two records finds" (
     .map(((a, b)) => verdict(:different, a, b))
 
   merged = merge_records(records, given, is_one_search)
+  shown = merge_log.links_by_record(merged.findings)
   by_doi_alone = merged.findings.groups
-    .flat_map(group => group[1..].filter_map(record => merged.findings.links[record]))
+    .flat_map(group => group[1..].filter_map(record => shown[record]))
     .filter(link => link.evidence == :doi_alone)
     .map(link => (link.earlier, link.later))
 
