@@ -1,8 +1,9 @@
 // Finds the records that are copies of one publication.
 import ./groups { Groups, is_partition, only_unites }
 import ./identifiers { are_different }
+import ./look_alikes { LookAlike }
 import ./marks
-import ./matching { Difference, Evidence, Profile, TitleRule }
+import ./matching { Evidence, Profile, TitleRule }
 import ./reference { Reference }
 import ./supplements
 import ./titles { Title }
@@ -14,9 +15,6 @@ pub data Link { earlier: Size, later: Size, evidence: Evidence }
 pub fn Link.other_than(self, record: Size) -> Size {
   if @earlier == record { @later } else { @earlier }
 }
-
-// A record that another resembles, but wasn't merged with.
-pub data LookAlike { record: Size, difference: Difference? }
 
 pub data Findings {
   groups: List<List<Size>>,       // the records of each publication, in the order they were read
@@ -59,9 +57,9 @@ pub fn find(records: [Reference], search_of: [Size], verdicts: [Verdict] = []) -
   for link in repeats { follow(link, edit grouped, edit joins) }
   obey_sames(verdicts, edit grouped, edit joins)
 
-  var look_alikes = find_look_alikes(grouped, profiles, distinct)
-  for link in repeats { look_alikes[link.later] = look_alikes[link.earlier] }
-  Findings { groups: grouped.list(), joins, look_alikes }
+  var alike = look_alikes.find(grouped, profiles, distinct)
+  for link in repeats { alike[link.later] = alike[link.earlier] }
+  Findings { groups: grouped.list(), joins, look_alikes: alike }
 }
 
 // Each record is on its own, and those that are called different will stay apart.
@@ -229,7 +227,7 @@ fn searches_by_record(search_of: [Size], repeats: [Link]) -> List<List<Size>> {
 // On a tie, a record that has a rival gets its own team's copies before the rival can.
 fn find_links(profiles: [Profile], distinct: [Size]) -> List<Link> {
   var links = List<Link>(), has_rival = List.filled(profiles.size, false)
-  each_candidate_pair(
+  matching.each_candidate_pair(
     profiles,
     distinct,
     profile => profile.search_keys(),
@@ -250,29 +248,6 @@ fn find_links(profiles: [Profile], distinct: [Size]) -> List<Link> {
   })
 
   links
-}
-
-// Visits each pair that has a key in common, once.
-pub fn each_candidate_pair(
-  profiles: [Profile],
-  distinct: [Size],
-  keys_of: fn(Profile) -> List<Text>,
-  visit: fn(Size, Size),
-) {
-  var holders = Map<Text, List<Size>>(), last_paired_with = List<Size?>.filled(profiles.size, none)
-  for later in distinct {
-    last_paired_with[later] = later
-    for key in keys_of(profiles[later]) {
-      edit others = holders.get_or_insert(key, [])
-      for earlier in others {
-        if last_paired_with[earlier] == later { continue }
-        last_paired_with[earlier] = later
-        visit(earlier, later)
-      }
-
-      others.push(later)
-    }
-  }
 }
 
 fn may_join(grouped: Groups, profiles: [Profile], found_by: [List<Size>], link: Link) -> Bool {
@@ -322,26 +297,6 @@ fn has_both_titles(
     matching.shared_identifier(profiles[x], profiles[y]) is not none
       and rule.is_broken_by(profiles[x], profiles[y])
   }))
-}
-
-fn find_look_alikes(grouped: Groups, profiles: [Profile], distinct: [Size]) -> List<LookAlike?> {
-  var found = List<LookAlike?>.filled(profiles.size, none)
-  each_candidate_pair(
-    profiles,
-    distinct,
-    profile => profile.look_alike_keys(),
-    (a, b) => {
-      if found[a] is not none and found[b] is not none { return }
-      if grouped.are_together(a, b) or not matching.look_alike(profiles[a], profiles[b]) { return }
-      if grouped.are_kept_apart(a, b) { return }
-
-      difference = matching.difference(profiles[a], profiles[b])
-      if found[a] is none { found[a] = LookAlike { record: b, difference } }
-      if found[b] is none { found[b] = LookAlike { record: a, difference } }
-    },
-  )
-
-  found
 }
 
 pub fn Findings.count_groups_with_look_alikes(self) -> Int {

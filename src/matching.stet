@@ -332,3 +332,26 @@ pub fn Profile.look_alike_keys(self) -> List<Text> {
 
   keys
 }
+
+// Visits each two of these records that have a key in common, once.
+pub fn each_candidate_pair(
+  profiles: [Profile],
+  records: [Size],
+  keys_of: fn(Profile) -> List<Text>,
+  visit: fn(Size, Size),
+) {
+  var holders = Map<Text, List<Size>>(), last_paired_with = List<Size?>.filled(profiles.size, none)
+  for later in records {
+    last_paired_with[later] = later
+    for key in keys_of(profiles[later]) {
+      edit others = holders.get_or_insert(key, [])
+      for earlier in others {
+        if last_paired_with[earlier] == later { continue }
+        last_paired_with[earlier] = later
+        visit(earlier, later)
+      }
+
+      others.push(later)
+    }
+  }
+}

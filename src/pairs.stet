@@ -32,7 +32,7 @@ fn look_alikes(records: [Reference], merged: Bibliography, verdicts: [Verdict]) 
   settled = Set.of(verdicts.map(each => in_order(entry_of[each.record], entry_of[each.other])))
   (suspects, profiles) = find_suspects(records, merged.findings, entry_of)
   var earliest = Map<(Size, Size), Pair>()
-  duplicates.each_candidate_pair(
+  matching.each_candidate_pair(
     profiles,
     List.filled_by(profiles.size, at => Size(at)),
     profile => profile.look_alike_keys(),
