@@ -2,19 +2,12 @@
 import ./groups { Groups, is_partition, only_unites }
 import ./identifiers { are_different }
 import ./look_alikes { LookAlike }
-import ./marks
 import ./matching { Evidence, Profile, TitleRule }
+import ./proposals { Link }
 import ./reference { Reference }
 import ./supplements
 import ./titles { Title }
 import ./verdicts { Clash, Verdict, obeys }
-
-// A reason to take two records, given by position, for one publication.
-pub data Link { earlier: Size, later: Size, evidence: Evidence }
-
-pub fn Link.other_than(self, record: Size) -> Size {
-  if @earlier == record { @later } else { @earlier }
-}
 
 pub data Findings {
   groups: List<List<Size>>,       // the records of each publication, in the order they were read
@@ -43,22 +36,16 @@ pub fn find(records: [Reference], search_of: [Size], verdicts: [Verdict] = []) -
   var profiles = records.map(record => matching.profile(record))
   supplements.mark(edit profiles, search_of)
   var grouped = start_groups(records, verdicts)
-  singled_out = Set.of(grouped.apart.map(pair => pair.0) + grouped.apart.map(pair => pair.1))
-  (distinct, repeats) = set_aside_repeats(records, profiles, singled_out)
-  var links = find_links(profiles, distinct)
-  if not singled_out.is_empty() {
-    links = links_to_twins(links, profiles, singled_out)
-      + links
-      + link_exact_copies(records, profiles, distinct)
-  }
+  proposed = proposals.find(records, profiles, grouped.apart)
+  found_by = searches_by_record(search_of, proposed.followers)
 
   var joins = List<Link>()
-  follow_matches(links, profiles, searches_by_record(search_of, repeats), edit grouped, edit joins)
-  for link in repeats { follow(link, edit grouped, edit joins) }
+  follow_matches(proposed.links, profiles, found_by, edit grouped, edit joins)
+  for link in proposed.followers { follow(link, edit grouped, edit joins) }
   obey_sames(verdicts, edit grouped, edit joins)
 
-  var alike = look_alikes.find(grouped, profiles, distinct)
-  for link in repeats { alike[link.later] = alike[link.earlier] }
+  var alike = look_alikes.find(grouped, profiles, proposed.compared)
+  for link in proposed.followers { alike[link.later] = alike[link.earlier] }
   Findings { groups: grouped.list(), joins, look_alikes: alike }
 }
 
@@ -153,101 +140,11 @@ fn find_clash(verdict: Verdict, grouped: Groups) -> Clash {
   panic("a join is refused only for identifiers or for records that are kept apart")
 }
 
-// A record with the same profile as an earlier one goes wherever that goes, and isn't compared with
-// any other. If the profile says too little to match even itself, the whole record has to be equal.
-// A record that a verdict has singled out may have to go elsewhere, so it neither follows nor
-// leads.
-fn set_aside_repeats(
-  records: [Reference],
-  profiles: [Profile],
-  singled_out: Set<Size>,
-) -> (List<Size>, List<Link>) {
-  var distinct = List<Size>(), repeats = List<Link>()
-  var first_with_profile = Map<Profile, Size>(), first_copy = Map<Reference, Size>()
-  for record, profile in profiles {
-    if singled_out.has(record) {
-      distinct.push(record)
-      continue
-    }
-
-    evidence = matching.evidence(profile, profile)
-    first: Size = if evidence is none {
-      first_copy.get_or_insert(copy_key(records[record]), record)
-    } else {
-      first_with_profile.get_or_insert(profile, record)
-    }
-
-    if first == record {
-      distinct.push(record)
-    } else {
-      repeats.push(Link { earlier: first, later: record, evidence: evidence else :exact_copy })
-    }
-  }
-
-  (distinct, repeats)
-}
-
-// The links between a record that's singled out and one that's identical to it. Neither has a
-// stronger link, so following these first only settles ties.
-fn links_to_twins(links: [Link], profiles: [Profile], singled_out: Set<Size>) -> List<Link> {
-  links.filter(link => {
-    (singled_out.has(link.earlier) or singled_out.has(link.later))
-      and matching.are_identical(profiles[link.earlier], profiles[link.later])
-  })
-}
-
-// What exact copies have in common. One that has been through an earlier run no longer shows that
-// its groups were listed apart, and may have gained marks.
-fn copy_key(record: Reference) -> Reference {
-  details = record.details.filter(detail => not marks.is_mark(detail))
-  Reference { ..record, has_groups_apart: false, details }
-}
-
-// Links the exact copies that weren't set aside, and that say too little for `find_links` to match.
-fn link_exact_copies(records: [Reference], profiles: [Profile], distinct: [Size]) -> List<Link> {
-  sparse = distinct.filter(record => matching.evidence(profiles[record], profiles[record]) is none)
-  var links = List<Link>()
-  for _, copies in sparse.group_by(record => copy_key(records[record])) {
-    for at, earlier in copies {
-      for later in copies[at + 1..] { links.push(Link { earlier, later, evidence: :exact_copy }) }
-    }
-  }
-
-  links
-}
-
-// A record that stands for its repeats was found by their searches too.
-fn searches_by_record(search_of: [Size], repeats: [Link]) -> List<List<Size>> {
+// A leader stands for its followers, so it was found by their searches too.
+fn searches_by_record(search_of: [Size], followers: [Link]) -> List<List<Size>> {
   var found_by: List<List<Size>> = search_of.map(search => [search])
-  for link in repeats { found_by[link.earlier].push_unique(search_of[link.later]) }
+  for link in followers { found_by[link.earlier].push_unique(search_of[link.later]) }
   found_by
-}
-
-// Returns the strongest links first, so that a record that could go two ways follows the stronger.
-// On a tie, a record that has a rival gets its own team's copies before the rival can.
-fn find_links(profiles: [Profile], distinct: [Size]) -> List<Link> {
-  var links = List<Link>(), has_rival = List.filled(profiles.size, false)
-  matching.each_candidate_pair(
-    profiles,
-    distinct,
-    profile => profile.search_keys(),
-    (earlier, later) => {
-      if matching.evidence(profiles[earlier], profiles[later]) is some(evidence) {
-        links.push(Link { earlier, later, evidence })
-      } else if matching.are_rivals(profiles[earlier], profiles[later]) {
-        has_rival[earlier] = true
-        has_rival[later] = true
-      }
-    },
-  )
-
-  links.sort_by(link => {
-    goes_first = (has_rival[link.earlier] or has_rival[link.later])
-      and matching.agree_on_page_or_authors(profiles[link.earlier], profiles[link.later])
-    (Int(link.evidence), not goes_first, link.earlier, link.later)
-  })
-
-  links
 }
 
 fn may_join(grouped: Groups, profiles: [Profile], found_by: [List<Size>], link: Link) -> Bool {

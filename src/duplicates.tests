@@ -125,12 +125,6 @@ test "records that say little are merged only if they're exact copies" {
   expect grouping([note, Reference { ..note, title: "EDITORIAL" }, note]) == [[0, 2], [1]]
 }
 
-test "the search keys miss no pair that matches" (a: Variant, b: Variant) {
-  profiles = [a, b].map(variant => matching.profile(variant.record()))
-  expect find_links(profiles, [0, 1]).map(link => link.evidence).first()
-    == matching.evidence(profiles[0], profiles[1])
-}
-
 test "reading everything twice finds no more publications" (variants: List<Variant>) {
   once = variants.map(variant => variant.record())
   search_of = List.filled_by(once.size, at => Size(at % 3))

@@ -1,6 +1,7 @@
 // The log: an account of what became of each record, so that a researcher can check the merges.
 import csv
-import ./duplicates { Findings, Link }
+import ./duplicates { Findings }
+import ./proposals { Link }
 import ./search { Searches }
 import ./tally
 

@@ -1,7 +1,7 @@
 // What verdicts do to the merge.
 import ./bibliography
-import ./duplicates
 import ./merge_log
+import ./proposals { Link }
 import ./reference { Detail, Reference }
 import ./samples {
   Variant, early_paper, grouping, merge_records, on_pages, paper, verdict, with_doi, with_pmid,
@@ -100,8 +100,7 @@ test "records that are called the same bring their whole entries, whatever diffe
   other = Reference { ..on_pages("7-9"), title: "Diet in old age", authors: ["Cox, Cy"] }
   findings = merge_records([paper(), other, paper(), other], [same(3, 2)]).findings
   expect findings.groups == [[0, 1, 2, 3]]
-  expect merge_log.links_by_record(findings)[3]
-    == duplicates.Link { earlier: 2, later: 3, evidence: :verdict }
+  expect merge_log.links_by_record(findings)[3] == Link { earlier: 2, later: 3, evidence: :verdict }
 }
 
 test "a verdict unites a supplement's abstracts" {
