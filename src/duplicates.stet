@@ -1,12 +1,12 @@
 // Finds the records that are copies of one publication.
 import ./groups { Groups, is_partition, only_unites }
 import ./identifiers { are_different }
+import ./joining
 import ./look_alikes { LookAlike }
-import ./matching { Evidence, Profile, TitleRule }
+import ./matching { Evidence, Profile }
 import ./proposals { Link }
 import ./reference { Reference }
 import ./supplements
-import ./titles { Title }
 import ./verdicts { Clash, Verdict, obeys }
 
 pub data Findings {
@@ -80,7 +80,7 @@ fn follow_matches(
     if grouped.are_together(link.earlier, link.later) or refused.has(attempt) { continue }
     if grouped.are_kept_apart(link.earlier, link.later) { continue }
 
-    if may_join(grouped, profiles, found_by, link) {
+    if joining.may_join(grouped, profiles, found_by, link) {
       follow(link, edit grouped, edit joins)
     } else if [link.earlier, link.later].any(end => grouped.records_with(end).size > small_group) {
       refused.add(attempt)
@@ -145,55 +145,6 @@ fn searches_by_record(search_of: [Size], followers: [Link]) -> List<List<Size>> 
   var found_by: List<List<Size>> = search_of.map(search => [search])
   for link in followers { found_by[link.earlier].push_unique(search_of[link.later]) }
   found_by
-}
-
-fn may_join(grouped: Groups, profiles: [Profile], found_by: [List<Size>], link: Link) -> Bool {
-  // Neither a DOI nor a description unites two teams, whichever of the groups' records it links.
-  claim if result and link.evidence is not :pubmed_id | :isbn | :verdict {
-    every a in grouped.records_with(link.earlier) {
-      every b in grouped.records_with(link.later) {
-        not matching.disagree_on_page_and_authors(profiles[a], profiles[b])
-      }
-    }
-  }
-
-  (ours, theirs) = (grouped.records_with(link.earlier), grouped.records_with(link.later))
-  both = ours + theirs
-  rule = matching.title_rule(link.evidence, both.any(record => profiles[record].has_supplement_doi))
-  for a in ours {
-    for b in theirs {
-      (first, second) = (profiles[a], profiles[b])
-      if matching.forbids_join(link.evidence, first, second) { return false }
-      if not rule.is_broken_by(first, second) { continue }
-
-      // One search's word that these are two abstracts stands, whatever others say of their titles.
-      are_listed_apart = first.has_supplement_doi
-        and second.has_supplement_doi
-        and found_by[a].any(search => found_by[b].has(search))
-      if are_listed_apart or not has_both_titles(both, profiles, rule, first.title, second.title) {
-        return false
-      }
-    }
-  }
-
-  true
-}
-
-// Whether an identifier already shows that two titles which break the rule are one paper's, as when
-// one is a translation. More copies may then come under either title.
-fn has_both_titles(
-  group: [Size],
-  profiles: [Profile],
-  rule: TitleRule,
-  a: Title,
-  b: Title,
-) -> Bool {
-  like_a = group.filter(record => profiles[record].title.is_similar(a))
-  like_b = group.filter(record => profiles[record].title.is_similar(b))
-  like_a.any(x => like_b.any(y => {
-    matching.shared_identifier(profiles[x], profiles[y]) is not none
-      and rule.is_broken_by(profiles[x], profiles[y])
-  }))
 }
 
 pub fn Findings.count_groups_with_look_alikes(self) -> Int {

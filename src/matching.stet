@@ -117,12 +117,11 @@ pub fn shared_identifier(a: Profile, b: Profile) -> Evidence? {
   if share(a, b, :pmid) or share(a, b, :pmcid) { return :pubmed_id }
   if doi_evidence(a, b) is some(found) { return found }
 
-  is_one_book =
-    share(a, b, :isbn) and not disagree(a.volume, b.volume) and a.title.is_similar(b.title)
+  is_one_book = share(a, b, :isbn) and not volumes_differ(a, b) and a.title.is_similar(b.title)
   if is_one_book { :isbn } else { none }
 }
 
-fn share(a: Profile, b: Profile, scheme: Scheme) -> Bool {
+pub fn share(a: Profile, b: Profile, scheme: Scheme) -> Bool {
   a.ids.values(scheme).any(value => b.ids.values(scheme).has(value))
 }
 
@@ -142,12 +141,15 @@ pub type DoiObstacle =
 
 // A title that differs by itself is no obstacle, since it may be a translation.
 pub fn doi_obstacle(a: Profile, b: Profile) -> DoiObstacle? {
-  pages_differ = disagree(a.pages.first, b.pages.first)
-  if a.title.is_unlike(b.title) {
-    if pages_differ or authors_differ(a, b) { :two_papers } else { none }
-  } else {
-    if pages_differ and authors_differ(a, b) { :two_teams } else { none }
+  if not a.title.is_unlike(b.title) {
+    return if are_two_teams(a, b) { :two_teams } else { none }
   }
+
+  if disagree(a.pages.first, b.pages.first) or authors_differ(a, b) { :two_papers } else { none }
+}
+
+fn are_two_teams(a: Profile, b: Profile) -> Bool {
+  disagree(a.pages.first, b.pages.first) and authors_differ(a, b)
 }
 
 // For claims: the records that no DOI may unite, whatever their titles.
@@ -157,10 +159,11 @@ pub spec fn disagree_on_page_and_authors(a: Profile, b: Profile) -> Bool {
 
 // Whether they have one DOI, and only their teams keep them apart. A copy of either may match both.
 pub fn are_rivals(a: Profile, b: Profile) -> Bool {
-  if a.ids.doi != b.ids.doi or a.ids.doi.is_empty() { return false }
-  if a.title.is_unlike(b.title) { return false }  // This settles a supplement's many pairs quickly.
-
-  doi_obstacle(a, b) == :two_teams and not a.ids.conflicts_with(b.ids)
+  a.ids.doi == b.ids.doi
+    and not a.ids.doi.is_empty()
+    and not a.title.is_unlike(b.title)
+    and are_two_teams(a, b)
+    and not a.ids.conflicts_with(b.ids)
 }
 
 // Whether they agree on their first page or their authors, and disagree on neither. That shows
@@ -196,7 +199,7 @@ pub fn difference(a: Profile, b: Profile) -> Difference? {
 }
 
 fn difference_in_description(a: Profile, b: Profile) -> Difference? {
-  if disagree(a.volume, b.volume) { return :volume }
+  if volumes_differ(a, b) { return :volume }
   if disagree(a.issue, b.issue) { return :issue }
   if a.pages.conflicts_with(b.pages) { return :pages }
 
@@ -231,6 +234,8 @@ fn agree(a: Str, b: Str) -> Bool { not a.is_empty() and a == b }
 
 fn disagree(a: Str, b: Str) -> Bool { not a.is_empty() and not b.is_empty() and a != b }
 
+pub fn volumes_differ(a: Profile, b: Profile) -> Bool { disagree(a.volume, b.volume) }
+
 pub fn authors_agree(a: Profile, b: Profile) -> Bool { authors.lists_match(a.authors, b.authors) }
 
 fn authors_differ(a: Profile, b: Profile) -> Bool {
@@ -243,53 +248,6 @@ fn same_journal(a: Profile, b: Profile) -> Bool {
   a.journal_names.any(name => b.journal_names.any(other => name.matches(other)))
 }
 
-// Whether these two records stop their groups from being joined on evidence about two others. A
-// sparse record can match two that are plainly different, and mustn't unite them.
-pub fn forbids_join(reason: Evidence, a: Profile, b: Profile) -> Bool {
-  match reason {
-    :pubmed_id | :verdict => false
-    :doi => doi_obstacle(a, b) is not none
-
-    // This comes after the DOIs, so one may have brought in a record that doesn't have the ISBN.
-    :isbn => {
-      has_doi = not a.ids.doi.is_empty() or not b.ids.doi.is_empty()
-      obstacle = doi_obstacle(a, b)
-      obstacle == :two_papers
-        or disagree(a.volume, b.volume)
-        or (has_doi and obstacle == :two_teams and not share(a, b, :isbn))
-    }
-
-    // This comes after the ISBNs, so one may have brought in a volume that doesn't have the DOI.
-    :doi_alone => {
-      has_isbn = not a.ids.isbn.is_empty() or not b.ids.isbn.is_empty()
-      doi_obstacle(a, b) is not none
-        or (has_isbn and disagree(a.volume, b.volume) and not share(a, b, :doi))
-    }
-    :similar_title => difference(a, b) is not none or not a.title.is_similar(b.title)
-    :title_and_pages | :title_and_authors | :title_and_journal | :exact_copy => {
-      difference(a, b) is not none
-    }
-  }
-}
-
-// What a join asks of each title in one group, beside each title in the other.
-pub type TitleRule = anything | not_opposite | similar
-
-// `in_supplement` says that some record of either group has a supplement's DOI.
-pub fn title_rule(reason: Evidence, in_supplement: Bool) -> TitleRule {
-  if reason == :pubmed_id { return :anything }
-  if in_supplement { return :similar }
-  if reason is :doi | :doi_alone { :anything } else { :not_opposite }
-}
-
-pub fn TitleRule.is_broken_by(self, a: Profile, b: Profile) -> Bool {
-  match self {
-    :anything => false
-    :not_opposite => a.title.opposes(b.title)
-    :similar => a.title.is_unlike(b.title)
-  }
-}
-
 // Whether a person should have a look, if these two aren't merged.
 pub fn look_alike(a: Profile, b: Profile) -> Bool {
   if Scheme.all.any(scheme => share(a, b, scheme)) { return true }
@@ -300,7 +258,7 @@ pub fn look_alike(a: Profile, b: Profile) -> Bool {
   }
 
   is_specific = not a.title.is_generic() and not b.title.is_generic()
-  same_place = agree(a.pages.first, b.pages.first) and not disagree(a.volume, b.volume)
+  same_place = agree(a.pages.first, b.pages.first) and not volumes_differ(a, b)
   if same_place and a.title.is_similar(b.title) { return is_specific or not authors_differ(a, b) }
   is_specific and a.title.is_same(b.title) and not authors_differ(a, b)
 }
