@@ -28,29 +28,34 @@ pub fn find(records: [Reference], profiles: [Profile], apart: [(Size, Size)]) ->
 
   var found = sort_out_copies(records, profiles, singled_out)
   has_rival = add_matches(profiles, found.compared, edit found.links)
-  found.links.sort_by(link => priority(link, profiles, singled_out, has_rival))
+  put_in_order(edit found.links, profiles, singled_out, has_rival)
   found
 }
 
-// Lower ones are tried first, so a record that could go two ways follows the lower.
-fn priority(
-  link: Link,
+// A record that could go two ways follows the link that comes first. That's the stronger, or else
+// the one to the earlier record. Links are made in the order of their later records, and both sorts
+// keep the order of ties.
+fn put_in_order(
+  edit links: List<Link>,
   profiles: [Profile],
   singled_out: [Bool],
   has_rival: [Bool],
-) -> (Bool, Int, Bool, Size, Size) {
-  (a, b) = (profiles[link.earlier], profiles[link.later])
+) {
+  links.sort_by_int(link => link.earlier)
+  links.sort_by(link => {
+    (a, b) = (profiles[link.earlier], profiles[link.later])
 
-  // A record that's singled out gets those that are identical to it before all else. Neither has a
-  // stronger link, so this only settles ties.
-  is_to_twin =
-    (singled_out[link.earlier] or singled_out[link.later]) and matching.are_identical(a, b)
+    // A record that's singled out gets those that are identical to it before all else. Neither has
+    // a stronger link, so this only settles ties.
+    is_to_twin =
+      (singled_out[link.earlier] or singled_out[link.later]) and matching.are_identical(a, b)
 
-  // Among links of one strength, a record gets its own team's copies before its rival can.
-  is_to_own_team =
-    (has_rival[link.earlier] or has_rival[link.later]) and matching.agree_on_page_or_authors(a, b)
+    // Among links of one strength, a record gets its own team's copies before its rival can.
+    is_to_own_team =
+      (has_rival[link.earlier] or has_rival[link.later]) and matching.agree_on_page_or_authors(a, b)
 
-  (not is_to_twin, Int(link.evidence), not is_to_own_team, link.earlier, link.later)
+    (not is_to_twin, Int(link.evidence), not is_to_own_team)
+  })
 }
 
 // Records that can't be told apart. `exact` has those of them that are compared, if they're exact
