@@ -1,15 +1,5 @@
-// Splits an export into records and their tagged fields, and knows nothing of what the tags mean.
-
-// Without an ER line, a record ends where the next one starts.
-pub table Format | end_line: Str {
-  ris            | "ER  -"
-  narrow_ris     | "ER -"  // with one space before the dash
-  medline        | ""
-  web_of_science | "ER"
-  endnote        | ""
-}
-
-fn Format.ends_with_er(self) -> Bool { not @end_line.is_empty() }
+// Splits an export into records and their tagged fields, and refuses one that's damaged.
+import ./syntax { Format, Opening, is_end, is_indented, is_tag, opening_of, split_tag }
 
 // `lines` has the rest of the tag's own line, and then each line that continues it.
 pub data Field { tag: Str, lines: List<Str> }
@@ -59,8 +49,8 @@ pub fn each_record(text: Str, handle: fn(Record)) {
       } else {
         record.add_line(line, index + 1, later)
       }
-    } else if format_opened_by(line.trim_start()) is some(format) {
-      var record = Record { format, line: index + 1, fields: [] }
+    } else if opening_of(line.trim_start()) is some(opening) {
+      var record = Record { format: opening.format, line: index + 1, fields: [] }
       record.add_line(line.trim_start(), index + 1, later)
       open = record
       has_records = true
@@ -89,7 +79,7 @@ fn lines_of(text: Str) -> List<Str> {
   for index in 0..lines.size {
     unmarked = lines[index].strip_suffix("\u{feff}") else continue
     next = lines[index + 1..].first_where(line => not line.is_empty()) else break
-    if format_opened_by(next) is not none { lines[index] = without_file_marks(unmarked) }
+    if opening_of(next) is not none { lines[index] = without_file_marks(unmarked) }
   }
 
   lines
@@ -102,42 +92,36 @@ fn without_file_marks(line: Str) -> Str {
 
 fn skip_between_records(line: Str, number: Size, edit header: Size?) {
   if is_end(line)
-      or line.starts_with("PT ")
+      or line.starts_with(Opening.web_of_science.start)
       or split_tag(:ris, line) is not none
       or split_tag(:endnote, line) is not none {
     fail Damage { line: number, problem: :outside_record }
   }
 
-  if line.starts_with("FN ") {
+  if line.starts_with(syntax.header_start) {
     if header is some(start) { fail Damage { line: start, problem: :no_end_of_file } }
     header = number
   }
 
-  if line == "EF" { header = none }
+  if line == syntax.footer { header = none }
 }
 
 // Whether the text was cut so early in a record that what's left would pass for a banner.
 fn stops_in_first_line(text: Str) -> Bool {
   last_line = (text.cut_last('\n').1 else text).trim_prefix("\u{feff}")
-  not last_line.is_empty() and ["TY  -", "PT "].any(start => start.starts_with(last_line))
-}
-
-fn format_opened_by(line: Str) -> Format? {
-  if line.starts_with("TY  -") { return :ris }
-  if line.starts_with("TY -") { return :narrow_ris }
-  if line.starts_with("PMID-") or line.starts_with("OWN -") { return :medline }
-  if line.starts_with("%0 ") { return :endnote }
-  if line.size == 4 and line.starts_with("PT ") and is_tag(line[3..]) { return :web_of_science }
-  none
+  not last_line.is_empty()
+    and Opening.all.any(
+      opening => opening.format.ends_with_er() and opening.start.starts_with(last_line)
+    )
 }
 
 // Whether the line starts the next record.
 fn Record.is_followed_by(self, line: Str) -> Bool {
-  next = format_opened_by(line) else return false
-  if @format.ends_with_er() { return next.ends_with_er() }
+  next = opening_of(line) else return false
+  if @format.ends_with_er() { return next.format.ends_with_er() }
 
-  // ERIC's records start with OWN, which in PubMed's is the second line.
-  @format != :medline or not line.starts_with("OWN -") or @has("OWN")
+  // A PubMed record has an OWN of its own.
+  @format != :medline or next != :owner or @has("OWN")
 }
 
 // Whether the line at this index is text between records, in a format that has no ER to show that.
@@ -149,8 +133,12 @@ fn Record.stops_before(self, lines: [Str], index: Size, edit next_tag: Size) -> 
     return false
   }
 
-  if line.starts_with("FN ") and lines.get(index + 1) == "VR 1.0" { return true }
-  if not lines[index - 1].is_empty() or @fields.last()?.tag is some("%X" | "%Z") { return false }
+  if line.starts_with(syntax.header_start) and lines.get(index + 1) == syntax.header_second_line {
+    return true
+  }
+
+  if not lines[index - 1].is_empty() { return false }
+  if @fields.last() is some(field) and syntax.has_paragraphs(field.tag) { return false }
   if index < next_tag { return false }
 
   for later in index + 1..lines.size {
@@ -194,28 +182,26 @@ fn Record.runs_into_next(self, line: Str, later: [Str]) -> Bool {
 fn is_end_and_start(line: Str) -> Bool {
   rest = line.strip_prefix("ER") else return false
   next = rest.trim_start_chars(ascii_set(" -\u{1a}")).trim_prefix("\u{feff}")
-  format_opened_by(next) is not none
+  opening_of(next) is not none
 }
 
 // Ordinary text may end as a record begins, as "CONCEPT A" does, so the later lines have to agree.
 fn hides_first_line(line: Str, later: [Str]) -> Bool {
   if is_indented(later.first() else "") { return false }  // Most lines are settled here.
 
-  Format.all.any(format => format.may_start_within(line) and format.goes_on_in(later))
+  Opening.all.any(opening => may_start_within(opening, line) and goes_on_in(opening.format, later))
 }
 
-fn Format.may_start_within(self, line: Str) -> Bool {
-  match self {
-    :ris => after_inner(line, "TY  -") is not none
-    :narrow_ris => after_inner(line, "TY -") is not none
-    :web_of_science => line.size > 4 and format_opened_by(line.last_bytes(4)) == :web_of_science
-    :medline => after_inner(line, "PMID- ")?.parse_digits(10) is not none
-      or after_inner(line, "OWN - ") is some("NLM" | "ERIC")
+// Within a line, an opening counts only if what's after it is what databases put there.
+fn may_start_within(opening: Opening, line: Str) -> Bool {
+  rest = after_inner(line, opening.start) else return false
+  match opening {
+    :ris | :narrow_ris | :web_of_science => opening.allows(rest)
+    :pmid => rest.strip_prefix(" ")?.parse_digits(10) is not none
+    :owner => rest is " NLM" | " ERIC"
 
     // An abstract may have %0 for a per mille sign.
-    :endnote => after_inner(line, "%0 ") is some(kind)
-      and kind.get(0) is some('A'..='Z')
-      and not kind.has('.')
+    :endnote => rest.get(0) is some('A'..='Z') and not rest.has('.')
   }
 }
 
@@ -228,35 +214,30 @@ fn after_inner(line: Str, start: Str) -> Str? {
 }
 
 // Whether these lines could be the rest of a record, after its first.
-fn Format.goes_on_in(self, lines: [Str]) -> Bool {
+fn goes_on_in(format: Format, lines: [Str]) -> Bool {
   if lines.first_where(line => not line.is_empty()) is some(next)
-      and split_tag(self, next) is none {
+      and split_tag(format, next) is none {
     return false
   }
 
-  if not @ends_with_er() { return true }
+  if not format.ends_with_er() { return true }
 
-  last =
-    lines.first_where(line => is_end(line) or format_opened_by(line) is not none) else return false
+  last = lines.first_where(line => is_end(line) or opening_of(line) is not none) else return false
   is_end(last)
 }
 
 // With no ER lines, this is the only sign that two records have run together.
 fn Record.is_second_title(self, line: Str) -> Bool {
   (tag, _) = split_tag(@format, line) else return false
-  not @format.ends_with_er() and tag is "TI" | "%T" and @has(tag)
+  not @format.ends_with_er() and tag == @format.title_tag and @has(tag)
 }
 
 pub fn Record.has(self, tag: Str) -> Bool { @fields.any(field => field.tag == tag) }
 
-const end_lines: List<Text> = ["ER  -", "ER -", "ER"]
-
-fn is_end(line: Str) -> Bool { line.starts_with("ER") and end_lines.has(line) }
-
 // The fullest way that this export spells ER, unless it stops in the middle of a line.
 fn usual_end_line(text: Str) -> Text? {
   if not text.ends_with("\n") { return none }
-  end_lines.first_where(end => text.contains("\n{end}"))
+  syntax.end_lines.first_where(end => text.contains("\n{end}"))
 }
 
 // A shorter ER than the format's own may be a keyword, or what a cut left of "ERK". So it counts
@@ -279,35 +260,6 @@ fn Record.add_line(edit self, line: Str, number: Size, later: [Str]) {
     edit field = @fields.last() else panic("a record's first line has a tag")
     field.lines.push(line)
   }
-}
-
-// One space before the dash makes a tag only if the record's first has one too, so that a wrapped
-// "HR - 0.8" in an abstract isn't a tag.
-fn split_tag(format: Format, line: Str) -> (Str, Str)? {
-  tag = line.cut_in(ascii_set(" -")).0
-  rest = line[tag.size..]
-  value = match format {
-    :ris => try rest.strip_prefix("  -")
-    :narrow_ris => try (rest.strip_prefix(" -") else rest.strip_prefix("  -"))
-    :web_of_science => if tag.size == 2 and not rest.starts_with("-") { rest } else { return none }
-    :endnote => return split_percent_tag(line)
-    :medline => if line.get(4) == '-' and line[..4].trim_end() == tag {
-      line[5..]
-    } else {
-      return none
-    }
-  }
-
-  if 2 <= tag.size <= 5 and is_tag(tag) { (tag, value.trim_start()) } else { none }
-}
-
-fn split_percent_tag(line: Str) -> (Str, Str)? {
-  (tag, value) = line.cut(' ')
-  if tag.size == 2 and tag.starts_with("%") { (tag, (value else "").trim_start()) } else { none }
-}
-
-fn is_tag(text: Str) -> Bool {
-  text.get(0) is some('A'..='Z') and text.bytes.all(byte => byte is 'A'..='Z' | '0'..='9')
 }
 
 // The one value of running text, or none if the field is blank.
@@ -342,8 +294,6 @@ pub fn is_pii(line: Str) -> Bool { line.last_bytes(5).equals_no_case_ascii("[pii
 
 // Web of Science puts each author or address on a line of its own.
 pub fn Field.each_line(self) -> List<Text> { @values(_ => "", (_, _) => true) }
-
-fn is_indented(line: Str) -> Bool { line.starts_with(" ") or line.starts_with("\t") }
 
 // `starts_another` is given the value so far and the next line. A line that continues the value
 // comes after its `separator`.
