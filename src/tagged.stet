@@ -1,5 +1,6 @@
 // Splits an export into records and their tagged fields, and refuses one that's damaged.
-import ./syntax { Format, Opening, is_end, is_indented, is_tag, opening_of, split_tag }
+import ./joined_exports
+import ./syntax { Format, Opening, is_end, is_indented, opening_of, split_tag }
 
 // `lines` has the rest of the tag's own line, and then each line that continues it.
 pub data Field { tag: Str, lines: List<Str> }
@@ -54,7 +55,7 @@ pub fn each_record(text: Str, handle: fn(Record)) {
       record.add_line(line.trim_start(), index + 1, later)
       open = record
       has_records = true
-    } else if hides_first_line(line, later) {
+    } else if joined_exports.hides_first_line(line, later) {
       fail Damage { line: index + 1, problem: :run_together }
     } else {
       skip_between_records(line, index + 1, edit header)
@@ -109,10 +110,9 @@ fn skip_between_records(line: Str, number: Size, edit header: Size?) {
 // Whether the text was cut so early in a record that what's left would pass for a banner.
 fn stops_in_first_line(text: Str) -> Bool {
   last_line = (text.cut_last('\n').1 else text).trim_prefix("\u{feff}")
-  not last_line.is_empty()
-    and Opening.all.any(
-      opening => opening.format.ends_with_er() and opening.start.starts_with(last_line)
-    )
+  not last_line.is_empty() and Opening.all.any(opening => {
+    opening.format.ends_with_er() and opening.start.starts_with(last_line)
+  })
 }
 
 // Whether the line starts the next record.
@@ -120,7 +120,7 @@ fn Record.is_followed_by(self, line: Str) -> Bool {
   next = opening_of(line) else return false
   if @format.ends_with_er() { return next.format.ends_with_er() }
 
-  // A PubMed record has an OWN of its own.
+  // In MEDLINE, an OWN starts the next record only if this one already has its OWN.
   @format != :medline or next != :owner or @has("OWN")
 }
 
@@ -152,80 +152,6 @@ fn Record.stops_before(self, lines: [Str], index: Size, edit next_tag: Size) -> 
   true
 }
 
-// Whether the line ends with an export's first line, as when files are joined with no line break.
-fn Record.runs_into_next(self, line: Str, later: [Str]) -> Bool {
-  if later.first() == "VR 1.0" and after_inner(line, "FN ") is not none { return true }
-
-  // A whole export ends on its ER line, if it has them, so other lines needn't be guessed at.
-  is_joined = if @format.ends_with_er() {
-    is_end_and_start(line)
-  } else {
-    hides_first_line(line, later)
-  }
-
-  if is_joined { return true }
-
-  if @format == :endnote and is_indented(line) and line.trim_start().starts_with("%0 ") {
-    return true
-  }
-
-  (start, some(last_word)) = line.cut_last(' ') else return false
-  if start is "TY  -" | "PMID-" { return false }
-  if @format == :medline and start.ends_with("PMID-") { return true }
-
-  // With one space, this could be a title that ends in "SOCIETY - BOOK".
-  has_type_tag = start.ends_with("TY  -") or (start.ends_with("TY -") and line.starts_with("ER"))
-  has_type_tag and 3 <= last_word.size <= 6 and is_tag(last_word)
-}
-
-// Whether the line is one record's ER and then another's first line.
-fn is_end_and_start(line: Str) -> Bool {
-  rest = line.strip_prefix("ER") else return false
-  next = rest.trim_start_chars(ascii_set(" -\u{1a}")).trim_prefix("\u{feff}")
-  opening_of(next) is not none
-}
-
-// Ordinary text may end as a record begins, as "CONCEPT A" does, so the later lines have to agree.
-fn hides_first_line(line: Str, later: [Str]) -> Bool {
-  if is_indented(later.first() else "") { return false }  // Most lines are settled here.
-
-  Opening.all.any(opening => may_start_within(opening, line) and goes_on_in(opening.format, later))
-}
-
-// Within a line, an opening counts only if what's after it is what databases put there.
-fn may_start_within(opening: Opening, line: Str) -> Bool {
-  rest = after_inner(line, opening.start) else return false
-  match opening {
-    :ris | :narrow_ris | :web_of_science => opening.allows(rest)
-    :pmid => rest.strip_prefix(" ")?.parse_digits(10) is not none
-    :owner => rest is " NLM" | " ERIC"
-
-    // An abstract may have %0 for a per mille sign.
-    :endnote => rest.get(0) is some('A'..='Z') and not rest.has('.')
-  }
-}
-
-// What follows the last `start` in the line, unless that's where the line begins.
-fn after_inner(line: Str, start: Str) -> Str? {
-  if not line.contains(start) { return none }  // This is the usual way, and quicker to check.
-
-  (before, after) = line.cut_last_text(start)
-  if before.is_empty() { none } else { after }
-}
-
-// Whether these lines could be the rest of a record, after its first.
-fn goes_on_in(format: Format, lines: [Str]) -> Bool {
-  if lines.first_where(line => not line.is_empty()) is some(next)
-      and split_tag(format, next) is none {
-    return false
-  }
-
-  if not format.ends_with_er() { return true }
-
-  last = lines.first_where(line => is_end(line) or opening_of(line) is not none) else return false
-  is_end(last)
-}
-
 // With no ER lines, this is the only sign that two records have run together.
 fn Record.is_second_title(self, line: Str) -> Bool {
   (tag, _) = split_tag(@format, line) else return false
@@ -251,7 +177,10 @@ fn Record.is_ended_by(self, line: Str, usual_end: Str?) -> Bool {
 fn Record.add_line(edit self, line: Str, number: Size, later: [Str]) {
   from line
 
-  if @runs_into_next(line, later) { fail Damage { line: number, problem: :run_together } }
+  if joined_exports.runs_into_next(@format, line, later) {
+    fail Damage { line: number, problem: :run_together }
+  }
+
   if @is_second_title(line) { fail Damage { line: number, problem: :second_title } }
 
   if split_tag(@format, line) is some((tag, value)) and tag != "ER" {
