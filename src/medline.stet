@@ -1,7 +1,8 @@
 // PubMed's export format (.nbib), in terms of RIS. The library's housekeeping fields are left out.
 import ./reference { Detail }
 import ./ris
-import ./tagged { Damage, Field, Record }
+import ./tagged { Damage, Record }
+import ./wrapping { Field }
 
 table ris_tag(tag: Str) -> Str? {
   "PMID"         => "PMID"
@@ -63,7 +64,7 @@ pub fn as_ris(record: Record) -> List<Detail> {
 }
 
 fn without_pii(field: Field) -> Field {
-  Field { ..field, lines: field.lines.filter(line => not tagged.is_pii(line)) }
+  Field { ..field, lines: field.lines.filter(line => not wrapping.is_pii(line)) }
 }
 
 fn special(tag: Str, value: Str, previous_tag: Str) -> Detail? {

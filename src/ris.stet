@@ -4,20 +4,18 @@ import ./links
 import ./pages
 import ./reference { Detail, Reference, Year, has_isbn_only_as_book, is_whole_book, values_of }
 import ./ris_identifiers
-import ./tagged
 import ./words
+import ./wrapping { Field }
 
 // Joins the lines of each field into its values.
-pub fn details(fields: [tagged.Field]) -> List<Detail> {
+pub fn details(fields: [Field]) -> List<Detail> {
   fields.flat_map(field => values(field).map(value => Detail { tag: field.tag, value }))
 }
 
 // The values of another format's field, under the RIS tag that means the same.
-pub fn renamed(field: tagged.Field, tag: Str) -> List<Detail> {
-  details([tagged.Field { ..field, tag }])
-}
+pub fn renamed(field: Field, tag: Str) -> List<Detail> { details([Field { ..field, tag }]) }
 
-fn values(field: tagged.Field) -> List<Text> {
+fn values(field: Field) -> List<Text> {
   match field.tag {
     "AU" | "A1" | "A2" | "A3" | "A4" | "ED" => field.names()
     "KW" | "SN" => field.items()

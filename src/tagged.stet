@@ -1,9 +1,7 @@
 // Splits an export into records and their tagged fields, and refuses one that's damaged.
 import ./joined_exports
 import ./syntax { Format, Opening, is_end, is_indented, opening_of, split_tag }
-
-// `lines` has the rest of the tag's own line, and then each line that continues it.
-pub data Field { tag: Str, lines: List<Str> }
+import ./wrapping { Field }
 
 // `line` is where the record starts, counting from 1.
 pub data Record { format: Format, line: Size, fields: List<Field> }
@@ -189,59 +187,4 @@ fn Record.add_line(edit self, line: Str, number: Size, later: [Str]) {
     edit field = @fields.last() else panic("a record's first line has a tag")
     field.lines.push(line)
   }
-}
-
-// The one value of running text, or none if the field is blank.
-pub fn Field.prose(self) -> List<Text> { @values(_ => " ", (_, _) => false) }
-
-// The values of a list such as keywords, where a line that isn't indented is another item.
-pub fn Field.items(self) -> List<Text> { @values(_ => " ", (_, line) => not is_indented(line)) }
-
-// Names may be wrapped, or listed one to a line.
-pub fn Field.names(self) -> List<Text> {
-  @values(
-    _ => " ",
-    (name, line) => not is_indented(line) and line.has(',') and not name.ends_with(","),
-  )
-}
-
-// Links and DOIs have no spaces, so a wrapped one is joined without. A [pii] line is set off.
-pub fn Field.links(self) -> List<Text> {
-  @values(
-    line => if is_pii(line) { "; " } else { "" },
-    (link, line) => {
-      start = line.trim_start()
-      is_whole = link.has('/') and not link.ends_with("/")
-      is_doi = start.starts_with("10.") and start.has('/') and not is_pii(line)
-      start.contains("://") or (is_whole and (start.starts_with("www.") or is_doi))
-    },
-  )
-}
-
-// Such a line has the publisher's own name for a paper, which PubMed lists beside its DOI.
-pub fn is_pii(line: Str) -> Bool { line.last_bytes(5).equals_no_case_ascii("[pii]") }
-
-// Web of Science puts each author or address on a line of its own.
-pub fn Field.each_line(self) -> List<Text> { @values(_ => "", (_, _) => true) }
-
-// `starts_another` is given the value so far and the next line. A line that continues the value
-// comes after its `separator`.
-fn Field.values(
-  self,
-  separator: fn(Str) -> Text,
-  starts_another: fn(Str, Str) -> Bool,
-) -> List<Text> {
-  var values = List<Text>()
-  for line in @lines {
-    if line.is_blank() { continue }
-
-    if edit values.last() is some(value) and not starts_another(value, line) {
-      value.add(separator(line))
-      value.add(line.trim())
-    } else {
-      values.push(line.trim())
-    }
-  }
-
-  values
 }

@@ -2,7 +2,7 @@
 import ./pages
 import ./reference { Detail }
 import ./ris
-import ./tagged { Field, Record }
+import ./tagged { Record }
 import ./words
 
 table ris_tag(tag: Str) -> Str? {
