@@ -1,8 +1,8 @@
 // PubMed's export format (.nbib), in terms of RIS. The library's housekeeping fields are left out.
+import ./links
 import ./reference { Detail }
 import ./ris
 import ./tagged { Damage, Record }
-import ./wrapping { Field }
 
 table ris_tag(tag: Str) -> Str? {
   "PMID"         => "PMID"
@@ -53,7 +53,12 @@ pub fn as_ris(record: Record) -> List<Detail> {
     if ris_tag(field.tag) is some(tag) {
       details.append(ris.renamed(field, tag))
     } else {
-      values = if field.tag is "AID" | "LID" { without_pii(field).prose() } else { field.prose() }
+      values = if field.tag is "AID" | "LID" {
+        links.without_pii(field).prose()
+      } else {
+        field.prose()
+      }
+
       details.append(values.filter_map(value => special(field.tag, value, previous_tag)))
     }
 
@@ -61,10 +66,6 @@ pub fn as_ris(record: Record) -> List<Detail> {
   }
 
   details
-}
-
-fn without_pii(field: Field) -> Field {
-  Field { ..field, lines: field.lines.filter(line => not wrapping.is_pii(line)) }
 }
 
 fn special(tag: Str, value: Str, previous_tag: Str) -> Detail? {

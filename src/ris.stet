@@ -19,8 +19,8 @@ fn values(field: Field) -> List<Text> {
   match field.tag {
     "AU" | "A1" | "A2" | "A3" | "A4" | "ED" => field.names()
     "KW" | "SN" => field.items()
-    "DO" | "DOI" | "DI" | "UR" | "L1" | "L2" | "L3" => field.links()
-    "M3" if links.is_doi_or_its_link(field.lines[0]) => field.links()
+    "DO" | "DOI" | "DI" | "UR" | "L1" | "L2" | "L3" => links.unwrapped(field)
+    "M3" if links.is_doi_or_its_link(field.lines[0]) => links.unwrapped(field)
     else => field.prose()
   }
 }

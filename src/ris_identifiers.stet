@@ -49,7 +49,7 @@ fn database_names(fields: [Detail]) -> Text {
 fn held_by(field: Detail, databases: Str) -> Identifiers {
   text = field.value
   match field.tag {
-    "DO" | "DOI" | "DI" => dois_in(text)
+    "DO" | "DOI" | "DI" => links.listed_dois(text)
     "PM" | "PMID" => numbers_in(:pmid, text)
     "PMC" | "PMCID" => numbers_in(:pmcid, text)
     "AN" | "C2" if labeled_scheme(text) == :pmcid => numbers_in(:pmcid, text)
@@ -65,20 +65,6 @@ fn held_by(field: Detail, databases: Str) -> Identifiers {
 fn is_from_pubmed(databases: Str) -> Bool {
   ["pubmed", "medline", "nlm"].any(name => databases.contains(name))
     and not databases.contains("embase")
-}
-
-fn dois_in(text: Str) -> Identifiers {
-  if not links.stray_doi_ends(text).is_empty() { return Identifiers {} }
-
-  var ids = Identifiers {}
-  all = links.split(text)
-  for at, link in all {
-    // The pii after a DOI may look like another.
-    if not ids.doi.is_empty() and all.get(at + 1) == "[pii]" { continue }
-    if identifiers.parse(:doi, link) is some(doi) { ids.add(:doi, doi) }
-  }
-
-  ids
 }
 
 fn labeled_scheme(text: Str) -> Scheme? {

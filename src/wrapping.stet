@@ -18,28 +18,12 @@ pub fn Field.names(self) -> List<Text> {
   )
 }
 
-// Links and DOIs have no spaces, so a wrapped one is joined without. A [pii] line is set off.
-pub fn Field.links(self) -> List<Text> {
-  @values(
-    line => if is_pii(line) { "; " } else { "" },
-    (link, line) => {
-      start = line.trim_start()
-      is_whole = link.has('/') and not link.ends_with("/")
-      is_doi = start.starts_with("10.") and start.has('/') and not is_pii(line)
-      start.contains("://") or (is_whole and (start.starts_with("www.") or is_doi))
-    },
-  )
-}
-
-// Such a line has the publisher's own name for a paper, which PubMed lists beside its DOI.
-pub fn is_pii(line: Str) -> Bool { line.last_bytes(5).equals_no_case_ascii("[pii]") }
-
 // Web of Science puts each author or address on a line of its own.
 pub fn Field.each_line(self) -> List<Text> { @values(_ => "", (_, _) => true) }
 
 // `starts_another` is given the value so far and the next line. A line that continues the value
 // comes after its `separator`.
-fn Field.values(
+pub fn Field.values(
   self,
   separator: fn(Str) -> Text,
   starts_another: fn(Str, Str) -> Bool,
