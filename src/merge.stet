@@ -5,6 +5,7 @@ import ./identifiers { Identifiers, are_different, comes_from, covers }
 import ./pages { Pages }
 import ./reference { Detail, Reference, has_isbn_only_as_book, values_of }
 import ./signs
+import ./stand_ins
 import ./titles
 import ./words
 
@@ -18,11 +19,23 @@ pub fn fullest(copies: [Reference]) -> Reference {
   claim keeps_authors(result.authors, copies)
   claim leaves_nothing_blank(result, copies)
 
-  if copies.size == 1 {
-    return Reference { ..copies[0], details: without_needless_stand_in(copies[0].details) }
+  var entry = if copies.size == 1 { copies[0] } else { combined(copies) }
+  stand_ins.drop_needless(edit entry.details)
+  entry
+}
+
+fn combined(copies: [Reference]) -> Reference {
+  require copies.size > 0
+  proved require every a in copies {
+    every b in copies { not are_different(a.ids, b.ids) }
   }
 
-  title = fullest_title(copies)
+  claim keeps_identifiers(result, copies)
+  claim keeps_authors(result.authors, copies)
+  claim leaves_nothing_blank(result, copies)
+
+  usable_titles = stand_ins.usable_titles(copies)
+  title = fullest_title(usable_titles)
   year = best(copies, each => (each.year is not none, citation_rank(each))).year
   Reference {
     kind: fullest_kind(copies),
@@ -34,7 +47,7 @@ pub fn fullest(copies: [Reference]) -> Reference {
     volume: best(copies, each => (each.volume != "", citation_rank(each))).volume,
     issue: best(copies, each => (each.issue != "", citation_rank(each))).issue,
     pages: fullest_pages(copies),
-    details: without_needless_stand_in(fullest_details(copies, title, year)),
+    details: fullest_details(copies, other_titles(usable_titles, title), year),
   }
 }
 
@@ -116,46 +129,17 @@ fn text_rank(text: Str, key: Str) -> (Bool, Int, Bool) {
   (text != "", key.size, words.has_lower_case(text))
 }
 
-// What databases put in place of a title or an abstract.
-fn is_stand_in(tag: Str, value: Str) -> Bool {
-  match tag {
-    "TI" => value.trim_suffix(".").equals_no_case_ascii("[not available]")
-    "AB" => value.trim_suffix(".").equals_no_case_ascii("[no abstract available]")
-    else => false
-  }
-}
-
-// One record may have two abstracts.
-fn without_needless_stand_in(take details: List<Detail>) -> List<Detail> {
-  if details.any(detail => detail.tag == "AB" and not is_stand_in("AB", detail.value)) {
-    details.retain(detail => not is_stand_in(detail.tag, detail.value))
-  }
-
-  details
-}
-
-// A stand-in beats only a blank.
-fn title_standing(title: Str) -> (Bool, Bool) { (title != "", not is_stand_in("TI", title)) }
-
 // A sign decides only among titles with the same letters and digits. Without it, a later run could
 // merge the entry with its opposite.
-fn fullest_title(copies: [Reference]) -> Text {
-  longest = best(copies, each => {
-    (title_standing(each.title), text_rank(each.title, titles.parse(each.title).key))
-  }).title
-
-  if copies.all(each => each.title == longest) { return longest }
+fn fullest_title(given: [Str]) -> Text {
+  longest = given.max_by(text => text_rank(text, titles.parse(text).key)) else return ""
+  if given.all(text => text == longest) { return longest }
 
   key = titles.parse(longest).key
-  best(copies, each => {
-    title = titles.parse(each.title)
-    (
-      title_standing(each.title),
-      title.key == key,
-      signs.rank(title.signs),
-      words.has_lower_case(each.title),
-    )
-  }).title
+  given.max_by(text => {
+    title = titles.parse(text)
+    (title.key == key, signs.rank(title.signs), words.has_lower_case(text))
+  }) else panic("there's a longest one")
 }
 
 fn fullest_pages(copies: [Reference]) -> Pages {
@@ -177,8 +161,9 @@ fn fullest_pages(copies: [Reference]) -> Pages {
   chosen
 }
 
-fn fullest_details(copies: [Reference], title: Str, year: reference.Year?) -> List<Detail> {
-  all = copies.flat_map(each => each.details) + other_titles(copies, title)
+fn fullest_details(copies: [Reference], extra: [Detail], year: reference.Year?) -> List<Detail> {
+  var all = copies.flat_map(each => each.details)
+  all.extend(extra)
   var details = List<Detail>()
   for tag in Set.of(all.map(detail => detail.tag)) {
     values = match tag {
@@ -198,16 +183,11 @@ fn fullest_details(copies: [Reference], title: Str, year: reference.Year?) -> Li
 }
 
 // Copies with one identifier may give the title in two languages.
-fn other_titles(copies: [Reference], title: Str) -> List<Detail> {
+fn other_titles(given: [Str], title: Str) -> List<Detail> {
   chosen = titles.parse(title)
-  copies
-    .filter(
-      each => each.title != ""
-        and each.title != title
-        and not is_stand_in("TI", each.title)
-        and not chosen.is_similar(titles.parse(each.title))
-    )
-    .map(each => Detail { tag: "TT", value: each.title })
+  given
+    .filter(text => text != title and not chosen.is_similar(titles.parse(text)))
+    .map(text => Detail { tag: "TT", value: text })
 }
 
 fn without_repeats(values: [Text], key: fn(Str) -> Text) -> List<Text> {
@@ -223,7 +203,7 @@ fn without_repeats(values: [Text], key: fn(Str) -> Text) -> List<Text> {
 fn longest_values(copies: [Reference], tag: Str, year: reference.Year?) -> List<Text> {
   chosen = best(copies, each => {
     values = values_of(each.details, tag)
-    size = values.sum(value => if is_stand_in(tag, value) { 0 } else { value.size })
+    size = if tag == "AB" { stand_ins.abstract_size(each) } else { values.sum(value => value.size) }
     (values.any(value => value != ""), tag != "DA" or each.year == year, size)
   })
 

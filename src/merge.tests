@@ -135,3 +135,12 @@ test "any other abstract beats [No abstract available], even in the same copy" {
   expect fullest([both]) == with_details([("AB", "Yes.")])
   expect fullest([paper(), stand_in]) == stand_in and fullest([stand_in]) == stand_in
 }
+
+test "a stand-in holds the abstract's place among the fields, and of several the first is kept" {
+  stand_in = with_details([("AB", "[No abstract available]"), ("KW", "naps")])
+  expect fullest([stand_in, with_details([("AB", "Yes.")])])
+    == with_details([("AB", "Yes."), ("KW", "naps")])
+  expect fullest([stand_in, with_details([("AB", "[No abstract available].")])]) == stand_in
+}
+
+expect title_among(["", "[NOT AVAILABLE]", "[Not Available]."]) == "[Not Available]."
