@@ -33,6 +33,10 @@ pub fn may_join(grouped: Groups, profiles: [Profile], found_by: [List<Size>], li
 
 // Whether they differ in more than this reason can outweigh. Nothing excuses that.
 fn are_two_works(reason: Evidence, a: Profile, b: Profile) -> Bool {
+  claim result
+    or reason is :pubmed_id | :isbn | :verdict
+    or not matching.disagree_on_page_and_authors(a, b)
+
   match reason {
     :pubmed_id | :verdict => false
     :doi => doi_obstacle(a, b) is not none

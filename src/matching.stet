@@ -141,6 +141,8 @@ pub type DoiObstacle =
 
 // A title that differs by itself is no obstacle, since it may be a translation.
 pub fn doi_obstacle(a: Profile, b: Profile) -> DoiObstacle? {
+  claim result is not none or not disagree_on_page_and_authors(a, b)
+
   if not a.title.is_unlike(b.title) {
     return if are_two_teams(a, b) { :two_teams } else { none }
   }
