@@ -8,7 +8,7 @@ README.md's limits give the cases that the program is known to miss.
 3. Every record that's read ends up in exactly one entry, so the records kept plus the duplicates removed equal the records read.
 4. Merging loses no identifier, and leaves nothing blank that one of the copies had.
 5. No output overwrites a search of this run, or my verdicts.
-6. An export is read whole or refused, and never half read, even if it's damaged or joined to another without a line break.
+6. A damaged export is refused rather than half read, and exports that are joined without a line break are read whole or refused.
 7. Words that stand in for pages never replace a real page, and never keep two copies apart.
 8. A number that follows an ordinary word is never a PMID or a PMCID.
 9. Two abstracts that one search lists under one DOI, with titles that aren't similar, never become one entry unless a PMID, a PMCID or my verdict connects them.
@@ -52,7 +52,7 @@ Matching:
 - A volume or an issue is compared by its leading number, and is unknown if it has none. So "Suppl 1" and "Suppl 2" are both unknown issues.
 - Years may be one apart if the journal is the same, as for a paper that was online before it was printed.
 - The same first page, with the same volume or last page, outweighs a different journal or type, or a year that's one off.
-- A GEN and a book disagree if both give ISBNs and share none, and then they differ in "isbn". A book that gives no ISBN is no such case. Only a shared DOI, PMID or PMCID, or a verdict, outweighs this. A record with no type counts as a GEN.
+- A GEN and a book disagree if both give ISBNs and share none, and then they differ in "isbn". If either gives none, they don't disagree. Only a shared DOI, PMID or PMCID, or a verdict, outweighs different ISBNs. A record with no type counts as a GEN.
 - Any dash in a title counts as a hyphen, so the en dash of "HER2– cancer" is a sign. Several signs in one place are compared in order, so +/- is opposite to -/-. A dash with spaces that both titles have isn't compared.
 - A missing title doesn't make a DOI a supplement's. A record that has such a DOI and no title joins the first abstract that it can.
 - Once a PMID or a PMCID has joined two titles that aren't similar under a supplement's DOI, further copies may have either title, so long as rule 9 holds.
