@@ -4,7 +4,7 @@ import ./identifiers { Identifiers }
 import ./wrapping { Field }
 
 // PubMed lists the publisher's own name for a paper beside its DOI, as in "kwn123 [pii]", and that
-// may look like a DOI or the rest of one. Only the next three functions know of it. A field that
+// may look like a DOI or the rest of one. No other module knows of it. A field that
 // may be carried along keeps its text, so `unwrapped` just sets such a line off from the DOI above
 // it. `listed_dois` then passes over it. MEDLINE's AID and LID aren't carried along, so there
 // `without_pii` can drop the line.
