@@ -161,4 +161,4 @@ Two exports count as joined without a line break if a line ends as an export beg
 - Verdicts that aren't given with `--verdicts` are protected only in a text file, with commas, semicolons or tabs, that has a verdict heading in its first 64 KB when the run starts. A workbook isn't.
 - A search may come through a pipe, as `/dev/stdin`, but the shell's `<(…)` and `>(…)` are denied. So is a link that leads out of a search's folder.
 
-**Some runs are slow.** 200,000 records (245 MB) took 9 seconds and 1.5 GB of memory, with or without 50,000 verdicts, and marks added a second. But records that share a title or a DOI are compared pair by pair, so 20,000 with one title and first page took 15 seconds. `--pairs` lists every two, so 2,000 abstracts by one team under one DOI gave 1 GB of rows. Merging 300 papers with 3,000 authors each, whose lists differ between searches, took about a minute.
+**Some runs are slow.** 200,000 records (245 MB) took 9 seconds and 1.2 GB of memory, with or without 50,000 verdicts, and marks added a second. But records that share a title or a DOI are compared pair by pair, so 20,000 with one title and first page took 15 seconds. `--pairs` lists every two, so 2,000 abstracts by one team under one DOI gave 1 GB of rows. Merging 300 papers with 3,000 authors each, whose lists differ between searches, took about a minute.
